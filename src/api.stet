@@ -1,0 +1,10 @@
+// The types that several routes' requests and replies share.
+import json { Json }
+import sql { Row }
+import unicode
+
+pub type Name = Text
+  where 1 <= it.char_count() <= 100 and unicode.trim(it) == it,
+    "must have 1 to 100 characters, and no space at either end"
+
+pub data Added is Json, Row { id: Int }
