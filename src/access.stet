@@ -1,12 +1,14 @@
 // Who is calling, and which tables they may change. A statement takes each table from one of these
 // functions, so a handler can't forget to check the caller's role.
 
+import error
 import json { Json }
 import keys
 import sql { Row }
 import server/auth
-import server/http { Staff }
+import server/http { SignedIn, Staff }
 import server/tables
+import server/verbs
 
 // ## Callers
 
@@ -36,7 +38,22 @@ pub fn sign_in(request: http.SignInRequest, admin_token: keys.Key) -> auth.SignI
   })
 }
 
+// A member of the family, which an owner is too.
+pub check Family {}
+
+pub Family is verbs.Caller<Text> {
+  checks = ["family"]
+  fn admit(take by: SignedIn<Text>, _given: (), edit _tx: verbs.NoDatabase) -> Family {
+    if by.role != Int(Role.family) and by.role != Int(Role.owner) {
+      fail error.forbidden("only the family may do that")
+    }
+
+    Family {}
+  }
+}
+
 // ## Tables
+// Anyone who's signed in may read the herd's records. To change them takes a caller's method.
 
 pub type Accounts {}
 
@@ -48,3 +65,9 @@ Accounts is tables.OfMember {
 pub fn accounts(owner: Staff<Text>) -> sql.Writable<Accounts, sql.Everyone> {
   Accounts.whole().for_staff(owner)
 }
+
+pub type Cows {}
+Cows is tables.Shared { name = "cow" }
+
+pub fn cows() -> sql.Rows<Cows> { Cows.rows().read_only() }
+pub fn Family.cows(self) -> sql.Writable<Cows, sql.Everyone> { Cows.rows() }

@@ -1,5 +1,6 @@
 // The tables. `stet test` checks every statement in the program against them.
 import server/db
+import server/db_rules
 import server/idempotency_sql
 
 pub type Migrations {}
@@ -23,6 +24,27 @@ pub Migrations is db.Schema {
           token_hash bytea unique);
         insert into account (name, role) values ('admin', 'owner')
         """,
+    ),
+    db.step(
+      "create_cow",
+      """
+        create table cow (
+          id bigserial primary key,
+          tag text not null,
+          name text,
+          born_on date not null,
+          dam_id bigint references cow,
+          sire text,
+          left_on date check (left_on >= born_on));
+        create unique index cow_by_tag on cow (lower(tag));
+        create index cow_by_dam on cow (dam_id)
+        """,
+    ),
+    db_rules.always(
+      "born_after_dam",
+      "cow",
+      "not exists (select 1 from cow dam where dam.id = cow.dam_id and dam.born_on >= cow.born_on)",
+      message: "a cow has to be born after her dam",
     ),
   ]
 }

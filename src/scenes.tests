@@ -16,7 +16,11 @@ pub fn test_keys() -> FakeKeys {
   FakeKeys.with_keys([("DATABASE_URL", "".bytes), ("ADMIN_TOKEN", admin_token.bytes)])
 }
 
-pub fn with_server(scene: fn()) { test_db.run(main.main, database.Migrations.steps, scene) }
+pub fn with_settings(settings: [Str], scene: fn()) {
+  test_db.run(main.main, database.Migrations.steps, settings: settings, scene)
+}
+
+pub fn with_server(scene: fn()) { with_settings([], scene) }
 
 fn with_token(name: Str, token: Str) -> TestClient {
   as_user(name).with_header("authorization", "Bearer {token}")
@@ -28,4 +32,8 @@ pub fn add_person(name: Str, role: Role) -> TestClient {
   body = json.object().put("name", name).put("role", role).finish()
   id = owner().post("/accounts", body).int_at("id")
   with_token(name, owner().post("/accounts/{id}/token", "").text_at("token"))
+}
+
+pub fn enter_cow(family: TestClient, tag: Str, born_on: Str = "2024-01-01") -> Int {
+  family.post("/cows", json.object().put("tag", tag).put("born_on", born_on).finish()).int_at("id")
 }

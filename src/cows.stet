@@ -1,0 +1,88 @@
+// The routes for the herd's cows.
+import error
+import json { Json }
+import sql { Row }
+import time { Date }
+import server/db { Page, Tx }
+import server/http { Created, SignedIn }
+import server/owned
+import server/row
+import server/verbs { Verbs }
+import ./access { Family }
+import ./api { Added, Name }
+import ./calendar { RecordDate }
+
+pub fn add_routes(edit router: http.Router<Text>) {
+  router.read("GET /cows", list_cows)
+  router.query("GET /cows/:id", show_cow)
+  router.change("POST /cows", add_cow)
+  router.change("PATCH /cows/:id", correct_cow)
+  router.change("DELETE /cows/:id", remove_cow)
+}
+
+pub data Cow {
+  id: Int,
+  tag: Text,
+  name: Text?,
+  born_on: Date,
+  dam_id: Int?,    // Her mother, if she's in these records.
+  sire: Text?,     // Her father's name or code.
+  left_on: Date?,  // The day that she was sold or died.
+}
+
+pub Cow is Json { writes_null = true }
+pub Cow is Row
+
+// Fails with 404 if there's no such cow.
+pub fn find(edit tx: Tx, id: Int) -> Cow { error.found(tx.find<Cow>(access.cows(), id)) }
+
+data Filter is http.Query { tag: Name? = none }
+
+fn list_cows(_: SignedIn<Text>, filter: Filter, paging: owned.Wanted<500>) -> Page<Cow> {
+  var rows = access.cows()
+  if filter.tag is some(tag) { rows = rows.where("lower(tag) = lower({tag})") }
+  db.page<Cow>(rows, "id", paging.page())
+}
+
+fn show_cow(_: SignedIn<Text>, edit tx: Tx, id: Int) -> Cow { find(edit tx, id) }
+
+data Details is Json, Row {
+  tag: Name,
+  name: Name? = none,
+  born_on: RecordDate,
+  dam_id: Int? = none,
+  sire: Name? = none,
+  left_on: RecordDate? = none,
+}
+
+// The rules that involve other rows are the database's.
+fn Details.check(self) {
+  calendar.refuse_future("born_on", @born_on)
+  calendar.refuse_future("left_on", @left_on)
+  if @left_on is some(left_on) and left_on < @born_on {
+    fail error.bad_request("a cow can't leave before she's born")
+  }
+}
+
+fn add_cow(family: Family, edit tx: Tx, new: Details) -> Created<Added> {
+  new.check()
+  Created(row.required(tx.execute_one<Added>("""
+    insert into {family.cows()} (tag, name, born_on, dam_id, sire, left_on)
+    values ({new.tag}, {new.name}, {new.born_on}, {new.dam_id}, {new.sire}, {new.left_on})
+    returning *
+    """)))
+}
+
+data Editable is Row { id: Int, details: Details }
+
+fn correct_cow(family: Family, edit tx: Tx, id: Int, patch: http.Patch<Details>) {
+  before = error.found(tx.find<Editable>(family.cows(), id))
+  details = patch.applied_to(before.details)
+  details.check()
+  tx.save(family.cows(), before, Editable { id, details })
+}
+
+// This is for a cow who was entered by mistake. Foreign keys keep one who has any records.
+fn remove_cow(family: Family, edit tx: Tx, id: Int) {
+  tx.must_change("delete from {family.cows()} where id = {id}")
+}
