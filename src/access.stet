@@ -71,3 +71,13 @@ Cows is tables.Shared { name = "cow" }
 
 pub fn cows() -> sql.Rows<Cows> { Cows.rows().read_only() }
 pub fn Family.cows(self) -> sql.Writable<Cows, sql.Everyone> { Cows.rows() }
+
+pub type Lactations {}
+
+Lactations is tables.Shared {
+  name = "lactation"
+  fixed = ["cow_id"]
+}
+
+pub fn lactations() -> sql.Rows<Lactations> { Lactations.rows().read_only() }
+pub fn Family.lactations(self) -> sql.Writable<Lactations, sql.Everyone> { Lactations.rows() }

@@ -46,5 +46,44 @@ pub Migrations is db.Schema {
       "not exists (select 1 from cow dam where dam.id = cow.dam_id and dam.born_on >= cow.born_on)",
       message: "a cow has to be born after her dam",
     ),
+    db.step(
+      "create_lactation",
+      """
+        create table lactation (
+          id bigserial primary key,
+          cow_id bigint not null references cow,
+          calved_on date not null,
+          last_milked_on date check (last_milked_on >= calved_on));
+        create index lactation_by_cow on lactation (cow_id, calved_on)
+        """,
+    ),
+    db_rules.always(
+      "lactations_are_apart",
+      "lactation",
+      """
+        not exists (
+          select 1 from lactation other
+          where other.cow_id = lactation.cow_id and other.id <> lactation.id
+            and other.calved_on <= lactation.calved_on
+            and (other.last_milked_on is null or other.last_milked_on >= lactation.calved_on))
+        """,
+      message: "a cow's lactations can't overlap: milking has to stop before she calves again",
+    ),
+    db_rules.always(
+      "calves_after_birth",
+      "cow",
+      "not exists (select 1 from lactation where cow_id = cow.id and calved_on <= cow.born_on)",
+      message: "a cow has to be born before she calves",
+    ),
+    db_rules.always(
+      "stops_before_leaving",
+      "cow",
+      """
+        left_on is null or not exists (
+          select 1 from lactation
+          where cow_id = cow.id and (last_milked_on is null or last_milked_on > cow.left_on))
+        """,
+      message: "a cow's milking has to stop by the day that she leaves the herd",
+    ),
   ]
 }

@@ -11,12 +11,14 @@ import server/http
 import ./access { Role }
 import ./accounts
 import ./calendar
+import ./calvings
 import ./cows
 import ./database
 
 fn add_routes(edit router: http.Router<Text>) {
   accounts.add_routes(edit router)
   cows.add_routes(edit router)
+  calvings.add_routes(edit router)
   router.health("/healthz", () => true)
 }
 

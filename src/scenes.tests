@@ -3,7 +3,7 @@
 import json
 import keys { FakeKeys }
 import server/db { Schema }
-import server/scenarios { TestClient, as_user }
+import server/scenarios { Reply, TestClient, as_user }
 import server/test_db
 import ./access { Role }
 import ./database
@@ -36,4 +36,10 @@ pub fn add_person(name: Str, role: Role) -> TestClient {
 
 pub fn enter_cow(family: TestClient, tag: Str, born_on: Str = "2024-01-01") -> Int {
   family.post("/cows", json.object().put("tag", tag).put("born_on", born_on).finish()).int_at("id")
+}
+
+data Calving is json.Json { calved_on: Text, last_milked_on: Text? }
+
+pub fn calve(family: TestClient, cow: Int, calved_on: Str, last_milked_on: Str? = none) -> Reply {
+  family.post("/cows/{cow}/lactations", json.encode(Calving { calved_on, last_milked_on }))
 }
