@@ -52,6 +52,17 @@ pub Family is verbs.Caller<Text> {
   }
 }
 
+// A tester's results are independent, so not even an owner counts as one.
+pub check Tester {}
+
+pub Tester is verbs.Caller<Text> {
+  checks = ["tester"]
+  fn admit(take by: SignedIn<Text>, _given: (), edit _tx: verbs.NoDatabase) -> Tester {
+    if by.role != Int(Role.tester) { fail error.forbidden("only a tester may do that") }
+    Tester {}
+  }
+}
+
 // ## Tables
 // Anyone who's signed in may read the herd's records. To change them takes a caller's method.
 
@@ -81,3 +92,13 @@ Lactations is tables.Shared {
 
 pub fn lactations() -> sql.Rows<Lactations> { Lactations.rows().read_only() }
 pub fn Family.lactations(self) -> sql.Writable<Lactations, sql.Everyone> { Lactations.rows() }
+
+pub type Weighings {}
+Weighings is tables.Shared { name = "weighing" }
+
+pub fn Family.weighings(self) -> sql.Writable<Weighings, sql.Everyone> { Weighings.rows() }
+
+pub type FatResults {}
+FatResults is tables.Shared { name = "fat_result" }
+
+pub fn Tester.fat_results(self) -> sql.Writable<FatResults, sql.Everyone> { FatResults.rows() }

@@ -8,3 +8,6 @@ pub type Name = Text
     "must have 1 to 100 characters, and no space at either end"
 
 pub data Added is Json, Row { id: Int }
+
+pub type Kg = Decimal(2)
+pub type FatPercent = Decimal(2)

@@ -85,5 +85,43 @@ pub Migrations is db.Schema {
         """,
       message: "a cow's milking has to stop by the day that she leaves the herd",
     ),
+    db.step(
+      "create_test_results",
+      """
+        create table weighing (
+          lactation_id bigint not null references lactation,
+          day date not null,
+          milking text not null check (milking in ('morning', 'evening')),
+          kg numeric(5, 2) not null check (kg between 0 and 100),
+          primary key (lactation_id, day, milking));
+        create table fat_result (
+          lactation_id bigint not null references lactation,
+          day date not null,
+          percent numeric(4, 2) not null check (percent between 0 and 20),
+          primary key (lactation_id, day))
+        """,
+    ),
+    db_rules.always(
+      "weighed_while_in_milk",
+      "weighing",
+      """
+        exists (
+          select 1 from lactation
+          where id = weighing.lactation_id and calved_on <= weighing.day
+            and (last_milked_on is null or last_milked_on >= weighing.day))
+        """,
+      message: "that would leave a weight outside its lactation",
+    ),
+    db_rules.always(
+      "sampled_while_in_milk",
+      "fat_result",
+      """
+        exists (
+          select 1 from lactation
+          where id = fat_result.lactation_id and calved_on <= fat_result.day
+            and (last_milked_on is null or last_milked_on >= fat_result.day))
+        """,
+      message: "that would leave a butterfat result outside its lactation",
+    ),
   ]
 }

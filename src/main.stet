@@ -14,11 +14,13 @@ import ./calendar
 import ./calvings
 import ./cows
 import ./database
+import ./test_days
 
 fn add_routes(edit router: http.Router<Text>) {
   accounts.add_routes(edit router)
   cows.add_routes(edit router)
   calvings.add_routes(edit router)
+  test_days.add_routes(edit router)
   router.health("/healthz", () => true)
 }
 
