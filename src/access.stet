@@ -96,9 +96,11 @@ pub fn Family.lactations(self) -> sql.Writable<Lactations, sql.Everyone> { Lacta
 pub type Weighings {}
 Weighings is tables.Shared { name = "weighing" }
 
+pub fn weighings() -> sql.Rows<Weighings> { Weighings.rows().read_only() }
 pub fn Family.weighings(self) -> sql.Writable<Weighings, sql.Everyone> { Weighings.rows() }
 
 pub type FatResults {}
 FatResults is tables.Shared { name = "fat_result" }
 
+pub fn fat_results() -> sql.Rows<FatResults> { FatResults.rows().read_only() }
 pub fn Tester.fat_results(self) -> sql.Writable<FatResults, sql.Everyone> { FatResults.rows() }

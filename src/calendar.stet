@@ -4,6 +4,7 @@ import settings
 import time { Date }
 import tzdata
 import zone { Zone }
+import server/http
 
 // The lower bound catches a year that was typed with two digits.
 pub type RecordDate = Date where it.year >= 1900, "must be in 1900 or later"
@@ -23,4 +24,12 @@ pub fn refuse_future(field: Str, day: Date?) {
       field,
     )
   }
+}
+
+// The day that a report is for, which is today unless the query names an earlier one.
+pub data AsOf is http.Query { as_of: RecordDate? = none }
+
+pub fn AsOf.day(self) -> Date {
+  refuse_future("as_of", @as_of)
+  @as_of else today()
 }

@@ -2,7 +2,6 @@
 import error
 import json { Json }
 import sql { Row }
-import time { Date }
 import server/db { Page, Tx }
 import server/http { Created, SignedIn }
 import server/owned
@@ -11,6 +10,7 @@ import server/verbs { Verbs }
 import ./access { Family }
 import ./api { Added, Name }
 import ./calendar { RecordDate }
+import ./herd { Cow }
 
 pub fn add_routes(edit router: http.Router<Text>) {
   router.read("GET /cows", list_cows)
@@ -19,19 +19,6 @@ pub fn add_routes(edit router: http.Router<Text>) {
   router.change("PATCH /cows/:id", correct_cow)
   router.change("DELETE /cows/:id", remove_cow)
 }
-
-pub data Cow {
-  id: Int,
-  tag: Text,
-  name: Text?,
-  born_on: Date,
-  dam_id: Int?,    // Her mother, if she's in these records.
-  sire: Text?,     // Her father's name or code.
-  left_on: Date?,  // The day that she was sold or died.
-}
-
-pub Cow is Json { writes_null = true }
-pub Cow is Row
 
 // Fails with 404 if there's no such cow.
 pub fn find(edit tx: Tx, id: Int) -> Cow { error.found(tx.find<Cow>(access.cows(), id)) }

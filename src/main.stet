@@ -15,12 +15,14 @@ import ./calvings
 import ./cows
 import ./database
 import ./test_days
+import ./yields
 
 fn add_routes(edit router: http.Router<Text>) {
   accounts.add_routes(edit router)
   cows.add_routes(edit router)
   calvings.add_routes(edit router)
   test_days.add_routes(edit router)
+  yields.add_routes(edit router)
   router.health("/healthz", () => true)
 }
 

@@ -6,6 +6,7 @@ import server/db { Schema }
 import server/scenarios { Reply, TestClient, as_user }
 import server/test_db
 import ./access { Role }
+import ./api { Kg }
 import ./database
 import ./main
 
@@ -42,4 +43,11 @@ data Calving is json.Json { calved_on: Text, last_milked_on: Text? }
 
 pub fn calve(family: TestClient, cow: Int, calved_on: Str, last_milked_on: Str? = none) -> Reply {
   family.post("/cows/{cow}/lactations", json.encode(Calving { calved_on, last_milked_on }))
+}
+
+pub fn weigh(family: TestClient, cow: Int, day: Str, morning: Kg, evening: Kg) {
+  for (milking, kg) in [("morning", morning), ("evening", evening)] {
+    body = json.object().put("kg", kg).finish()
+    expect family.put("/cows/{cow}/weights/{day}/{milking}", body).status() == 204
+  }
 }

@@ -1,0 +1,21 @@
+// The herd's records as the calculations see them.
+import json { Json }
+import sql { Row }
+import time { Date }
+import ./lactation { Lactation }
+
+pub data Cow {
+  id: Int,
+  tag: Text,
+  name: Text?,
+  born_on: Date,
+  dam_id: Int?,    // Her mother, if she's in these records.
+  sire: Text?,     // Her father's name or code.
+  left_on: Date?,  // The day that she was sold or died.
+}
+
+pub Cow is Json { writes_null = true }
+pub Cow is Row
+
+// A cow and her lactations, oldest first.
+pub data History { cow: Cow, lactations: List<Lactation> }
