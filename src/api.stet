@@ -8,10 +8,3 @@ pub type Name = Text
     "must have 1 to 100 characters, and no space at either end"
 
 pub data Added is Json, Row { id: Int }
-
-pub type Kg = Decimal(2)
-pub type FatPercent = Decimal(2)
-
-pub fn to_kg(grams: Int) -> Kg {
-  Kg.from_ratio(grams, 1000, :half_up) else panic("an Int of grams fits in a Kg")
-}

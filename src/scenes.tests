@@ -6,9 +6,9 @@ import server/db { Schema }
 import server/scenarios { Reply, TestClient, as_user }
 import server/test_db
 import ./access { Role }
-import ./api { Kg }
 import ./database
 import ./main
+import ./units { Kg }
 
 const admin_token: Str = "the admin's token for tests"
 

@@ -8,9 +8,9 @@ import server/db { Tx }
 import server/http
 import server/verbs { Verbs }
 import ./access { Family, Tester }
-import ./api { FatPercent, Kg }
 import ./calendar { RecordDate }
 import ./cows
+import ./units { FatPercent, Kg }
 
 pub fn add_routes(edit router: http.Router<Text>) {
   router.change("PUT /cows/:cow_id/weights/:day/:milking", put_weight)

@@ -7,11 +7,11 @@ import server/http { SignedIn }
 import server/owned
 import server/verbs { Verbs }
 import ./access
-import ./api { FatPercent, Kg }
 import ./calendar { AsOf }
 import ./cows
 import ./lactation { Lactation }
 import ./records
+import ./units { FatPercent, Kg }
 
 pub fn add_routes(edit router: http.Router<Text>) {
   router.query("GET /cows/:cow_id/test-days", list_test_days)
@@ -63,8 +63,8 @@ fn totals(milked: Lactation, as_of: Date) -> Totals {
     last_milked_on: milked.last_milked_on,
     days_in_milk: milked.days_in_milk(as_of),
     test_days: milked.milk.readings.size,
-    milk_kg: milked.total_grams(:milk, as_of).map(api.to_kg),
-    fat_kg: milked.total_grams(:fat, as_of).map(api.to_kg),
+    milk_kg: milked.total_grams(:milk, as_of).map(units.to_kg),
+    fat_kg: milked.total_grams(:fat, as_of).map(units.to_kg),
   }
 }
 

@@ -1,0 +1,70 @@
+import ./samples { Sample, history_of }
+import ./curve
+
+// The group for the latest lactation of the first cow.
+fn group_of(histories: [History]) -> List<Herdmate> {
+  all = careers(histories, :milk)
+  herdmates(all[0].cow.id, all[0].performances.last() else panic("she was tested"), all)
+}
+
+fn is_herdmate(hers: Sample, theirs: Sample) -> Bool {
+  not group_of([history_of(1, [hers]), history_of(2, [theirs])]).is_empty()
+}
+
+test "a herdmate calved at a similar age" {
+  for (a, b, expected) in [
+    (720, 900, true),
+    (720, 901, false),
+    (1461, 4000, true),
+    (1460, 4000, false),
+    (1826, 5000, true),
+  ] {
+    expect is_herdmate(Sample { age_days: a }, Sample { age_days: b }) == expected
+    expect is_herdmate(Sample { age_days: b }, Sample { age_days: a }) == expected
+  }
+}
+
+test "a herdmate calved within a year of her" {
+  expect is_herdmate(Sample {}, Sample { calved: each(-365, 365) })
+  expect not is_herdmate(Sample {}, Sample { calved: each(-366, 366) })
+}
+
+test "a herdmate was tested nearly as far into her lactation, up to day 305" {
+  for (hers, theirs, expected) in [
+    (100, 90, true),
+    (100, 89, false),
+    (10, 300, true),
+    (500, 275, true),
+  ] {
+    expect is_herdmate(Sample { tests: [(hers, 1)] }, Sample { tests: [(theirs, 1)] }) == expected
+  }
+}
+
+test "a fresh cow is compared with what a herdmate gave when she was fresh too" {
+  fresh = history_of(1, [Sample { tests: [(30, 30_000)] }])
+  stale = history_of(2, [Sample { calved: -270, tests: [(30, 32_000), (300, 8_000)] }])
+  expect group_of([fresh, stale])
+    == [Herdmate { cow_id: 2, lactation_id: 20, days: 30, grams_per_day: 32_000 }]
+}
+
+test "her own earlier lactation is never in her group, and a herdmate is in it once" {
+  twice = [Sample { calved: -350, age_days: 2000 }, Sample { age_days: 2350 }]
+  group = group_of([history_of(1, twice), history_of(2, twice)])
+  expect group.map(mate => mate.lactation_id) == [21]
+}
+
+fn score_among(her_grams: curve.Level, others: [curve.Level]) -> Score {
+  var histories: List<History> = [history_of(1, [Sample { tests: [(30, her_grams)] }])]
+  for i, grams in others {
+    histories.push(history_of(i + 2, [Sample { tests: [(30, grams)] }]))
+  }
+
+  score(careers(histories, :milk)[0].performances[0], group_of(histories))
+}
+
+test "a score is her yield as a percentage of her average herdmate's" {
+  expect score_among(30_000, [20_000, 25_000])
+    == Score { percent: 133.3, herdmates: 2, herdmate_grams_per_day: 22_500 }
+  expect score_among(30_000, [20_000]) fails :too_few_herdmates
+  expect score_among(30_000, [0, 0]) fails :herdmates_gave_nothing
+}
