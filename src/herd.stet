@@ -17,5 +17,7 @@ pub data Cow {
 pub Cow is Json { writes_null = true }
 pub Cow is Row
 
+pub fn Cow.has_left(self, as_of: Date) -> Bool { @left_on is some(day) and day <= as_of }
+
 // A cow and her lactations, oldest first.
 pub data History { cow: Cow, lactations: List<Lactation> }

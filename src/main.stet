@@ -14,6 +14,7 @@ import ./calendar
 import ./calvings
 import ./cows
 import ./database
+import ./reports
 import ./test_days
 import ./yields
 
@@ -23,6 +24,7 @@ fn add_routes(edit router: http.Router<Text>) {
   calvings.add_routes(edit router)
   test_days.add_routes(edit router)
   yields.add_routes(edit router)
+  reports.add_routes(edit router)
   router.health("/healthz", () => true)
 }
 

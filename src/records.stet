@@ -5,6 +5,7 @@ import time { Date }
 import server/db { Tx }
 import ./access { Lactations }
 import ./curve { Curve, Level, Reading }
+import ./herd { Cow, History }
 import ./lactation { Lactation }
 
 data ReadingRow is Row { lactation_id: Int, day: Date, level: Level }
@@ -59,4 +60,11 @@ fn lactations_by_cow(
 pub fn lactations_of(edit tx: Tx, cow_id: Int, as_of: Date) -> List<Lactation> {
   hers = access.lactations().where("cow_id = {cow_id}")
   lactations_by_cow(edit tx, hers, as_of).get(cow_id) else []
+}
+
+// This includes the cows who have left.
+pub fn whole_herd(edit tx: Tx, as_of: Date) -> List<History> {
+  var by_cow = lactations_by_cow(edit tx, access.lactations(), as_of)
+  cows = tx.all<Cow>("select * from {access.cows()} order by id")
+  cows.map(cow => History { cow, lactations: by_cow.swap_remove(cow.id) else [] })
 }

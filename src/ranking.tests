@@ -1,0 +1,53 @@
+import ./curve { Level }
+import ./samples { Sample, day_at, history_of }
+
+fn milker(id: Int, grams: Level, age_days: Int = 730) -> History {
+  history_of(id, [Sample { age_days, tests: [(30, grams)] }])
+}
+
+// Each ranked cow's rank and id.
+fn places(histories: [History], by: Measure = :milk) -> List<(Int, Int)> {
+  rankings(histories, by, day_at(400)).ranked.map(row => (row.rank, row.standing.value.cow_id))
+}
+
+test "a good heifer outranks a grown cow who gives more" {
+  heifers = [milker(1, 18_000), milker(2, 20_000), milker(3, 25_000)]
+  grown = [milker(4, 28_000, 2000), milker(5, 30_000, 2400), milker(6, 33_000, 3000)]
+  expect places(heifers[..] + grown) == [(1, 3), (2, 6), (3, 5), (4, 2), (5, 4), (6, 1)]
+}
+
+test "equal scores share a rank" {
+  expect places([milker(1, 10_000), milker(2, 20_000), milker(3, 20_000), milker(4, 30_000)])
+    == [(1, 4), (2, 2), (2, 3), (4, 1)]
+}
+
+test "rich milk can win by fat and lose by weight" {
+  histories = [
+    history_of(1, [Sample { tests: [(30, 18_000)], fat_tests: [(30, 550)] }]),
+    history_of(2, [Sample { tests: [(30, 20_000)], fat_tests: [(30, 400)] }]),
+    history_of(3, [Sample { tests: [(30, 25_000)], fat_tests: [(30, 350)] }]),
+  ]
+  expect places(histories, :milk) == [(1, 3), (2, 2), (3, 1)]
+  expect places(histories, :fat) == [(1, 1), (2, 3), (3, 2)]
+}
+
+test "a cow who has left is a herdmate, but isn't ranked" {
+  var sold = history_of(3, [Sample { last_day: 100 }])
+  sold.cow.left_on = day_at(400)
+  expect places([milker(1, 18_000), milker(2, 20_000), sold]) == [(1, 2), (2, 1)]
+}
+
+test "a cow who has just calved keeps her place until she's tested" {
+  again = history_of(3, [
+    Sample { tests: [(30, 25_000)], last_day: 300 },
+    Sample { calved: 390, tests: [] },
+  ])
+  expect places([milker(1, 18_000), milker(2, 20_000), again]) == [(1, 3), (2, 2), (3, 1)]
+}
+
+test "a cow who can't be ranked fairly is listed with the reason" {
+  report = rankings([milker(1, 18_000), history_of(2, [Sample { tests: [] }])], :milk, day_at(400))
+  expect report.ranked.is_empty()
+  expect report.unranked.map(row => row.reason) == [:too_few_herdmates, :not_tested]
+  expect places([]).is_empty()
+}

@@ -1,0 +1,40 @@
+// The routes for reports on the whole herd. Each reads the records in one snapshot, and gives up
+// its database connection before it calculates. Nothing is cached, so a correction shows at once.
+import error
+import time { Date }
+import server/db
+import server/http { Request, SignedIn }
+import server/verbs { Verbs }
+import ./calendar { AsOf }
+import ./herd { History }
+import ./lactation { Measure }
+import ./ranking { Group, Rankings }
+import ./records
+
+pub fn add_routes(edit router: http.Router<Text>) {
+  router.read("GET /rankings", show_rankings)
+  router.read("GET /cows/:cow_id/herdmates", show_herdmates)
+}
+
+fn load_herd(as_of: Date) -> List<History> { db.snapshot(tx => records.whole_herd(edit tx, as_of)) }
+
+data Basis is http.Query { by: Measure = :milk }
+
+fn show_rankings(_: SignedIn<Text>, request: Request, basis: Basis, query: AsOf) -> Rankings {
+  as_of = query.day()
+  histories = load_herd(as_of)
+  request.compute(() => ranking.rankings(histories, basis.by, as_of))
+}
+
+fn show_herdmates(
+  _: SignedIn<Text>,
+  request: Request,
+  cow_id: Int,
+  basis: Basis,
+  query: AsOf,
+) -> Group {
+  as_of = query.day()
+  histories = load_herd(as_of)
+  if not histories.any(history => history.cow.id == cow_id) { fail error.not_found() }
+  request.compute(() => ranking.group_of(cow_id, histories, basis.by, as_of))
+}
