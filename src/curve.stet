@@ -37,6 +37,9 @@ fn Curve.count_through(self, day: Int) -> Int {
   @readings.partition_point(reading => reading.day <= day)
 }
 
+// The last reading that was taken on or before this day.
+pub fn Curve.latest(self, day: Int) -> Reading? { @readings[..@count_through(day)].last() }
+
 // The first reading stands for the days before it, and the last for the days after it.
 pub fn Curve.level_on(self, day: Int) -> Level {
   require not @is_empty()

@@ -23,6 +23,10 @@ pub spec fn Lactation.covers(self, day: Int) -> Bool {
     and not (@last_milked_on is some(last) and time.epoch_day(last) < day)
 }
 
+pub fn Lactation.is_in_milk(self, day: Date) -> Bool {
+  @calved_on <= day <= (@last_milked_on else day)
+}
+
 // The day that she calved is day 1, and the count stops with the last day that she was milked.
 pub fn Lactation.days_in_milk(self, as_of: Date) -> Size {
   claim every day: Int {

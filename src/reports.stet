@@ -6,6 +6,7 @@ import server/db
 import server/http { Request, SignedIn }
 import server/verbs { Verbs }
 import ./calendar { AsOf }
+import ./drops { Drops }
 import ./herd { History }
 import ./lactation { Measure }
 import ./ranking { Group, Rankings }
@@ -14,6 +15,7 @@ import ./records
 pub fn add_routes(edit router: http.Router<Text>) {
   router.read("GET /rankings", show_rankings)
   router.read("GET /cows/:cow_id/herdmates", show_herdmates)
+  router.read("GET /drops", show_drops)
 }
 
 fn load_herd(as_of: Date) -> List<History> { db.snapshot(tx => records.whole_herd(edit tx, as_of)) }
@@ -37,4 +39,10 @@ fn show_herdmates(
   histories = load_herd(as_of)
   if not histories.any(history => history.cow.id == cow_id) { fail error.not_found() }
   request.compute(() => ranking.group_of(cow_id, histories, basis.by, as_of))
+}
+
+fn show_drops(_: SignedIn<Text>, request: Request, query: AsOf) -> Drops {
+  as_of = query.day()
+  histories = load_herd(as_of)
+  request.compute(() => drops.find(histories, as_of))
 }

@@ -35,3 +35,23 @@ test "an adviser reads the rankings, and the herdmates behind them" {
     expect vic.get("/cows/5/herdmates").status() == 404
   })
 }
+
+test "yesterday's drop is on the morning's list, until its weight is corrected" {
+  with_server(() => {
+    ann = add_person("ann", :family)
+    enter_herd(ann)
+    weigh(ann, 1, "2027-02-28", 10, 9)
+    weigh(ann, 2, "2027-02-28", 12, 9.6)
+    weigh(ann, 3, "2027-02-28", 14, 14)
+    weigh(ann, 4, "2027-02-28", 16, 1.6)
+    _ = ann.put("/cows/4/weights/2027-03-01/morning", `{"kg":9}`)
+    expect ann.get("/drops").json_at("flagged")
+      == `[{"cow_id":4,"tag":"C4","tested_on":"2027-02-28","kg":17.60,`
+        + `"previous_tested_on":"2027-02-01","previous_kg":32.00,`
+        + `"drop_percent":45.0,"herd_drop_percent":5.0,"herdmates":3}]`
+    expect ann.get("/drops?as_of=2027-02-27").int_at("unchecked.size") == 4
+
+    weigh(ann, 4, "2027-02-28", 16, 16)
+    expect ann.get("/drops").body == `{"as_of":"2027-03-01","flagged":[],"unchecked":[]}`
+  })
+}

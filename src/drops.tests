@@ -1,0 +1,57 @@
+import ./samples { Sample, day_at, history_of }
+
+// Cows 1, 2 and so on, with what each gave on days 30 and 60.
+fn tested_twice(grams: [(Level, Level)]) -> List<History> {
+  List.filled_by(grams.size, i => {
+    history_of(i + 1, [Sample { tests: [(30, grams[i].0), (60, grams[i].1)] }])
+  })
+}
+
+fn flagged(all: [History]) -> List<Int> { find(all, day_at(100)).flagged.map(drop => drop.cow_id) }
+
+test "a drop has to pass the herd's by 15 points" {
+  other: (Level, Level) = (30_000, 27_000)
+  expect flagged(tested_twice([(20_000, 15_000), other, other])) == [1]
+  expect flagged(tested_twice([(20_000, 15_020), other, other])).is_empty()
+}
+
+test "nobody is flagged when the whole herd drops" {
+  expect flagged(tested_twice([(20_000, 10_000), (30_000, 16_000), (25_000, 14_000)])).is_empty()
+}
+
+test "a steady cow isn't flagged when the herd rises" {
+  expect flagged(tested_twice([(30_000, 28_000), (20_000, 26_000), (20_000, 27_000)])).is_empty()
+}
+
+test "a drop of under 2 kg isn't flagged, and nor is a cow who gave nothing before" {
+  steady: (Level, Level) = (20_000, 20_000)
+  expect flagged(tested_twice([(4_000, 2_010), (4_000, 2_000), (0, 0), steady, steady])) == [2]
+}
+
+test "two sick cows don't hide each other, and the worse comes first" {
+  steady: (Level, Level) = (20_000, 20_000)
+  expect flagged(tested_twice([(20_000, 15_000), (20_000, 0), steady, steady])) == [2, 1]
+}
+
+test "a cow who missed a test is compared with the herd over the same months" {
+  regular = [Sample { tests: [(30, 30_000), (60, 24_000), (90, 21_000)] }]
+  missed = [Sample { tests: [(30, 30_000), (90, 21_000)] }]
+  expect flagged([history_of(1, missed), history_of(2, regular), history_of(3, regular)]).is_empty()
+}
+
+test "a cow who was weighed on a day of her own isn't judged" {
+  var all = tested_twice([(20_000, 20_000); 3])
+  all.push(history_of(4, [Sample { tests: [(30, 20_000), (61, 5_000)] }]))
+  report = find(all, day_at(100))
+  expect report.flagged.is_empty()
+  expect report.unchecked == [Unchecked { cow_id: 4, tag: "C4", reason: :too_few_herdmates }]
+}
+
+test "a dry cow isn't listed, and a new lactation isn't compared with the last" {
+  var all = tested_twice([(20_000, 20_000); 3])
+  all.push(history_of(4, [Sample { tests: [(30, 20_000), (60, 5_000)], last_day: 100 }]))
+  all.push(history_of(5, [Sample { last_day: 31 }, Sample { calved: 55, tests: [(5, 5_000)] }]))
+  expect flagged(all).is_empty()
+  expect find(all, day_at(100)).unchecked.map(cow => cow.reason) == [:too_few_tests]
+  expect find(all, day_at(99)).flagged.map(drop => drop.cow_id) == [4]
+}
