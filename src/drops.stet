@@ -97,7 +97,7 @@ pub data Drop {
   herdmates: Int,
 }
 
-pub type NoCheck = too_few_tests | too_few_herdmates
+pub type NoCheck = too_few_tests | too_few_herdmates | half_weighed
 
 // Judges her latest test against the one before it.
 fn latest_drop(cow: Cow, milked: Lactation, all: [History]) -> Drop? {
@@ -128,6 +128,12 @@ pub fn find(all: [History], as_of: Date) -> Drops {
   for history in all {
     cow = history.cow
     milked = history.lactations.first_where(milked => milked.is_in_milk(as_of)) else continue
+
+    // Her last whole test is still judged, so this morning's weight can't hide yesterday's drop.
+    if milked.is_half_weighed() {
+      report.unchecked.push(Unchecked { cow_id: cow.id, tag: cow.tag, reason: :half_weighed })
+    }
+
     found = latest_drop(cow, milked, all) catch reason {
       report.unchecked.push(Unchecked { cow_id: cow.id, tag: cow.tag, reason })
       continue

@@ -15,6 +15,7 @@ pub data Lactation {
   last_milked_on: Date? = none,  // This is none while she's still being milked.
   milk: Curve = Curve {},        // The test days on which both milkings were weighed.
   butterfat: Curve = Curve {},
+  last_weighed_on: Date? = none,  // The last day on which either milking was weighed.
 }
 
 // Whether she was milked on this day. The claims here are stated in these terms.
@@ -45,6 +46,11 @@ pub fn Lactation.is_tested(self, measure: Measure) -> Bool {
     :milk => not @milk.is_empty()
     :fat => not @milk.is_empty() and not @butterfat.is_empty()
   }
+}
+
+// Whether her latest weights are waiting for the day's other milking.
+pub fn Lactation.is_half_weighed(self) -> Bool {
+  @last_weighed_on is some(day) and @milk.readings.last()?.day != day.day_number()
 }
 
 fn Lactation.estimate(self, measure: Measure, day: Int) -> Size {

@@ -21,7 +21,13 @@ fn curves_by_lactation(rows: [ReadingRow]) -> Map<Int, Curve> {
   curves
 }
 
-data LactationRow is Row { id: Int, cow_id: Int, calved_on: Date, last_milked_on: Date? }
+data LactationRow is Row {
+  id: Int,
+  cow_id: Int,
+  calved_on: Date,
+  last_milked_on: Date?,
+  last_weighed_on: Date?,
+}
 
 fn lactations_by_cow(
   edit tx: Tx,
@@ -40,8 +46,12 @@ fn lactations_by_cow(
     where day <= {as_of} and lactation_id in (select id from {wanted})
     order by lactation_id, day
     """))
-  rows =
-    tx.all<LactationRow>("select * from {wanted} where calved_on <= {as_of} order by calved_on")
+  rows = tx.all<LactationRow>("""
+    select id, cow_id, calved_on, last_milked_on,
+      (select max(day) from {access.weighings()}
+        where lactation_id = lactation.id and day <= {as_of}) as last_weighed_on
+    from {wanted} where calved_on <= {as_of} order by calved_on
+    """)
 
   var by_cow = Map<Int, List<Lactation>>()
   for row in rows {
@@ -51,6 +61,7 @@ fn lactations_by_cow(
       last_milked_on: row.last_milked_on,
       milk: milk.swap_remove(row.id) else Curve {},
       butterfat: butterfat.swap_remove(row.id) else Curve {},
+      last_weighed_on: row.last_weighed_on,
     })
   }
 

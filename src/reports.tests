@@ -52,6 +52,20 @@ test "yesterday's drop is on the morning's list, until its weight is corrected" 
     expect ann.get("/drops?as_of=2027-02-27").int_at("unchecked.size") == 4
 
     weigh(ann, 4, "2027-02-28", 16, 16)
-    expect ann.get("/drops").body == `{"as_of":"2027-03-01","flagged":[],"unchecked":[]}`
+    expect ann.get("/drops").body
+      == `{"as_of":"2027-03-01","flagged":[],`
+        + `"unchecked":[{"cow_id":4,"tag":"C4","reason":"half_weighed"}]}`
+  })
+}
+
+test "a cow whose latest weights lack a milking is listed as unchecked" {
+  with_server(() => {
+    ann = add_person("ann", :family)
+    enter_herd(ann)
+    for cow in 1..=4 { weigh(ann, cow, "2027-02-27", 15, 15) }
+    _ = ann.put("/cows/2/weights/2027-02-28/evening", `{"kg":3}`)
+    expect ann.get("/drops").json_at("unchecked")
+      == `[{"cow_id":2,"tag":"C2","reason":"half_weighed"}]`
+    expect ann.get("/drops?as_of=2027-02-27").json_at("unchecked") == "[]"
   })
 }
