@@ -6,6 +6,7 @@ import server/db
 import server/http { Request, SignedIn }
 import server/verbs { Verbs }
 import ./calendar { AsOf }
+import ./daughters { Comparisons, Side }
 import ./drops { Drops }
 import ./herd { History }
 import ./lactation { Measure }
@@ -16,6 +17,7 @@ pub fn add_routes(edit router: http.Router<Text>) {
   router.read("GET /rankings", show_rankings)
   router.read("GET /cows/:cow_id/herdmates", show_herdmates)
   router.read("GET /drops", show_drops)
+  router.read("GET /daughters/:of", show_daughters)
 }
 
 fn load_herd(as_of: Date) -> List<History> { db.snapshot(tx => records.whole_herd(edit tx, as_of)) }
@@ -45,4 +47,16 @@ fn show_drops(_: SignedIn<Text>, request: Request, query: AsOf) -> Drops {
   as_of = query.day()
   histories = load_herd(as_of)
   request.compute(() => drops.find(histories, as_of))
+}
+
+fn show_daughters(
+  _: SignedIn<Text>,
+  request: Request,
+  of: Side,
+  basis: Basis,
+  query: AsOf,
+) -> Comparisons {
+  as_of = query.day()
+  histories = load_herd(as_of)
+  request.compute(() => daughters.comparisons(histories, of, basis.by, as_of))
 }

@@ -69,3 +69,19 @@ test "a cow whose latest weights lack a milking is listed as unchecked" {
     expect ann.get("/drops?as_of=2027-02-27").json_at("unchecked") == "[]"
   })
 }
+
+test "an adviser compares daughters by sire and by dam" {
+  with_server(() => {
+    (ann, vic) = (add_person("ann", :family), add_person("vic", :adviser))
+    enter_herd(ann)
+    _ = enter_cow(ann, "Old", "2020-01-01")
+    _ = ann.patch("/cows/4", `{"sire":"Duke","dam_id":5}`)
+    expect vic.get("/daughters/sires").json_at("parents")
+      == `[{"name":"Duke","percent_of_herdmates":133.3,"daughters_scored":1,"daughters":`
+        + `[{"cow_id":4,"tag":"C4","percent_of_herdmates":133.3,"lactations_scored":1}],`
+        + `"dam":null}]`
+    expect vic.get("/daughters/dams").text_at("parents.0.name") == "Old"
+    expect vic.get("/daughters/dams?by=fat").int_at("parents.0.daughters_scored") == 0
+    expect vic.get("/daughters/aunts").status() == 404
+  })
+}
