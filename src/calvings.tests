@@ -67,3 +67,11 @@ test "a calving that's sent again after a lost reply gets the first answer" {
     expect calve(retrying, cow, "2027-02-01").status() == 201
   })
 }
+
+test "a tester or an adviser can't record a calving" {
+  with_server(() => {
+    cow = enter_cow(add_person("ann", :family), "A1")
+    expect calve(add_person("tess", :tester), cow, "2027-02-01").status() == 403
+    expect calve(add_person("vic", :adviser), cow, "2027-02-01").status() == 403
+  })
+}
