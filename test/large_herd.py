@@ -1,0 +1,241 @@
+#!/usr/bin/env python3
+"""Runs the built server on ten years of a large herd, times its reports, and compares them with a
+plain model of the rules in README.md. COWS sets how many cows have been in the herd."""
+import functools
+import json
+import math
+import os
+import random
+import subprocess
+import time
+import urllib.request
+from dataclasses import dataclass, field
+from datetime import date, timedelta
+from fractions import Fraction
+
+COWS = int(os.environ.get("COWS", 1500))
+TOKEN = "a token for this test alone"
+AS_OF = date(2025, 6, 30)
+DAY = timedelta(days=1)
+rng = random.Random(1)
+
+
+@dataclass(eq=False)
+class Cow:
+    id: int
+    born: date
+    sire: str
+    dam: object
+    left: object = None
+    lactations: list = field(default_factory=list)
+
+
+@dataclass(eq=False)
+class Lactation:
+    id: int
+    age: int
+    calved: date
+    last: object
+    grams: dict = field(default_factory=dict)
+    fat: dict = field(default_factory=dict)  # in hundredths of a percent
+
+    def days(self):
+        return [self.calved + i * DAY for i in range(((self.last or AS_OF) - self.calved).days + 1)]
+
+
+# The herd, which is tested on the 15th of each month.
+
+def make_lactation(cow, calved, peak_kg):
+    last = calved + rng.randrange(240, 340) * DAY
+    milked = Lactation(cow.id * 10 + len(cow.lactations), (calved - cow.born).days, calved,
+                       last if last <= AS_OF else None)
+    for i, day in enumerate(milked.days()):
+        if day.day == 15 and rng.random() < 0.95:
+            health = 0.6 if rng.random() < 0.05 else rng.uniform(0.93, 1.07)
+            milked.grams[day] = round(peak_kg * (1 - i / 600) * health * 10) * 100
+            if rng.random() < 0.7:
+                milked.fat[day] = rng.randrange(330, 520)
+    return milked
+
+
+def make_herd():
+    herd = []
+    for i in range(COWS):
+        born = AS_OF - (4400 - 3800 * i // COWS) * DAY
+        dams = [cow.id for cow in herd if 700 < (born - cow.born).days < 2200]
+        cow = Cow(i + 1, born, f"Bull {rng.randrange(12)}", rng.choice(dams or [None]))
+        calved, peak_kg = born + rng.randrange(680, 950) * DAY, rng.uniform(22, 42)
+        for _ in range(rng.randrange(1, 7)):
+            if calved <= AS_OF:
+                cow.lactations.append(make_lactation(cow, calved, peak_kg))
+            calved += rng.randrange(345, 430) * DAY
+        if calved <= AS_OF:
+            cow.left = cow.lactations[-1].last
+        herd.append(cow)
+    return herd
+
+
+def store(herd):
+    lactations = [milked for cow in herd for milked in cow.lactations]
+    tables = {
+        "cow (id, tag, born_on, sire, dam_id, left_on)":
+            [(cow.id, f"C{cow.id}", cow.born, cow.sire, cow.dam, cow.left) for cow in herd],
+        "lactation": [(m.id, cow.id, m.calved, m.last) for cow in herd for m in cow.lactations],
+        "weighing": [(m.id, day, milking, grams * tenths / 10_000)
+                     for m in lactations for day, grams in m.grams.items()
+                     for milking, tenths in [("morning", 6), ("evening", 4)]],
+        "fat_result": [(m.id, day, fat / 100) for m in lactations for day, fat in m.fat.items()],
+    }
+    for table, rows in tables.items():
+        copy = f"copy {table} from stdin (format csv, null 'None')"
+        subprocess.run(["psql", "-qX", os.environ["DATABASE_URL"], "-c", copy], check=True,
+                       text=True, input="".join(",".join(map(str, row)) + "\n" for row in rows))
+        print(len(rows), "rows of", table.split()[0])
+
+
+# The model.
+
+def rounded(number, places=0):
+    size = Fraction(math.floor(abs(number) * 10**places + Fraction(1, 2)), 10**places)
+    return size if number >= 0 else -size
+
+
+def mean(numbers):
+    return Fraction(sum(numbers), len(numbers))
+
+
+def filled_in(tests, day):
+    before = max((test for test in tests if test <= day), default=min(tests))
+    after = min((test for test in tests if test >= day), default=max(tests))
+    share = Fraction((day - before).days, (after - before).days) if before != after else 0
+    return int(rounded(tests[before] + (tests[after] - tests[before]) * share))
+
+
+def is_tested(milked, by):
+    return bool(milked.grams and (by == "milk" or milked.fat))
+
+
+@functools.cache
+def daily(milked, by):
+    if by == "milk":
+        return [filled_in(milked.grams, day) for day in milked.days()]
+    return [int(rounded(Fraction(grams * filled_in(milked.fat, day), 10_000)))
+            for day, grams in zip(milked.days(), daily(milked, "milk"))]
+
+
+def stage(milked):
+    return min((max(milked.grams) - milked.calved).days + 1, 305)
+
+
+def score(hers, others, by):
+    def is_similar(theirs):
+        younger, older = sorted([min(hers.age, 1826), min(theirs.age, 1826)])
+        return (abs(hers.calved - theirs.calved) <= 365 * DAY and older <= younger * 1.25
+                and is_tested(theirs, by) and stage(theirs) >= Fraction(9, 10) * stage(hers))
+
+    def per_day(milked):
+        return rounded(mean(daily(milked, by)[:min(stage(hers), stage(milked))]))
+
+    matches = [list(filter(is_similar, other.lactations)) for other in others]
+    group = [per_day(min(m, key=lambda t: abs(t.calved - hers.calved))) for m in matches if m]
+    return rounded(100 * per_day(hers) / mean(group), 1) if len(group) >= 2 else None
+
+
+def has_dropped(hers, lactations):
+    if hers.days()[-1] != AS_OF or len(hers.grams) < 2:
+        return False
+    before, after = sorted(hers.grams)[-2:]
+
+    def drop(milked):
+        earlier = milked.grams[max(day for day in milked.grams if day <= before)]
+        return rounded(Fraction(100 * (earlier - milked.grams[after]), earlier), 1)
+
+    if drop(hers) < 15 or hers.grams[before] - hers.grams[after] < 2000:
+        return False
+    others = [drop(m) for m in lactations
+              if m is not hers and after in m.grams and min(m.grams) <= before]
+    return len(others) >= 2 and sum(other + 15 <= drop(hers) for other in others) > len(others) / 2
+
+
+# The checks. The model is slow, so most take a sample.
+
+def get(path):
+    request = urllib.request.Request(os.environ["URL"] + path,
+                                     headers={"Authorization": f"Bearer {TOKEN}"})
+    with urllib.request.urlopen(request, timeout=60) as reply:
+        return json.load(reply, parse_float=Fraction)
+
+
+def timed_get(path):
+    began = time.monotonic()
+    reply = get(path)
+    print(f"{path}: {time.monotonic() - began:.2f} s")
+    return reply
+
+
+def check_totals(herd):
+    for cow in rng.sample(herd, 20):
+        rows = get(f"/cows/{cow.id}/lactations?as_of={AS_OF}")["lactations"]
+        for row, milked in zip(rows, cow.lactations, strict=True):
+            assert row["days_in_milk"] == len(milked.days()), row
+            for by in ["milk", "fat"]:
+                assert row[f"{by}_kg"] == (rounded(Fraction(sum(daily(milked, by)), 1000), 2)
+                                           if is_tested(milked, by) else None), row
+
+
+def check_rankings(herd, by):
+    report = timed_get(f"/rankings?by={by}&as_of={AS_OF}")
+    rows = {row["cow_id"]: row for row in report["ranked"] + report["unranked"]}
+    present = [cow for cow in herd if cow.lactations and not cow.left]
+    assert sorted(rows) == [cow.id for cow in present]
+    scores = [row["percent_of_herdmates"] for row in report["ranked"]]
+    assert scores and scores == sorted(scores, reverse=True)
+    for cow in rng.sample(present, 15):
+        tested = [milked for milked in cow.lactations if is_tested(milked, by)]
+        expected = score(tested[-1], [c for c in herd if c is not cow], by) if tested else None
+        assert rows[cow.id].get("percent_of_herdmates") == expected, (rows[cow.id], expected)
+
+
+def check_drops(herd):
+    lactations = [milked for cow in herd for milked in cow.lactations]
+    expected = [cow.id for cow in herd if any(has_dropped(m, lactations) for m in cow.lactations)]
+    flagged = sorted(row["cow_id"] for row in timed_get(f"/drops?as_of={AS_OF}")["flagged"])
+    assert flagged and flagged == expected, (flagged, expected)
+
+
+def check_daughters(herd, side, parent_name):
+    for parent in rng.sample(timed_get(f"/daughters/{side}?as_of={AS_OF}")["parents"], 2):
+        others = [cow for cow in herd if parent["name"] not in (parent_name(cow), f"C{cow.id}")]
+        row = parent["daughters"][0]
+        tested = [m for m in herd[row["cow_id"] - 1].lactations if m.grams]
+        scores = [s for s in (score(m, others, "milk") for m in tested) if s is not None]
+        assert row["percent_of_herdmates"] == (rounded(mean(scores), 1) if scores else None), row
+
+
+def wait_until_up():
+    for _ in range(300):
+        try:
+            return get("/cows")
+        except OSError:
+            time.sleep(0.1)
+    raise SystemExit("the server didn't start")
+
+
+def main():
+    server = subprocess.Popen([os.environ["PROGRAM"]], env={**os.environ, "ADMIN_TOKEN": TOKEN})
+    try:
+        wait_until_up()
+        herd = make_herd()
+        store(herd)
+        check_totals(herd)
+        check_rankings(herd, "milk")
+        check_rankings(herd, "fat")
+        check_drops(herd)
+        check_daughters(herd, "sires", lambda cow: cow.sire)
+        check_daughters(herd, "dams", lambda cow: f"C{cow.dam}")
+    finally:
+        server.terminate()
+        server.wait()
+
+
+main()
