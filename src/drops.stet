@@ -20,12 +20,15 @@ fn drop_percent(before: Level, after: Level) -> Percent? {
   if before == 0 { none } else { units.percent(before - after, before) }
 }
 
-// Another cow's drop on her test day. It's measured from that cow's last test as of her earlier
-// one, so a cow who missed a test isn't blamed for two months' natural decline against one.
+// Another cow's drop on her test day. If that cow had tests that she missed, it's the larger of
+// two: over the same months as hers, which allows for natural decline, and since that cow's own
+// last test.
 fn drop_alongside(other: History, before: Reading, after: Reading) -> Percent? {
   for milked in other.lactations {
     if milked.milk.latest(after.day) is some(same_day) and same_day.day == after.day {
-      return drop_percent((try milked.milk.latest(before.day)).level, same_day.level)
+      same_start = try milked.milk.latest(before.day)
+      own_last = try milked.milk.latest(after.day - 1)
+      return drop_percent(max(same_start.level, own_last.level), same_day.level)
     }
   }
 

@@ -39,6 +39,12 @@ test "a cow who missed a test is compared with the herd over the same months" {
   expect flagged([history_of(1, missed), history_of(2, regular), history_of(3, regular)]).is_empty()
 }
 
+test "a cow who missed the herd's peak isn't flagged on the day that the herd falls from it" {
+  regular = [Sample { tests: [(30, 20_000), (60, 30_000), (90, 20_000)] }]
+  missed = [Sample { tests: [(30, 20_000), (90, 15_000)] }]
+  expect flagged([history_of(1, missed), history_of(2, regular), history_of(3, regular)]).is_empty()
+}
+
 test "a cow who was weighed on a day of her own isn't judged" {
   var all = tested_twice([(20_000, 20_000); 3])
   all.push(history_of(4, [Sample { tests: [(30, 20_000), (61, 5_000)] }]))

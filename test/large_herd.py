@@ -147,7 +147,8 @@ def has_dropped(hers, lactations):
     before, after = sorted(hers.grams)[-2:]
 
     def drop(milked):
-        earlier = milked.grams[max(day for day in milked.grams if day <= before)]
+        earlier = max(milked.grams[max(day for day in milked.grams if day <= limit)]
+                      for limit in [before, after - DAY])
         return rounded(Fraction(100 * (earlier - milked.grams[after]), earlier), 1)
 
     if drop(hers) < 15 or hers.grams[before] - hers.grams[after] < 2000:
