@@ -14,10 +14,13 @@ import ./ranking { Group, Rankings }
 import ./records
 
 pub fn add_routes(edit router: http.Router<Text>) {
-  router.read("GET /rankings", show_rankings)
-  router.read("GET /cows/:cow_id/herdmates", show_herdmates)
-  router.read("GET /drops", show_drops)
-  router.read("GET /daughters/:of", show_daughters)
+  // A large herd's report can outlast the usual CPU limit. It then goes on behind other requests.
+  router.with(http.Options { slow: :finish }, reports => {
+    reports.read("GET /rankings", show_rankings)
+    reports.read("GET /cows/:cow_id/herdmates", show_herdmates)
+    reports.read("GET /drops", show_drops)
+    reports.read("GET /daughters/:of", show_daughters)
+  })
 }
 
 fn load_herd(as_of: Date) -> List<History> { db.snapshot(tx => records.whole_herd(edit tx, as_of)) }
