@@ -18,6 +18,7 @@ fn set_up_farm(name: Str) -> Customer {
   dam = enter_cow(family, "{name} dam", "2020-01-01")
   daughter = json.object().put("tag", "{name} cow").put("born_on", "2024-01-01").put("dam_id", dam)
   cow = family.post("/cows", daughter.put("sire", name).finish()).int_at("id")
+  _ = family.patch("/cows/{cow}", json.object().put("dam_id", dam).finish())
   _ = family.delete("/cows/{enter_cow(family, "{name} mistake")}")
   _ = calve(family, dam, "2026-01-01", "2026-10-01")
   _ = family.patch("/cows/{dam}", `{"left_on":"2026-10-01"}`)
@@ -43,7 +44,10 @@ fn set_up_farm(name: Str) -> Customer {
       ([tester, adviser], "select * from weighing"),
       ([family, adviser], "select * from fat_result"),
     ],
-    refused: [(adviser, "POST PUT PATCH DELETE /*")],
+    refused: [
+      (adviser, "POST PUT PATCH DELETE /*"),
+      (tester, "POST PUT PATCH DELETE /* except /cows/:cow_id/butterfat/*"),
+    ],
   }
 }
 
