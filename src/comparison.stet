@@ -21,7 +21,7 @@ const min_herdmates = 2
 pub data Performance {
   lactation_id: Int,
   calved_day: time.DayNumber,
-  age_days: Int,
+  age_days: Size,
   totals: List<Int>,
 } where totals.size >= 1
 
@@ -124,6 +124,11 @@ pub fn herdmates(cow_id: Int, hers: Performance, all: [Career]) -> List<Herdmate
   claim every mate in result {
     any other in all { is_fair_match(mate, other, hers) }
   }
+
+  // Every other cow who's comparable is counted.
+  claim result.size == all.count(other => {
+    other.cow.id != cow_id and other.performances.any(theirs => is_comparable(hers, theirs))
+  })
 
   all.filter_map(other => if other.cow.id == cow_id { none } else { as_herdmate(other, hers) })
 }

@@ -15,8 +15,13 @@ const min_grams_lost = 2_000
 
 const min_herdmates = 2
 
-// A rise is a negative drop. There's no percentage of nothing.
+// This is to the nearest tenth, and a rise is negative. There's no percentage of nothing.
 fn drop_percent(before: Level, after: Level) -> Percent? {
+  claim (result is none) == (before == 0)
+  claim if result is some(percent) {
+    -before <= 2 * (percent.units * before - 1000 * (before - after)) <= before
+  }
+
   if before == 0 { none } else { units.percent(before - after, before) }
 }
 

@@ -76,6 +76,11 @@ pub fn Lactation.credits(self, measure: Measure, as_of: Date) -> List<Credit> {
   claim result.size == @days_in_milk(as_of)
   claim every i, credit in result { credit.day == time.epoch_day(@calved_on) + i }
 
+  // Each day's milk comes from the line between her tests.
+  claim if measure is :milk {
+    every credit in result { credit.grams == @milk.level_on(credit.day) }
+  }
+
   // A test day is credited with what was weighed, and no day with more or less than any test.
   claim if measure is :milk {
     every credit in result {
