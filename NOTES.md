@@ -2,6 +2,9 @@
 
 ## Open questions for the owner
 - **Is the day that milking stopped a day in milk?** Here it is. The family records the last day she was milked (`last_milked_on`), and both that day and her calving day count. Schemes that leave one out give one day fewer.
+- **How similar is "similar", and how much is "clearly larger"?** The spec gives no numbers. README.md has the ones that were chosen.
+- **Should a morning weight alone raise a flag?** Here it doesn't. A drop is listed once both of that day's milkings are in, ready for the next morning.
+- **Should a cow who dries off early rank lower?** Here she's compared only on the days up to her last test. Her totals show the short lactation.
 - **Is there one herd?** Here there is. Everyone with a token may read all of it, so a second farm needs its own database.
 - **Are weights in kilograms?** Here they are.
 
@@ -12,3 +15,20 @@
 4. A cow is never compared with herself, only with herdmates of similar age and stage of milking.
 5. A drop is flagged only when her milk really fell, and by clearly more than the herd's on the same day.
 6. Only the family records cows, calvings and weights, only a tester records butterfat, and an adviser changes nothing.
+
+## Other rules
+- A test day counts once both milkings are recorded. For a milking that didn't happen, as with a cow who's milked once a day, record 0.
+- A lactation with no test has a total of null, and not 0. So has its fat, with no butterfat result.
+- A lactation is credited up to today until its stop is recorded, and her next calving is refused until then.
+- A date has to be from 1900 to today. A milking is 0 to 100 kg and butterfat is 0 to 20%, each to two decimal places.
+- A result for a day on which she wasn't in milk is refused. Sending one again replaces it, and butterfat may come before the weights.
+- A cow or a lactation can be deleted only while no other record refers to it.
+- Capitals don't matter in a tag or a sire's name. A tag stays taken after its cow has left.
+- A cow is ranked by her latest tested lactation, even while she's dry. One who has never calved isn't ranked, or listed as a daughter.
+- A cow who has left isn't ranked, but still counts as a herdmate and as a daughter.
+- A herdmate counts once, by her comparable lactation that began closest to the cow's, or the earlier of two that are as close.
+- A parent whose daughters have no herdmates but each other has no score.
+- A drop stays listed until her next whole test, or until milking stops. It's never measured across a calving.
+- If a herdmate had tests that the cow missed, the herdmate's drop is the larger of that over the same months and that since her own last test.
+- With an even number of other cows, the herd's drop is the larger of the middle two.
+- Each day's yield is rounded to a gram, and each percentage to a tenth before it's compared.

@@ -1,3 +1,64 @@
 # Milk yield herd rankings
 
-An HTTP service on Postgres for one dairy herd. SPEC.md says what it's for, and NOTES.md has its rules.
+An HTTP service on Postgres for one dairy herd. The family records calvings and occasional milk weights, and a tester adds butterfat. The service totals each lactation, ranks each cow against her herdmates, flags sudden drops, and compares the daughters of each sire and dam.
+
+## Running it
+Build it with `stet build`, and give it an empty database on Postgres 14 or later. It creates its own tables.
+
+    export ADMIN_TOKEN=$(openssl rand -hex 16)
+    DATABASE_URL=postgres://farm@127.0.0.1/herd FARM_TZ=Europe/Dublin tmp/main &
+
+It listens on 127.0.0.1:8080, unless you set HOST or PORT. FARM_TZ says when the farm's day begins, and is UTC if it isn't set. ADMIN_TOKEN signs in the first owner.
+
+    api() { curl -s -H "Authorization: Bearer $ADMIN_TOKEN" "127.0.0.1:8080$@"; echo; }
+    api /cows --json '{"tag": "A1", "name": "Bess", "born_on": "2024-01-01", "sire": "Duke"}'
+    api /cows/1/lactations --json '{"calved_on": "2026-01-01"}'
+    api /cows/1/weights/2026-01-15/morning -X PUT --json '{"kg": 14.5}'
+    api /cows/1/weights/2026-01-15/evening -X PUT --json '{"kg": 10.5}'
+    api /lactations/1 -X PATCH --json '{"last_milked_on": "2026-01-20"}'
+    api /cows/1/lactations    # 20 days in milk, and 500.00 kg
+    api /accounts --json '{"name": "Tess", "role": "tester"}'
+    api /accounts/2/token -X POST
+
+## Routes
+An account is an `owner`, `family`, a `tester` or an `adviser`. An owner is family too, and an adviser only reads.
+
+| Route | Who | What |
+|-|-|-|
+| `GET`, `POST /accounts` | owner | `name`, `role` |
+| `POST`, `DELETE /accounts/:id/token` | owner | Replaces or revokes the account's token |
+| `POST /cows`; `PATCH`, `DELETE /cows/:id` | family | `tag`, `born_on`, and optionally `name`, `dam_id`, `sire`, `left_on` |
+| `POST /cows/:id/lactations`; `PATCH`, `DELETE /lactations/:id` | family | `calved_on`, and `last_milked_on` once milking stops |
+| `PUT`, `DELETE /cows/:id/weights/:day/morning` or `/evening` | family | `kg` |
+| `PUT`, `DELETE /cows/:id/butterfat/:day` | tester | `percent` |
+| `GET /cows`, `/cows?tag=A1`, `/cows/:id` | all | The cows |
+| `GET /cows/:id/test-days` | all | Her results, as they were recorded |
+| `GET /cows/:id/lactations` | all | Each lactation's days in milk, milk and fat |
+| `GET /rankings` | all | The herd, best first, and why any cow couldn't be ranked |
+| `GET /cows/:id/herdmates` | all | The comparison group behind her rank |
+| `GET /daughters/sires` or `/dams` | all | Each parent's daughters against the rest of the herd |
+| `GET /drops` | all | The cows to look at this morning, and those who couldn't be checked |
+
+The last five take `?as_of=2026-06-30` for an earlier day. Rankings, herdmates and daughters take `?by=fat` to compare kilograms of fat in place of milk. If a list has a `next`, pass that as `?after=` for the rest.
+
+## How it calculates
+- **Totals.** Each day in milk gets the yield on the straight line between the tests on either side. The first test stands for the days before it, and the last for those after. Butterfat is filled in the same way.
+- **Rankings.** Her average daily yield, from calving to her latest test or day 305, is given as a percentage of her herdmates' over the same days of their own lactations. She needs two herdmates.
+- **Herdmates.** A herdmate is another cow who calved within 365 days of her, and was tested at least nine tenths as far into that lactation. The older of the two was at most a quarter older at calving, and any age over five years counts as five.
+- **Drops.** She's flagged if her latest test is at least 2 kg and 15% below the one before, and her drop passes the herd's by at least 15 percentage points. The herd's drop is the median of the other cows who were tested that day, and there have to be two.
+- **Daughters.** Each lactation is scored as for the rankings, without that parent's other daughters, or the dam herself. A daughter gets the average of her lactations, and a parent the average of the daughters. Look at `daughters_scored` before trusting one.
+
+## What's proved
+These hold for all inputs to the calculations.
+- No milk or fat is credited before calving or after milking stops. Days in milk are counted exactly, and a total has each of them once.
+- A test day is credited with the milk that was weighed. A day between tests is on the line between them, to the nearest gram, and no day is above her best test or below her worst.
+- A comparison group never includes the cow herself, whether it's for a ranking, a drop or a parent.
+- Every herdmate is within the limits above for age, calving date and stage. Working out those ages and stages from the records is only tested.
+- Given the other cows' drops, hers is flagged exactly when it meets the limits above, and then more than half of them dropped at least 15 points less. Finding the others' tests for the same day is only tested.
+- A cow's rank is one more than the number of cows with a higher score.
+
+## What's checked at run time
+The database refuses any write that would overlap two of a cow's lactations, put one before her birth or after she left, leave a result outside its lactation, or make a cow as old as her dam.
+
+## What's only tested
+Who may call each route, reading the records from the database, the amounts of fat, the scores and the daughters' averages. test/large_herd.py also compares the built server with a plain model, on ten years of records for 1,500 cows. Each report on those takes under a second. With 6,000 cows the daughters take about 8 s, and the others under 2 s.
