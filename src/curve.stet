@@ -53,6 +53,9 @@ pub fn Curve.level_on(self, day: Int) -> Level {
     }
   }
 
+  claim if day < @readings[0].day { result == @readings[0].level }
+  claim if @readings.last() is some(last) and day > last.day { result == last.level }
+
   // Filling in never invents a better or a worse day than was measured.
   claim any reading in @readings { result <= reading.level }
   claim any reading in @readings { result >= reading.level }

@@ -2,6 +2,7 @@
 import json { Json }
 import time { Date }
 import ./curve { Curve }
+import ./units { nearest }
 
 pub type Measure = milk | fat
 pub Measure is Json
@@ -25,6 +26,8 @@ pub spec fn Lactation.covers(self, day: Int) -> Bool {
 }
 
 pub fn Lactation.is_in_milk(self, day: Date) -> Bool {
+  claim result == @covers(time.epoch_day(day))
+
   @calved_on <= day <= (@last_milked_on else day)
 }
 
@@ -42,6 +45,8 @@ pub fn Lactation.days_in_milk(self, as_of: Date) -> Size {
 
 // Without a test, her yield is unknown, which isn't the same as nothing.
 pub fn Lactation.is_tested(self, measure: Measure) -> Bool {
+  claim result == (@milk.readings.size > 0 and (measure is :milk or @butterfat.readings.size > 0))
+
   match measure {
     :milk => not @milk.is_empty()
     :fat => not @milk.is_empty() and not @butterfat.is_empty()
@@ -79,6 +84,13 @@ pub fn Lactation.credits(self, measure: Measure, as_of: Date) -> List<Credit> {
   // Each day's milk comes from the line between her tests.
   claim if measure is :milk {
     every credit in result { credit.grams == @milk.level_on(credit.day) }
+  }
+
+  // Each day's fat is that day's milk at that day's butterfat.
+  claim if measure is :fat {
+    every credit in result {
+      credit.grams == nearest(@milk.level_on(credit.day) * @butterfat.level_on(credit.day), 10_000)
+    }
   }
 
   // A test day is credited with what was weighed, and no day with more or less than any test.

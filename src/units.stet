@@ -4,12 +4,28 @@ pub type Kg = Decimal(2)
 pub type FatPercent = Decimal(2)
 pub type Percent = Decimal(1)
 
+// The whole number nearest to part / whole, with a half rounded away from zero.
+pub spec fn nearest(part: Int, whole: Int) -> Int {
+  opaque
+  if whole <= 0 { return 0 }
+  size = (2 * part.abs() + whole) / (2 * whole)
+  if part < 0 { -size } else { size }
+}
+
+pub proof fn nearest_is_within_a_half(part: Int, whole: Int) {
+  require whole > 0
+  claim -whole <= 2 * (nearest(part, whole) * whole - part) <= whole
+}
+
 pub fn to_kg(grams: Int) -> Kg {
+  claim result.units == nearest(grams, 10)
+
   Kg.from_ratio(grams, 1000, :half_up) else panic("an Int of grams fits in a Kg")
 }
 
 pub fn percent(part: Int, whole: Int) -> Percent {
   require whole > 0
+  claim result.units == nearest(1000 * part, whole)
 
   Percent.from_ratio(100 * part, whole, :half_up) else panic("a ratio of yields fits in a Percent")
 }

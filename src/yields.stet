@@ -56,7 +56,16 @@ data Totals {
 
 Totals is Json { writes_null = true }
 
+spec fn is_in_kg(shown: Kg?, total: Int?) -> Bool {
+  grams = total else return shown is none
+  shown is some(kg) and -5 <= 10 * kg.units - grams <= 5
+}
+
 fn totals(milked: Lactation, as_of: Date) -> Totals {
+  claim result.id == milked.id and result.days_in_milk == milked.days_in_milk(as_of)
+  claim is_in_kg(result.milk_kg, milked.total_grams(:milk, as_of))
+  claim is_in_kg(result.fat_kg, milked.total_grams(:fat, as_of))
+
   Totals {
     id: milked.id,
     calved_on: milked.calved_on,
