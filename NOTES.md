@@ -29,6 +29,7 @@
 - A herdmate counts once, by her comparable lactation that began closest to the cow's, or the earlier of two that are as close.
 - A parent whose daughters have no herdmates but each other has no score.
 - A drop stays listed until her next whole test, or until milking stops. It's never measured across a calving.
-- If a herdmate had tests that the cow missed, the herdmate's drop is the larger of that over the same months and that since her own last test.
+- If a herdmate had tests that the cow missed, the herdmate's drop is the larger of that over the same months and that since her own last test. If she was first tested during those months, they start at her first test.
+- A herdmate has no drop on the day of a lactation's first test, or if she gave nothing before, so she isn't counted in the herd's.
 - With an even number of other cows, the herd's drop is the larger of the middle two.
 - Each day's yield is rounded to a gram, and each percentage to a tenth before it's compared.

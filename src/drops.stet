@@ -27,12 +27,12 @@ fn drop_percent(before: Level, after: Level) -> Percent? {
 
 // Another cow's drop on her test day. If that cow had tests that she missed, it's the larger of
 // two: over the same months as hers, which allows for natural decline, and since that cow's own
-// last test.
+// last test. If that cow's tests began later, the first stands for the days before it.
 fn drop_alongside(other: History, before: Reading, after: Reading) -> Percent? {
   for milked in other.lactations {
     if milked.milk.latest(after.day) is some(same_day) and same_day.day == after.day {
-      same_start = try milked.milk.latest(before.day)
       own_last = try milked.milk.latest(after.day - 1)
+      same_start = milked.milk.latest(before.day) else milked.milk.readings[0]
       return drop_percent(max(same_start.level, own_last.level), same_day.level)
     }
   }

@@ -45,6 +45,33 @@ test "a cow who missed the herd's peak isn't flagged on the day that the herd fa
   expect flagged([history_of(1, missed), history_of(2, regular), history_of(3, regular)]).is_empty()
 }
 
+// Cow 1 missed the tests on days 60 and 75, and cows 2 to 4 calved after her test on day 30.
+fn among_fresh_cows(her_grams: Level, fresh_tests: [(Int, Level)]) -> List<History> {
+  [history_of(1, [Sample { tests: [(30, 30_000), (90, her_grams)] }])]
+    + List.filled_by(3, i => history_of(i + 2, [Sample { calved: 50, tests: fresh_tests }]))
+}
+
+test "cows who calved since her last test count in the herd's drop" {
+  var all = among_fresh_cows(21_000, [(10, 30_000), (40, 21_000)])
+  for id in [5, 6] {
+    all.push(history_of(id, [Sample { tests: [(30, 20_000), (90, 20_000)] }]))
+  }
+
+  // Three of the five others fell as far as she did.
+  expect flagged(all).is_empty()
+}
+
+test "a cow can be flagged against fresh cows alone, whose first test stands for the days before" {
+  all = among_fresh_cows(15_000, [(10, 30_000), (25, 28_000), (40, 27_000)])
+  expect find(all, day_at(100)).flagged.map(drop => (drop.cow_id, drop.herd_drop_percent))
+    == [(1, 10.0)]
+}
+
+test "a cow whose first test is on that day has no drop to count" {
+  report = find(among_fresh_cows(15_000, [(40, 27_000)]), day_at(100))
+  expect report.unchecked[0] == Unchecked { cow_id: 1, tag: "C1", reason: :too_few_herdmates }
+}
+
 test "a cow who was weighed on a day of her own isn't judged" {
   var all = tested_twice([(20_000, 20_000); 3])
   all.push(history_of(4, [Sample { tests: [(30, 20_000), (61, 5_000)] }]))

@@ -147,14 +147,15 @@ def has_dropped(hers, lactations):
     before, after = sorted(hers.grams)[-2:]
 
     def drop(milked):
-        earlier = max(milked.grams[max(day for day in milked.grams if day <= limit)]
+        earlier = max(milked.grams[max((day for day in milked.grams if day <= limit),
+                                       default=min(milked.grams))]
                       for limit in [before, after - DAY])
         return rounded(Fraction(100 * (earlier - milked.grams[after]), earlier), 1)
 
     if drop(hers) < 15 or hers.grams[before] - hers.grams[after] < 2000:
         return False
     others = [drop(m) for m in lactations
-              if m is not hers and after in m.grams and min(m.grams) <= before]
+              if m is not hers and after in m.grams and min(m.grams) < after]
     return len(others) >= 2 and sum(other + 15 <= drop(hers) for other in others) > len(others) / 2
 
 
