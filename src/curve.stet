@@ -38,7 +38,11 @@ fn Curve.count_through(self, day: Int) -> Int {
 }
 
 // The last reading that was taken on or before this day.
-pub fn Curve.latest(self, day: Int) -> Reading? { @readings[..@count_through(day)].last() }
+pub fn Curve.latest(self, day: Int) -> Reading? {
+  claim result == @readings.last_where(reading => reading.day <= day)
+
+  @readings[..@count_through(day)].last()
+}
 
 // The first reading stands for the days before it, and the last for the days after it.
 pub fn Curve.level_on(self, day: Int) -> Level {

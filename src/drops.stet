@@ -5,7 +5,7 @@ import time { Date }
 import ./curve { Level, Reading }
 import ./herd { Cow, History }
 import ./lactation { Lactation }
-import ./units { Kg, Percent, to_kg }
+import ./units { Kg, Percent, nearest, to_kg }
 
 // Her drop has to pass the herd's by this many percentage points.
 const margin: Percent = 15
@@ -15,9 +15,102 @@ const min_grams_lost = 2_000
 
 const min_herdmates = 2
 
+// ## The rule
+// The claims are stated in these terms. They share no constant or helper with the code below, so
+// that a slip there can't change them too.
+
+// A drop, in tenths of a percent.
+spec fn fall(before: Int, after: Int) -> Int { nearest(1000 * (before - after), before) }
+
+// Another cow's drop on `day`. She has one if she was tested that day, and gave milk at an earlier
+// test of that lactation: her last one, or the one that stood on the day `since`.
+spec fn fall_on(other: History, since: Int, day: Int) -> Int? {
+  opaque
+  milked = try other.lactations.first_where(milked => milked.milk.readings.any(it => it.day == day))
+  tests = milked.milk.readings
+  same_day = try tests.first_where(it => it.day == day)
+  own_last = try tests.last_where(it => it.day <= day - 1)
+  same_start = tests.last_where(it => it.day <= since) else tests[0]
+  before = max(own_last.level, same_start.level)
+  if before == 0 { none } else { fall(before, same_day.level) }
+}
+
+// The drop of every other cow who has one on that day.
+spec fn herd_falls(cow_id: Int, since: Int, day: Int, all: [History]) -> [Int] {
+  all.filter_map(other => if other.cow.id == cow_id { none } else { fall_on(other, since, day) })
+}
+
+// She lost 2 kg and 15%, and more than half of the others dropped at least 15 points less.
+spec fn is_clearly_larger(before: Int, after: Int, others: [Int]) -> Bool {
+  hers = fall(before, after)
+  before - after >= 2_000
+    and hers >= 150
+    and 2 * others.count(other => other + 150 <= hers) > others.size
+}
+
+spec fn is_median(middle: Int, falls: [Int]) -> Bool {
+  2 * falls.count(other => other <= middle) > falls.size
+    and 2 * falls.count(other => other >= middle) >= falls.size
+}
+
+// What a cow is judged by: her last two tests, and the other cows' drops on the day of the second.
+spec data Evidence { before: Reading, after: Reading, others: List<Int> }
+
+// There's none without two tests and two other cows.
+spec fn evidence(cow_id: Int, milked: Lactation, all: [History]) -> Evidence? {
+  opaque
+  tests = milked.milk.readings
+  if tests.size < 2 { return none }
+  (before, after) = (tests[tests.size - 2], tests[tests.size - 1])
+  others = herd_falls(cow_id, before.day, after.day, all)
+  if others.size < 2 { none } else { Evidence { before, after, others } }
+}
+
+spec fn has_dropped(cow_id: Int, milked: Lactation, all: [History]) -> Bool {
+  evidence(cow_id, milked, all) is some(seen)
+    and is_clearly_larger(seen.before.level, seen.after.level, seen.others)
+}
+
+// Whether a row of the report shows what she was judged by.
+spec fn Drop.is_true_of(self, milked: Lactation, all: [History]) -> Bool {
+  opaque
+  evidence(@cow_id, milked, all) is some(seen)
+    and time.epoch_day(@tested_on) == seen.after.day
+    and time.epoch_day(@previous_tested_on) == seen.before.day
+    and @kg.units == nearest(seen.after.level, 10)
+    and @previous_kg.units == nearest(seen.before.level, 10)
+    and @drop_percent.units == fall(seen.before.level, seen.after.level)
+    and is_median(@herd_drop_percent.units, seen.others)
+    and @herdmates == seen.others.size
+}
+
+// The lactation that she's in. The database keeps her from being in two.
+spec fn in_milk(history: History, day: Date) -> Lactation? {
+  history.lactations.first_where(milked => milked.covers(time.epoch_day(day)))
+}
+
+spec fn Drop.is_true_in(self, all: [History], as_of: Date) -> Bool {
+  opaque
+  any hers in all {
+    hers.cow.id == @cow_id
+      and hers.cow.tag == @tag
+      and in_milk(hers, as_of) is some(milked)
+      and @is_true_of(milked, all)
+  }
+}
+
+spec fn dropped_among(cows: [History], all: [History], as_of: Date) -> [Int] {
+  cows
+    .filter(hers => in_milk(hers, as_of) is some(milked) and has_dropped(hers.cow.id, milked, all))
+    .map(hers => hers.cow.id)
+}
+
+// ## The code
+
 // This is to the nearest tenth, and a rise is negative. There's no percentage of nothing.
 fn drop_percent(before: Level, after: Level) -> Percent? {
   claim (result is none) == (before == 0)
+  claim if result is some(percent) { percent.units == fall(before, after) }
   claim if result is some(percent) {
     -before <= 2 * (percent.units * before - 1000 * (before - after)) <= before
   }
@@ -29,6 +122,8 @@ fn drop_percent(before: Level, after: Level) -> Percent? {
 // two: over the same months as hers, which allows for natural decline, and since that cow's own
 // last test. If that cow's tests began later, the first stands for the days before it.
 fn drop_alongside(other: History, before: Reading, after: Reading) -> Percent? {
+  claim result?.units == fall_on(other, before.day, after.day)
+
   for milked in other.lactations {
     if milked.milk.latest(after.day) is some(same_day) and same_day.day == after.day {
       own_last = try milked.milk.latest(after.day - 1)
@@ -49,6 +144,7 @@ fn herdmate_drops(
   all: [History],
 ) -> List<HerdmateDrop> {
   claim every mate in result { mate.cow_id != cow_id }
+  claim result.map(mate => mate.percent.units) == herd_falls(cow_id, before.day, after.day, all)
 
   all.filter_map(other => {
     if other.cow.id == cow_id { return none }
@@ -70,6 +166,9 @@ data Excess { hers: Percent, herd: Percent }
 // Her drop and the herd's, if hers is clearly larger.
 fn clear_excess(before: Level, after: Level, others: [Percent]) -> Excess? {
   require not others.is_empty()
+  spec falls = others.map(other => other.units)
+  claim (result is not none) == is_clearly_larger(before, after, falls)
+  claim if result is some(excess) { is_median(excess.herd.units, falls) }
 
   // She's never flagged for a drop that half of the herd came close to, or because the herd rose.
   claim if result is some(excess) {
@@ -109,6 +208,16 @@ pub type NoCheck = too_few_tests | too_few_herdmates | half_weighed
 
 // Judges her latest test against the one before it.
 fn latest_drop(cow: Cow, milked: Lactation, all: [History]) -> Drop? {
+  claim fails == (evidence(cow.id, milked, all) is none)
+  claim if succeeds { (result is not none) == has_dropped(cow.id, milked, all) }
+  claim if succeeds and result is some(drop) {
+    drop.cow_id == cow.id and drop.tag == cow.tag and drop.is_true_of(milked, all)
+  }
+
+  claim if succeeds and result is some(drop) {
+    drop.kg < drop.previous_kg and drop.drop_percent > drop.herd_drop_percent
+  }
+
   [before, after] = milked.milk.readings.last_items(2) else fail NoCheck.too_few_tests
   others = herdmate_drops(cow.id, before, after, all).map(mate => mate.percent)
   if others.size < min_herdmates { fail NoCheck.too_few_herdmates }
@@ -132,8 +241,31 @@ pub data Drops is Json { as_of: Date, flagged: List<Drop> = [], unchecked: List<
 
 // Checks every cow who's in milk. One stays flagged until she's tested again, or milking stops.
 pub fn find(all: [History], as_of: Date) -> Drops {
+  // A cow is flagged, once, exactly if she's in milk and has dropped by the rule.
+  claim is_permutation(result.flagged.map(drop => drop.cow_id), dropped_among(all, all, as_of))
+  claim every drop in result.flagged { drop.is_true_in(all, as_of) }
+  claim every i in 1..result.flagged.size {
+    result.flagged[i - 1].drop_percent >= result.flagged[i].drop_percent
+  }
+
+  // Nobody is sent to a cow whose milk held up, or who did no worse than the herd.
+  claim every drop in result.flagged {
+    drop.kg < drop.previous_kg and drop.drop_percent > drop.herd_drop_percent
+  }
+
+  // A cow in milk who couldn't be judged is never passed over in silence.
+  claim every history in all {
+    if in_milk(history, as_of) is some(milked)
+        and (evidence(history.cow.id, milked, all) is none or milked.is_half_weighed()) {
+      any row in result.unchecked { row.cow_id == history.cow.id }
+    }
+  }
+
   var report = Drops { as_of }
-  for history in all {
+  for at, history in all {
+    invariant report.flagged.map(drop => drop.cow_id) == dropped_among(all[..at], all, as_of)
+    invariant every drop in report.flagged { drop.is_true_in(all, as_of) }
+
     cow = history.cow
     milked = history.lactations.first_where(milked => milked.is_in_milk(as_of)) else continue
 

@@ -55,6 +55,11 @@ pub fn Lactation.is_tested(self, measure: Measure) -> Bool {
 
 // Whether her latest weights are waiting for the day's other milking.
 pub fn Lactation.is_half_weighed(self) -> Bool {
+  claim if @last_weighed_on is some(day)
+      and @milk.readings.all(whole => whole.day < time.epoch_day(day)) {
+    result
+  }
+
   @last_weighed_on is some(day) and @milk.readings.last()?.day != day.day_number()
 }
 
