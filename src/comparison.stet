@@ -25,12 +25,37 @@ pub data Performance {
   totals: List<Int>,
 } where totals.size >= 1
 
+// It has her age at calving, and each day from calving to her latest test or day 305. The database
+// has no test after milking stopped, but no later day would be counted even if it did.
+spec fn Performance.is_true_of(self, cow: Cow, milked: Lactation, measure: Measure) -> Bool {
+  opaque
+  calved = time.epoch_day(milked.calved_on)
+  latest_test = milked.milk.readings.last() else return false
+  stopped = if milked.last_milked_on is some(day) { time.epoch_day(day) } else { latest_test.day }
+  @lactation_id == milked.id
+    and @calved_day == calved
+    and @age_days == calved - time.epoch_day(cow.born_on)
+    and @totals.size == min(min(latest_test.day, stopped) - calved + 1, 305)
+    and @totals[0] == milked.yield_on(measure, calved)
+    and every i in 1..@totals.size {
+      @totals[i] == @totals[i - 1] + milked.yield_on(measure, calved + i)
+    }
+}
+
 fn Performance.of(cow: Cow, milked: Lactation, measure: Measure) -> Performance? {
+  claim (result is not none) == milked.is_tested(measure)
+  claim if result is some(hers) { hers.is_true_of(cow, milked, measure) }
+
   if not milked.is_tested(measure) { return none }
   latest_test = Date.from_day_number((try milked.milk.readings.last()).day)
 
+  credits = milked.credits(measure, latest_test)
   var totals = List<Int>(), total = 0
-  for credit in milked.credits(measure, latest_test).first_items(standard_days) {
+  for at, credit in credits.first_items(standard_days) {
+    invariant totals.size == at and total == (totals.last() else 0)
+    invariant if at > 0 { totals[0] == credits[0].grams }
+    invariant every i in 1..at { totals[i] == totals[i - 1] + credits[i].grams }
+
     total += credit.grams
     totals.push(total)
   }
@@ -54,13 +79,31 @@ pub fn Performance.grams_per_day(self, days: Int) -> Int {
 // A cow and her tested lactations, oldest first.
 pub data Career { cow: Cow, performances: List<Performance> }
 
+spec fn Career.is_true_of(self, history: History, measure: Measure) -> Bool {
+  opaque
+  tested = history.lactations.filter(milked => milked.is_tested(measure))
+  @cow == history.cow
+    and @performances.size == tested.size
+    and every i, hers in @performances { hers.is_true_of(history.cow, tested[i], measure) }
+}
+
+fn Career.of(history: History, measure: Measure) -> Career {
+  claim result.is_true_of(history, measure)
+
+  performances =
+    history.lactations.filter_map(milked => Performance.of(history.cow, milked, measure))
+  Career { cow: history.cow, performances }
+}
+
 // Every cow who has calved.
 pub fn careers(histories: [History], measure: Measure) -> List<Career> {
+  spec calved = histories.filter(history => history.lactations.size > 0)
+  claim result.size == calved.size
+  claim every i, career in result { career.is_true_of(calved[i], measure) }
+
   histories.filter_map(history => {
     if history.lactations.is_empty() { return none }
-    performances =
-      history.lactations.filter_map(milked => Performance.of(history.cow, milked, measure))
-    some(Career { cow: history.cow, performances })
+    some(Career.of(history, measure))
   })
 }
 

@@ -63,6 +63,15 @@ pub fn Lactation.is_half_weighed(self) -> Bool {
   @last_weighed_on is some(day) and @milk.readings.last()?.day != day.day_number()
 }
 
+// A day's milk comes from the line between her tests, and its fat is that at the day's butterfat.
+pub spec fn Lactation.yield_on(self, measure: Measure, day: Int) -> Int {
+  if not @is_tested(measure) { return 0 }
+  match measure {
+    :milk => @milk.level_on(day)
+    :fat => nearest(@milk.level_on(day) * @butterfat.level_on(day), 10_000)
+  }
+}
+
 fn Lactation.estimate(self, measure: Measure, day: Int) -> Size {
   require @is_tested(measure)
 
@@ -86,17 +95,7 @@ pub fn Lactation.credits(self, measure: Measure, as_of: Date) -> List<Credit> {
   claim result.size == @days_in_milk(as_of)
   claim every i, credit in result { credit.day == time.epoch_day(@calved_on) + i }
 
-  // Each day's milk comes from the line between her tests.
-  claim if measure is :milk {
-    every credit in result { credit.grams == @milk.level_on(credit.day) }
-  }
-
-  // Each day's fat is that day's milk at that day's butterfat.
-  claim if measure is :fat {
-    every credit in result {
-      credit.grams == nearest(@milk.level_on(credit.day) * @butterfat.level_on(credit.day), 10_000)
-    }
-  }
+  claim every credit in result { credit.grams == @yield_on(measure, credit.day) }
 
   // A test day is credited with what was weighed, and no day with more or less than any test.
   claim if measure is :milk {
