@@ -4,7 +4,7 @@ import json { Json }
 import time { Date }
 import ./herd { Cow, History }
 import ./lactation { Lactation, Measure }
-import ./units { Percent }
+import ./units { Percent, nearest }
 
 // The usual length of a standard lactation. Later days are credited to her, but aren't compared.
 const standard_days = 305
@@ -22,7 +22,7 @@ pub data Performance {
   lactation_id: Int,
   calved_day: time.DayNumber,
   age_days: Size,
-  totals: List<Int>,
+  totals: List<Size>,
 } where totals.size >= 1
 
 // It has her age at calving, and each day from calving to her latest test or day 305. The database
@@ -50,7 +50,7 @@ fn Performance.of(cow: Cow, milked: Lactation, measure: Measure) -> Performance?
   latest_test = Date.from_day_number((try milked.milk.readings.last()).day)
 
   credits = milked.credits(measure, latest_test)
-  var totals = List<Int>(), total = 0
+  var totals = List<Size>(), total = 0
   for at, credit in credits.first_items(standard_days) {
     invariant totals.size == at and total == (totals.last() else 0)
     invariant if at > 0 { totals[0] == credits[0].grams }
@@ -70,8 +70,18 @@ fn Performance.of(cow: Cow, milked: Lactation, measure: Measure) -> Performance?
 
 pub fn Performance.days(self) -> Int { @totals.size }
 
-pub fn Performance.grams_per_day(self, days: Int) -> Int {
+// Her average over her first so many days.
+pub spec fn Performance.average(self, days: Int) -> Int {
+  opaque
+
+  claim 0 <= result <= 1 << 56
+
+  nearest(@totals.get(days - 1) else 0, days)
+}
+
+pub fn Performance.grams_per_day(self, days: Int) -> Size {
   require 1 <= days <= @days()
+  claim result == @average(days)
 
   (@totals[days - 1] + days / 2) / days
 }
@@ -114,20 +124,74 @@ fn is_similar_age(a_days: Int, b_days: Int) -> Bool {
 }
 
 fn is_comparable(hers: Performance, theirs: Performance) -> Bool {
+  claim result == is_within_limits(hers, theirs)
+
   (hers.calved_day - theirs.calved_day).abs() <= max_days_between_calvings
     and is_similar_age(hers.age_days, theirs.age_days)
     and 10 * theirs.days() >= 9 * hers.days()
 }
 
-pub data Herdmate { cow_id: Int, lactation_id: Int, days: Int, grams_per_day: Int }
+// Written apart from the code above, in the words of README.md.
+spec fn is_within_limits(hers: Performance, theirs: Performance) -> Bool {
+  younger = min(hers.age_days, theirs.age_days)
+  older = max(hers.age_days, theirs.age_days)
+  -365 <= hers.calved_day - theirs.calved_day <= 365
+    and 4 * min(older, 1826) <= 5 * younger
+    and 10 * theirs.totals.size >= 9 * hers.totals.size
+}
+
+pub data Herdmate { cow_id: Int, lactation_id: Int, days: Int, grams_per_day: Size }
+
+// Of the lactations that are within the limits, the first that began closest to hers.
+spec fn closest_match(hers: Performance, others: [Performance]) -> Performance? {
+  claim (result is not none) == others.any(theirs => is_within_limits(hers, theirs))
+  claim if result is some(closest) {
+    others.has(closest) and is_within_limits(hers, closest) and every theirs in others {
+      if is_within_limits(hers, theirs) { days_apart(hers, closest) <= days_apart(hers, theirs) }
+    }
+  }
+
+  last = try others.last()
+  earlier = closest_match(hers, others[..others.size - 1])
+  if not is_within_limits(hers, last) { return earlier }
+  if earlier is some(rival) and days_apart(hers, rival) <= days_apart(hers, last) { return rival }
+  last
+}
+
+spec fn days_apart(a: Performance, b: Performance) -> Int { (a.calved_day - b.calved_day).abs() }
+
+// Another cow's average over the days that both were tested for.
+spec fn fair_match(other: Career, hers: Performance) -> Herdmate? {
+  opaque
+  theirs = try closest_match(hers, other.performances)
+  days = min(hers.totals.size, theirs.totals.size)
+  Herdmate {
+    cow_id: other.cow.id,
+    lactation_id: theirs.lactation_id,
+    days,
+    grams_per_day: theirs.average(days),
+  }
+}
 
 // A herdmate counts once, by the comparable lactation that began closest to hers.
 fn as_herdmate(other: Career, hers: Performance) -> Herdmate? {
-  claim (result is not none) == other.performances.any(theirs => is_comparable(hers, theirs))
+  claim result == fair_match(other, hers)
+  claim (result is not none) == other.performances.any(theirs => is_within_limits(hers, theirs))
   claim if result is some(mate) { is_fair_match(mate, other, hers) }
 
   var closest: Herdmate? = none, closest_gap = 0
-  for theirs in other.performances {
+  for at, theirs in other.performances {
+    spec best = closest_match(hers, other.performances[..at])
+
+    invariant (closest is none) == (best is none)
+    invariant if best is some(found) and closest is some(mate) {
+      closest_gap == days_apart(hers, found)
+        and mate.cow_id == other.cow.id
+        and mate.lactation_id == found.lactation_id
+        and mate.days == min(hers.totals.size, found.totals.size)
+        and mate.grams_per_day == found.average(mate.days)
+    }
+
     gap = (hers.calved_day - theirs.calved_day).abs()
     if is_comparable(hers, theirs) and (closest is none or gap < closest_gap) {
       days = min(hers.days(), theirs.days())
@@ -145,23 +209,27 @@ fn as_herdmate(other: Career, hers: Performance) -> Herdmate? {
   closest
 }
 
-// Written apart from the code above, in the words of README.md.
 spec fn is_fair_match(mate: Herdmate, other: Career, hers: Performance) -> Bool {
   mate.cow_id == other.cow.id
     and 9 * hers.totals.size <= 10 * mate.days <= 10 * hers.totals.size
     and any theirs in other.performances {
-      younger = min(hers.age_days, theirs.age_days)
-      older = max(hers.age_days, theirs.age_days)
       theirs.lactation_id == mate.lactation_id
-        and -365 <= hers.calved_day - theirs.calved_day <= 365
-        and 4 * min(older, 1826) <= 5 * younger
+        and is_within_limits(hers, theirs)
         and 1 <= mate.days <= theirs.totals.size
-        and mate.grams_per_day == (theirs.totals[mate.days - 1] + mate.days / 2) / mate.days
+        and mate.grams_per_day == theirs.average(mate.days)
     }
+}
+
+// Every other cow who has a lactation within the limits, once each.
+pub spec fn fair_group(cow_id: Int, hers: Performance, all: [Career]) -> [Herdmate] {
+  opaque
+  all.filter_map(other => if other.cow.id == cow_id { none } else { fair_match(other, hers) })
 }
 
 // The comparison group for one of a cow's lactations.
 pub fn herdmates(cow_id: Int, hers: Performance, all: [Career]) -> List<Herdmate> {
+  claim result == fair_group(cow_id, hers, all)
+
   // It never includes herself, not even by another of her lactations.
   claim every mate in result { mate.cow_id != cow_id }
   claim every mate in result {
@@ -170,7 +238,7 @@ pub fn herdmates(cow_id: Int, hers: Performance, all: [Career]) -> List<Herdmate
 
   // Every other cow who's comparable is counted.
   claim result.size == all.count(other => {
-    other.cow.id != cow_id and other.performances.any(theirs => is_comparable(hers, theirs))
+    other.cow.id != cow_id and other.performances.any(theirs => is_within_limits(hers, theirs))
   })
 
   all.filter_map(other => if other.cow.id == cow_id { none } else { as_herdmate(other, hers) })
@@ -182,7 +250,28 @@ pub NoScore is Json
 // At 100 percent, she gave what her average herdmate did.
 pub data Score { percent: Percent, herdmates: Int, herdmate_grams_per_day: Int }
 
+// Her average as a share of her average herdmate's, in tenths of a percent.
+pub spec fn fair_score(hers: Performance, group: [Herdmate]) -> Int? {
+  opaque
+  total = group.sum(mate => mate.grams_per_day)
+  if group.size < 2 or total == 0 { return none }
+  nearest(1000 * hers.average(hers.totals.size) * group.size, total)
+}
+
 pub fn score(hers: Performance, group: [Herdmate]) -> Score {
+  claim fails == (fair_score(hers, group) is none)
+  claim if succeeds {
+    fair_score(hers, group) == result.percent.units
+      and result.herdmates == group.size
+      and result.herdmate_grams_per_day
+        == nearest(group.sum(mate => mate.grams_per_day), group.size)
+  }
+
+  // A cow whom no herdmate beat is never called below average, nor one who beat none above it.
+  spec grams = hers.average(hers.totals.size)
+  claim if succeeds and group.all(mate => mate.grams_per_day <= grams) { result.percent >= 100 }
+  claim if succeeds and group.all(mate => mate.grams_per_day >= grams) { result.percent <= 100 }
+
   if group.size < min_herdmates { fail NoScore.too_few_herdmates }
   total = group.sum(mate => mate.grams_per_day)
   if total == 0 { fail NoScore.herdmates_gave_nothing }

@@ -53,6 +53,20 @@ test "her own earlier lactation is never in her group, and a herdmate is in it o
   expect group.map(mate => mate.lactation_id) == [21]
 }
 
+test "of two lactations that began equally close to hers, the earlier counts" {
+  hers = history_of(1, [Sample { age_days: 2000 }])
+  twice =
+    history_of(2, [Sample { calved: -180, age_days: 2000, last_day: 300 }, Sample { calved: 180 }])
+  expect group_of([hers, twice]).map(mate => mate.lactation_id) == [20]
+}
+
+test "a herdmate who's a little behind her is averaged only as far as her own latest test" {
+  hers = history_of(1, [Sample { tests: [(100, 20_000)] }])
+  behind = history_of(2, [Sample { tests: [(1, 30_000), (91, 21_000)] }])
+  expect group_of([hers, behind])
+    == [Herdmate { cow_id: 2, lactation_id: 20, days: 91, grams_per_day: 25_500 }]
+}
+
 fn score_among(her_grams: curve.Level, others: [curve.Level]) -> Score {
   var histories: List<History> = [history_of(1, [Sample { tests: [(30, her_grams)] }])]
   for i, grams in others {
