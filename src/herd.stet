@@ -17,7 +17,11 @@ pub data Cow {
 pub Cow is Json { writes_null = true }
 pub Cow is Row
 
-pub fn Cow.has_left(self, as_of: Date) -> Bool { @left_on is some(day) and day <= as_of }
+pub fn Cow.has_left(self, as_of: Date) -> Bool {
+  claim result == (@left_on is some(left) and time.epoch_day(left) <= time.epoch_day(as_of))
+
+  @left_on is some(day) and day <= as_of
+}
 
 // A cow and her lactations, oldest first.
 pub data History { cow: Cow, lactations: List<Lactation> }

@@ -2,10 +2,10 @@
 import format
 import json { Json }
 import time { Date }
-import ./comparison { Career, NoScore }
+import ./comparison { Career, NoScore, fair_group, fair_score }
 import ./herd { History }
 import ./lactation { Measure }
-import ./units { Kg, Percent, to_kg }
+import ./units { Kg, Percent, nearest, to_kg }
 
 pub data Standing {
   cow_id: Int,
@@ -28,7 +28,33 @@ pub data Rankings is Json {
   unranked: List<Unranked>,
 }
 
+// Whether her latest tested lactation has a score against the other cows.
+spec fn has_score(career: Career, all: [Career]) -> Bool {
+  career.performances.last() is some(latest)
+    and fair_score(latest, fair_group(career.cow.id, latest, all)) is not none
+}
+
+spec fn Standing.is_true_of(self, career: Career, all: [Career]) -> Bool {
+  opaque
+  latest = career.performances.last() else return false
+  group = fair_group(@cow_id, latest, all)
+  @cow_id == career.cow.id
+    and @tag == career.cow.tag
+    and fair_score(latest, group) == @percent_of_herdmates.units
+    and @lactation_id == latest.lactation_id
+    and @days_compared == latest.totals.size
+    and @kg_per_day.units == nearest(latest.average(latest.totals.size), 10)
+    and @herdmates == group.size
+    and @herdmate_kg_per_day.units
+      == nearest(nearest(group.sum(mate => mate.grams_per_day), group.size), 10)
+}
+
 fn standing_of(career: Career, all: [Career]) -> Standing {
+  claim succeeds == has_score(career, all)
+  claim if succeeds {
+    result.cow_id == career.cow.id and result.is_true_of(career, all)
+  }
+
   latest = career.performances.last() else fail NoScore.not_tested
   score = comparison.score(latest, comparison.herdmates(career.cow.id, latest, all))
   Standing {
@@ -43,15 +69,19 @@ fn standing_of(career: Career, all: [Career]) -> Standing {
   }
 }
 
-// A cow's rank is one more than the number of cows above her, so equal scores share a rank.
-fn in_rank_order(standings: [Standing]) -> List<Ranked> {
-  claim result.size == standings.size
-  claim every row in result {
-    row.rank
-      == 1 + standings.count(
-        other => other.percent_of_herdmates > row.standing.value.percent_of_herdmates
-      )
+spec fn Ranked.score(self) -> Percent { @standing.value.percent_of_herdmates }
+
+// The best comes first. A cow's rank is one more than the number of cows above her, so equal scores
+// share a rank.
+spec fn is_in_rank_order(rows: [Ranked]) -> Bool {
+  (every i in 1..rows.size { rows[i - 1].score() >= rows[i].score() }) and every row in rows {
+    row.rank == 1 + rows.count(other => other.score() > row.score())
   }
+}
+
+fn in_rank_order(standings: [Standing]) -> List<Ranked> {
+  claim is_permutation(result.map(row => row.standing.value), standings)
+  claim is_in_rank_order(result)
 
   standings.sorted_by(standing => -standing.percent_of_herdmates).map(standing => {
     above = standings.count(other => other.percent_of_herdmates > standing.percent_of_herdmates)
@@ -59,12 +89,41 @@ fn in_rank_order(standings: [Standing]) -> List<Ranked> {
   })
 }
 
+// The ids of the cows who haven't left, and either have a score or don't.
+spec fn present_among(cows: [Career], all: [Career], as_of: Date, is_scored: Bool) -> [Int] {
+  cows
+    .filter(hers => not hers.cow.has_left(as_of) and has_score(hers, all) == is_scored)
+    .map(hers => hers.cow.id)
+}
+
 // A cow who has left can't be bred from, so she isn't ranked. She still counts as a herdmate, or
 // selling the poorest cows would make the rest look worse.
 pub fn rankings(histories: [History], by: Measure, as_of: Date) -> Rankings {
+  spec everyone = comparison.careers(histories, by)
+
+  // Each cow who's still here is listed once: ranked if she has a score, and otherwise unranked.
+  claim is_permutation(
+    result.ranked.map(row => row.standing.value.cow_id),
+    present_among(everyone, everyone, as_of, true),
+  )
+  claim result.unranked.map(row => row.cow_id) == present_among(everyone, everyone, as_of, false)
+
+  // Her score is against all of her herdmates, and never against herself.
+  claim every row in result.ranked {
+    any career in everyone { row.standing.value.is_true_of(career, everyone) }
+  }
+
+  claim is_in_rank_order(result.ranked)
+
   all = comparison.careers(histories, by)
   var standings = List<Standing>(), unranked = List<Unranked>()
-  for career in all {
+  for at, career in all {
+    invariant standings.map(row => row.cow_id) == present_among(all[..at], all, as_of, true)
+    invariant unranked.map(row => row.cow_id) == present_among(all[..at], all, as_of, false)
+    invariant every row in standings {
+      any hers in all { row.is_true_of(hers, all) }
+    }
+
     if career.cow.has_left(as_of) { continue }
     standings.push(standing_of(career, all)) catch reason {
       unranked.push(Unranked { cow_id: career.cow.id, tag: career.cow.tag, reason })
@@ -80,6 +139,15 @@ pub data Group is Json { as_of: Date, by: Measure, herdmates: List<Member> }
 // The herdmates behind one cow's place in the rankings. An untested cow has none.
 pub fn group_of(cow_id: Int, histories: [History], by: Measure, as_of: Date) -> Group {
   claim every member in result.herdmates { member.cow_id != cow_id }
+
+  // It's the group that her score came from.
+  spec everyone = comparison.careers(histories, by)
+  claim if everyone.first_where(career => career.cow.id == cow_id) is some(career)
+      and career.performances.last() is some(scored) {
+    result.herdmates.map(it => (it.cow_id, it.lactation_id, it.days_compared, it.kg_per_day.units))
+      == fair_group(cow_id, scored, everyone)
+        .map(it => (it.cow_id, it.lactation_id, it.days, nearest(it.grams_per_day, 10)))
+  }
 
   all = comparison.careers(histories, by)
   var group = Group { as_of, by, herdmates: [] }
