@@ -3,20 +3,37 @@
 import json { Json }
 import time { Date }
 import unicode
-import ./comparison { Career, Herdmate, Performance }
+import ./comparison { Career, Herdmate, Performance, fair_group, fair_score }
 import ./herd { History }
 import ./lactation { Measure }
-import ./units { Percent }
+import ./units { Percent, nearest }
+
+spec fn fair_outsiders(cow_id: Int, hers: Performance, kin: Set<Int>, all: [Career]) -> [Herdmate] {
+  opaque
+  fair_group(cow_id, hers, all).filter(mate => not kin.has(mate.cow_id))
+}
 
 // Her herdmates, apart from her kin. Sisters who were compared with each other would cancel out.
 fn outsiders(cow_id: Int, hers: Performance, kin: Set<Int>, all: [Career]) -> List<Herdmate> {
   claim every mate in result { mate.cow_id != cow_id and not kin.has(mate.cow_id) }
+  claim result == fair_outsiders(cow_id, hers, kin, all)
 
   comparison.herdmates(cow_id, hers, all).filter(mate => not kin.has(mate.cow_id))
 }
 
+spec fn mean(tenths: [Int]) -> Int? {
+  if tenths.size == 0 { none } else { nearest(tenths.sum(), tenths.size) }
+}
+
 fn average(percents: [Percent]) -> Percent? {
-  if percents.is_empty() { none } else { percents.sum().div(percents.size, :half_up) }
+  claim result?.units == mean(percents.map(percent => percent.units))
+
+  if percents.is_empty() { return none }
+  total = percents.sum()
+  prove total.units == percents.sum(percent => percent.units)
+  prove total.units == percents.map(percent => percent.units).sum()
+  prove total.div(percents.size, :half_up).units == nearest(total.units, percents.size)
+  total.div(percents.size, :half_up)
 }
 
 // Sorts the best first, and those with no score last.
@@ -26,9 +43,27 @@ fn best_first(percent: Percent?) -> (Bool, Percent) { (percent is none, -(percen
 pub data Lifetime { cow_id: Int, tag: Text, percent_of_herdmates: Percent?, lactations_scored: Int }
 pub Lifetime is Json { writes_null = true }
 
+spec fn fair_scores(cow_id: Int, lactations: [Performance], kin: Set<Int>, all: [Career]) -> [Int] {
+  lactations.filter_map(hers => fair_score(hers, fair_outsiders(cow_id, hers, kin, all)))
+}
+
+spec fn Lifetime.is_true_of(self, career: Career, kin: Set<Int>, all: [Career]) -> Bool {
+  opaque
+  scores = fair_scores(career.cow.id, career.performances, kin, all)
+  @cow_id == career.cow.id
+    and @tag == career.cow.tag
+    and @percent_of_herdmates?.units == mean(scores)
+    and @lactations_scored == scores.size
+}
+
 fn lifetime_of(career: Career, kin: Set<Int>, all: [Career]) -> Lifetime {
+  claim result.cow_id == career.cow.id and result.is_true_of(career, kin, all)
+
   var percents = List<Percent>()
-  for hers in career.performances {
+  for at, hers in career.performances {
+    invariant percents.map(percent => percent.units)
+      == fair_scores(career.cow.id, career.performances[..at], kin, all)
+
     score = comparison.score(hers, outsiders(career.cow.id, hers, kin, all)) catch _ { continue }
     percents.push(score.percent)
   }
@@ -51,38 +86,183 @@ pub data Parent {
 
 pub Parent is Json { writes_null = true }
 
-// Each daughter counts once, however many lactations she's had.
-fn compare(name: Str, dam_id: Int?, sisters: [Career], all: [Career]) -> Parent {
-  var kin = Set.of(sisters.map(sister => sister.cow.id))
-  if dam_id is some(id) { kin.add(id) }
+spec fn is_family(kin: Set<Int>, dam_id: Int?, sisters: [Career]) -> Bool {
+  opaque
+  every id: Int {
+    kin.has(id) == (dam_id == id or sisters.any(sister => sister.cow.id == id))
+  }
+}
+
+spec fn Parent.is_scored_without(
+  self,
+  kin: Set<Int>,
+  dam_id: Int?,
+  sisters: [Career],
+  all: [Career],
+) -> Bool {
+  (every row in @daughters {
+    any sister in sisters { row.is_true_of(sister, kin, all) }
+  })
+    and match all.first_where(career => career.cow.id == dam_id) {
+      some(mother) => @dam is some(row) and row.is_true_of(mother, kin, all)
+      none => @dam is none
+    }
+}
+
+// Each sister is listed once, none is compared with her family, and the parent gets their average.
+spec fn Parent.is_true_of(self, dam_id: Int?, sisters: [Career], all: [Career]) -> Bool {
+  opaque
+  percents = @daughters.filter_map(row => row.percent_of_herdmates)
+  is_permutation(@daughters.map(row => row.cow_id), sisters.map(sister => sister.cow.id))
+    and (any kin: Set<Int> {
+      is_family(kin, dam_id, sisters) and @is_scored_without(kin, dam_id, sisters, all)
+    })
+    and @daughters_scored == percents.size
+    and @percent_of_herdmates?.units == mean(percents.map(percent => percent.units))
+}
+
+fn lifetimes_of(sisters: [Career], kin: Set<Int>, all: [Career]) -> List<Lifetime> {
+  claim is_permutation(result.map(row => row.cow_id), sisters.map(sister => sister.cow.id))
+  claim every row in result {
+    any sister in sisters { row.is_true_of(sister, kin, all) }
+  }
 
   lifetimes = sisters.map(sister => lifetime_of(sister, kin, all))
-  percents = lifetimes.filter_map(lifetime => lifetime.percent_of_herdmates)
-  Parent {
+  prove lifetimes.map(row => row.cow_id) == sisters.map(sister => sister.cow.id)
+  lifetimes.sorted_by(lifetime => best_first(lifetime.percent_of_herdmates))
+}
+
+// Each daughter counts once, however many lactations she's had.
+fn compare(name: Str, dam_id: Int?, sisters: [Career], all: [Career]) -> Parent {
+  claim result.name == name and result.is_true_of(dam_id, sisters, all)
+
+  var kin = Set.of(sisters.map(sister => sister.cow.id))
+  if dam_id is some(id) { kin.add(id) }
+  prove is_family(kin, dam_id, sisters)
+
+  daughters = lifetimes_of(sisters, kin, all)
+  percents = daughters.filter_map(row => row.percent_of_herdmates)
+  parent = Parent {
     name,
     percent_of_herdmates: average(percents),
     daughters_scored: percents.size,
-    daughters: lifetimes.sorted_by(lifetime => best_first(lifetime.percent_of_herdmates)),
+    daughters,
     dam: all
       .find_where(career => career.cow.id == dam_id)
       .map(at => lifetime_of(all[at], kin, all)),
   }
+
+  prove parent.is_scored_without(kin, dam_id, sisters, all)
+  parent
 }
 
 // A sire is known only by a name that people type, so its capitals don't matter.
+fn sire_key(career: Career) -> Text? {
+  claim result == career.cow.sire.map(name => unicode.name_key(name))
+
+  career.cow.sire.map(name => unicode.name_key(name))
+}
+
+// Whether this is the row for her sire, and is made from every cow who has the same one.
+spec fn Parent.is_sire_of(self, daughter: Career, all: [Career]) -> Bool {
+  sisters = all.filter(other => sire_key(other) == sire_key(daughter))
+  sisters.size > 0 and sisters[0].cow.sire == @name and @is_true_of(none, sisters, all)
+}
+
+// No sire is made up, and none is left out.
+spec fn are_the_sires(rows: [Parent], all: [Career]) -> Bool {
+  (every row in rows {
+    any daughter in all { row.is_sire_of(daughter, all) }
+  })
+    and every daughter in all {
+      daughter.cow.sire is none or any row in rows { row.is_sire_of(daughter, all) }
+    }
+}
+
 fn by_sire(all: [Career]) -> List<Parent> {
-  all
-    .group_by(career => career.cow.sire.map(name => unicode.name_key(name)))
-    .filter_map((_, sisters) => { some(compare(try sisters[0].cow.sire, none, sisters, all)) })
+  claim are_the_sires(result, all)
+
+  groups = all.group_by(career => sire_key(career))
+  prove every key, sisters in groups {
+    identical(sisters, all.filter(other => sire_key(other) == key))
+  }
+
+  prove every key, sisters in groups {
+    sisters.size > 0 and all.has(sisters[0]) and sire_key(sisters[0]) == key
+  }
+
+  prove every _, sisters in groups {
+    identical(sisters, all.filter(other => sire_key(other) == sire_key(sisters[0])))
+  }
+
+  prove every key, sisters in groups { (key is none) == (sisters[0].cow.sire is none) }
+  prove every daughter in all {
+    daughter.cow.sire is none or any _, sisters in groups {
+      sisters[0].cow.sire is not none
+        and identical(sisters, all.filter(other => sire_key(other) == sire_key(daughter)))
+    }
+  }
+
+  sires = groups.filter_map((_, sisters) => {
+    some(compare(try sisters[0].cow.sire, none, sisters, all))
+  })
+
+  prove every _, sisters in groups {
+    sisters[0].cow.sire is none or any row in sires {
+      sisters[0].cow.sire == row.name and row.is_true_of(none, sisters, all)
+    }
+  }
+
+  sires
+}
+
+spec fn Parent.is_dam_of(self, daughter: Career, all: [Career], histories: [History]) -> Bool {
+  dam_id = daughter.cow.dam_id
+  (any dam in histories { dam.cow.id == dam_id and dam.cow.tag == @name })
+    and @is_true_of(dam_id, all.filter(other => other.cow.dam_id == dam_id), all)
+}
+
+spec fn are_the_dams(rows: [Parent], all: [Career], histories: [History]) -> Bool {
+  (every row in rows {
+    any daughter in all { row.is_dam_of(daughter, all, histories) }
+  })
+    and every daughter in all {
+      daughter.cow.dam_id is none or any row in rows { row.is_dam_of(daughter, all, histories) }
+    }
 }
 
 fn by_dam(all: [Career], histories: [History]) -> List<Parent> {
-  all.group_by(career => career.cow.dam_id).filter_map((dam_id, sisters) => {
+  claim are_the_dams(result, all, histories)
+
+  groups = all.group_by(career => career.cow.dam_id)
+  prove every key, sisters in groups {
+    identical(sisters, all.filter(other => other.cow.dam_id == key))
+  }
+
+  prove every key, sisters in groups {
+    sisters.size > 0 and all.has(sisters[0]) and sisters[0].cow.dam_id == key
+  }
+
+  prove every _, sisters in groups {
+    identical(sisters, all.filter(other => other.cow.dam_id == sisters[0].cow.dam_id))
+  }
+
+  dams = groups.filter_map((dam_id, sisters) => {
     id = try dam_id
     dam = histories.first_where(history => history.cow.id == id)
       else panic("a foreign key keeps her")
     some(compare(dam.cow.tag, id, sisters, all))
   })
+
+  prove every row in dams {
+    any _, sisters in groups { row.is_dam_of(sisters[0], all, histories) }
+  }
+
+  prove every dam_id, sisters in groups {
+    dam_id is none or any row in dams { row.is_dam_of(sisters[0], all, histories) }
+  }
+
+  dams
 }
 
 pub type Side = sires | dams
@@ -92,6 +272,17 @@ pub data Comparisons is Json { as_of: Date, by: Measure, parents: List<Parent> }
 
 // Lists each parent who has a daughter that has calved.
 pub fn comparisons(histories: [History], side: Side, by: Measure, as_of: Date) -> Comparisons {
+  spec everyone = comparison.careers(histories, by)
+  claim if side is :sires { are_the_sires(result.parents, everyone) }
+  claim if side is :dams { are_the_dams(result.parents, everyone, histories) }
+
+  // The best comes first, and those with no score last.
+  claim every i in 1..result.parents.size {
+    if result.parents[i].percent_of_herdmates is some(lower) {
+      result.parents[i - 1].percent_of_herdmates is some(higher) and higher >= lower
+    }
+  }
+
   all = comparison.careers(histories, by)
   var parents = match side {
     :sires => by_sire(all)
