@@ -44,6 +44,8 @@ pub check Family {}
 pub Family is verbs.Caller<Text> {
   checks = ["family"]
   fn admit(take by: SignedIn<Text>, _given: (), edit _tx: verbs.NoDatabase) -> Family {
+    claim succeeds == (by.role == Int(Role.family) or by.role == Int(Role.owner))
+
     if by.role != Int(Role.family) and by.role != Int(Role.owner) {
       fail error.forbidden("only the family may do that")
     }
@@ -58,6 +60,8 @@ pub check Tester {}
 pub Tester is verbs.Caller<Text> {
   checks = ["tester"]
   fn admit(take by: SignedIn<Text>, _given: (), edit _tx: verbs.NoDatabase) -> Tester {
+    claim succeeds == (by.role == Int(Role.tester))
+
     if by.role != Int(Role.tester) { fail error.forbidden("only a tester may do that") }
     Tester {}
   }

@@ -64,3 +64,13 @@ test "a tester or an adviser sees the cows, and can't add one" {
     }
   })
 }
+
+test "a tester or an adviser can't delete a cow" {
+  with_server(() => {
+    ann = add_person("ann", :family)
+    path = "/cows/{enter_cow(ann, "A1")}"
+    expect add_person("tess", :tester).delete(path).status() == 403
+    expect add_person("vic", :adviser).delete(path).status() == 403
+    expect ann.delete(path).status() == 204
+  })
+}
