@@ -43,22 +43,46 @@ The last five take `?as_of=2026-06-30` for an earlier day. Rankings, herdmates a
 
 ## How it calculates
 - **Totals.** Each day in milk gets the yield on the straight line between the tests on either side. The first test stands for the days before it, and the last for those after. Butterfat is filled in the same way.
-- **Rankings.** Her average daily yield, from calving to her latest test or day 305, is given as a percentage of her herdmates' over the same days of their own lactations. She needs two herdmates.
+- **Rankings.** Her average daily yield, from calving to her latest test or day 305, is given as a percentage of her herdmates' over the same days of their own lactations. A herdmate who's a little behind her is averaged up to her own latest test. She needs two herdmates.
 - **Herdmates.** A herdmate is another cow who calved within 365 days of her, and was tested at least nine tenths as far into that lactation. The older of the two was at most a quarter older at calving, and any age over five years counts as five.
-- **Drops.** She's flagged if her latest test is at least 2 kg and 15% below the one before, and her drop passes the herd's by at least 15 percentage points. The herd's drop is the median of the other cows who were tested that day, and there have to be two.
+- **Drops.** She's flagged if her latest test is at least 2 kg and 15% below the one before, and her drop passes the herd's by at least 15 percentage points. The herd's drop is the median of the other cows who were tested that day and gave milk at an earlier test of that lactation (NOTES.md says which), and there have to be two.
 - **Daughters.** Each lactation is scored as for the rankings, without that parent's other daughters, or the dam herself. A daughter gets the average of her lactations, and a parent the average of the daughters. Look at `daughters_scored` before trusting one.
 
 ## What's proved
-These hold for all inputs to the calculations.
-- No milk or fat is credited before calving or after milking stops. Days in milk are counted exactly, and a total has each of them once.
-- A test day is credited with the milk that was weighed. A day between tests is on the line between them, to the nearest gram, and no day is above her best test or below her worst.
-- A comparison group never includes the cow herself, whether it's for a ranking, a drop or a parent.
-- Every herdmate is within the limits above for age, calving date and stage. Working out those ages and stages from the records is only tested.
-- Given the other cows' drops, hers is flagged exactly when it meets the limits above, and then more than half of them dropped at least 15 points less. Finding the others' tests for the same day is only tested.
-- A cow's rank is one more than the number of cows with a higher score.
+The proofs start from the records once they've been read from the database, and end at each report before it's written as JSON. They hold for any records, whenever a report is returned. They don't show that one always is, or how soon.
+
+**Totals**
+- No milk or fat is credited before calving or after milking stops. Days in milk are counted exactly, and the total that's shown has each of them once.
+- A test day is credited with the milk that was weighed, and a day between tests is on the line between them, to the nearest gram. The first test stands for the days before it, and the last for those after. No day is above her best test or below her worst.
+- A day's fat is that day's milk at that day's butterfat.
+
+**Rankings**
+- Her age at calving, her stage and the yields that are compared follow from her records, as described above.
+- Her herdmates are exactly the other cows within the limits above, each by the lactation that began closest to hers. She's never one of them, and the group that's shown is the one that she was scored against.
+- Her score is her average as a percentage of theirs. It's never under 100 if no herdmate beat her, or over 100 if she beat none.
+- Each cow who has calved and hasn't left is listed once, and is ranked exactly if she has a score. The best comes first, and a cow's rank is one more than the number with a higher score.
+
+**Drops**
+- A cow is flagged, once, exactly if she's in milk and her last two tests meet the limits above. The worst comes first, and each row's dates, weights and percentages are the ones that she was judged by.
+- The herd's drop is from her own test day. It counts every other cow who has a drop that day, and never herself.
+- A flagged cow's milk really fell, and more than half of those others dropped at least 15 points less.
+- A cow in milk is listed as unchecked if she has too few tests or herdmates, or was weighed once since her last whole test.
+
+**Daughters**
+- Every sire or dam of a cow who has calved is listed by name, with each such daughter once, and no other parent is. The best parent comes first.
+- Each lactation is scored against all of her herdmates but that parent's daughters and, for a dam, the dam herself. So no cow is compared with herself here either.
+- A daughter's score is the average of her scored lactations, and a parent's is the average of the scored daughters.
+
+**Roles**
+- The check for family admits just the family and owners, and the check for a tester admits just testers.
 
 ## What's checked at run time
 The database refuses any write that would overlap two of a cow's lactations, put one before her birth or after she left, leave a result outside its lactation, or make a cow as old as her dam.
 
 ## What's only tested
-Who may call each route, reading the records from the database, the amounts of fat, the scores and the daughters' averages. test/large_herd.py also compares the built server with a plain model, on ten years of records for 1,500 cows. Each report on those takes under a second. With 6,000 cows the daughters take about 8 s, and the others under 2 s.
+- Signing in, and that each route asks for the right role.
+- Saving the records, reading them as of a day, and passing each report the right ones. The proofs rely on that to give each cow once, her lactations oldest first, and only whole days as tests. src/records.tests makes generated changes to the server and to a plain model, and compares every report.
+- Which reason is given for an unranked or unchecked cow, and that no other cow is called unchecked.
+- That no parent is listed twice, and the order of a parent's daughters.
+
+test/large_herd.py also compares the built server with a plain model, on ten years of records for 1,500 cows. Each report on those takes under a second. With 6,000 cows the daughters take about 8 s, and the others under 2 s.
