@@ -52,6 +52,7 @@ fn Performance.of(cow: Cow, milked: Lactation, measure: Measure) -> Performance?
   credits = milked.credits(measure, latest_test)
   var totals = List<Size>(), total = 0
   for at, credit in credits.first_items(standard_days) {
+    // Each total is the one before it, plus that day's credit.
     invariant totals.size == at and total == (totals.last() else 0)
     invariant if at > 0 { totals[0] == credits[0].grams }
     invariant every i in 1..at { totals[i] == totals[i - 1] + credits[i].grams }

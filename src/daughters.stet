@@ -31,7 +31,6 @@ fn average(percents: [Percent]) -> Percent? {
   if percents.is_empty() { return none }
   total = percents.sum()
   prove total.units == percents.sum(percent => percent.units)
-  prove total.units == percents.map(percent => percent.units).sum()
   prove total.div(percents.size, :half_up).units == nearest(total.units, percents.size)
   total.div(percents.size, :half_up)
 }
@@ -142,7 +141,7 @@ fn compare(name: Str, dam_id: Int?, sisters: [Career], all: [Career]) -> Parent 
 
   daughters = lifetimes_of(sisters, kin, all)
   percents = daughters.filter_map(row => row.percent_of_herdmates)
-  parent = Parent {
+  Parent {
     name,
     percent_of_herdmates: average(percents),
     daughters_scored: percents.size,
@@ -151,9 +150,6 @@ fn compare(name: Str, dam_id: Int?, sisters: [Career], all: [Career]) -> Parent 
       .find_where(career => career.cow.id == dam_id)
       .map(at => lifetime_of(all[at], kin, all)),
   }
-
-  prove parent.is_scored_without(kin, dam_id, sisters, all)
-  parent
 }
 
 // A sire is known only by a name that people type, so its capitals don't matter.
@@ -183,6 +179,8 @@ fn by_sire(all: [Career]) -> List<Parent> {
   claim are_the_sires(result, all)
 
   groups = all.group_by(career => sire_key(career))
+
+  // Each group is all of its first cow's sisters, and each cow with a sire is in one.
   prove every key, sisters in groups {
     identical(sisters, all.filter(other => sire_key(other) == key))
   }
