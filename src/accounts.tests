@@ -1,5 +1,6 @@
 import keys
-import server/scenarios { anonymous }
+import tasks
+import server/scenarios { anonymous, wait }
 import ./scenes { add_person, owner, test_keys, with_server }
 
 with scenarios
@@ -27,5 +28,21 @@ test "a token stops working once it's replaced or revoked" {
     expect owner().post("/accounts/2/token", "").status() == 201
     expect owner().delete("/accounts/3/token").status() == 204
     expect ann.get("/accounts").status() == 401 and bo.get("/accounts").status() == 401
+  })
+}
+
+test "an owner whose token is revoked can't finish a slow request for a new one" {
+  with_server(() => {
+    ann = add_person("ann", :owner)
+    statuses = tasks.map_index(2, i => {
+      if i == 0 {
+        return ann.with_slow_body(1s).post("/accounts/2/token", "\{      }").status()
+      }
+
+      wait(300ms)
+      owner().delete("/accounts/2/token").status()
+    })
+
+    expect statuses == [401, 204]
   })
 }
