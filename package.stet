@@ -8,3 +8,6 @@ limits src/main.stet
   // One file says which rows a statement can reach. Plain SQL can reach any (stet doc POSTGRES).
   only src/access may use server/tables
   nobody may use db.unchecked
+
+  // The library's Staff was only an owner when her request began, so no route takes one directly.
+  only src/access may use http.Staff.admit

@@ -1,7 +1,7 @@
 import keys
 import tasks
-import server/scenarios { anonymous, wait }
-import ./scenes { add_person, owner, test_keys, with_server }
+import server/scenarios { Reply, TestClient, anonymous, wait }
+import ./scenes { add_person, calve, enter_cow, owner, test_keys, weigh, with_server }
 
 with scenarios
 with Keys, keys.KeyChecks = test_keys()
@@ -34,15 +34,62 @@ test "a token stops working once it's replaced or revoked" {
 test "an owner whose token is revoked can't finish a slow request for a new one" {
   with_server(() => {
     ann = add_person("ann", :owner)
-    statuses = tasks.map_index(2, i => {
-      if i == 0 {
-        return ann.with_slow_body(1s).post("/accounts/2/token", "\{      }").status()
-      }
+    path = "/accounts/2/token"
+    expect overtake(ann, "POST", path, `{    }`, () => owner().delete(path)) == [401, 204]
+  })
+}
 
-      wait(300ms)
-      owner().delete("/accounts/2/token").status()
-    })
+// Each write of the API, with a role that may send it. They all work on `enter_records`.
+const writes: List<(Role, Text, Text, Text)> = [
+  (:owner, "POST", "/accounts", `{"name":"me again","role":"owner"}`),
+  (:owner, "POST", "/accounts/2/token", `{    }`),
+  (:owner, "DELETE", "/accounts/2/token", `{    }`),
+  (:family, "POST", "/cows", `{"tag":"C3","born_on":"2024-01-01"}`),
+  (:family, "PATCH", "/cows/1", `{"name":"Bess"}`),
+  (:family, "DELETE", "/cows/2", `{    }`),
+  (:family, "POST", "/cows/2/lactations", `{"calved_on":"2027-01-01"}`),
+  (:family, "PATCH", "/lactations/1", `{"last_milked_on":"2027-02-20"}`),
+  (:family, "DELETE", "/lactations/2", `{    }`),
+  (:family, "PUT", "/cows/1/weights/2027-02-01/morning", `{"kg":1}`),
+  (:family, "DELETE", "/cows/1/weights/2027-02-01/morning", `{    }`),
+  (:tester, "PUT", "/cows/1/butterfat/2027-02-01", `{"percent":1}`),
+  (:tester, "DELETE", "/cows/1/butterfat/2027-02-01", `{    }`),
+]
 
-    expect statuses == [401, 204]
+fn enter_records() {
+  for tag in ["A1", "B2"] { _ = enter_cow(owner(), tag) }
+  _ = calve(owner(), 1, "2027-01-01")
+  _ = calve(owner(), 1, "2026-01-01", "2026-10-01")
+  weigh(owner(), 1, "2027-02-01", 12, 10)
+  _ = add_person("tess", :tester).put("/cows/1/butterfat/2027-02-01", `{"percent":4}`)
+}
+
+// The statuses of a slow request, and of the owner's request that overtakes it.
+fn overtake(slow: TestClient, method: Str, path: Str, body: Str, by: fn() -> Reply) -> List<Int> {
+  tasks.map_index(2, i => {
+    if i == 0 {
+      return slow.with_slow_body(1s).call(method, path, body).status()
+    }
+
+    wait(300ms)
+    by().status()
+  })
+}
+
+test "no write is saved once its token has been revoked or replaced" {
+  set_time_limit(2m)
+  (role, method, path, body) = writes[each(0..writes.size)]
+  with_server(() => {
+    enter_records()
+    for (id, ending, status) in [(3, "DELETE", 204), (4, "POST", 201)] {
+      leaver = add_person("leaver {id}", role)
+      token = "/accounts/{id}/token"
+      statuses = overtake(leaver, method, path, body, () => owner().call(ending, token, ""))
+      expect statuses == [401, status]
+    }
+
+    // The same request works for someone whose token still stands.
+    stayer = add_person("stayer", role)
+    expect overtake(stayer, method, path, body, () => owner().delete("/accounts/4/token"))[0] < 300
   })
 }
