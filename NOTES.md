@@ -16,8 +16,10 @@
 4. A cow is never compared with herself, only with herdmates of similar age and stage of milking.
 5. A drop is flagged only when her milk really fell, and by clearly more than the herd's on the same day.
 6. Only the family records cows, calvings and weights, only a tester records butterfat, and an adviser changes nothing.
+7. A token that has been revoked or replaced changes nothing, even by a request that was already open.
 
 ## Other rules
+- A read that was already open when its token was revoked may still be answered.
 - A test day counts once both milkings are recorded. For a milking that didn't happen, as with a cow who's milked once a day, record 0.
 - A lactation with no test has a total of null, and not 0. So has its fat, with no butterfat result.
 - A lactation is credited up to today until its stop is recorded, and her next calving is refused until then.

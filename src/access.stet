@@ -6,6 +6,7 @@ import json { Json }
 import keys
 import sql { Row }
 import server/auth
+import server/db { Tx }
 import server/http { SignedIn, Staff }
 import server/tables
 import server/verbs
@@ -18,38 +19,69 @@ pub Role is Json
 pub Role is Row
 
 // The first migration adds this account, which is an owner.
-const admin_id: Str = "1"
+const admin_id = 1
+
+// Who signed in, and by which token. The admin's is a setting, and every other is stored as a hash.
+pub type Bearer { account_id: Int, token_hash: [u8; 32]? }
 
 data TokenOwner is Row { id: Int, role: Role }
 
-// The admin's token is a setting. Every other is stored, as its hash.
-pub fn sign_in(request: http.SignInRequest, admin_token: keys.Key) -> auth.SignIn<Text> {
+pub fn sign_in(request: http.SignInRequest, admin_token: keys.Key) -> auth.SignIn<Bearer> {
   proof = auth.verify_key("ADMIN_TOKEN", request.bearer(), admin_token) catch e {
     return auth.key_unavailable(e)
   }
 
   if proof is not none {
-    return auth.by_proof_lookup(proof, _ => :found(copy admin_id, Int(Role.owner)))
+    admin = Bearer { account_id: admin_id, token_hash: none }
+    return auth.by_proof_lookup_with_id(proof, _ => :found(admin, Int(Role.owner)), id_of)
   }
 
-  auth.by_hash(request.bearer(), hash => {
+  auth.by_hash_with_id(request.bearer(), hash => {
     owner = Accounts.whole().find_by_token<TokenOwner>("token_hash", hash) else return :unknown
-    :found("{owner.id}", Int(owner.role))
-  })
+    :found(Bearer { account_id: owner.id, token_hash: hash }, Int(owner.role))
+  }, id_of)
+}
+
+fn id_of(bearer: Bearer) -> Text { "{bearer.account_id}" }
+
+// A token can be revoked after its request has signed in. So each caller who may write looks it up
+// again, in the write's own transaction.
+fn confirm_token(edit tx: Tx, by: SignedIn<Bearer>) {
+  hash = by.id.token_hash else return
+  account = Accounts.readable(by.owner())
+  if tx.one<Int>("select id from {account} where token_hash = {hash}") is none {
+    fail error.new(401, code: "token_revoked")
+  }
+}
+
+// Someone who may manage accounts.
+pub check Owner { staff: Staff<Bearer> }
+
+pub Owner is verbs.Caller<Bearer> {
+  checks = ["owner"]
+  fn admit(take by: Staff<Bearer>, _given: (), edit tx: Tx) -> Owner {
+    claim if succeeds { confirm_token returned _ }
+
+    confirm_token(edit tx, http.caller_of_staff(by))
+    Owner { staff: by }
+  }
 }
 
 // A member of the family, which an owner is too.
 pub check Family {}
 
-pub Family is verbs.Caller<Text> {
+pub Family is verbs.Caller<Bearer> {
   checks = ["family"]
-  fn admit(take by: SignedIn<Text>, _given: (), edit _tx: verbs.NoDatabase) -> Family {
-    claim succeeds == (by.role == Int(Role.family) or by.role == Int(Role.owner))
+  fn admit(take by: SignedIn<Bearer>, _given: (), edit tx: Tx) -> Family {
+    spec is_family = (old by).role == Int(Role.family) or (old by).role == Int(Role.owner)
+    claim succeeds == (is_family and confirm_token returned _)
+    claim if is_family { confirm_token called }
 
     if by.role != Int(Role.family) and by.role != Int(Role.owner) {
       fail error.forbidden("only the family may do that")
     }
 
+    confirm_token(edit tx, by)
     Family {}
   }
 }
@@ -57,12 +89,14 @@ pub Family is verbs.Caller<Text> {
 // A tester's results are independent, so not even an owner counts as one.
 pub check Tester {}
 
-pub Tester is verbs.Caller<Text> {
+pub Tester is verbs.Caller<Bearer> {
   checks = ["tester"]
-  fn admit(take by: SignedIn<Text>, _given: (), edit _tx: verbs.NoDatabase) -> Tester {
-    claim succeeds == (by.role == Int(Role.tester))
+  fn admit(take by: SignedIn<Bearer>, _given: (), edit tx: Tx) -> Tester {
+    claim succeeds == (by.role == Int(Role.tester) and confirm_token returned _)
+    claim if by.role == Int(Role.tester) { confirm_token called }
 
     if by.role != Int(Role.tester) { fail error.forbidden("only a tester may do that") }
+    confirm_token(edit tx, by)
     Tester {}
   }
 }
@@ -77,8 +111,8 @@ Accounts is tables.OfMember {
   member_column = "id"
 }
 
-pub fn accounts(owner: Staff<Text>) -> sql.Writable<Accounts, sql.Everyone> {
-  Accounts.whole().for_staff(owner)
+pub fn Owner.accounts(self) -> sql.Writable<Accounts, sql.Everyone> {
+  Accounts.whole().for_staff(@staff)
 }
 
 pub type Cows {}

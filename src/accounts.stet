@@ -3,14 +3,14 @@ import json { Json }
 import sql { Row }
 import server/auth
 import server/db { Page, Tx }
-import server/http { Created, Staff }
+import server/http { Created }
 import server/owned
 import server/row
 import server/verbs { Verbs }
-import ./access { Role }
+import ./access { Bearer, Owner, Role }
 import ./api { Added, Name }
 
-pub fn add_routes(edit router: http.Router<Text>) {
+pub fn add_routes(edit router: http.Router<Bearer>) {
   router.read("GET /accounts", list_accounts)
   router.change("POST /accounts", add_account)
 
@@ -21,26 +21,26 @@ pub fn add_routes(edit router: http.Router<Text>) {
 
 data Account is Json, Row { id: Int, name: Text, role: Role }
 
-fn list_accounts(owner: Staff<Text>, paging: owned.Wanted<100>) -> Page<Account> {
-  db.page<Account>(access.accounts(owner), "id", paging.page())
+fn list_accounts(owner: Owner, paging: owned.Wanted<100>) -> Page<Account> {
+  db.page<Account>(owner.accounts(), "id", paging.page())
 }
 
 data NewAccount is Json { name: Name, role: Role }
 
-fn add_account(owner: Staff<Text>, edit tx: Tx, new: NewAccount) -> Created<Added> {
+fn add_account(owner: Owner, edit tx: Tx, new: NewAccount) -> Created<Added> {
   Created(row.required(tx.execute_one<Added>("""
-    insert into {access.accounts(owner)} (name, role) values ({new.name}, {new.role})
+    insert into {owner.accounts()} (name, role) values ({new.name}, {new.role})
     returning *
     """)))
 }
 
 // The account's last token stops working.
-fn replace_token(owner: Staff<Text>, edit tx: Tx, id: Int) -> http.Response {
+fn replace_token(owner: Owner, edit tx: Tx, id: Int) -> http.Response {
   token = auth.new_token()
-  tx.must_change("update {access.accounts(owner)} set token_hash = {token.hash} where id = {id}")
+  tx.must_change("update {owner.accounts()} set token_hash = {token.hash} where id = {id}")
   http.json_with_token(201, "token", token)
 }
 
-fn revoke_token(owner: Staff<Text>, edit tx: Tx, id: Int) {
-  tx.must_change("update {access.accounts(owner)} set token_hash = null where id = {id}")
+fn revoke_token(owner: Owner, edit tx: Tx, id: Int) {
+  tx.must_change("update {owner.accounts()} set token_hash = null where id = {id}")
 }

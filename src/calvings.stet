@@ -7,12 +7,12 @@ import server/db { Tx }
 import server/http { Created }
 import server/row
 import server/verbs { Verbs }
-import ./access { Family }
+import ./access { Bearer, Family }
 import ./api { Added }
 import ./calendar { RecordDate }
 import ./cows
 
-pub fn add_routes(edit router: http.Router<Text>) {
+pub fn add_routes(edit router: http.Router<Bearer>) {
   router.change("POST /cows/:cow_id/lactations", add_calving)
   router.change("PATCH /lactations/:id", change_dates)
   router.change("DELETE /lactations/:id", remove_calving)

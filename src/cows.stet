@@ -7,12 +7,12 @@ import server/http { Created, SignedIn }
 import server/owned
 import server/row
 import server/verbs { Verbs }
-import ./access { Family }
+import ./access { Bearer, Family }
 import ./api { Added, Name }
 import ./calendar { RecordDate }
 import ./herd { Cow }
 
-pub fn add_routes(edit router: http.Router<Text>) {
+pub fn add_routes(edit router: http.Router<Bearer>) {
   router.read("GET /cows", list_cows)
   router.query("GET /cows/:id", show_cow)
   router.change("POST /cows", add_cow)
@@ -25,13 +25,13 @@ pub fn find(edit tx: Tx, id: Int) -> Cow { error.found(tx.find<Cow>(access.cows(
 
 data Filter is http.Query { tag: Name? = none }
 
-fn list_cows(_: SignedIn<Text>, filter: Filter, paging: owned.Wanted<500>) -> Page<Cow> {
+fn list_cows(_: SignedIn<Bearer>, filter: Filter, paging: owned.Wanted<500>) -> Page<Cow> {
   var rows = access.cows()
   if filter.tag is some(tag) { rows = rows.where("lower(tag) = lower({tag})") }
   db.page<Cow>(rows, "id", paging.page())
 }
 
-fn show_cow(_: SignedIn<Text>, edit tx: Tx, id: Int) -> Cow { find(edit tx, id) }
+fn show_cow(_: SignedIn<Bearer>, edit tx: Tx, id: Int) -> Cow { find(edit tx, id) }
 
 data Details is Json, Row {
   tag: Name,

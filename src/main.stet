@@ -8,7 +8,7 @@ import system
 import server/config
 import server/db { Db, Tx }
 import server/http
-import ./access { Role }
+import ./access { Bearer, Role }
 import ./accounts
 import ./calendar
 import ./calvings
@@ -18,7 +18,7 @@ import ./reports
 import ./test_days
 import ./yields
 
-fn add_routes(edit router: http.Router<Text>) {
+fn add_routes(edit router: http.Router<Bearer>) {
   accounts.add_routes(edit router)
   cows.add_routes(edit router)
   calvings.add_routes(edit router)

@@ -5,6 +5,7 @@ import time { Date }
 import server/db
 import server/http { Request, SignedIn }
 import server/verbs { Verbs }
+import ./access { Bearer }
 import ./calendar { AsOf }
 import ./daughters { Comparisons, Side }
 import ./drops { Drops }
@@ -13,7 +14,7 @@ import ./lactation { Measure }
 import ./ranking { Group, Rankings }
 import ./records
 
-pub fn add_routes(edit router: http.Router<Text>) {
+pub fn add_routes(edit router: http.Router<Bearer>) {
   // A large herd's report can outlast the usual CPU limit. It then goes on behind other requests.
   router.with(http.Options { slow: :finish }, reports => {
     reports.read("GET /rankings", show_rankings)
@@ -27,14 +28,14 @@ fn load_herd(as_of: Date) -> List<History> { db.snapshot(tx => records.whole_her
 
 data Basis is http.Query { by: Measure = :milk }
 
-fn show_rankings(_: SignedIn<Text>, request: Request, basis: Basis, query: AsOf) -> Rankings {
+fn show_rankings(_: SignedIn<Bearer>, request: Request, basis: Basis, query: AsOf) -> Rankings {
   as_of = query.day()
   histories = load_herd(as_of)
   request.compute(() => ranking.rankings(histories, basis.by, as_of))
 }
 
 fn show_herdmates(
-  _: SignedIn<Text>,
+  _: SignedIn<Bearer>,
   request: Request,
   cow_id: Int,
   basis: Basis,
@@ -46,14 +47,14 @@ fn show_herdmates(
   request.compute(() => ranking.group_of(cow_id, histories, basis.by, as_of))
 }
 
-fn show_drops(_: SignedIn<Text>, request: Request, query: AsOf) -> Drops {
+fn show_drops(_: SignedIn<Bearer>, request: Request, query: AsOf) -> Drops {
   as_of = query.day()
   histories = load_herd(as_of)
   request.compute(() => drops.find(histories, as_of))
 }
 
 fn show_daughters(
-  _: SignedIn<Text>,
+  _: SignedIn<Bearer>,
   request: Request,
   of: Side,
   basis: Basis,

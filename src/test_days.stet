@@ -7,12 +7,12 @@ import time { Date }
 import server/db { Tx }
 import server/http
 import server/verbs { Verbs }
-import ./access { Family, Tester }
+import ./access { Bearer, Family, Tester }
 import ./calendar { RecordDate }
 import ./cows
 import ./units { FatPercent, Kg }
 
-pub fn add_routes(edit router: http.Router<Text>) {
+pub fn add_routes(edit router: http.Router<Bearer>) {
   router.change("PUT /cows/:cow_id/weights/:day/:milking", put_weight)
   router.change("DELETE /cows/:cow_id/weights/:day/:milking", remove_weight)
   router.change("PUT /cows/:cow_id/butterfat/:day", put_butterfat)

@@ -6,14 +6,14 @@ import server/db { Page, Tx }
 import server/http { SignedIn }
 import server/owned
 import server/verbs { Verbs }
-import ./access
+import ./access { Bearer }
 import ./calendar { AsOf }
 import ./cows
 import ./lactation { Lactation }
 import ./records
 import ./units { FatPercent, Kg }
 
-pub fn add_routes(edit router: http.Router<Text>) {
+pub fn add_routes(edit router: http.Router<Bearer>) {
   router.query("GET /cows/:cow_id/test-days", list_test_days)
   router.query("GET /cows/:cow_id/lactations", list_lactations)
 }
@@ -23,7 +23,7 @@ TestDay is Json { writes_null = true }
 TestDay is Row
 
 fn list_test_days(
-  _: SignedIn<Text>,
+  _: SignedIn<Bearer>,
   edit tx: Tx,
   cow_id: Int,
   paging: owned.Wanted<500>,
@@ -79,7 +79,7 @@ fn totals(milked: Lactation, as_of: Date) -> Totals {
 
 data CowTotals is Json { as_of: Date, lactations: List<Totals> }
 
-fn list_lactations(_: SignedIn<Text>, edit tx: Tx, cow_id: Int, query: AsOf) -> CowTotals {
+fn list_lactations(_: SignedIn<Bearer>, edit tx: Tx, cow_id: Int, query: AsOf) -> CowTotals {
   cow = cows.find(edit tx, cow_id)
   as_of = query.day()
   lactations = records.lactations_of(edit tx, cow.id, as_of)
