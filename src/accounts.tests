@@ -93,3 +93,10 @@ test "no write is saved once its token has been revoked or replaced" {
     expect overtake(stayer, method, path, body, () => owner().delete("/accounts/4/token"))[0] < 300
   })
 }
+
+test "the admin's token is a setting, so a request to revoke it is refused" {
+  with_server(() => {
+    reply = add_person("ann", :owner).delete("/accounts/1/token")
+    expect reply.status() == 409 and reply.contains("ADMIN_TOKEN")
+  })
+}
