@@ -100,3 +100,16 @@ test "the admin's token is a setting, so a request to revoke it is refused" {
     expect reply.status() == 409 and reply.contains("ADMIN_TOKEN")
   })
 }
+
+test "for every account, a token stops working exactly if the owner is told that it has" {
+  method = each("DELETE", "POST")
+  with_server(() => {
+    holders = [owner()] + Role.all.map(role => add_person(role.name, role))
+    manager = add_person("manager", :owner)
+    for i, holder in holders {
+      is_ended = manager.call(method, "/accounts/{i + 1}/token", "").status() < 300
+      expect holder.get("/cows").status() == if is_ended { 401 } else { 200 }
+      expect is_ended or i == 0
+    }
+  })
+}
