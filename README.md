@@ -8,7 +8,7 @@ Build it with `stet build`, and give it an empty database on Postgres 14 or late
     export ADMIN_TOKEN=$(openssl rand -hex 16)
     DATABASE_URL=postgres://farm@127.0.0.1/herd FARM_TZ=Europe/Dublin tmp/main &
 
-It listens on 127.0.0.1:8080, unless you set HOST or PORT. FARM_TZ says when the farm's day begins, and is UTC if it isn't set. ADMIN_TOKEN signs in the first owner.
+It listens on 127.0.0.1:8080, unless you set HOST or PORT. FARM_TZ says when the farm's day begins, and is UTC if it isn't set. ADMIN_TOKEN signs in the first owner, who is account 1. To replace that token, change the setting and restart.
 
     api() { curl -s -H "Authorization: Bearer $ADMIN_TOKEN" "127.0.0.1:8080$@"; echo; }
     api /cows --json '{"tag": "A1", "name": "Bess", "born_on": "2024-01-01", "sire": "Duke"}'
@@ -26,7 +26,7 @@ An account is an `owner`, `family`, a `tester` or an `adviser`. An owner is fami
 | Route | Who | What |
 |-|-|-|
 | `GET`, `POST /accounts` | owner | `name`, `role` |
-| `POST`, `DELETE /accounts/:id/token` | owner | Replaces or revokes the account's token |
+| `POST`, `DELETE /accounts/:id/token` | owner | Replaces or revokes the account's token. Account 1 gets 409 |
 | `POST /cows`; `PATCH`, `DELETE /cows/:id` | family | `tag`, `born_on`, and optionally `name`, `dam_id`, `sire`, `left_on` |
 | `POST /cows/:id/lactations`; `PATCH`, `DELETE /lactations/:id` | family | `calved_on`, and `last_milked_on` once milking stops |
 | `PUT`, `DELETE /cows/:id/weights/:day/morning` or `/evening` | family | `kg` |

@@ -1,7 +1,10 @@
 import keys
 import tasks
 import server/scenarios { Reply, TestClient, anonymous, wait }
-import ./scenes { add_person, calve, enter_cow, owner, test_keys, weigh, with_server }
+import server/test_db
+import ./database
+import ./main
+import ./scenes { add_person, calve, enter_cow, owner, test_keys, weigh, with_server, with_token }
 
 with scenarios
 with Keys, keys.KeyChecks = test_keys()
@@ -111,5 +114,16 @@ test "for every account, a token stops working exactly if the owner is told that
       expect holder.get("/cows").status() == if is_ended { 401 } else { 200 }
       expect is_ended or i == 0
     }
+  })
+}
+
+test "a token that an older build issued to the admin gets an account, and can be revoked there" {
+  older_steps = database.Migrations.steps[..12]  // Those before move_admin_token.
+  issue: Sql = "update account set token_hash = sha256('an older token') where id = 1"
+  test_db.run(main.main, older_steps, inserts: [issue], () => {
+    holder = with_token("holder", "an older token")
+    expect holder.get("/accounts").text_at("items.1.name") == "admin (issued token)"
+    expect owner().delete("/accounts/2/token").status() == 204
+    expect holder.get("/accounts").status() == 401
   })
 }

@@ -123,5 +123,21 @@ pub Migrations is db.Schema {
         """,
       message: "that would leave a butterfat result outside its lactation",
     ),
+    // The next rule would keep a token that was issued to the admin from ever being revoked.
+    db.step(
+      "move_admin_token",
+      """
+        with issued as (select token_hash from account where id = 1 and token_hash is not null),
+          cleared as (update account set token_hash = null where id = 1 returning id)
+        insert into account (name, role, token_hash)
+        select 'admin (issued token)', 'owner', token_hash from issued, cleared
+        """,
+    ),
+    db_rules.on_update(
+      "admin_is_fixed",
+      "account",
+      "old.id <> 1",
+      message: "the admin's token is a setting: change ADMIN_TOKEN, and restart the server",
+    ),
   ]
 }

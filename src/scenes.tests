@@ -23,7 +23,7 @@ pub fn with_settings(settings: [Str], scene: fn()) {
 
 pub fn with_server(scene: fn()) { with_settings([], scene) }
 
-fn with_token(name: Str, token: Str) -> TestClient {
+pub fn with_token(name: Str, token: Str) -> TestClient {
   as_user(name).with_header("authorization", "Bearer {token}")
 }
 
