@@ -51,3 +51,20 @@ test "a cow who can't be ranked fairly is listed with the reason" {
   expect report.unranked.map(row => row.reason) == [:too_few_herdmates, :not_tested]
   expect places([]).is_empty()
 }
+
+test "on a herd's first test day, a fresh cow isn't scored against cows who are nearly dry" {
+  // All three give 35 kg on day 30, and 20 kg by day 250. Each has been weighed just once.
+  late = [Sample { tests: [(250, 20_000)] }]
+  fresh = [Sample { calved: 220, tests: [(30, 35_000)] }]
+  histories = [history_of(1, fresh), history_of(2, late), history_of(3, late)]
+  expect rankings(histories, :milk, day_at(250)).ranked.is_empty()
+}
+
+test "nor is her fat scored against cows whose butterfat was first tested when nearly dry" {
+  tests: List<(Int, Level)> = [(30, 20_000), (250, 20_000)]
+  late = [Sample { tests, fat_tests: [(250, 460)] }]
+  fresh = [Sample { calved: 220, tests: [(30, 20_000)], fat_tests: [(30, 360)] }]
+  histories = [history_of(1, fresh), history_of(2, late), history_of(3, late)]
+  expect rankings(histories, :fat, day_at(250)).ranked.is_empty()
+  expect places(histories, :milk) == [(1, 1)]
+}
