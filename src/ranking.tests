@@ -68,3 +68,33 @@ test "nor is her fat scored against cows whose butterfat was first tested when n
   expect rankings(histories, :fat, day_at(250)).ranked.is_empty()
   expect places(histories, :milk) == [(1, 1)]
 }
+
+type FirstDay = Int where 1 <= it <= 320
+type Interval = Int where 1 <= it <= 60
+type TestCount = Int where 1 <= it <= 5
+data Schedule { first: FirstDay, interval: Interval, count: TestCount }
+
+// Every cow has the same true yield, and they differ only in when they were tested. For milk it
+// falls from 40 kg. For fat she's also weighed on day 1, and gives 20 kg at a butterfat that rises.
+fn Schedule.sample(self, by: Measure) -> Sample {
+  days = List.filled_by(@count, i => @first + i * @interval)
+  match by {
+    :milk => Sample { tests: days.map(day => (day, Level(40_000 - 50 * day))) }
+    :fat => Sample {
+      tests: ([1] + days.filter(day => day > 1)).map(day => (day, Level(20_000))),
+      fat_tests: days.map(day => (day, Level(300 + day / 2))),
+    }
+  }
+}
+
+test "whenever they were tested, equal cows score within 15% of each other" (
+  hers: Schedule,
+  theirs: Schedule,
+  by: Measure,
+) {
+  schedules = [hers, theirs, theirs, theirs]
+  histories = List.filled_by(4, i => history_of(i + 1, [schedules[i].sample(by)]))
+  ranked = rankings(histories, by, day_at(600)).ranked
+  expect ranked.size >= 3
+  for row in ranked { expect 85 <= row.standing.value.percent_of_herdmates <= 115 }
+}
