@@ -6,6 +6,7 @@
 - **Should a morning weight alone raise a flag?** Here it doesn't. A drop is listed once both of that day's milkings are in, ready for the next morning.
 - **Should a cow who dries off early rank lower?** Here she's compared only on the days up to her last test. Her totals show the short lactation.
 - **Should a herdmate who's a little behind be compared over fewer days?** Here she is: her average stops at her own latest test, which may be a tenth short of the cow's. As yield falls that favors the herdmate, by about 2% if both fall from 30 kg to 20 kg in 100 days.
+- **Should a cow whose tests began late be ranked?** Here she's only compared with cows whose tests began within 45 days of the same stage, since a first test stands for the days before it. So a cow who's bought in milk may have no rank until she calves again, and a small herd has fewer ranks in its first year. The alternative is to compare her from her first test on.
 - **Is there one herd?** Here there is. Everyone with a token may read all of it, so a second farm needs its own database.
 - **Are weights in kilograms?** Here they are.
 

@@ -44,7 +44,7 @@ The last five take `?as_of=2026-06-30` for an earlier day. Rankings, herdmates a
 ## How it calculates
 - **Totals.** Each day in milk gets the yield on the straight line between the tests on either side. The first test stands for the days before it, and the last for those after. Butterfat is filled in the same way.
 - **Rankings.** Her average daily yield, from calving to her latest test or day 305, is given as a percentage of her herdmates' over the same days of their own lactations. A herdmate who's a little behind her is averaged up to her own latest test. She needs two herdmates.
-- **Herdmates.** A herdmate is another cow who calved within 365 days of her, and was tested at least nine tenths as far into that lactation. The older of the two was at most a quarter older at calving, and any age over five years counts as five.
+- **Herdmates.** A herdmate is another cow who calved within 365 days of her, and was tested at least nine tenths as far into that lactation. Their first tests were at most 45 days apart in their own lactations, and to compare fat so were their first butterfat results. The older of the two was at most a quarter older at calving, and any age over five years counts as five.
 - **Drops.** She's flagged if her latest test is at least 2 kg and 15% below the one before, and her drop passes the herd's by at least 15 percentage points. The herd's drop is the median of the other cows who were tested that day and gave milk at an earlier test of that lactation (NOTES.md says which), and there have to be two.
 - **Daughters.** Each lactation is scored as for the rankings, without that parent's other daughters, or the dam herself. A daughter gets the average of her lactations, and a parent the average of the daughters. Look at `daughters_scored` before trusting one.
 

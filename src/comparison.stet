@@ -15,6 +15,10 @@ const mature_age_days = 1826
 // Cows that calved further apart than this didn't share the same feed and weather.
 const max_days_between_calvings = 365
 
+// A first test stands for all the days before it, so two cows' have to be from a similar stage.
+// This leaves room for a herd that's tested every six weeks.
+const max_days_between_first_tests = 45
+
 const min_herdmates = 2
 
 // One lactation, as far as its latest test. `totals[i]` is the grams of its first i + 1 days.
@@ -22,11 +26,14 @@ pub data Performance {
   lactation_id: Int,
   calved_day: time.DayNumber,
   age_days: Size,
+  days_to_milk_test: Int,  // From calving to her first.
+  days_to_fat_test: Int,   // This is 0 unless fat is what's compared.
   totals: List<Size>,
 } where totals.size >= 1
 
-// It has her age at calving, and each day from calving to her latest test or day 305. The database
-// has no test after milking stopped, but no later day would be counted even if it did.
+// It has her age at calving, when her tests began, and each day from calving to her latest test or
+// day 305. The database has no test after milking stopped, but no later day would be counted even
+// if it did.
 spec fn Performance.is_true_of(self, cow: Cow, milked: Lactation, measure: Measure) -> Bool {
   opaque
   calved = time.epoch_day(milked.calved_on)
@@ -35,6 +42,11 @@ spec fn Performance.is_true_of(self, cow: Cow, milked: Lactation, measure: Measu
   @lactation_id == milked.id
     and @calved_day == calved
     and @age_days == calved - time.epoch_day(cow.born_on)
+    and milked.milk.readings.first()?.day == calved + @days_to_milk_test
+    and match measure {
+      :milk => @days_to_fat_test == 0
+      :fat => milked.butterfat.readings.first()?.day == calved + @days_to_fat_test
+    }
     and @totals.size == min(min(latest_test.day, stopped) - calved + 1, 305)
     and @totals[0] == milked.yield_on(measure, calved)
     and every i in 1..@totals.size {
@@ -61,10 +73,16 @@ fn Performance.of(cow: Cow, milked: Lactation, measure: Measure) -> Performance?
     totals.push(total)
   }
 
+  calved_day = milked.calved_on.day_number()
   Performance {
     lactation_id: milked.id,
-    calved_day: milked.calved_on.day_number(),
+    calved_day,
     age_days: time.days_between(cow.born_on, milked.calved_on),
+    days_to_milk_test: milked.milk.readings[0].day - calved_day,
+    days_to_fat_test: match measure {
+      :milk => 0
+      :fat => milked.butterfat.readings[0].day - calved_day
+    },
     totals,
   }
 }
@@ -129,6 +147,8 @@ fn is_comparable(hers: Performance, theirs: Performance) -> Bool {
 
   (hers.calved_day - theirs.calved_day).abs() <= max_days_between_calvings
     and is_similar_age(hers.age_days, theirs.age_days)
+    and (hers.days_to_milk_test - theirs.days_to_milk_test).abs() <= max_days_between_first_tests
+    and (hers.days_to_fat_test - theirs.days_to_fat_test).abs() <= max_days_between_first_tests
     and 10 * theirs.days() >= 9 * hers.days()
 }
 
@@ -138,6 +158,8 @@ spec fn is_within_limits(hers: Performance, theirs: Performance) -> Bool {
   older = max(hers.age_days, theirs.age_days)
   -365 <= hers.calved_day - theirs.calved_day <= 365
     and 4 * min(older, 1826) <= 5 * younger
+    and -45 <= hers.days_to_milk_test - theirs.days_to_milk_test <= 45
+    and -45 <= hers.days_to_fat_test - theirs.days_to_fat_test <= 45
     and 10 * theirs.totals.size >= 9 * hers.totals.size
 }
 

@@ -2,13 +2,13 @@ import ./samples { Sample, history_of }
 import ./curve
 
 // The group for the latest lactation of the first cow.
-fn group_of(histories: [History]) -> List<Herdmate> {
-  all = careers(histories, :milk)
+fn group_of(histories: [History], by: Measure = :milk) -> List<Herdmate> {
+  all = careers(histories, by)
   herdmates(all[0].cow.id, all[0].performances.last() else panic("she was tested"), all)
 }
 
-fn is_herdmate(hers: Sample, theirs: Sample) -> Bool {
-  not group_of([history_of(1, [hers]), history_of(2, [theirs])]).is_empty()
+fn is_herdmate(hers: Sample, theirs: Sample, by: Measure = :milk) -> Bool {
+  not group_of([history_of(1, [hers]), history_of(2, [theirs])], by).is_empty()
 }
 
 test "a herdmate calved at a similar age" {
@@ -36,8 +36,20 @@ test "a herdmate was tested nearly as far into her lactation, up to day 305" {
     (10, 300, true),
     (500, 275, true),
   ] {
-    expect is_herdmate(Sample { tests: [(hers, 1)] }, Sample { tests: [(theirs, 1)] }) == expected
+    (a, b) = (Sample { tests: [(1, 1), (hers, 1)] }, Sample { tests: [(1, 1), (theirs, 1)] })
+    expect is_herdmate(a, b) == expected
   }
+}
+
+test "a herdmate's first test was within 45 days of the same stage as hers" {
+  (first, expected) = each((54, false), (55, true), (145, true), (146, false))
+  hers = Sample { tests: [(100, 1), (200, 1)], fat_tests: [(100, 1)] }
+  expect is_herdmate(hers, Sample { tests: [(first, 1), (200, 1)] }) == expected
+
+  // Her first butterfat only matters when fat is compared.
+  theirs = Sample { ..copy hers, fat_tests: [(first, 1)] }
+  expect is_herdmate(hers, theirs, :fat) == expected
+  expect is_herdmate(hers, theirs)
 }
 
 test "a fresh cow is compared with what a herdmate gave when she was fresh too" {
@@ -61,7 +73,7 @@ test "of two lactations that began equally close to hers, the earlier counts" {
 }
 
 test "a herdmate who's a little behind her is averaged only as far as her own latest test" {
-  hers = history_of(1, [Sample { tests: [(100, 20_000)] }])
+  hers = history_of(1, [Sample { tests: [(1, 20_000), (100, 20_000)] }])
   behind = history_of(2, [Sample { tests: [(1, 30_000), (91, 21_000)] }])
   expect group_of([hers, behind])
     == [Herdmate { cow_id: 2, lactation_id: 20, days: 91, grams_per_day: 25_500 }]

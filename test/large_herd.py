@@ -127,11 +127,20 @@ def stage(milked):
     return min((max(milked.grams) - milked.calved).days + 1, 305)
 
 
+def began_alike(hers, theirs, by):
+    def first_days(milked):
+        kinds = [milked.grams] + ([milked.fat] if by == "fat" else [])
+        return [(min(tests) - milked.calved).days for tests in kinds]
+
+    return all(abs(a - b) <= 45 for a, b in zip(first_days(hers), first_days(theirs)))
+
+
 def score(hers, others, by):
     def is_similar(theirs):
         younger, older = sorted([min(hers.age, 1826), min(theirs.age, 1826)])
         return (abs(hers.calved - theirs.calved) <= 365 * DAY and older <= younger * 1.25
-                and is_tested(theirs, by) and stage(theirs) >= Fraction(9, 10) * stage(hers))
+                and is_tested(theirs, by) and stage(theirs) >= Fraction(9, 10) * stage(hers)
+                and began_alike(hers, theirs, by))
 
     def per_day(milked):
         return rounded(mean(daily(milked, by)[:min(stage(hers), stage(milked))]))
