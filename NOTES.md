@@ -7,6 +7,11 @@
 - **Should a cow who dries off early rank lower?** Here she's compared only on the days up to her last test. Her totals show the short lactation.
 - **Should a herdmate who's a little behind be compared over fewer days?** Here she is: her average stops at her own latest test, which may be a tenth short of the cow's. As yield falls that favors the herdmate, by about 2% if both fall from 30 kg to 20 kg in 100 days.
 - **Should a cow whose tests began late be ranked?** Here she's only compared with cows whose tests began within 45 days of the same stage, since a first test stands for the days before it. So a cow who's bought in milk may have no rank until she calves again, and a small herd has fewer ranks in its first year. The alternative is to compare her from her first test on.
+- **Should one early test be enough for a rank?** Here it is, and it replaces her last lactation's. Yield climbs in the first weeks, so a cow who was only tested on day 5 can score 77% against equal cows who were first tested on day 30. The alternative is to wait for a second test.
+- **Should fat be compared past her last butterfat result?** Here that result stands for the days after it. If butterfat climbs from 3.6% to 4.6%, a cow who was only sampled early scores 89% against equal cows. The alternative is to stop at that result.
+- **Should a flagged cow stay flagged when she's weighed again alone?** Here she moves to the unchecked list, even if she fell further, since the herd has no drop on that day. The alternative is to keep her last drop that could be judged.
+- **Should a cow who missed the herd's latest test be called unchecked?** Here she's judged by her own last two tests, however old, and isn't listed if those were steady.
+- **Should unlikely dates be refused?** Here a cow may calve the day after she's born, or be born years after her dam left. A lactation whose stop was forgotten is credited for years.
 - **Is there one herd?** Here there is. Everyone with a token may read all of it, so a second farm needs its own database.
 - **Are weights in kilograms?** Here they are.
 
@@ -27,7 +32,7 @@
 - A date has to be from 1900 to today. A milking is 0 to 100 kg and butterfat is 0 to 20%, each to two decimal places.
 - A result for a day on which she wasn't in milk is refused. Sending one again replaces it, and butterfat may come before the weights.
 - A cow or a lactation can be deleted only while no other record refers to it.
-- Capitals don't matter in a tag or a sire's name. A tag stays taken after its cow has left.
+- Capitals don't matter in a tag or a sire's name, but spaces do, so "Big Ben" with two is another sire. A tag stays taken after its cow has left.
 - A cow is ranked by her latest tested lactation, even while she's dry. One who has never calved isn't ranked, or listed as a daughter.
 - A cow who has left isn't ranked, but still counts as a herdmate and as a daughter.
 - A herdmate counts once, by her comparable lactation that began closest to the cow's, or the earlier of two that are as close.
@@ -35,5 +40,6 @@
 - A drop stays listed until her next whole test, or until milking stops. It's never measured across a calving.
 - If a herdmate had tests that the cow missed, the herdmate's drop is the larger of that over the same months and that since her own last test. If she was first tested during those months, they start at her first test.
 - A herdmate has no drop on the day of a lactation's first test, or if she gave nothing before, so she isn't counted in the herd's.
+- The unchecked list has a row for each reason, so a half-weighed cow may be in it twice, or be flagged as well.
 - With an even number of other cows, the herd's drop is the larger of the middle two.
 - Each day's yield is rounded to a gram, and each percentage to a tenth before it's compared.

@@ -75,13 +75,14 @@ The proofs start from the records once they've been read from the database, and 
 
 **Roles**
 - The check for family admits just the family and owners, and the check for a tester admits just testers.
-- Those checks, and the one for an owner, admit nobody until the token has been looked up again.
+- Neither of those, nor the check for an owner, admits anyone without a second check of their token.
 
 ## What's checked at run time
-The database refuses any write that would overlap two of a cow's lactations, put one before her birth or after she left, leave a result outside its lactation, or make a cow as old as her dam.
+The database refuses any write that would overlap two of a cow's lactations, put one before her birth or after she left, leave a result outside its lactation, make a cow as old as her dam, or change the admin's account.
 
 ## What's only tested
-- Signing in, that the second lookup refuses a revoked token, and that each route asks for the right role.
+- Signing in, that the second check refuses a revoked token, that only owners manage accounts, and that each route asks for the right role.
+- That equal cows score within 15% of each other whenever they were tested, on yields that change steadily. NOTES.md has cases where they don't.
 - Saving the records, reading them as of a day, and passing each report the right ones. The proofs rely on that to give each cow once, her lactations oldest first, and only whole days as tests. src/records.tests makes generated changes to the server and to a plain model, and compares every report.
 - Which reason is given for an unranked or unchecked cow, and that no other cow is called unchecked.
 - That no parent is listed twice, and the order of a parent's daughters.
