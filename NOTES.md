@@ -1,19 +1,10 @@
 # Notes
 
 ## Open questions for the owner
-- **Is the day that milking stopped a day in milk?** Here it is. The family records the last day she was milked (`last_milked_on`), and both that day and her calving day count. Schemes that leave one out give one day fewer.
-- **How similar is "similar", and how much is "clearly larger"?** The spec gives no numbers. README.md has the ones that were chosen.
-- **Should a morning weight alone raise a flag?** Here it doesn't. A drop is listed once both of that day's milkings are in, ready for the next morning.
-- **Should a cow who dries off early rank lower?** Here she's compared only on the days up to her last test. Her totals show the short lactation.
-- **Should a herdmate who's a little behind be compared over fewer days?** Here she is: her average stops at her own latest test, which may be a tenth short of the cow's. As yield falls that favors the herdmate, by about 2% if both fall from 30 kg to 20 kg in 100 days.
-- **Should a cow whose tests began late be ranked?** Here she's only compared with cows whose tests began within 45 days of the same stage, since a first test stands for the days before it. So a cow who's bought in milk may have no rank until she calves again, and a small herd has fewer ranks in its first year. The alternative is to compare her from her first test on.
 - **Should one early test be enough for a rank?** Here it is, and it replaces her last lactation's. Yield climbs in the first weeks, so a cow who was only tested on day 5 can score 77% against equal cows who were first tested on day 30. The alternative is to wait for a second test.
 - **Should fat be compared past her last butterfat result?** Here that result stands for the days after it. If butterfat climbs from 3.6% to 4.6%, a cow who was only sampled early scores 89% against equal cows. The alternative is to stop at that result.
 - **Should a flagged cow stay flagged when she's weighed again alone?** Here she moves to the unchecked list, even if she fell further, since the herd has no drop on that day. The alternative is to keep her last drop that could be judged.
 - **Should a cow who missed the herd's latest test be called unchecked?** Here she's judged by her own last two tests, however old, and isn't listed if those were steady.
-- **Should unlikely dates be refused?** Here a cow may calve the day after she's born, or be born years after her dam left. A lactation whose stop was forgotten is credited for years.
-- **Is there one herd?** Here there is. Everyone with a token may read all of it, so a second farm needs its own database.
-- **Are weights in kilograms?** Here they are.
 
 ## Rules that must always hold
 1. No cow is credited with milk from before she calved, or after her milking stopped.
@@ -25,18 +16,25 @@
 7. A token that has been revoked or replaced changes nothing, even by a request that was already open.
 
 ## Other rules
+- There's one herd, and weights are in kilograms. Everyone with a token may read all of it, so a second farm needs its own database.
+- Both her calving day and the last day that she was milked (`last_milked_on`) are days in milk.
 - A read that was already open when its token was revoked may still be answered.
 - A test day counts once both milkings are recorded. For a milking that didn't happen, as with a cow who's milked once a day, record 0.
 - A lactation with no test has a total of null, and not 0. So has its fat, with no butterfat result.
-- A lactation is credited up to today until its stop is recorded, and her next calving is refused until then.
+- A lactation is credited up to today until its stop is recorded, even for years, and her next calving is refused until then.
+- Unlikely dates are accepted: a cow may calve the day after she's born, or be born years after her dam left.
 - A date has to be from 1900 to today. A milking is 0 to 100 kg and butterfat is 0 to 20%, each to two decimal places.
 - A result for a day on which she wasn't in milk is refused. Sending one again replaces it, and butterfat may come before the weights.
 - A cow or a lactation can be deleted only while no other record refers to it.
 - Capitals don't matter in a tag or a sire's name, but spaces do, so "Big Ben" with two is another sire. A tag stays taken after its cow has left.
 - A cow is ranked by her latest tested lactation, even while she's dry. One who has never calved isn't ranked, or listed as a daughter.
+- Drying off early doesn't lower her rank, since no day after her last test is compared. Her totals show the short lactation.
+- A cow whose tests began late may have no herdmates within the 45 days, so one who's bought in milk may have no rank until she calves again.
+- A herdmate who's up to a tenth behind is averaged over fewer days. As yield falls that favors the herdmate, by about 2%.
 - A cow who has left isn't ranked, but still counts as a herdmate and as a daughter.
 - A herdmate counts once, by her comparable lactation that began closest to the cow's, or the earlier of two that are as close.
 - A parent whose daughters have no herdmates but each other has no score.
+- A morning weight alone raises no flag. A drop is listed once both of that day's milkings are in.
 - A drop stays listed until her next whole test, or until milking stops. It's never measured across a calving.
 - If a herdmate had tests that the cow missed, the herdmate's drop is the larger of that over the same months and that since her own last test. If she was first tested during those months, they start at her first test.
 - A herdmate has no drop on the day of a lactation's first test, or if she gave nothing before, so she isn't counted in the herd's.
