@@ -1,6 +1,7 @@
 import keys
-import server/scenarios { TestClient }
-import ./scenes { add_person, calve, enter_cow, test_keys, weigh, with_server }
+import server/scenarios { Reply, TestClient }
+import ./samples { day_at }
+import ./scenes { add_person, calve, enter_cow, owner, test_keys, weigh, with_server }
 import ./units { Kg }
 
 with scenarios
@@ -83,5 +84,61 @@ test "an adviser compares daughters by sire and by dam" {
     expect vic.get("/daughters/dams").text_at("parents.0.name") == "Old"
     expect vic.get("/daughters/dams?by=fat").int_at("parents.0.daughters_scored") == 0
     expect vic.get("/daughters/aunts").status() == 404
+  })
+}
+
+// In the scenes below every cow calves on 2026-01-01, which is day 1.
+fn on_day(day: Int) -> Text { "{day_at(day - 1)}" }
+
+fn weigh_day(cow: Int, day: Int, kg: Kg) {
+  half = kg.div(2, :half_up)
+  weigh(owner(), cow, on_day(day), half, kg - half)
+}
+
+// Enters a cow for each tag, and gives them all the same tests.
+fn enter_milkers(tags: [Str], tests: [(Int, Kg)]) {
+  for tag in tags {
+    cow = enter_cow(owner(), tag, "2019-01-01")
+    expect calve(owner(), cow, on_day(1)).status() == 201
+    for (day, kg) in tests { weigh_day(cow, day, kg) }
+  }
+}
+
+fn drops_on(day: Int) -> Reply { owner().get("/drops?as_of={on_day(day)}") }
+
+// Some fields of each row in one of a report's lists, with spaces between them.
+fn rows(report: Reply, list: Str, fields: [Str]) -> List<Text> {
+  List.filled_by(report.int_at("{list}.size"), i => {
+    fields.map(field => report.text_at("{list}.{i}.{field}")).join(" ")
+  })
+}
+
+fn reasons(report: Reply, list: Str) -> List<Text> { rows(report, list, ["tag", "reason"]) }
+
+test "a flagged cow who's weighed again alone keeps her flag until she recovers" {
+  with_server(() => {
+    enter_milkers(["A"], [(30, 30), (60, 15)])
+    enter_milkers(["B", "C"], [(30, 30), (60, 29)])
+    flag = `[{"cow_id":1,"tag":"A","tested_on":"2026-03-01","kg":15.00,`
+      + `"previous_tested_on":"2026-01-30","previous_kg":30.00,`
+      + `"drop_percent":50.0,"herd_drop_percent":3.3,"herdmates":2}]`
+    cases: List<(Kg, Text)> = [(14, flag), (25.5, flag), (26, "[]")]
+    for (kg, expected) in cases {
+      weigh_day(1, 61, kg)
+      expect drops_on(61).json_at("flagged") == expected
+      expect reasons(drops_on(61), "unchecked") == ["A too_few_herdmates"]
+      expect drops_on(60).json_at("flagged") == flag
+    }
+  })
+}
+
+test "flagged cows who are weighed again together keep their flags for 14 days" {
+  (day, still_flagged) = each((74, 3), (75, 0))
+  with_server(() => {
+    enter_milkers(["A", "B", "C"], [(30, 30), (60, 15), (day, 15)])
+    enter_milkers(["D", "E", "F", "G", "H"], [(30, 30), (60, 29)])
+    expect rows(drops_on(day), "flagged", ["tag", "tested_on", "herdmates"])
+      == ["A", "B", "C"][..still_flagged].map(tag => "{tag} 2026-03-01 7")
+    expect reasons(drops_on(day), "unchecked").is_empty()
   })
 }
