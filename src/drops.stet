@@ -40,12 +40,14 @@ spec fn herd_falls(cow_id: Int, since: Int, day: Int, all: [History]) -> [Int] {
   all.filter_map(other => if other.cow.id == cow_id { none } else { fall_on(other, since, day) })
 }
 
+spec fn is_far_below(before: Int, after: Int) -> Bool {
+  before - after >= 2_000 and fall(before, after) >= 150
+}
+
 // She lost 2 kg and 15%, and more than half of the others dropped at least 15 points less.
 spec fn is_clearly_larger(before: Int, after: Int, others: [Int]) -> Bool {
   hers = fall(before, after)
-  before - after >= 2_000
-    and hers >= 150
-    and 2 * others.count(other => other + 150 <= hers) > others.size
+  is_far_below(before, after) and 2 * others.count(other => other + 150 <= hers) > others.size
 }
 
 spec fn is_median(middle: Int, falls: [Int]) -> Bool {
@@ -53,28 +55,53 @@ spec fn is_median(middle: Int, falls: [Int]) -> Bool {
     and 2 * falls.count(other => other >= middle) >= falls.size
 }
 
-// What a cow is judged by: her last two tests, and the other cows' drops on the day of the second.
+// What a test is judged by: her test before it, and the other cows' drops on its day.
 spec data Evidence { before: Reading, after: Reading, others: List<Int> }
 
-// There's none without two tests and two other cows.
-spec fn evidence(cow_id: Int, milked: Lactation, all: [History]) -> Evidence? {
+// For her test at the index `at`. There's none without an earlier test and two other cows.
+spec fn evidence(cow_id: Int, milked: Lactation, at: Int, all: [History]) -> Evidence? {
   opaque
   tests = milked.milk.readings
-  if tests.size < 2 { return none }
-  (before, after) = (tests[tests.size - 2], tests[tests.size - 1])
+  if at < 1 or at >= tests.size { return none }
+  (before, after) = (tests[at - 1], tests[at])
   others = herd_falls(cow_id, before.day, after.day, all)
   if others.size < 2 { none } else { Evidence { before, after, others } }
 }
 
-spec fn has_dropped(cow_id: Int, milked: Lactation, all: [History]) -> Bool {
-  evidence(cow_id, milked, all) is some(seen)
+spec fn is_drop(cow_id: Int, milked: Lactation, at: Int, all: [History]) -> Bool {
+  evidence(cow_id, milked, at, all) is some(seen)
     and is_clearly_larger(seen.before.level, seen.after.level, seen.others)
 }
 
-// Whether a row of the report shows what she was judged by.
+// A drop stands until she recovers, or has a test over 14 days later that can be judged.
+spec fn stands(cow_id: Int, milked: Lactation, at: Int, all: [History]) -> Bool {
+  tests = milked.milk.readings
+  1 <= at < tests.size and is_drop(cow_id, milked, at, all) and every later in at + 1..tests.size {
+    is_far_below(tests[at - 1].level, tests[later].level)
+      and (tests[later].day <= tests[at].day + 14 or evidence(cow_id, milked, later, all) is none)
+  }
+}
+
+spec fn has_dropped(cow_id: Int, milked: Lactation, all: [History]) -> Bool {
+  opaque
+  any at in 1..milked.milk.readings.size { stands(cow_id, milked, at, all) }
+}
+
+// Whether a row of the report shows her newest drop that stands.
 spec fn Drop.is_true_of(self, milked: Lactation, all: [History]) -> Bool {
   opaque
-  evidence(@cow_id, milked, all) is some(seen)
+  count = milked.milk.readings.size
+  any at in 1..count {
+    stands(@cow_id, milked, at, all)
+      and @shows(milked, at, all)
+      and every later in at + 1..count { not stands(@cow_id, milked, later, all) }
+  }
+}
+
+// Whether a row has the dates and figures that this test was judged by.
+spec fn Drop.shows(self, milked: Lactation, at: Int, all: [History]) -> Bool {
+  opaque
+  evidence(@cow_id, milked, at, all) is some(seen)
     and time.epoch_day(@tested_on) == seen.after.day
     and time.epoch_day(@previous_tested_on) == seen.before.day
     and @kg.units == nearest(seen.after.level, 10)
@@ -208,10 +235,11 @@ pub type NoCheck = too_few_tests | too_few_herdmates | half_weighed
 
 // Judges her latest test against the one before it.
 fn latest_drop(cow: Cow, milked: Lactation, all: [History]) -> Drop? {
-  claim fails == (evidence(cow.id, milked, all) is none)
-  claim if succeeds { (result is not none) == has_dropped(cow.id, milked, all) }
+  spec at = milked.milk.readings.size - 1
+  claim fails == (evidence(cow.id, milked, at, all) is none)
+  claim if succeeds { (result is not none) == is_drop(cow.id, milked, at, all) }
   claim if succeeds and result is some(drop) {
-    drop.cow_id == cow.id and drop.tag == cow.tag and drop.is_true_of(milked, all)
+    drop.cow_id == cow.id and drop.tag == cow.tag and drop.shows(milked, at, all)
   }
 
   claim if succeeds and result is some(drop) {
@@ -241,7 +269,7 @@ pub data Drops is Json { as_of: Date, flagged: List<Drop> = [], unchecked: List<
 
 // Checks every cow who's in milk. One stays flagged until she's tested again, or milking stops.
 pub fn find(all: [History], as_of: Date) -> Drops {
-  // A cow is flagged, once, exactly if she's in milk and has dropped by the rule.
+  // A cow is flagged, once, exactly if she's in milk and has a drop that stands.
   claim is_permutation(result.flagged.map(drop => drop.cow_id), dropped_among(all, all, as_of))
   claim every drop in result.flagged { drop.is_true_in(all, as_of) }
   claim every i in 1..result.flagged.size {
@@ -256,7 +284,8 @@ pub fn find(all: [History], as_of: Date) -> Drops {
   // A cow in milk who couldn't be judged is never passed over in silence.
   claim every history in all {
     if in_milk(history, as_of) is some(milked)
-        and (evidence(history.cow.id, milked, all) is none or milked.is_half_weighed()) {
+        and (evidence(history.cow.id, milked, milked.milk.readings.size - 1, all) is none
+          or milked.is_half_weighed()) {
       any row in result.unchecked { row.cow_id == history.cow.id }
     }
   }

@@ -88,3 +88,23 @@ test "a dry cow isn't listed, and a new lactation isn't compared with the last" 
   expect find(all, day_at(100)).unchecked.map(cow => cow.reason) == [:too_few_tests]
   expect find(all, day_at(99)).flagged.map(drop => drop.cow_id) == [4]
 }
+
+type Wait = Int where 1 <= it <= 9
+type StillLow = Int where 0 <= it <= 25_000
+
+// Cow 1 is weighed again after some days, and perhaps the others are too.
+data Reweighing { wait: Wait, hers: StillLow, theirs: Level? }
+
+test "weighing a sick cow again never clears her flag, until a herd test over 14 days later" (
+  again: List<Reweighing>,
+) {
+  var hers = Sample { tests: [(30, 30_000), (60, 15_000)] }
+  var theirs = Sample { tests: [(30, 30_000), (60, 29_000)] }
+  var day = 60
+  for next in again {
+    day += next.wait
+    hers.tests.push((day, next.hers))
+    if next.theirs is some(grams) and day <= 74 { theirs.tests.push((day, grams)) }
+    expect flagged([history_of(1, [hers]), history_of(2, [theirs]), history_of(3, [theirs])]).has(1)
+  }
+}
