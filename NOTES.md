@@ -3,7 +3,6 @@
 ## Open questions for the owner
 - **Should one early test be enough for a rank?** Here it is, and it replaces her last lactation's. Yield climbs in the first weeks, so a cow who was only tested on day 5 can score 77% against equal cows who were first tested on day 30. The alternative is to wait for a second test.
 - **Should fat be compared past her last butterfat result?** Here that result stands for the days after it. If butterfat climbs from 3.6% to 4.6%, a cow who was only sampled early scores 89% against equal cows. The alternative is to stop at that result.
-- **Should a flagged cow stay flagged when she's weighed again alone?** Here she moves to the unchecked list, even if she fell further, since the herd has no drop on that day. The alternative is to keep her last drop that could be judged.
 - **Should a cow who missed the herd's latest test be called unchecked?** Here she's judged by her own last two tests, however old, and isn't listed if those were steady.
 
 ## Rules that must always hold
@@ -11,7 +10,7 @@
 2. Her days in milk are counted exactly, and no day belongs to two of her lactations.
 3. A test day is credited with what was weighed, and filling in never goes above or below her tests.
 4. A cow is never compared with herself, only with herdmates of similar age and stage of milking.
-5. A drop is flagged only when her milk really fell, and by clearly more than the herd's on the same day.
+5. A cow is flagged exactly when she has a drop that stands. In that drop her milk really fell, and by clearly more than the herd's on the same day.
 6. Only the family records cows, calvings and weights, only a tester records butterfat, and an adviser changes nothing.
 7. A token that has been revoked or replaced changes nothing, even by a request that was already open.
 
@@ -35,7 +34,7 @@
 - A herdmate counts once, by her comparable lactation that began closest to the cow's, or the earlier of two that are as close.
 - A parent whose daughters have no herdmates but each other has no score.
 - A morning weight alone raises no flag. A drop is listed once both of that day's milkings are in.
-- A drop stays listed until her next whole test, or until milking stops. It's never measured across a calving.
+- A drop is never measured across a calving. It's still listed on the last day that she's milked, and once it has ended it doesn't come back.
 - If a herdmate had tests that the cow missed, the herdmate's drop is the larger of that over the same months and that since her own last test. If she was first tested during those months, they start at her first test.
 - A herdmate has no drop on the day of a lactation's first test, or if she gave nothing before, so she isn't counted in the herd's.
 - The unchecked list has a row for each reason, so a half-weighed cow may be in it twice, or be flagged as well.

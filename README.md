@@ -45,7 +45,8 @@ The last five take `?as_of=2026-06-30` for an earlier day. Rankings, herdmates a
 - **Totals.** Each day in milk gets the yield on the straight line between the tests on either side. The first test stands for the days before it, and the last for those after. Butterfat is filled in the same way.
 - **Rankings.** Her average daily yield, from calving to her latest test or day 305, is given as a percentage of her herdmates' over the same days of their own lactations. A herdmate who's a little behind her is averaged up to her own latest test. She needs two herdmates.
 - **Herdmates.** A herdmate is another cow who calved within 365 days of her, and was tested at least nine tenths as far into that lactation. Their first tests were at most 45 days apart in their own lactations, and to compare fat so were their first butterfat results. The older of the two was at most a quarter older at calving, and any age over five years counts as five.
-- **Drops.** She's flagged if her latest test is at least 2 kg and 15% below the one before, and her drop passes the herd's by at least 15 percentage points. The herd's drop is the median of the other cows who were tested that day and gave milk at an earlier test of that lactation (NOTES.md says which), and there have to be two.
+- **Drops.** A test is a drop if it's at least 2 kg and 15% below her one before, and her fall passes the herd's by at least 15 percentage points. The herd's drop is the median of the other cows who were tested that day and gave milk at an earlier test of that lactation (NOTES.md says which), and there have to be two to judge it.
+- **Flags.** A cow is flagged by her newest drop that stands. A drop stands until milking stops, a later test is no longer both 2 kg and 15% below that drop's `previous_kg`, or she has a test over 14 days after the drop that can be judged.
 - **Daughters.** Each lactation is scored as for the rankings, without that parent's other daughters, or the dam herself. A daughter gets the average of her lactations, and a parent the average of the daughters. Look at `daughters_scored` before trusting one.
 
 ## What's proved
@@ -63,10 +64,10 @@ The proofs start from the records once they've been read from the database, and 
 - Each cow who has calved and hasn't left is listed once, and is ranked exactly if she has a score. The best comes first, and a cow's rank is one more than the number with a higher score.
 
 **Drops**
-- A cow is flagged, once, exactly if she's in milk and her last two tests meet the limits above. The worst comes first, and each row's dates, weights and percentages are the ones that she was judged by.
-- The herd's drop is from her own test day. It counts every other cow who has a drop that day, and never herself.
+- A cow is flagged, once, exactly if she's in milk and has a drop that stands. The worst comes first, and each row has the dates, weights and percentages of her newest such drop.
+- The herd's drop is from that drop's own day. It counts every other cow who has a drop that day, and never herself.
 - A flagged cow's milk really fell, and more than half of those others dropped at least 15 points less.
-- A cow in milk is listed as unchecked if she has too few tests or herdmates, or was weighed once since her last whole test.
+- A cow in milk is listed as unchecked if she has too few tests, or too few herdmates at her latest, or was weighed once since her last whole test.
 
 **Daughters**
 - Every sire or dam of a cow who has calved is listed by name, with each such daughter once, and no other parent is. The best parent comes first.

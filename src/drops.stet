@@ -15,6 +15,9 @@ const min_grams_lost = 2_000
 
 const min_herdmates = 2
 
+// For this long after a drop, a test only ends it by showing that she has recovered.
+const follow_up_days = 14
+
 // ## The rule
 // The claims are stated in these terms. They share no constant or helper with the code below, so
 // that a slip there can't change them too.
@@ -145,6 +148,13 @@ fn drop_percent(before: Level, after: Level) -> Percent? {
   if before == 0 { none } else { units.percent(before - after, before) }
 }
 
+// Whether she's far enough below an earlier test to have dropped, or not to have recovered.
+fn is_down(before: Level, after: Level) -> Bool {
+  claim result == is_far_below(before, after)
+
+  before - after >= min_grams_lost and drop_percent(before, after) is some(lost) and lost >= margin
+}
+
 // Another cow's drop on her test day. If that cow had tests that she missed, it's the larger of
 // two: over the same months as hers, which allows for natural decline, and since that cow's own
 // last test. If that cow's tests began later, the first stands for the days before it.
@@ -215,7 +225,7 @@ fn clear_excess(before: Level, after: Level, others: [Percent]) -> Excess? {
 
   hers = try drop_percent(before, after)
   usual = herd_drop(others)
-  if hers < max(usual, 0) + margin or before - after < min_grams_lost { return none }
+  if not is_down(before, after) or hers < usual + margin { return none }
   Excess { hers, herd: usual }
 }
 
@@ -231,24 +241,30 @@ pub data Drop {
   herdmates: Int,
 }
 
-pub type NoCheck = too_few_tests | too_few_herdmates | half_weighed
+// Whether her test at the index `at` has enough herdmates.
+fn can_judge(cow_id: Int, milked: Lactation, at: Int, all: [History]) -> Bool {
+  require 1 <= at < milked.milk.readings.size
+  claim result == (evidence(cow_id, milked, at, all) is not none)
 
-// Judges her latest test against the one before it.
-fn latest_drop(cow: Cow, milked: Lactation, all: [History]) -> Drop? {
-  spec at = milked.milk.readings.size - 1
-  claim fails == (evidence(cow.id, milked, at, all) is none)
-  claim if succeeds { (result is not none) == is_drop(cow.id, milked, at, all) }
-  claim if succeeds and result is some(drop) {
+  tests = milked.milk.readings
+  herdmate_drops(cow_id, tests[at - 1], tests[at], all).size >= min_herdmates
+}
+
+// Judges her test at the index `at` against the one before it.
+fn drop_at(cow: Cow, milked: Lactation, at: Int, all: [History]) -> Drop? {
+  require 1 <= at < milked.milk.readings.size
+  claim (result is not none) == is_drop(cow.id, milked, at, all)
+  claim if result is some(drop) {
     drop.cow_id == cow.id and drop.tag == cow.tag and drop.shows(milked, at, all)
   }
 
-  claim if succeeds and result is some(drop) {
+  claim if result is some(drop) {
     drop.kg < drop.previous_kg and drop.drop_percent > drop.herd_drop_percent
   }
 
-  [before, after] = milked.milk.readings.last_items(2) else fail NoCheck.too_few_tests
+  (before, after) = (milked.milk.readings[at - 1], milked.milk.readings[at])
   others = herdmate_drops(cow.id, before, after, all).map(mate => mate.percent)
-  if others.size < min_herdmates { fail NoCheck.too_few_herdmates }
+  if others.size < min_herdmates { return none }
 
   excess = try clear_excess(before.level, after.level, others)
   Drop {
@@ -264,10 +280,53 @@ fn latest_drop(cow: Cow, milked: Lactation, all: [History]) -> Drop? {
   }
 }
 
+// Whether she has a test that can be judged, over two weeks after the one at the index `at`.
+fn is_outdated(cow_id: Int, milked: Lactation, at: Int, all: [History]) -> Bool {
+  require 1 <= at < milked.milk.readings.size
+  claim result == any later in at + 1..milked.milk.readings.size {
+    milked.milk.readings[later].day > milked.milk.readings[at].day + 14
+      and evidence(cow_id, milked, later, all) is not none
+  }
+
+  tests = milked.milk.readings
+  for later in at + 1..tests.size {
+    if tests[later].day - tests[at].day > follow_up_days and can_judge(cow_id, milked, later, all) {
+      return true
+    }
+  }
+
+  false
+}
+
+// Her newest drop that stands.
+fn standing_drop(cow: Cow, milked: Lactation, all: [History]) -> Drop? {
+  claim (result is not none) == has_dropped(cow.id, milked, all)
+  claim if result is some(drop) {
+    drop.cow_id == cow.id and drop.tag == cow.tag and drop.is_true_of(milked, all)
+  }
+
+  claim if result is some(drop) {
+    drop.kg < drop.previous_kg and drop.drop_percent > drop.herd_drop_percent
+  }
+
+  tests = milked.milk.readings
+  for at in reverse 1..tests.size {
+    invariant every later in at..tests.size { not stands(cow.id, milked, later, all) }
+
+    // This comes first, since it rules out most tests without a search of the herd.
+    if not tests[at..].all(since => is_down(tests[at - 1].level, since.level)) { continue }
+    if is_outdated(cow.id, milked, at, all) { return none }  // So is every earlier test.
+    if drop_at(cow, milked, at, all) is some(drop) { return drop }
+  }
+
+  none
+}
+
+pub type NoCheck = too_few_tests | too_few_herdmates | half_weighed
 pub data Unchecked { cow_id: Int, tag: Text, reason: NoCheck }
 pub data Drops is Json { as_of: Date, flagged: List<Drop> = [], unchecked: List<Unchecked> = [] }
 
-// Checks every cow who's in milk. One stays flagged until she's tested again, or milking stops.
+// Checks every cow who's in milk.
 pub fn find(all: [History], as_of: Date) -> Drops {
   // A cow is flagged, once, exactly if she's in milk and has a drop that stands.
   claim is_permutation(result.flagged.map(drop => drop.cow_id), dropped_among(all, all, as_of))
@@ -303,12 +362,14 @@ pub fn find(all: [History], as_of: Date) -> Drops {
       report.unchecked.push(Unchecked { cow_id: cow.id, tag: cow.tag, reason: :half_weighed })
     }
 
-    found = latest_drop(cow, milked, all) catch reason {
-      report.unchecked.push(Unchecked { cow_id: cow.id, tag: cow.tag, reason })
-      continue
+    latest = milked.milk.readings.size - 1
+    if latest < 1 {
+      report.unchecked.push(Unchecked { cow_id: cow.id, tag: cow.tag, reason: :too_few_tests })
+    } else if not can_judge(cow.id, milked, latest, all) {
+      report.unchecked.push(Unchecked { cow_id: cow.id, tag: cow.tag, reason: :too_few_herdmates })
     }
 
-    if found is some(drop) { report.flagged.push(drop) }
+    if standing_drop(cow, milked, all) is some(drop) { report.flagged.push(drop) }
   }
 
   report.flagged.sort_by(drop => -drop.drop_percent)

@@ -89,6 +89,31 @@ test "a dry cow isn't listed, and a new lactation isn't compared with the last" 
   expect find(all, day_at(99)).flagged.map(drop => drop.cow_id) == [4]
 }
 
+// The day in milk of each flag, where two other cows give a steady 30 kg on the herd's days.
+fn flag_days(tests: List<(Int, Level)>, herd_days: [Int]) -> List<Int> {
+  steady = [Sample { tests: herd_days.map(day => (day, Level(30_000))) }]
+  all = [history_of(1, [Sample { tests }]), history_of(2, steady), history_of(3, steady)]
+  find(all, day_at(200)).flagged.map(drop => time.days_between(day_at(-1), drop.tested_on))
+}
+
+test "she's flagged by her newest drop, or by an older one if she only recovered from the newest" {
+  twice: List<(Int, Level)> = [(30, 30_000), (60, 20_000), (62, 10_000)]
+  expect flag_days(twice, [30, 60, 62]) == [62]
+  expect flag_days(twice + [(63, 19_000)], [30, 60, 62]) == [60]
+}
+
+test "a drop doesn't come back once she has recovered, by either limit" {
+  expect flag_days([(30, 30_000), (60, 15_000), (61, 26_000), (62, 15_000)], [30, 60]).is_empty()
+  expect flag_days([(30, 6_000), (60, 3_000), (61, 4_000)], [30, 60]) == [60]
+  expect flag_days([(30, 6_000), (60, 3_000), (61, 4_010)], [30, 60]).is_empty()
+}
+
+test "after 14 days a drop is ended by any test that can be judged, and by no other" {
+  low: List<(Int, Level)> = [(30, 30_000), (60, 15_000), (90, 15_000), (120, 15_000)]
+  expect flag_days(low, [30, 60]) == [60]
+  expect flag_days(low, [30, 60, each(90, 120)]).is_empty()
+}
+
 type Wait = Int where 1 <= it <= 9
 type StillLow = Int where 0 <= it <= 25_000
 

@@ -43,7 +43,7 @@ class Lactation:
         return [self.calved + i * DAY for i in range(((self.last or AS_OF) - self.calved).days + 1)]
 
 
-# The herd, which is tested on the 15th of each month.
+# The herd, which is tested on the 15th of each month. Half of the sick cows are weighed again.
 
 def make_lactation(cow, calved, peak_kg):
     last = calved + rng.randrange(240, 340) * DAY
@@ -55,6 +55,9 @@ def make_lactation(cow, calved, peak_kg):
             milked.grams[day] = round(peak_kg * (1 - i / 600) * health * 10) * 100
             if rng.random() < 0.7:
                 milked.fat[day] = rng.randrange(330, 520)
+            again = day + rng.choice([1, 2, 3, 14, 15]) * DAY
+            if health == 0.6 and rng.random() < 0.5 and again <= min(last, AS_OF):
+                milked.grams[again] = round(milked.grams[day] * rng.uniform(0.7, 1.7) / 100) * 100
     return milked
 
 
@@ -150,22 +153,46 @@ def score(hers, others, by):
     return rounded(100 * per_day(hers) / mean(group), 1) if len(group) >= 2 else None
 
 
-def has_dropped(hers, lactations):
-    if hers.days()[-1] != AS_OF or len(hers.grams) < 2:
-        return False
-    before, after = sorted(hers.grams)[-2:]
+def fall(before, after):
+    return rounded(Fraction(100 * (before - after), before), 1)
 
-    def drop(milked):
-        earlier = max(milked.grams[max((day for day in milked.grams if day <= limit),
-                                       default=min(milked.grams))]
-                      for limit in [before, after - DAY])
-        return rounded(Fraction(100 * (earlier - milked.grams[after]), earlier), 1)
 
-    if drop(hers) < 15 or hers.grams[before] - hers.grams[after] < 2000:
-        return False
-    others = [drop(m) for m in lactations
-              if m is not hers and after in m.grams and min(m.grams) < after]
-    return len(others) >= 2 and sum(other + 15 <= drop(hers) for other in others) > len(others) / 2
+def previous_test(milked, day):
+    return max(test for test in milked.grams if test < day)
+
+
+def judges(hers, day, lactations):
+    return [m for m in lactations if m is not hers and day in m.grams and min(m.grams) < day]
+
+
+def standing_drop(hers, lactations):
+    """The day of her newest drop that stands, if she has one."""
+    def stands(day):
+        before = previous_test(hers, day)
+
+        def is_down(test):
+            return (hers.grams[before] - hers.grams[test] >= 2000
+                    and fall(hers.grams[before], hers.grams[test]) >= 15)
+
+        def drop(milked):
+            earlier = max(milked.grams[max((test for test in milked.grams if test <= limit),
+                                           default=min(milked.grams))]
+                          for limit in [before, day - DAY])
+            return fall(earlier, milked.grams[day])
+
+        def is_clearly_larger():
+            others = [drop(m) for m in judges(hers, day, lactations)]
+            limit = drop(hers) - 15
+            return len(others) >= 2 and sum(other <= limit for other in others) > len(others) / 2
+
+        def ends_it(test):
+            return (not is_down(test)
+                    or test > day + 14 * DAY and len(judges(hers, test, lactations)) >= 2)
+
+        return (is_down(day) and not any(ends_it(test) for test in hers.grams if test > day)
+                and is_clearly_larger())
+
+    return max(filter(stands, sorted(hers.grams)[1:]), default=None)
 
 
 # The checks. The model is slow, so most take a sample.
@@ -209,8 +236,11 @@ def check_rankings(herd, by):
 
 def check_drops(herd):
     lactations = [milked for cow in herd for milked in cow.lactations]
-    expected = [cow.id for cow in herd if any(has_dropped(m, lactations) for m in cow.lactations)]
-    flagged = sorted(row["cow_id"] for row in timed_get(f"/drops?as_of={AS_OF}")["flagged"])
+    in_milk = {cow.id: m for cow in herd for m in cow.lactations if m.days()[-1] == AS_OF}
+    report = timed_get(f"/drops?as_of={AS_OF}")
+    expected = [(cow_id, str(day)) for cow_id, hers in in_milk.items()
+                if (day := standing_drop(hers, lactations))]
+    flagged = sorted((row["cow_id"], row["tested_on"]) for row in report["flagged"])
     assert flagged and flagged == expected, (flagged, expected)
 
 
