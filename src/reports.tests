@@ -142,3 +142,17 @@ test "flagged cows who are weighed again together keep their flags for 14 days" 
     expect reasons(drops_on(day), "unchecked").is_empty()
   })
 }
+
+test "a cow who missed a test that most of the herd had is unchecked" {
+  with_server(() => {
+    enter_milkers(["A"], [(30, 30), (60, 29)])
+    enter_milkers(["B", "C"], [(30, 30), (60, 29), (90, 28)])
+    expect reasons(drops_on(90), "unchecked")
+      == ["A missed_test", "B too_few_herdmates", "C too_few_herdmates"]
+    expect drops_on(89).body == `{"as_of":"2026-03-30","flagged":[],"unchecked":[]}`
+
+    // Now only half were tested.
+    enter_milkers(["D"], [(30, 30), (60, 29)])
+    expect reasons(drops_on(90), "unchecked") == ["B too_few_herdmates", "C too_few_herdmates"]
+  })
+}
