@@ -135,6 +135,37 @@ spec fn dropped_among(cows: [History], all: [History], as_of: Date) -> [Int] {
     .map(hers => hers.cow.id)
 }
 
+// More than half of the cows who were in milk that day had a test.
+spec fn is_herd_test_day(day: Int, all: [History]) -> Bool {
+  opaque
+  tested = all.count(hers => hers.lactations.any(milked => {
+    milked.covers(day) and milked.milk.readings.any(it => it.day == day)
+  }))
+
+  2 * tested > all.count(hers => hers.lactations.any(milked => milked.covers(day)))
+}
+
+spec fn NoCheck.is_true_of(self, cow_id: Int, milked: Lactation, all: [History]) -> Bool {
+  opaque
+  count = milked.milk.readings.size
+  match self {
+    :too_few_tests => count < 2
+    :too_few_herdmates => count >= 2 and evidence(cow_id, milked, count - 1, all) is none
+    :half_weighed => milked.last_weighed_on is some(weighed)
+      and milked.milk.readings.last()?.day != time.epoch_day(weighed)
+    :missed_test => milked.last_weighed_on is some(weighed)
+      and any day: Int { day > time.epoch_day(weighed) and is_herd_test_day(day, all) }
+  }
+}
+
+spec fn unchecked_among(cows: [History], all: [History], as_of: Date, reason: NoCheck) -> [Int] {
+  cows
+    .filter(hers => {
+      in_milk(hers, as_of) is some(milked) and reason.is_true_of(hers.cow.id, milked, all)
+    })
+    .map(hers => hers.cow.id)
+}
+
 // ## The code
 
 // This is to the nearest tenth, and a rise is negative. There's no percentage of nothing.
@@ -322,7 +353,7 @@ fn standing_drop(cow: Cow, milked: Lactation, all: [History]) -> Drop? {
   none
 }
 
-pub type NoCheck = too_few_tests | too_few_herdmates | half_weighed
+pub type NoCheck = too_few_tests | too_few_herdmates | half_weighed | missed_test
 pub data Unchecked { cow_id: Int, tag: Text, reason: NoCheck }
 pub data Drops is Json { as_of: Date, flagged: List<Drop> = [], unchecked: List<Unchecked> = [] }
 
@@ -338,6 +369,12 @@ pub fn find(all: [History], as_of: Date) -> Drops {
   // Nobody is sent to a cow whose milk held up, or who did no worse than the herd.
   claim every drop in result.flagged {
     drop.kg < drop.previous_kg and drop.drop_percent > drop.herd_drop_percent
+  }
+
+  // A cow in milk has one row for each reason that's true of her, and there are no other rows.
+  claim every reason: NoCheck {
+    result.unchecked.filter(row => row.reason == reason).map(row => row.cow_id)
+      == unchecked_among(all, all, as_of, reason)
   }
 
   // A cow in milk who couldn't be judged is never passed over in silence.
