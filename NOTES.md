@@ -3,7 +3,6 @@
 ## Open questions for the owner
 - **Should one early test be enough for a rank?** Here it is, and it replaces her last lactation's. Yield climbs in the first weeks, so a cow who was only tested on day 5 can score 77% against equal cows who were first tested on day 30. The alternative is to wait for a second test.
 - **Should fat be compared past her last butterfat result?** Here that result stands for the days after it. If butterfat climbs from 3.6% to 4.6%, a cow who was only sampled early scores 89% against equal cows. The alternative is to stop at that result.
-- **Should a cow who missed the herd's latest test be called unchecked?** Here she's judged by her own last two tests, however old, and isn't listed if those were steady.
 
 ## Rules that must always hold
 1. No cow is credited with milk from before she calved, or after her milking stopped.
@@ -13,6 +12,7 @@
 5. A cow is flagged exactly when she has a drop that stands. In that drop her milk really fell, and by clearly more than the herd's on the same day.
 6. Only the family records cows, calvings and weights, only a tester records butterfat, and an adviser changes nothing.
 7. A token that has been revoked or replaced changes nothing, even by a request that was already open.
+8. A cow in milk who missed a herd test day is listed until she's weighed.
 
 ## Other rules
 - There's one herd, and weights are in kilograms. Everyone with a token may read all of it, so a second farm needs its own database.
@@ -37,6 +37,6 @@
 - A drop is never measured across a calving. It's still listed on the last day that she's milked, and once it has ended it doesn't come back.
 - If a herdmate had tests that the cow missed, the herdmate's drop is the larger of that over the same months and that since her own last test. If she was first tested during those months, they start at her first test.
 - A herdmate has no drop on the day of a lactation's first test, or if she gave nothing before, so she isn't counted in the herd's.
-- The unchecked list has a row for each reason, so a half-weighed cow may be in it twice, or be flagged as well.
+- The unchecked list has a row for each reason, so a cow may be in it up to three times, and be flagged as well.
 - With an even number of other cows, the herd's drop is the larger of the middle two.
 - Each day's yield is rounded to a gram, and each percentage to a tenth before it's compared.

@@ -47,6 +47,7 @@ The last five take `?as_of=2026-06-30` for an earlier day. Rankings, herdmates a
 - **Herdmates.** A herdmate is another cow who calved within 365 days of her, and was tested at least nine tenths as far into that lactation. Their first tests were at most 45 days apart in their own lactations, and to compare fat so were their first butterfat results. The older of the two was at most a quarter older at calving, and any age over five years counts as five.
 - **Drops.** A test is a drop if it's at least 2 kg and 15% below her one before, and her fall passes the herd's by at least 15 percentage points. The herd's drop is the median of the other cows who were tested that day and gave milk at an earlier test of that lactation (NOTES.md says which), and there have to be two to judge it.
 - **Flags.** A cow is flagged by her newest drop that stands. A drop stands until milking stops, a later test is no longer both 2 kg and 15% below that drop's `previous_kg`, or she has a test over 14 days after the drop that can be judged.
+- **Unchecked cows.** A cow in milk is listed as `too_few_tests` until her second test, `too_few_herdmates` if her latest test can't be judged, and `half_weighed` if her latest weights lack a milking. She's `missed_test` if a herd test day came after her last weight of this lactation. That's a day on which more than half of the cows who were then in milk had a test.
 - **Daughters.** Each lactation is scored as for the rankings, without that parent's other daughters, or the dam herself. A daughter gets the average of her lactations, and a parent the average of the daughters. Look at `daughters_scored` before trusting one.
 
 ## What's proved
@@ -67,7 +68,7 @@ The proofs start from the records once they've been read from the database, and 
 - A cow is flagged, once, exactly if she's in milk and has a drop that stands. The worst comes first, and each row has the dates, weights and percentages of her newest such drop.
 - The herd's drop is from that drop's own day. It counts every other cow who has a drop that day, and never herself.
 - A flagged cow's milk really fell, and more than half of those others dropped at least 15 points less.
-- A cow in milk is listed as unchecked if she has too few tests, or too few herdmates at her latest, or was weighed once since her last whole test.
+- The unchecked list has one row for each reason that's true of a cow in milk, and no other rows.
 
 **Daughters**
 - Every sire or dam of a cow who has calved is listed by name, with each such daughter once, and no other parent is. The best parent comes first.
@@ -85,7 +86,7 @@ The database refuses any write that would overlap two of a cow's lactations, put
 - Signing in, that the second check refuses a revoked token, that only owners manage accounts, and that each route asks for the right role.
 - That equal cows score within 15% of each other whenever they were tested, on yields that change steadily. NOTES.md has cases where they don't.
 - Saving the records, reading them as of a day, and passing each report the right ones. The proofs rely on that to give each cow once, her lactations oldest first, and only whole days as tests. src/records.tests makes generated changes to the server and to a plain model, and compares every report.
-- Which reason is given for an unranked or unchecked cow, and that no other cow is called unchecked.
+- Which reason is given for an unranked cow.
 - That no parent is listed twice, and the order of a parent's daughters.
 
 test/large_herd.py also compares the built server with a plain model, on ten years of records for 1,500 cows. Each report on those takes under a second. With 6,000 cows the daughters take about 8 s, and the others under 2 s.

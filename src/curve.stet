@@ -44,6 +44,12 @@ pub fn Curve.latest(self, day: Int) -> Reading? {
   @readings[..@count_through(day)].last()
 }
 
+pub fn Curve.has(self, day: Int) -> Bool {
+  claim result == @readings.any(reading => reading.day == day)
+
+  @latest(day)?.day == day
+}
+
 // The first reading stands for the days before it, and the last for the days after it.
 pub fn Curve.level_on(self, day: Int) -> Level {
   require not @is_empty()

@@ -135,14 +135,23 @@ spec fn dropped_among(cows: [History], all: [History], as_of: Date) -> [Int] {
     .map(hers => hers.cow.id)
 }
 
+spec fn had_test(hers: History, day: Int) -> Bool {
+  hers.lactations.any(
+    milked => milked.covers(day) and milked.milk.readings.any(it => it.day == day)
+  )
+}
+
 // More than half of the cows who were in milk that day had a test.
 spec fn is_herd_test_day(day: Int, all: [History]) -> Bool {
   opaque
-  tested = all.count(hers => hers.lactations.any(milked => {
-    milked.covers(day) and milked.milk.readings.any(it => it.day == day)
-  }))
+  2 * all.count(hers => had_test(hers, day))
+    > all.count(hers => hers.lactations.any(milked => milked.covers(day)))
+}
 
-  2 * tested > all.count(hers => hers.lactations.any(milked => milked.covers(day)))
+spec fn is_latest_herd_test_day(found: Int?, all: [History]) -> Bool {
+  (if found is some(latest) { is_herd_test_day(latest, all) }) and every day: Int {
+    if is_herd_test_day(day, all) { found is some(latest) and day <= latest }
+  }
 }
 
 spec fn NoCheck.is_true_of(self, cow_id: Int, milked: Lactation, all: [History]) -> Bool {
@@ -353,7 +362,95 @@ fn standing_drop(cow: Cow, milked: Lactation, all: [History]) -> Drop? {
   none
 }
 
+fn was_tested(hers: History, date: Date) -> Bool {
+  claim result == had_test(hers, time.epoch_day(date))
+
+  hers.lactations.any(milked => milked.is_in_milk(date) and milked.milk.has(date.day_number()))
+}
+
+// This counts the cows who were in milk that day, even if they've since dried off or left.
+fn was_herd_tested(day: time.DayNumber, all: [History]) -> Bool {
+  claim result == is_herd_test_day(day, all)
+
+  date = Date.from_day_number(day)
+  milking = all.count(hers => hers.lactations.any(milked => milked.is_in_milk(date)))
+  prove time.epoch_day(date) == day
+  prove milking == all.count(hers => hers.lactations.any(milked => milked.covers(day)))
+  prove all.count(hers => was_tested(hers, date)) == all.count(hers => had_test(hers, day))
+  2 * all.count(hers => was_tested(hers, date)) > milking
+}
+
+fn days_with_a_test(all: [History]) -> Set<time.DayNumber> {
+  claim every hers in all {
+    every milked in hers.lactations {
+      every reading in milked.milk.readings { result.has(reading.day) }
+    }
+  }
+
+  var days = Set<time.DayNumber>()
+  for hers in all {
+    for milked in hers.lactations {
+      for reading in milked.milk.readings { days.add(reading.day) }
+    }
+  }
+
+  days
+}
+
+fn latest_herd_test_day(all: [History]) -> Int? {
+  claim is_latest_herd_test_day(result, all)
+
+  days = days_with_a_test(all).keys().sorted()
+  prove every day: Int {
+    if is_herd_test_day(day, all) { all.any(hers => had_test(hers, day)) }
+  }
+
+  prove every day: Int {
+    if is_herd_test_day(day, all) { days.any(it => it == day) }
+  }
+
+  days.last_where(day => was_herd_tested(day, all))
+}
+
 pub type NoCheck = too_few_tests | too_few_herdmates | half_weighed | missed_test
+
+// A row for each reason why a drop of hers might have been missed.
+fn unchecked_rows(
+  cow: Cow,
+  milked: Lactation,
+  herd_test_day: Int?,
+  all: [History],
+) -> List<Unchecked> {
+  proved require is_latest_herd_test_day(herd_test_day, all)
+  claim every reason: NoCheck {
+    result.filter(row => row.reason == reason).map(row => row.cow_id)
+      == if reason.is_true_of(cow.id, milked, all) { [cow.id] } else { [] }
+  }
+
+  claim if evidence(cow.id, milked, milked.milk.readings.size - 1, all) is none
+      or milked.is_half_weighed() {
+    result.size > 0 and result[0].cow_id == cow.id
+  }
+
+  var reasons = List<NoCheck>()
+  if milked.is_half_weighed() { reasons.push(:half_weighed) }
+
+  latest = milked.milk.readings.size - 1
+  if latest < 1 {
+    reasons.push(:too_few_tests)
+  } else if not can_judge(cow.id, milked, latest, all) {
+    reasons.push(:too_few_herdmates)
+  }
+
+  if herd_test_day is some(day)
+      and milked.last_weighed_on is some(weighed)
+      and weighed.day_number() < day {
+    reasons.push(:missed_test)
+  }
+
+  reasons.map(reason => Unchecked { cow_id: cow.id, tag: cow.tag, reason })
+}
+
 pub data Unchecked { cow_id: Int, tag: Text, reason: NoCheck }
 pub data Drops is Json { as_of: Date, flagged: List<Drop> = [], unchecked: List<Unchecked> = [] }
 
@@ -386,26 +483,22 @@ pub fn find(all: [History], as_of: Date) -> Drops {
     }
   }
 
+  herd_test_day = latest_herd_test_day(all)
   var report = Drops { as_of }
   for at, history in all {
     invariant report.flagged.map(drop => drop.cow_id) == dropped_among(all[..at], all, as_of)
     invariant every drop in report.flagged { drop.is_true_in(all, as_of) }
+    invariant every reason: NoCheck {
+      report.unchecked.filter(row => row.reason == reason).map(row => row.cow_id)
+        == unchecked_among(all[..at], all, as_of, reason)
+    }
 
     cow = history.cow
     milked = history.lactations.first_where(milked => milked.is_in_milk(as_of)) else continue
 
-    // Her last whole test is still judged, so this morning's weight can't hide yesterday's drop.
-    if milked.is_half_weighed() {
-      report.unchecked.push(Unchecked { cow_id: cow.id, tag: cow.tag, reason: :half_weighed })
-    }
+    report.unchecked += unchecked_rows(cow, milked, herd_test_day, all)
 
-    latest = milked.milk.readings.size - 1
-    if latest < 1 {
-      report.unchecked.push(Unchecked { cow_id: cow.id, tag: cow.tag, reason: :too_few_tests })
-    } else if not can_judge(cow.id, milked, latest, all) {
-      report.unchecked.push(Unchecked { cow_id: cow.id, tag: cow.tag, reason: :too_few_herdmates })
-    }
-
+    // An unchecked cow keeps her flag, so this morning's weight can't hide yesterday's drop.
     if standing_drop(cow, milked, all) is some(drop) { report.flagged.push(drop) }
   }
 

@@ -133,3 +133,46 @@ test "weighing a sick cow again never clears her flag, until a herd test over 14
     expect flagged([history_of(1, [hers]), history_of(2, [theirs]), history_of(3, [theirs])]).has(1)
   }
 }
+
+fn tested_on(days: [Int]) -> Sample { Sample { tests: days.map(day => (day, Level(30_000))) } }
+
+fn herd_of(samples: [Sample]) -> List<History> {
+  List.filled_by(samples.size, i => history_of(i + 1, [samples[i]]))
+}
+
+fn first_cows_reasons(all: [History]) -> List<NoCheck> {
+  find(all, day_at(100)).unchecked.filter(row => row.cow_id == 1).map(row => row.reason)
+}
+
+test "a cow who missed the herd's test is listed until either of her milkings is weighed" {
+  regular = tested_on([30, 60, 90])
+  var all = herd_of([tested_on([30, 60]), regular, tested_on([30, 60, 90, 95])])
+  expect first_cows_reasons(all) == [:missed_test]
+
+  all[0].lactations[0].last_weighed_on = day_at(88)  // This is day 89.
+  expect first_cows_reasons(all) == [:half_weighed, :missed_test]
+  all[0].lactations[0].last_weighed_on = day_at(each(89, 90))
+  expect first_cows_reasons(all) == [:half_weighed]
+}
+
+test "a cow who missed the herd's test keeps her flag and her other reasons" {
+  regular = tested_on([30, 60, 90])
+  sick = herd_of([Sample { tests: [(30, 30_000), (60, 15_000), (61, 14_000)] }, regular, regular])
+  expect flagged(sick) == [1]
+  expect first_cows_reasons(sick) == [:too_few_herdmates, :missed_test]
+  expect first_cows_reasons(herd_of([tested_on([30]), regular, regular]))
+    == [:too_few_tests, :missed_test]
+  expect first_cows_reasons(herd_of([tested_on([]), regular, regular])) == [:too_few_tests]
+}
+
+test "a herd test day goes by the cows who were in milk on that day, and not today" {
+  (absent, regular) = (tested_on([30, 60]), Sample { ..tested_on([30, 60, 90]), last_day: 90 })
+  (fourth, is_missed) = each(
+    (Sample { last_day: 89 }, true),
+    (Sample { last_day: 90 }, false),
+    (Sample { calved: 89, tests: [] }, false),
+    (Sample { calved: 90, tests: [] }, true),
+  )
+  expect first_cows_reasons(herd_of([absent, regular, regular, fourth])).has(:missed_test)
+    == is_missed
+}

@@ -43,6 +43,7 @@ pub fn history_of(id: Int, samples: [Sample]) -> History {
         last_milked_on: sample.last_day.map(day => sample.day(day)),
         milk: sample.curve(sample.tests),
         butterfat: sample.curve(sample.fat_tests),
+        last_weighed_on: sample.tests.last().map(((day, _)) => sample.day(day)),
       }
     }),
   }

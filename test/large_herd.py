@@ -1,6 +1,7 @@
 #!/usr/bin/env python3
 """Runs the built server on ten years of a large herd, times its reports, and compares them with a
 plain model of the rules in README.md. COWS sets how many cows have been in the herd."""
+import collections
 import functools
 import json
 import math
@@ -195,6 +196,12 @@ def standing_drop(hers, lactations):
     return max(filter(stands, sorted(hers.grams)[1:]), default=None)
 
 
+def herd_test_days(lactations):
+    tested = collections.Counter(day for milked in lactations for day in milked.grams)
+    return [day for day, count in tested.items()
+            if count > sum(m.calved <= day <= (m.last or AS_OF) for m in lactations) / 2]
+
+
 # The checks. The model is slow, so most take a sample.
 
 def get(path):
@@ -242,6 +249,12 @@ def check_drops(herd):
                 if (day := standing_drop(hers, lactations))]
     flagged = sorted((row["cow_id"], row["tested_on"]) for row in report["flagged"])
     assert flagged and flagged == expected, (flagged, expected)
+
+    herd_days = herd_test_days(lactations)
+    expected = [cow_id for cow_id, hers in in_milk.items()
+                if hers.grams and any(day > max(hers.grams) for day in herd_days)]
+    missed = [row["cow_id"] for row in report["unchecked"] if row["reason"] == "missed_test"]
+    assert missed and missed == expected, (missed, expected)
 
 
 def check_daughters(herd, side, parent_name):
