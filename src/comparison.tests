@@ -33,7 +33,7 @@ test "a herdmate was tested nearly as far into her lactation, up to day 305" {
   for (hers, theirs, expected) in [
     (100, 90, true),
     (100, 89, false),
-    (10, 300, true),
+    (60, 300, true),
     (500, 275, true),
   ] {
     (a, b) = (Sample { tests: [(1, 1), (hers, 1)] }, Sample { tests: [(1, 1), (theirs, 1)] })
@@ -53,10 +53,10 @@ test "a herdmate's first test was within 45 days of the same stage as hers" {
 }
 
 test "a fresh cow is compared with what a herdmate gave when she was fresh too" {
-  fresh = history_of(1, [Sample { tests: [(30, 30_000)] }])
-  stale = history_of(2, [Sample { calved: -270, tests: [(30, 32_000), (300, 8_000)] }])
+  fresh = history_of(1, [Sample { tests: [(60, 30_000)] }])
+  stale = history_of(2, [Sample { calved: -270, tests: [(60, 32_000), (300, 8_000)] }])
   expect group_of([fresh, stale])
-    == [Herdmate { cow_id: 2, lactation_id: 20, days: 30, grams_per_day: 32_000 }]
+    == [Herdmate { cow_id: 2, lactation_id: 20, days: 60, grams_per_day: 32_000 }]
 }
 
 test "her own earlier lactation is never in her group, and a herdmate is in it once" {
@@ -80,9 +80,9 @@ test "a herdmate who's a little behind her is averaged only as far as her own la
 }
 
 fn score_among(her_grams: curve.Level, others: [curve.Level]) -> Score {
-  var histories: List<History> = [history_of(1, [Sample { tests: [(30, her_grams)] }])]
+  var histories: List<History> = [history_of(1, [Sample { tests: [(60, her_grams)] }])]
   for i, grams in others {
-    histories.push(history_of(i + 2, [Sample { tests: [(30, grams)] }]))
+    histories.push(history_of(i + 2, [Sample { tests: [(60, grams)] }]))
   }
 
   score(careers(histories, :milk)[0].performances[0], group_of(histories))

@@ -2,7 +2,7 @@ import ./curve { Level }
 import ./samples { Sample, day_at, history_of }
 
 fn daughter(id: Int, grams: Level, sire: Str? = none, dam_id: Int? = none) -> History {
-  var history = history_of(id, [Sample { age_days: 2000, tests: [(30, grams)], last_day: 300 }])
+  var history = history_of(id, [Sample { age_days: 2000, tests: [(60, grams)], last_day: 300 }])
   history.cow.sire = sire
   history.cow.dam_id = dam_id
   history
@@ -33,8 +33,8 @@ test "a sire of the whole herd has no score" {
 
 test "a daughter with two lactations counts once" {
   var twice = history_of(1, [
-    Sample { calved: -350, age_days: 2000, tests: [(30, 30_000)], last_day: 300 },
-    Sample { tests: [(30, 26_000)] },
+    Sample { calved: -350, age_days: 2000, tests: [(60, 30_000)], last_day: 300 },
+    Sample { tests: [(60, 26_000)] },
   ])
   twice.cow.sire = "Duke"
   histories = [twice, daughter(2, 20_000, "Duke"), daughter(3, 20_000), daughter(4, 20_000)]
@@ -42,7 +42,7 @@ test "a daughter with two lactations counts once" {
 }
 
 test "a dam is shown beside her daughters, and isn't their herdmate" {
-  dam = history_of(1, [Sample { age_days: 3000, tests: [(30, 22_000)] }])
+  dam = history_of(1, [Sample { age_days: 3000, tests: [(60, 22_000)] }])
   histories = [dam, daughter(2, 25_000, dam_id: 1), daughter(3, 20_000), daughter(4, 20_000)]
   parents = parents_of(histories, :dams)
   expect summary(parents) == [("C1", 125.0, 1)]

@@ -83,7 +83,10 @@ test "a cow who was weighed on a day of her own isn't judged" {
 test "a dry cow isn't listed, and a new lactation isn't compared with the last" {
   var all = tested_twice([(20_000, 20_000); 3])
   all.push(history_of(4, [Sample { tests: [(30, 20_000), (60, 5_000)], last_day: 100 }]))
-  all.push(history_of(5, [Sample { last_day: 31 }, Sample { calved: 55, tests: [(5, 5_000)] }]))
+  all.push(history_of(5, [
+    Sample { tests: [(30, 20_000)], last_day: 31 },
+    Sample { calved: 55, tests: [(5, 5_000)] },
+  ]))
   expect flagged(all).is_empty()
   expect find(all, day_at(100)).unchecked.map(cow => cow.reason) == [:too_few_tests]
   expect find(all, day_at(99)).flagged.map(drop => drop.cow_id) == [4]

@@ -2,7 +2,7 @@ import ./curve { Level }
 import ./samples { Sample, day_at, history_of }
 
 fn milker(id: Int, grams: Level, age_days: Int = 730) -> History {
-  history_of(id, [Sample { age_days, tests: [(30, grams)] }])
+  history_of(id, [Sample { age_days, tests: [(60, grams)] }])
 }
 
 // Each ranked cow's rank and id.
@@ -23,9 +23,9 @@ test "equal scores share a rank" {
 
 test "rich milk can win by fat and lose by weight" {
   histories = [
-    history_of(1, [Sample { tests: [(30, 18_000)], fat_tests: [(30, 550)] }]),
-    history_of(2, [Sample { tests: [(30, 20_000)], fat_tests: [(30, 400)] }]),
-    history_of(3, [Sample { tests: [(30, 25_000)], fat_tests: [(30, 350)] }]),
+    history_of(1, [Sample { tests: [(60, 18_000)], fat_tests: [(60, 550)] }]),
+    history_of(2, [Sample { tests: [(60, 20_000)], fat_tests: [(60, 400)] }]),
+    history_of(3, [Sample { tests: [(60, 25_000)], fat_tests: [(60, 350)] }]),
   ]
   expect places(histories, :milk) == [(1, 3), (2, 2), (3, 1)]
   expect places(histories, :fat) == [(1, 1), (2, 3), (3, 2)]
@@ -39,7 +39,7 @@ test "a cow who has left is a herdmate, but isn't ranked" {
 
 test "a cow who has just calved keeps her place until she's tested" {
   again = history_of(3, [
-    Sample { tests: [(30, 25_000)], last_day: 300 },
+    Sample { tests: [(60, 25_000)], last_day: 300 },
     Sample { calved: 390, tests: [] },
   ])
   expect places([milker(1, 18_000), milker(2, 20_000), again]) == [(1, 3), (2, 2), (3, 1)]
@@ -53,17 +53,17 @@ test "a cow who can't be ranked fairly is listed with the reason" {
 }
 
 test "on a herd's first test day, a fresh cow isn't scored against cows who are nearly dry" {
-  // All three give 35 kg on day 30, and 20 kg by day 250. Each has been weighed just once.
+  // All three give 35 kg on day 60, and 20 kg by day 250. Each has been weighed just once.
   late = [Sample { tests: [(250, 20_000)] }]
-  fresh = [Sample { calved: 220, tests: [(30, 35_000)] }]
+  fresh = [Sample { calved: 190, tests: [(60, 35_000)] }]
   histories = [history_of(1, fresh), history_of(2, late), history_of(3, late)]
   expect rankings(histories, :milk, day_at(250)).ranked.is_empty()
 }
 
 test "nor is her fat scored against cows whose butterfat was first tested when nearly dry" {
-  tests: List<(Int, Level)> = [(30, 20_000), (250, 20_000)]
+  tests: List<(Int, Level)> = [(60, 20_000), (250, 20_000)]
   late = [Sample { tests, fat_tests: [(250, 460)] }]
-  fresh = [Sample { calved: 220, tests: [(30, 20_000)], fat_tests: [(30, 360)] }]
+  fresh = [Sample { calved: 190, tests: [(60, 20_000)], fat_tests: [(60, 360)] }]
   histories = [history_of(1, fresh), history_of(2, late), history_of(3, late)]
   expect rankings(histories, :fat, day_at(250)).ranked.is_empty()
   expect places(histories, :milk) == [(1, 1)]

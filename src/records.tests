@@ -20,6 +20,10 @@ type CowId = Int where 1 <= it <= 4
 type Amount = Int where 0 <= it <= 20
 type Kind = morning | evening | butterfat
 
+// Some of the days are neighbors, and others are just far enough apart for a lactation to be
+// scored.
+fn date_of(day: Day) -> Date { day_at([0, 59, 60, 61, 118, 119, 120, 179][day]) }
+
 data Span { cow: CowId, first: Day, last: Day? }
 data Slot { cow: CowId, day: Day, kind: Kind }
 
@@ -42,8 +46,8 @@ fn Model.is_sound(self) -> Bool {
 
 fn Slot.path(self) -> Text {
   match @kind {
-    :morning | :evening => "/cows/{@cow}/weights/{day_at(@day)}/{@kind.name}"
-    :butterfat => "/cows/{@cow}/butterfat/{day_at(@day)}"
+    :morning | :evening => "/cows/{@cow}/weights/{date_of(@day)}/{@kind.name}"
+    :butterfat => "/cows/{@cow}/butterfat/{date_of(@day)}"
   }
 }
 
@@ -51,7 +55,7 @@ data Dates { calved_on: Date, last_milked_on: Date? }
 Dates is json.Json { writes_null = true }
 
 fn Span.body(self) -> Text {
-  json.encode(Dates { calved_on: day_at(@first), last_milked_on: @last.map(day => day_at(day)) })
+  json.encode(Dates { calved_on: date_of(@first), last_milked_on: @last.map(day => date_of(day)) })
 }
 
 // Sends a change to the server, expects the right status, and keeps the change if it was accepted.
@@ -105,20 +109,20 @@ fn Model.lactation(self, id: Int, span: Span, as_of: Day) -> Lactation {
       Kind.all.map(kind => @results.get(Slot { cow: span.cow, day, kind }).map(it => Int(it)))
     [morning, evening, fat] = amounts else panic("there are three kinds")
     if morning is some(a) and evening is some(b) {
-      milk.push(Reading { day: day_at(day).day_number(), level: 1000 * (a + b) })
+      milk.push(Reading { day: date_of(day).day_number(), level: 1000 * (a + b) })
     }
 
     if fat is some(percent) {
-      butterfat.push(Reading { day: day_at(day).day_number(), level: 100 * percent })
+      butterfat.push(Reading { day: date_of(day).day_number(), level: 100 * percent })
     }
 
-    if (morning else evening) is not none { last_weighed_on = day_at(day) }
+    if (morning else evening) is not none { last_weighed_on = date_of(day) }
   }
 
   Lactation {
     id,
-    calved_on: day_at(span.first),
-    last_milked_on: span.last.map(day => day_at(day)),
+    calved_on: date_of(span.first),
+    last_milked_on: span.last.map(day => date_of(day)),
     milk: Curve { readings: milk },
     butterfat: Curve { readings: butterfat },
     last_weighed_on,
@@ -134,7 +138,7 @@ fn Model.history(self, cow: Int, as_of: Day) -> History {
 }
 
 fn Model.expect_reports(self, reader: TestClient, day: Day, by: Measure) {
-  (all, as_of) = (List.filled_by(4, i => @history(i + 1, day)), day_at(day))
+  (all, as_of) = (List.filled_by(4, i => @history(i + 1, day)), date_of(day))
   query = "?as_of={as_of}&by={by.name}"
   expect reader.get("/drops{query}").body == json.encode(drops.find(all, as_of))
   expect reader.get("/rankings{query}").body == json.encode(ranking.rankings(all, by, as_of))
@@ -176,6 +180,7 @@ fn enter_herd(family: TestClient, tester: TestClient) -> Model {
     }
   }
 
+  expect family.get("/rankings?by=fat").int_at("ranked.size") == 4
   model
 }
 
@@ -193,6 +198,8 @@ fn expect_agreement(changes: [Change], days: [Day], measures: [Measure]) {
 test "each day's reports have the records up to that day, and none after it" {
   changes: List<Change> = [
     :calve(Span { cow: 2, first: 0, last: 1 }),
+    :record(Slot { cow: 2, day: 0, kind: :morning }, 8),
+    :record(Slot { cow: 2, day: 0, kind: :evening }, 6),
     :record(Slot { cow: 2, day: 1, kind: :morning }, 7),
     :record(Slot { cow: 2, day: 1, kind: :evening }, 0),
     :record(Slot { cow: 4, day: 6, kind: :evening }, 9),

@@ -7,11 +7,11 @@ import ./units { Kg }
 with scenarios
 with Keys, keys.KeyChecks = test_keys()
 
-// Cows 1 to 4 calve together, and give 20, 24, 28 and 32 kg on their 32nd day.
+// Cows 1 to 4 calve together, and give 20, 24, 28 and 32 kg on their 63rd day.
 fn enter_herd(family: TestClient) {
   for i in 0..4 {
     cow = enter_cow(family, "C{i + 1}")
-    _ = calve(family, cow, "2027-01-01")
+    _ = calve(family, cow, "2026-12-01")
     weigh(family, cow, "2027-02-01", Kg(11 + 2 * i), Kg(9 + 2 * i))
   }
 }
@@ -22,16 +22,16 @@ test "an adviser reads the rankings, and the herdmates behind them" {
     vic = add_person("vic", :adviser)
     expect vic.get("/rankings").json_at("ranked.0")
       == `{"rank":1,"cow_id":4,"tag":"C4","percent_of_herdmates":133.3,"lactation_id":4,`
-        + `"days_compared":32,"kg_per_day":32.00,"herdmates":3,"herdmate_kg_per_day":24.00}`
+        + `"days_compared":63,"kg_per_day":32.00,"herdmates":3,"herdmate_kg_per_day":24.00}`
 
     group = vic.get("/cows/2/herdmates")
     expect group.int_at("herdmates.size") == 3
     expect group.json_at("herdmates.1")
-      == `{"cow_id":3,"lactation_id":3,"days_compared":32,"kg_per_day":28.00}`
+      == `{"cow_id":3,"lactation_id":3,"days_compared":63,"kg_per_day":28.00}`
 
     expect vic.get("/rankings?by=fat").text_at("unranked.0.reason") == "not_tested"
     expect vic.get("/rankings?as_of=2027-01-31").int_at("unranked.size") == 4
-    expect vic.get("/rankings?as_of=2026-12-31").int_at("unranked.size") == 0
+    expect vic.get("/rankings?as_of=2026-11-30").int_at("unranked.size") == 0
     expect vic.get("/rankings?by=cream").status() == 400
     expect vic.get("/cows/5/herdmates").status() == 404
   })

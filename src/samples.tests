@@ -19,7 +19,7 @@ pub fn day_at(offset: Int) -> Date {
 pub data Sample {
   calved: Int = 0,
   age_days: Int = 730,
-  tests: List<(Int, Level)> = [(30, 20_000)],
+  tests: List<(Int, Level)> = [(60, 20_000)],
   fat_tests: List<(Int, Level)> = [],
   last_day: Int? = none,
 }
