@@ -156,3 +156,51 @@ test "a cow who missed a test that most of the herd had is unchecked" {
     expect reasons(drops_on(90), "unchecked") == ["B too_few_herdmates", "C too_few_herdmates"]
   })
 }
+
+fn rankings_on(day: Int, by: Str = "milk") -> Reply {
+  owner().get("/rankings?by={by}&as_of={on_day(day)}")
+}
+
+fn scores(rankings: Reply) -> List<Text> {
+  rows(rankings, "ranked", ["tag", "percent_of_herdmates", "days_compared"])
+}
+
+test "a cow has no rank, herdmates or score as a daughter until she has 60 days to compare" {
+  cases: List<List<(Int, Kg)>> = [[(5, 23)], [(30, 33), (59, 33)]]
+  tests = each(cases)
+  with_server(() => {
+    enter_milkers(["A"], tests)
+    enter_milkers(["B", "C"], [(30, 30), (60, 30), (90, 30)])
+    expect reasons(rankings_on(90), "unranked")
+      == ["A too_few_days", "B too_few_herdmates", "C too_few_herdmates"]
+    expect owner().get("/cows/1/herdmates?as_of={on_day(90)}").json_at("herdmates") == "[]"
+
+    _ = owner().patch("/cows/1", `{"sire":"Duke"}`)
+    expect owner().get("/daughters/sires").json_at("parents.0.daughters")
+      == `[{"cow_id":1,"tag":"A","percent_of_herdmates":null,"lactations_scored":0}]`
+  })
+}
+
+test "a cow is ranked from her test on day 60" {
+  with_server(() => {
+    enter_milkers(["A"], [(30, 33), (60, 33)])
+    enter_milkers(["B", "C"], [(30, 30), (60, 30), (90, 30)])
+    expect scores(rankings_on(90)) == ["A 110.0 60"]
+    expect reasons(rankings_on(59), "unranked")[0] == "A too_few_days"
+    expect reasons(rankings_on(29), "unranked")[0] == "A not_tested"
+  })
+}
+
+test "one early test doesn't replace the rank that she earned in her last lactation" {
+  with_server(() => {
+    enter_milkers(["A"], [(5, 23)])
+    enter_milkers(["B", "C"], [(30, 30), (60, 30), (90, 30)])
+    earlier = calve(owner(), 1, "2025-01-01", "2025-10-01").int_at("id")
+    for day in ["2025-01-30", "2025-03-31"] { weigh(owner(), 1, day, 16.5, 16.5) }
+
+    expect scores(rankings_on(90)) == ["A 110.0 90", "B 95.2 90", "C 95.2 90"]
+    expect rankings_on(90).int_at("ranked.0.lactation_id") == earlier
+    group = owner().get("/cows/1/herdmates?as_of={on_day(90)}")
+    expect rows(group, "herdmates", ["cow_id", "days_compared"]) == ["2 90", "3 90"]
+  })
+}
