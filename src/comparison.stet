@@ -9,6 +9,9 @@ import ./units { Percent, nearest }
 // The usual length of a standard lactation. Later days are credited to her, but aren't compared.
 const standard_days = 305
 
+// Yield is still climbing in the first weeks, so fewer days than this say little about a cow.
+const min_days = 60
+
 // Five years, after which age makes little difference to yield.
 const mature_age_days = 1826
 
@@ -22,6 +25,7 @@ const max_days_between_first_tests = 45
 const min_herdmates = 2
 
 // One lactation, as far as its latest test. `totals[i]` is the grams of its first i + 1 days.
+// Every score is made from these, so none can rest on too few days.
 pub data Performance {
   lactation_id: Int,
   calved_day: time.DayNumber,
@@ -29,7 +33,7 @@ pub data Performance {
   days_to_milk_test: Int,  // From calving to her first.
   days_to_fat_test: Int,   // This is 0 unless fat is what's compared.
   totals: List<Size>,
-} where totals.size >= 1
+} where totals.size >= min_days
 
 // It has her age at calving, when her tests began, and each day from calving to her latest test or
 // day 305. The database has no test after milking stopped, but no later day would be counted even

@@ -114,6 +114,7 @@ pub fn rankings(histories: [History], by: Measure, as_of: Date) -> Rankings {
   }
 
   claim is_in_rank_order(result.ranked)
+  claim every row in result.ranked { row.standing.value.days_compared >= 60 }
 
   all = comparison.careers(histories, by)
   var standings = List<Standing>(), unranked = List<Unranked>()
@@ -139,6 +140,7 @@ pub data Group is Json { as_of: Date, by: Measure, herdmates: List<Member> }
 // The herdmates behind one cow's place in the rankings. An untested cow has none.
 pub fn group_of(cow_id: Int, histories: [History], by: Measure, as_of: Date) -> Group {
   claim every member in result.herdmates { member.cow_id != cow_id }
+  claim every member in result.herdmates { member.days_compared >= 60 }
 
   // It's the group that her score came from.
   spec everyone = comparison.careers(histories, by)
