@@ -1,7 +1,6 @@
 # Notes
 
 ## Open questions for the owner
-- **Should one early test be enough for a rank?** Here it is, and it replaces her last lactation's. Yield climbs in the first weeks, so a cow who was only tested on day 5 can score 77% against equal cows who were first tested on day 30. The alternative is to wait for a second test.
 - **Should fat be compared past her last butterfat result?** Here that result stands for the days after it. If butterfat climbs from 3.6% to 4.6%, a cow who was only sampled early scores 89% against equal cows. The alternative is to stop at that result.
 
 ## Rules that must always hold
@@ -13,6 +12,7 @@
 6. Only the family records cows, calvings and weights, only a tester records butterfat, and an adviser changes nothing.
 7. A token that has been revoked or replaced changes nothing, even by a request that was already open.
 8. A cow in milk who missed a herd test day is listed until she's weighed.
+9. No score rests on fewer than 60 days.
 
 ## Other rules
 - There's one herd, and weights are in kilograms. Everyone with a token may read all of it, so a second farm needs its own database.
@@ -26,7 +26,7 @@
 - A result for a day on which she wasn't in milk is refused. Sending one again replaces it, and butterfat may come before the weights.
 - A cow or a lactation can be deleted only while no other record refers to it.
 - Capitals don't matter in a tag or a sire's name, but spaces do, so "Big Ben" with two is another sire. A tag stays taken after its cow has left.
-- A cow is ranked by her latest tested lactation, even while she's dry. One who has never calved isn't ranked, or listed as a daughter.
+- A cow is ranked by her latest lactation with 60 days to compare, however old, and even while she's dry. One who has never calved isn't ranked, or listed as a daughter.
 - Drying off early doesn't lower her rank, since no day after her last test is compared. Her totals show the short lactation.
 - A cow whose tests began late may have no herdmates within the 45 days, so one who's bought in milk may have no rank until she calves again.
 - A herdmate who's up to a tenth behind is averaged over fewer days. As yield falls that favors the herdmate, by about 2%.

@@ -35,14 +35,19 @@ pub data Performance {
   totals: List<Size>,
 } where totals.size >= min_days
 
-// It has her age at calving, when her tests began, and each day from calving to her latest test or
-// day 305. The database has no test after milking stopped, but no later day would be counted even
-// if it did.
+// From calving to her latest test or day 305. The database has no test after milking stopped, but
+// no later day would be counted even if it did.
+spec fn days_to_compare(milked: Lactation, measure: Measure) -> Int {
+  if not milked.is_tested(measure) { return 0 }
+  latest = milked.milk.readings.last()?.day else return 0
+  stopped = if milked.last_milked_on is some(day) { time.epoch_day(day) } else { latest }
+  min(min(latest, stopped) - time.epoch_day(milked.calved_on) + 1, 305)
+}
+
+// It has her age at calving, when her tests began, and each of her days to compare.
 spec fn Performance.is_true_of(self, cow: Cow, milked: Lactation, measure: Measure) -> Bool {
   opaque
   calved = time.epoch_day(milked.calved_on)
-  latest_test = milked.milk.readings.last() else return false
-  stopped = if milked.last_milked_on is some(day) { time.epoch_day(day) } else { latest_test.day }
   @lactation_id == milked.id
     and @calved_day == calved
     and @age_days == calved - time.epoch_day(cow.born_on)
@@ -51,7 +56,7 @@ spec fn Performance.is_true_of(self, cow: Cow, milked: Lactation, measure: Measu
       :milk => @days_to_fat_test == 0
       :fat => milked.butterfat.readings.first()?.day == calved + @days_to_fat_test
     }
-    and @totals.size == min(min(latest_test.day, stopped) - calved + 1, 305)
+    and @totals.size == days_to_compare(milked, measure)
     and @totals[0] == milked.yield_on(measure, calved)
     and every i in 1..@totals.size {
       @totals[i] == @totals[i - 1] + milked.yield_on(measure, calved + i)
@@ -59,13 +64,14 @@ spec fn Performance.is_true_of(self, cow: Cow, milked: Lactation, measure: Measu
 }
 
 fn Performance.of(cow: Cow, milked: Lactation, measure: Measure) -> Performance? {
-  claim (result is not none) == milked.is_tested(measure)
+  claim (result is not none) == (days_to_compare(milked, measure) >= 60)
   claim if result is some(hers) { hers.is_true_of(cow, milked, measure) }
 
   if not milked.is_tested(measure) { return none }
   latest_test = Date.from_day_number((try milked.milk.readings.last()).day)
-
   credits = milked.credits(measure, latest_test)
+  if credits.size < min_days { return none }
+
   var totals = List<Size>(), total = 0
   for at, credit in credits.first_items(standard_days) {
     // Each total is the one before it, plus that day's credit.
@@ -109,15 +115,19 @@ pub fn Performance.grams_per_day(self, days: Int) -> Size {
   (@totals[days - 1] + days / 2) / days
 }
 
-// A cow and her tested lactations, oldest first.
-pub data Career { cow: Cow, performances: List<Performance> }
+pub data Career {
+  cow: Cow,
+  is_tested: Bool,                  // Whether any lactation was tested, however briefly.
+  performances: List<Performance>,  // Those that have enough days to compare, oldest first.
+}
 
 spec fn Career.is_true_of(self, history: History, measure: Measure) -> Bool {
   opaque
-  tested = history.lactations.filter(milked => milked.is_tested(measure))
+  compared = history.lactations.filter(milked => days_to_compare(milked, measure) >= 60)
   @cow == history.cow
-    and @performances.size == tested.size
-    and every i, hers in @performances { hers.is_true_of(history.cow, tested[i], measure) }
+    and @is_tested == history.lactations.any(milked => milked.is_tested(measure))
+    and @performances.size == compared.size
+    and every i, hers in @performances { hers.is_true_of(history.cow, compared[i], measure) }
 }
 
 fn Career.of(history: History, measure: Measure) -> Career {
@@ -125,7 +135,8 @@ fn Career.of(history: History, measure: Measure) -> Career {
 
   performances =
     history.lactations.filter_map(milked => Performance.of(history.cow, milked, measure))
-  Career { cow: history.cow, performances }
+  is_tested = history.lactations.any(milked => milked.is_tested(measure))
+  Career { cow: history.cow, is_tested, performances }
 }
 
 // Every cow who has calved.
@@ -271,7 +282,7 @@ pub fn herdmates(cow_id: Int, hers: Performance, all: [Career]) -> List<Herdmate
   all.filter_map(other => if other.cow.id == cow_id { none } else { as_herdmate(other, hers) })
 }
 
-pub type NoScore = not_tested | too_few_herdmates | herdmates_gave_nothing
+pub type NoScore = not_tested | too_few_days | too_few_herdmates | herdmates_gave_nothing
 pub NoScore is Json
 
 // At 100 percent, she gave what her average herdmate did.

@@ -79,6 +79,15 @@ test "a herdmate who's a little behind her is averaged only as far as her own la
     == [Herdmate { cow_id: 2, lactation_id: 20, days: 91, grams_per_day: 25_500 }]
 }
 
+test "a herdmate's lactation needs 60 days too, and otherwise her next closest counts" {
+  short = Sample { age_days: 2000, tests: [(59, 20_000)], last_day: each(none, 59, 300) }
+  expect not is_herdmate(Sample { age_days: 2000 }, short)
+
+  hers = history_of(1, [Sample { age_days: 2000 }])
+  twice = history_of(2, [Sample { calved: -350, age_days: 2000, last_day: 300 }, short])
+  expect group_of([hers, twice]).map(mate => mate.lactation_id) == [20]
+}
+
 fn score_among(her_grams: curve.Level, others: [curve.Level]) -> Score {
   var histories: List<History> = [history_of(1, [Sample { tests: [(60, her_grams)] }])]
   for i, grams in others {

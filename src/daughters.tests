@@ -41,6 +41,16 @@ test "a daughter with two lactations counts once" {
   expect summary(parents_of(histories, :sires)) == [("Duke", 120.0, 2)]
 }
 
+test "a daughter's lactation of under 60 days isn't in her score, even once it has ended" {
+  var twice = history_of(1, [
+    Sample { calved: -350, age_days: 2000, tests: [(59, 10_000)], last_day: 300 },
+    Sample { tests: [(60, 26_000)] },
+  ])
+  twice.cow.sire = "Duke"
+  histories = [twice, daughter(2, 20_000), daughter(3, 20_000)]
+  expect summary(parents_of(histories, :sires)) == [("Duke", 130.0, 1)]
+}
+
 test "a dam is shown beside her daughters, and isn't their herdmate" {
   dam = history_of(1, [Sample { age_days: 3000, tests: [(60, 22_000)] }])
   histories = [dam, daughter(2, 25_000, dam_id: 1), daughter(3, 20_000), daughter(4, 20_000)]

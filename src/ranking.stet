@@ -1,4 +1,4 @@
-// Ranks the cows who are in the herd, each by her latest tested lactation.
+// Ranks the cows who are in the herd, each by her latest lactation that has enough days to compare.
 import format
 import json { Json }
 import time { Date }
@@ -28,7 +28,7 @@ pub data Rankings is Json {
   unranked: List<Unranked>,
 }
 
-// Whether her latest tested lactation has a score against the other cows.
+// Whether her latest lactation with enough days has a score against the other cows.
 spec fn has_score(career: Career, all: [Career]) -> Bool {
   career.performances.last() is some(latest)
     and fair_score(latest, fair_group(career.cow.id, latest, all)) is not none
@@ -55,7 +55,8 @@ fn standing_of(career: Career, all: [Career]) -> Standing {
     result.cow_id == career.cow.id and result.is_true_of(career, all)
   }
 
-  latest = career.performances.last() else fail NoScore.not_tested
+  latest = career.performances.last()
+    else fail if career.is_tested { NoScore.too_few_days } else { NoScore.not_tested }
   score = comparison.score(latest, comparison.herdmates(career.cow.id, latest, all))
   Standing {
     cow_id: career.cow.id,
@@ -137,7 +138,7 @@ pub fn rankings(histories: [History], by: Measure, as_of: Date) -> Rankings {
 pub data Member { cow_id: Int, lactation_id: Int, days_compared: Int, kg_per_day: Kg }
 pub data Group is Json { as_of: Date, by: Measure, herdmates: List<Member> }
 
-// The herdmates behind one cow's place in the rankings. An untested cow has none.
+// The herdmates behind one cow's place in the rankings. A cow with too few days has none.
 pub fn group_of(cow_id: Int, histories: [History], by: Measure, as_of: Date) -> Group {
   claim every member in result.herdmates { member.cow_id != cow_id }
   claim every member in result.herdmates { member.days_compared >= 60 }
@@ -149,6 +150,8 @@ pub fn group_of(cow_id: Int, histories: [History], by: Measure, as_of: Date) -> 
     result.herdmates.map(it => (it.cow_id, it.lactation_id, it.days_compared, it.kg_per_day.units))
       == fair_group(cow_id, scored, everyone)
         .map(it => (it.cow_id, it.lactation_id, it.days, nearest(it.grams_per_day, 10)))
+  } else {
+    result.herdmates.size == 0
   }
 
   all = comparison.careers(histories, by)

@@ -37,10 +37,10 @@ test "a cow who has left is a herdmate, but isn't ranked" {
   expect places([milker(1, 18_000), milker(2, 20_000), sold]) == [(1, 2), (2, 1)]
 }
 
-test "a cow who has just calved keeps her place until she's tested" {
+test "a cow who has just calved keeps her place until she's tested on day 60 or later" {
   again = history_of(3, [
     Sample { tests: [(60, 25_000)], last_day: 300 },
-    Sample { calved: 390, tests: [] },
+    Sample { calved: 340, tests: each([], [(59, 10_000)]) },
   ])
   expect places([milker(1, 18_000), milker(2, 20_000), again]) == [(1, 3), (2, 2), (3, 1)]
 }
@@ -95,6 +95,7 @@ test "whenever they were tested, equal cows score within 15% of each other" (
   schedules = [hers, theirs, theirs, theirs]
   histories = List.filled_by(4, i => history_of(i + 1, [schedules[i].sample(by)]))
   ranked = rankings(histories, by, day_at(600)).ranked
-  expect ranked.size >= 3
+  last_day = theirs.first + (theirs.count - 1) * theirs.interval
+  expect if last_day >= 60 { ranked.size >= 3 } else { ranked.is_empty() }
   for row in ranked { expect 85 <= row.standing.value.percent_of_herdmates <= 115 }
 }

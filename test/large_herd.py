@@ -131,6 +131,10 @@ def stage(milked):
     return min((max(milked.grams) - milked.calved).days + 1, 305)
 
 
+def is_compared(milked, by):
+    return is_tested(milked, by) and stage(milked) >= 60
+
+
 def began_alike(hers, theirs, by):
     def first_days(milked):
         kinds = [milked.grams] + ([milked.fat] if by == "fat" else [])
@@ -143,7 +147,7 @@ def score(hers, others, by):
     def is_similar(theirs):
         younger, older = sorted([min(hers.age, 1826), min(theirs.age, 1826)])
         return (abs(hers.calved - theirs.calved) <= 365 * DAY and older <= younger * 1.25
-                and is_tested(theirs, by) and stage(theirs) >= Fraction(9, 10) * stage(hers)
+                and is_compared(theirs, by) and stage(theirs) >= Fraction(9, 10) * stage(hers)
                 and began_alike(hers, theirs, by))
 
     def per_day(milked):
@@ -235,9 +239,13 @@ def check_rankings(herd, by):
     assert sorted(rows) == [cow.id for cow in present]
     scores = [row["percent_of_herdmates"] for row in report["ranked"]]
     assert scores and scores == sorted(scores, reverse=True)
+    for cow in present:
+        if not any(is_compared(milked, by) for milked in cow.lactations):
+            tested = any(is_tested(milked, by) for milked in cow.lactations)
+            assert rows[cow.id].get("reason") == ("too_few_days" if tested else "not_tested"), cow
     for cow in rng.sample(present, 15):
-        tested = [milked for milked in cow.lactations if is_tested(milked, by)]
-        expected = score(tested[-1], [c for c in herd if c is not cow], by) if tested else None
+        compared = [milked for milked in cow.lactations if is_compared(milked, by)]
+        expected = score(compared[-1], [c for c in herd if c is not cow], by) if compared else None
         assert rows[cow.id].get("percent_of_herdmates") == expected, (rows[cow.id], expected)
 
 
@@ -261,8 +269,8 @@ def check_daughters(herd, side, parent_name):
     for parent in rng.sample(timed_get(f"/daughters/{side}?as_of={AS_OF}")["parents"], 2):
         others = [cow for cow in herd if parent["name"] not in (parent_name(cow), f"C{cow.id}")]
         row = parent["daughters"][0]
-        tested = [m for m in herd[row["cow_id"] - 1].lactations if m.grams]
-        scores = [s for s in (score(m, others, "milk") for m in tested) if s is not None]
+        compared = [m for m in herd[row["cow_id"] - 1].lactations if is_compared(m, "milk")]
+        scores = [s for s in (score(m, others, "milk") for m in compared) if s is not None]
         assert row["percent_of_herdmates"] == (rounded(mean(scores), 1) if scores else None), row
 
 
