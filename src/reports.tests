@@ -204,3 +204,29 @@ test "one early test doesn't replace the rank that she earned in her last lactat
     expect rows(group, "herdmates", ["cow_id", "days_compared"]) == ["2 90", "3 90"]
   })
 }
+
+test "fat is compared only as far as a cow's latest butterfat result" {
+  with_server(() => {
+    tess = add_person("tess", :tester)
+    enter_milkers(["A", "B", "C"], [(30, 20), (60, 20), (300, 20)])
+    for cow in 1..=3 {
+      for day in [30, 60] {
+        _ = tess.put("/cows/{cow}/butterfat/{on_day(day)}", `{"percent":3.6}`)
+      }
+
+      if cow > 1 {
+        _ = tess.put("/cows/{cow}/butterfat/{on_day(300)}", `{"percent":4.6}`)
+      }
+    }
+
+    by_fat = rankings_on(300, "fat")
+    expect scores(by_fat) == ["A 100.0 60"]
+    expect reasons(by_fat, "unranked") == ["B too_few_herdmates", "C too_few_herdmates"]
+    expect scores(rankings_on(299, "fat")) == ["A 100.0 60", "B 100.0 60", "C 100.0 60"]
+    expect scores(rankings_on(300)) == ["A 100.0 300", "B 100.0 300", "C 100.0 300"]
+
+    // Her total still has all 300 days.
+    totals = tess.get("/cows/1/lactations?as_of={on_day(300)}")
+    expect totals.json_at("lactations.0.fat_kg") == "216.00"
+  })
+}
