@@ -35,11 +35,16 @@ pub data Performance {
   totals: List<Size>,
 } where totals.size >= min_days
 
-// From calving to her latest test or day 305. The database has no test after milking stopped, but
-// no later day would be counted even if it did.
+// From calving to the earliest of her latest test, day 305 and, for fat, her latest butterfat. The
+// database has no result after milking stopped, but no later day would be counted even if it did.
 spec fn days_to_compare(milked: Lactation, measure: Measure) -> Int {
   if not milked.is_tested(measure) { return 0 }
-  latest = milked.milk.readings.last()?.day else return 0
+  (milk, fat) = (milked.milk.readings, milked.butterfat.readings)
+  latest = match measure {
+    :milk => milk[milk.size - 1].day
+    :fat => min(milk[milk.size - 1].day, fat[fat.size - 1].day)
+  }
+
   stopped = if milked.last_milked_on is some(day) { time.epoch_day(day) } else { latest }
   min(min(latest, stopped) - time.epoch_day(milked.calved_on) + 1, 305)
 }
@@ -66,6 +71,13 @@ spec fn Performance.is_true_of(self, cow: Cow, milked: Lactation, measure: Measu
 fn Performance.of(cow: Cow, milked: Lactation, measure: Measure) -> Performance? {
   claim (result is not none) == (days_to_compare(milked, measure) >= 60)
   claim if result is some(hers) { hers.is_true_of(cow, milked, measure) }
+
+  // No day is compared unless each thing that's measured has a result on that day or later.
+  claim if result is some(hers) {
+    last_day = hers.calved_day + hers.totals.size - 1
+    milked.milk.readings.any(it => it.day >= last_day)
+      and (measure is :milk or milked.butterfat.readings.any(it => it.day >= last_day))
+  }
 
   if not milked.is_tested(measure) { return none }
   latest_test = Date.from_day_number((try milked.milk.readings.last()).day)
