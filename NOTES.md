@@ -1,7 +1,7 @@
 # Notes
 
 ## Open questions for the owner
-- **Should fat be compared past her last butterfat result?** Here that result stands for the days after it. If butterfat climbs from 3.6% to 4.6%, a cow who was only sampled early scores 89% against equal cows. The alternative is to stop at that result.
+None.
 
 ## Rules that must always hold
 1. No cow is credited with milk from before she calved, or after her milking stopped.
@@ -12,7 +12,7 @@
 6. Only the family records cows, calvings and weights, only a tester records butterfat, and an adviser changes nothing.
 7. A token that has been revoked or replaced changes nothing, even by a request that was already open.
 8. A cow in milk who missed a herd test day is listed until she's weighed.
-9. No score rests on fewer than 60 days.
+9. No score rests on fewer than 60 days, or on a day after that lactation's latest result for what's compared.
 
 ## Other rules
 - There's one herd, and weights are in kilograms. Everyone with a token may read all of it, so a second farm needs its own database.

@@ -43,9 +43,9 @@ The last five take `?as_of=2026-06-30` for an earlier day. Rankings, herdmates a
 
 ## How it calculates
 - **Totals.** Each day in milk gets the yield on the straight line between the tests on either side. The first test stands for the days before it, and the last for those after. Butterfat is filled in the same way.
-- **Rankings.** Her average daily yield, from calving to her latest test or day 305, is given as a percentage of her herdmates' over the same days of their own lactations. A herdmate who's a little behind her is averaged up to her own latest test. She needs two herdmates.
+- **Rankings.** A lactation's days to compare run from calving to the earliest of its latest test, day 305 and, by fat, its latest butterfat result. Her average daily yield over those is given as a percentage of her herdmates' over the same days of their own lactations. A herdmate who's a little behind her is averaged over the days that she has. She needs two herdmates. Equal cows can still score some points apart, by when their tests fell.
 - **Too few days.** A lactation with fewer than 60 days to compare is in no score, as hers or as a herdmate's, even if it has ended. She's ranked by her latest that has 60. With none, she's unranked as `too_few_days`, or as `not_tested` if she has no lactation that was tested for what's compared.
-- **Herdmates.** A herdmate is another cow who calved within 365 days of her, and was tested at least nine tenths as far into that lactation. Their first tests were at most 45 days apart in their own lactations, and to compare fat so were their first butterfat results. The older of the two was at most a quarter older at calving, and any age over five years counts as five.
+- **Herdmates.** A herdmate is another cow who calved within 365 days of her, and has at least nine tenths as many days to compare in that lactation. Their first tests were at most 45 days apart in their own lactations, and to compare fat so were their first butterfat results. The older of the two was at most a quarter older at calving, and any age over five years counts as five.
 - **Drops.** A test is a drop if it's at least 2 kg and 15% below her one before, and her fall passes the herd's by at least 15 percentage points. The herd's drop is the median of the other cows who were tested that day and gave milk at an earlier test of that lactation (NOTES.md says which), and there have to be two to judge it.
 - **Flags.** A cow is flagged by her newest drop that stands. A drop stands until milking stops, a later test is no longer both 2 kg and 15% below that drop's `previous_kg`, or she has a test over 14 days after the drop that can be judged.
 - **Unchecked cows.** A cow in milk is listed as `too_few_tests` until her second test, `too_few_herdmates` if her latest test can't be judged, and `half_weighed` if her latest weights lack a milking. She's `missed_test` if a herd test day came after her last weight of this lactation. That's a day on which more than half of the cows who were then in milk had a test.
@@ -62,6 +62,7 @@ The proofs start from the records once they've been read from the database, and 
 **Rankings**
 - Her age at calving, her stage and the yields that are compared follow from her records, as described above.
 - A lactation takes part exactly if it has 60 days to compare, here and for the daughters. A cow with no such lactation has no rank and no herdmates.
+- No day is compared after that lactation's latest test or, by fat, its latest butterfat result.
 - Her herdmates are exactly the other cows within the limits above, each by the lactation that began closest to hers. She's never one of them, and the group that's shown is the one that she was scored against.
 - Her score is her average as a percentage of theirs. It's never under 100 if no herdmate beat her, or over 100 if she beat none.
 - Each cow who has calved and hasn't left is listed once, and is ranked exactly if she has a score. The best comes first, and a cow's rank is one more than the number with a higher score.
@@ -86,7 +87,7 @@ The database refuses any write that would overlap two of a cow's lactations, put
 
 ## What's only tested
 - Signing in, that the second check refuses a revoked token, that only owners manage accounts, and that each route asks for the right role.
-- That equal cows score within 15% of each other whenever they were tested, on yields that change steadily. NOTES.md has cases where they don't.
+- That equal cows score within 15% of each other whenever they were tested, on yields that change steadily.
 - Saving the records, reading them as of a day, and passing each report the right ones. The proofs rely on that to give each cow once, her lactations oldest first, and only whole days as tests. src/records.tests makes generated changes to the server and to a plain model, and compares every report.
 - Which reason is given for an unranked cow.
 - That no parent is listed twice, and the order of a parent's daughters.

@@ -24,7 +24,7 @@ const max_days_between_first_tests = 45
 
 const min_herdmates = 2
 
-// One lactation, as far as its latest test. `totals[i]` is the grams of its first i + 1 days.
+// One lactation, as far as its latest result. `totals[i]` is the grams of its first i + 1 days.
 // Every score is made from these, so none can rest on too few days.
 pub data Performance {
   lactation_id: Int,
@@ -80,8 +80,12 @@ fn Performance.of(cow: Cow, milked: Lactation, measure: Measure) -> Performance?
   }
 
   if not milked.is_tested(measure) { return none }
-  latest_test = Date.from_day_number((try milked.milk.readings.last()).day)
-  credits = milked.credits(measure, latest_test)
+  var latest_result = (try milked.milk.readings.last()).day
+  if measure is :fat {
+    latest_result = min(latest_result, (try milked.butterfat.readings.last()).day)
+  }
+
+  credits = milked.credits(measure, Date.from_day_number(latest_result))
   if credits.size < min_days { return none }
 
   var totals = List<Size>(), total = 0

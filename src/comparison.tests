@@ -43,11 +43,11 @@ test "a herdmate was tested nearly as far into her lactation, up to day 305" {
 
 test "a herdmate's first test was within 45 days of the same stage as hers" {
   (first, expected) = each((54, false), (55, true), (145, true), (146, false))
-  hers = Sample { tests: [(100, 1), (200, 1)], fat_tests: [(100, 1)] }
+  hers = Sample { tests: [(100, 1), (200, 1)], fat_tests: [(100, 1), (200, 1)] }
   expect is_herdmate(hers, Sample { tests: [(first, 1), (200, 1)] }) == expected
 
   // Her first butterfat only matters when fat is compared.
-  theirs = Sample { ..copy hers, fat_tests: [(first, 1)] }
+  theirs = Sample { ..copy hers, fat_tests: [(first, 1), (200, 1)] }
   expect is_herdmate(hers, theirs, :fat) == expected
   expect is_herdmate(hers, theirs)
 }
@@ -86,6 +86,23 @@ test "a herdmate's lactation needs 60 days too, and otherwise her next closest c
   hers = history_of(1, [Sample { age_days: 2000 }])
   twice = history_of(2, [Sample { calved: -350, age_days: 2000, last_day: 300 }, short])
   expect group_of([hers, twice]).map(mate => mate.lactation_id) == [20]
+}
+
+fn tested_until(milk_day: Int, fat_day: Int) -> Sample {
+  Sample { tests: [(1, 20_000), (milk_day, 20_000)], fat_tests: [(1, 400), (fat_day, 400)] }
+}
+
+test "by fat, her days end at the earliest of her latest test, her latest butterfat and day 305" {
+  (milk_day, fat_day, days) = each((100, 60, 60), (60, 100, 60), (400, 350, 305))
+  expect Career.of(history_of(1, [tested_until(milk_day, fat_day)]), :fat).performances[0].days()
+    == days
+}
+
+test "by fat, the nine tenths and the 60 days go by a herdmate's latest butterfat" {
+  (hers, theirs, expected) =
+    each((100, 90, true), (100, 89, false), (60, 60, true), (60, 59, false))
+  expect is_herdmate(tested_until(300, hers), tested_until(300, theirs), :fat) == expected
+  expect is_herdmate(tested_until(300, hers), tested_until(300, theirs), :milk)
 }
 
 fn score_among(her_grams: curve.Level, others: [curve.Level]) -> Score {

@@ -127,12 +127,13 @@ def daily(milked, by):
             for day, grams in zip(milked.days(), daily(milked, "milk"))]
 
 
-def stage(milked):
-    return min((max(milked.grams) - milked.calved).days + 1, 305)
+def stage(milked, by):
+    latest = [max(milked.grams)] + ([max(milked.fat)] if by == "fat" else [])
+    return min((min(latest) - milked.calved).days + 1, 305)
 
 
 def is_compared(milked, by):
-    return is_tested(milked, by) and stage(milked) >= 60
+    return is_tested(milked, by) and stage(milked, by) >= 60
 
 
 def began_alike(hers, theirs, by):
@@ -147,11 +148,11 @@ def score(hers, others, by):
     def is_similar(theirs):
         younger, older = sorted([min(hers.age, 1826), min(theirs.age, 1826)])
         return (abs(hers.calved - theirs.calved) <= 365 * DAY and older <= younger * 1.25
-                and is_compared(theirs, by) and stage(theirs) >= Fraction(9, 10) * stage(hers)
-                and began_alike(hers, theirs, by))
+                and is_compared(theirs, by) and began_alike(hers, theirs, by)
+                and stage(theirs, by) >= Fraction(9, 10) * stage(hers, by))
 
     def per_day(milked):
-        return rounded(mean(daily(milked, by)[:min(stage(hers), stage(milked))]))
+        return rounded(mean(daily(milked, by)[:min(stage(hers, by), stage(milked, by))]))
 
     matches = [list(filter(is_similar, other.lactations)) for other in others]
     group = [per_day(min(m, key=lambda t: abs(t.calved - hers.calved))) for m in matches if m]
