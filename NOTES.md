@@ -27,7 +27,7 @@ None.
 - A cow or a lactation can be deleted only while no other record refers to it.
 - Capitals don't matter in a tag or a sire's name, but spaces do, so "Big Ben" with two is another sire. A tag stays taken after its cow has left.
 - A cow is ranked by her latest lactation with 60 days to compare, however old, and even while she's dry. One who has never calved isn't ranked, or listed as a daughter.
-- Drying off early doesn't lower her rank, since no day after her last test is compared. Her totals show the short lactation.
+- Once she has 60 days, drying off early doesn't lower her rank, since no day after her last test is compared. Her totals show the short lactation.
 - A cow whose tests began late may have no herdmates within the 45 days, so one who's bought in milk may have no rank until she calves again.
 - A herdmate who's up to a tenth behind is averaged over fewer days. As yield falls that favors the herdmate, by about 2%.
 - A cow who has left isn't ranked, but still counts as a herdmate and as a daughter.

@@ -88,7 +88,7 @@ The database refuses any write that would overlap two of a cow's lactations, put
 ## What's only tested
 - Signing in, that the second check refuses a revoked token, that only owners manage accounts, and that each route asks for the right role.
 - That equal cows score within 15% of each other whenever they were tested, on yields that change steadily.
-- Saving the records, reading them as of a day, and passing each report the right ones. The proofs rely on that to give each cow once, her lactations oldest first, and only whole days as tests. src/records.tests makes generated changes to the server and to a plain model, and compares every report.
+- Saving the records, reading them as of a day, and passing each report the right ones. The proofs rely on that to give each cow once, her lactations oldest first, only whole days as tests, and the last day that she was weighed. src/records.tests makes generated changes to the server and to a plain model, and compares every report.
 - Which reason is given for an unranked cow.
 - That no parent is listed twice, and the order of a parent's daughters.
 
