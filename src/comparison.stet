@@ -90,9 +90,10 @@ fn Performance.of(cow: Cow, milked: Lactation, measure: Measure) -> Performance?
 
   var totals = List<Size>(), total = 0
   for at, credit in credits.first_items(standard_days) {
-    // Each total is the one before it, plus that day's credit.
     invariant totals.size == at and total == (totals.last() else 0)
     invariant if at > 0 { totals[0] == credits[0].grams }
+
+    // Each total is the one before it, plus that day's credit.
     invariant every i in 1..at { totals[i] == totals[i - 1] + credits[i].grams }
 
     total += credit.grams
@@ -329,6 +330,9 @@ pub fn score(hers: Performance, group: [Herdmate]) -> Score {
   if group.size < min_herdmates { fail NoScore.too_few_herdmates }
   total = group.sum(mate => mate.grams_per_day)
   if total == 0 { fail NoScore.herdmates_gave_nothing }
+
+  // If no herdmate beat her, they gave no more than as many cows like her would.
+  prove if group.all(mate => mate.grams_per_day <= grams) { total <= grams * group.size }
 
   Score {
     percent: units.percent(hers.grams_per_day(hers.days()) * group.size, total),

@@ -7,7 +7,7 @@ import ./herd { Cow, History }
 import ./lactation { Lactation }
 import ./units { Kg, Percent, nearest, to_kg }
 
-// Her drop has to pass the herd's by this many percentage points.
+// Her drop has to be this large, and to pass the herd's by this many percentage points.
 const margin: Percent = 15
 
 // Less than this is within a day's usual variation, however little she gives.
@@ -374,6 +374,8 @@ fn was_herd_tested(day: time.DayNumber, all: [History]) -> Bool {
 
   date = Date.from_day_number(day)
   milking = all.count(hers => hers.lactations.any(milked => milked.is_in_milk(date)))
+
+  // Counting by the date finds the same cows as the rule does by the day's number.
   prove time.epoch_day(date) == day
   prove milking == all.count(hers => hers.lactations.any(milked => milked.covers(day)))
   prove all.count(hers => was_tested(hers, date)) == all.count(hers => had_test(hers, day))
@@ -401,6 +403,8 @@ fn latest_herd_test_day(all: [History]) -> Int? {
   claim is_latest_herd_test_day(result, all)
 
   days = days_with_a_test(all).keys().sorted()
+
+  // Some cow was tested on each herd test day, so no other days need to be tried.
   prove every day: Int {
     if is_herd_test_day(day, all) { all.any(hers => had_test(hers, day)) }
   }
