@@ -13,6 +13,9 @@ None.
 7. A token that has been revoked or replaced changes nothing, even by a request that was already open.
 8. A cow in milk who missed a herd test day is listed until she's weighed.
 9. No score rests on fewer than 60 days, or on a day after that lactation's latest result for what's compared.
+10. A cow's own weights and butterfat never change her `family_percent`.
+11. Her merit is never above the highest, or below the lowest, of her lactations' scores and her `family_percent`.
+12. Each cow in the herd is on the breeding list once. One who's marked, or whose sire, dam's sire or dam's dam's sire is the named bull, is never ranked there.
 
 ## Other rules
 - There's one herd, and weights are in kilograms. Everyone with a token may read all of it, so a second farm needs its own database.
@@ -26,7 +29,7 @@ None.
 - A result for a day on which she wasn't in milk is refused. Sending one again replaces it, and butterfat may come before the weights.
 - A cow or a lactation can be deleted only while no other record refers to it.
 - Capitals don't matter in a tag or a sire's name, but spaces do, so "Big Ben" with two is another sire. A tag stays taken after its cow has left.
-- A cow is ranked by her latest lactation with 60 days to compare, however old, and even while she's dry. One who has never calved isn't ranked, or listed as a daughter.
+- A cow is ranked by her latest lactation with 60 days to compare, however old, and even while she's dry. One who has never calved isn't in the rankings, or listed as a daughter.
 - Once she has 60 days, drying off early doesn't lower her rank, since no day after her last test is compared. Her totals show the short lactation.
 - A cow whose tests began late may have no herdmates within the 45 days, so one who's bought in milk may have no rank until she calves again.
 - A herdmate who's up to a tenth behind is averaged over fewer days. As yield falls that favors the herdmate, by about 2%.
@@ -40,3 +43,7 @@ None.
 - The unchecked list has a row for each reason, so a cow may be in it up to three times, and be flagged as well.
 - With an even number of other cows, the herd's drop is the larger of the middle two.
 - Each day's yield is rounded to a gram, and each percentage to a tenth before it's compared.
+- `do_not_breed_since` may be after the day that she left. A correction that would put her birth after it gets 400.
+- `sire_known` looks at every cow on record, even one who has left or was born after the list's day.
+- An empty `sire=` gets 400, since no sire can have that name. To name no bull, leave it out.
+- Only her dam's line is followed for `related_to_sire`. A bull's own parents aren't recorded, so his dam and his sisters can be ranked.
