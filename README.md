@@ -27,7 +27,7 @@ An account is an `owner`, `family`, a `tester` or an `adviser`. An owner is fami
 |-|-|-|
 | `GET`, `POST /accounts` | owner | `name`, `role` |
 | `POST`, `DELETE /accounts/:id/token` | owner | Replaces or revokes the account's token. Account 1 gets 409 |
-| `POST /cows`; `PATCH`, `DELETE /cows/:id` | family | `tag`, `born_on`, and optionally `name`, `dam_id`, `sire`, `left_on` |
+| `POST /cows`; `PATCH`, `DELETE /cows/:id` | family | `tag`, `born_on`, and optionally `name`, `dam_id`, `sire`, `left_on`, `do_not_breed_since` |
 | `POST /cows/:id/lactations`; `PATCH`, `DELETE /lactations/:id` | family | `calved_on`, and `last_milked_on` once milking stops |
 | `PUT`, `DELETE /cows/:id/weights/:day/morning` or `/evening` | family | `kg` |
 | `PUT`, `DELETE /cows/:id/butterfat/:day` | tester | `percent` |

@@ -40,6 +40,7 @@ data Details is Json, Row {
   dam_id: Int? = none,
   sire: Name? = none,
   left_on: RecordDate? = none,
+  do_not_breed_since: RecordDate? = none,
 }
 
 // The rules that involve other rows are the database's.
@@ -49,13 +50,19 @@ fn Details.check(self) {
   if @left_on is some(left_on) and left_on < @born_on {
     fail error.bad_request("a cow can't leave before she's born")
   }
+
+  calendar.refuse_future("do_not_breed_since", @do_not_breed_since)
+  if @do_not_breed_since is some(marked_on) and marked_on < @born_on {
+    fail error.bad_request("a cow can't be marked as not for breeding before she's born")
+  }
 }
 
 fn add_cow(family: Family, edit tx: Tx, new: Details) -> Created<Added> {
   new.check()
   Created(row.required(tx.execute_one<Added>("""
-    insert into {family.cows()} (tag, name, born_on, dam_id, sire, left_on)
-    values ({new.tag}, {new.name}, {new.born_on}, {new.dam_id}, {new.sire}, {new.left_on})
+    insert into {family.cows()} (tag, name, born_on, dam_id, sire, left_on, do_not_breed_since)
+    values ({new.tag}, {new.name}, {new.born_on}, {new.dam_id}, {new.sire}, {new.left_on},
+      {new.do_not_breed_since})
     returning *
     """)))
 }

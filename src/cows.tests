@@ -1,6 +1,10 @@
 import keys
+import server/db { Schema }
 import server/scenarios { wait }
-import ./scenes { add_person, enter_cow, test_keys, with_server, with_settings }
+import server/test_db
+import ./database
+import ./main
+import ./scenes { add_person, enter_cow, owner, test_keys, with_server, with_settings }
 
 with scenarios
 with Keys, keys.KeyChecks = test_keys()
@@ -14,7 +18,7 @@ test "the family adds a cow, finds her by her tag, and corrects her" {
     expect ann.patch("/cows/{id}", `{"name":null,"left_on":"2027-03-01"}`).status() == 204
     expect ann.get("/cows?tag=b2").json_at("items")
       == `[{"id":2,"tag":"B2","name":null,"born_on":"2023-04-01","dam_id":1,"sire":"Duke",`
-        + `"left_on":"2027-03-01"}]`
+        + `"left_on":"2027-03-01","do_not_breed_since":null}]`
 
     expect ann.delete("/cows/{dam}").status() == 409
     expect ann.delete("/cows/{id}").status() == 204
@@ -42,6 +46,50 @@ test "a cow who couldn't exist is refused" {
 
     expect ann.patch("/cows/1", `{"dam_id":1}`).status() == 409
     expect ann.patch("/cows/1", `{"born_on":"2024-01-01"}`).status() == 409
+  })
+}
+
+test "only the family marks a cow as not for breeding, and clears the mark" {
+  with_server(() => {
+    ann = add_person("ann", :family)
+    body = `{"tag":"A","born_on":"2019-01-01","do_not_breed_since":"2026-11-15"}`
+    expect ann.post("/cows", body).status() == 201
+    expect ann.patch("/cows/1", `{"name":"Bess"}`).status() == 204
+    for visitor in [add_person("tess", :tester), add_person("vic", :adviser)] {
+      expect visitor.patch("/cows/1", `{"do_not_breed_since":"2026-11-16"}`).status() == 403
+      expect visitor.get("/cows/1").text_at("do_not_breed_since") == "2026-11-15"
+    }
+
+    expect ann.patch("/cows/1", `{"do_not_breed_since":null}`).status() == 204
+    expect ann.get("/cows/1").json_at("do_not_breed_since") == "null"
+  })
+}
+
+test "a cow's mark is dated from her birth to today" {
+  with_server(() => {
+    ann = add_person("ann", :family)
+    path = "/cows/{enter_cow(ann, "A", "2019-01-01")}"
+    for (day, added, corrected) in [
+      ("2018-12-31", 400, 400),
+      ("2027-03-02", 400, 400),
+      ("2027-03-01", 201, 204),
+      ("2019-01-01", 201, 204),
+    ] {
+      mark = json.object().put("do_not_breed_since", day)
+      expect ann.patch(path, mark.finish()).status() == corrected
+      new = mark.put("tag", day).put("born_on", "2019-01-01")
+      expect ann.post("/cows", new.finish()).status() == added
+    }
+
+    expect ann.patch(path, `{"born_on":"2019-01-02"}`).status() == 400
+  })
+}
+
+test "a cow who was saved before there were marks has none" {
+  steps_before_marks = database.Migrations.steps[..14]
+  old_cow: Sql = "insert into cow (tag, born_on) values ('A', '2019-01-01')"
+  test_db.run(main.main, steps_before_marks, inserts: [old_cow], () => {
+    expect owner().get("/cows/1").json_at("do_not_breed_since") == "null"
   })
 }
 

@@ -139,5 +139,9 @@ pub Migrations is db.Schema {
       "old.id <> 1",
       message: "the admin's token is a setting: change ADMIN_TOKEN, and restart the server",
     ),
+    db.step(
+      "add_do_not_breed_since",
+      "alter table cow add column do_not_breed_since date check (do_not_breed_since >= born_on)",
+    ),
   ]
 }

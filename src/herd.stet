@@ -12,6 +12,7 @@ pub data Cow {
   dam_id: Int?,    // Her mother, if she's in these records.
   sire: Text?,     // Her father's name or code.
   left_on: Date?,  // The day that she was sold or died.
+  do_not_breed_since: Date?,
 }
 
 pub Cow is Json { writes_null = true }

@@ -99,6 +99,7 @@ fn cow_with(id: Int) -> Cow {
     dam_id: if id == 2 { 1 } else { none },
     sire: if id == 4 { "Duke" } else { none },
     left_on: none,
+    do_not_breed_since: none,
   }
 }
 

@@ -34,7 +34,16 @@ fn Sample.curve(self, tests: [(Int, Level)]) -> Curve {
 pub fn history_of(id: Int, samples: [Sample]) -> History {
   born_on = day_at(samples[0].calved - samples[0].age_days)
   History {
-    cow: Cow { id, tag: "C{id}", name: none, born_on, dam_id: none, sire: none, left_on: none },
+    cow: Cow {
+      id,
+      tag: "C{id}",
+      name: none,
+      born_on,
+      dam_id: none,
+      sire: none,
+      left_on: none,
+      do_not_breed_since: none,
+    },
     lactations: List.filled_by(samples.size, i => {
       sample = samples[i]
       Lactation {
