@@ -134,6 +134,7 @@ pub fn Performance.grams_per_day(self, days: Int) -> Size {
 
 pub data Career {
   cow: Cow,
+  sire_key: Text?,
   is_tested: Bool,                  // Whether any lactation was tested, however briefly.
   performances: List<Performance>,  // Those that have enough days to compare, oldest first.
 }
@@ -142,6 +143,7 @@ spec fn Career.is_true_of(self, history: History, measure: Measure) -> Bool {
   opaque
   compared = history.lactations.filter(milked => days_to_compare(milked, measure) >= 60)
   @cow == history.cow
+    and @sire_key == herd.sire_key(history.cow.sire)
     and @is_tested == history.lactations.any(milked => milked.is_tested(measure))
     and @performances.size == compared.size
     and every i, hers in @performances { hers.is_true_of(history.cow, compared[i], measure) }
@@ -153,7 +155,7 @@ fn Career.of(history: History, measure: Measure) -> Career {
   performances =
     history.lactations.filter_map(milked => Performance.of(history.cow, milked, measure))
   is_tested = history.lactations.any(milked => milked.is_tested(measure))
-  Career { cow: history.cow, is_tested, performances }
+  Career { cow: history.cow, sire_key: herd.sire_key(history.cow.sire), is_tested, performances }
 }
 
 // Every cow who has calved.

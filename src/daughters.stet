@@ -2,7 +2,6 @@
 // count too, since the poorest are the likeliest to have been sold.
 import json { Json }
 import time { Date }
-import unicode
 import ./comparison { Career, Herdmate, Performance, fair_group, fair_score }
 import ./herd { History }
 import ./lactation { Measure }
@@ -152,16 +151,9 @@ fn compare(name: Str, dam_id: Int?, sisters: [Career], all: [Career]) -> Parent 
   }
 }
 
-// A sire is known only by a name that people type, so its capitals don't matter.
-fn sire_key(career: Career) -> Text? {
-  claim result == career.cow.sire.map(name => unicode.name_key(name))
-
-  career.cow.sire.map(name => unicode.name_key(name))
-}
-
 // Whether this is the row for her sire, and is made from every cow who has the same one.
 spec fn Parent.is_sire_of(self, daughter: Career, all: [Career]) -> Bool {
-  sisters = all.filter(other => sire_key(other) == sire_key(daughter))
+  sisters = all.filter(other => other.sire_key == daughter.sire_key)
   sisters.size > 0 and sisters[0].cow.sire == @name and @is_true_of(none, sisters, all)
 }
 
@@ -178,26 +170,26 @@ spec fn are_the_sires(rows: [Parent], all: [Career]) -> Bool {
 fn by_sire(all: [Career]) -> List<Parent> {
   claim are_the_sires(result, all)
 
-  groups = all.group_by(career => sire_key(career))
+  groups = all.group_by(career => career.sire_key)
 
   // Each group is all of its first cow's sisters, and each cow with a sire is in one.
   prove every key, sisters in groups {
-    identical(sisters, all.filter(other => sire_key(other) == key))
+    identical(sisters, all.filter(other => other.sire_key == key))
   }
 
   prove every key, sisters in groups {
-    sisters.size > 0 and all.has(sisters[0]) and sire_key(sisters[0]) == key
+    sisters.size > 0 and all.has(sisters[0]) and sisters[0].sire_key == key
   }
 
   prove every _, sisters in groups {
-    identical(sisters, all.filter(other => sire_key(other) == sire_key(sisters[0])))
+    identical(sisters, all.filter(other => other.sire_key == sisters[0].sire_key))
   }
 
   prove every key, sisters in groups { (key is none) == (sisters[0].cow.sire is none) }
   prove every daughter in all {
     daughter.cow.sire is none or any _, sisters in groups {
       sisters[0].cow.sire is not none
-        and identical(sisters, all.filter(other => sire_key(other) == sire_key(daughter)))
+        and identical(sisters, all.filter(other => other.sire_key == daughter.sire_key))
     }
   }
 

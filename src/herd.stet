@@ -2,6 +2,7 @@
 import json { Json }
 import sql { Row }
 import time { Date }
+import unicode
 import ./lactation { Lactation }
 
 pub data Cow {
@@ -22,6 +23,13 @@ pub fn Cow.has_left(self, as_of: Date) -> Bool {
   claim result == (@left_on is some(left) and time.epoch_day(left) <= time.epoch_day(as_of))
 
   @left_on is some(day) and day <= as_of
+}
+
+// A sire is known only by a name that people type, so its capitals don't matter.
+pub fn sire_key(name: Text?) -> Text? {
+  claim result == name.map(typed => unicode.name_key(typed))
+
+  name.map(typed => unicode.name_key(typed))
 }
 
 // A cow and her lactations, oldest first.
