@@ -20,11 +20,11 @@ fn outsiders(cow_id: Int, hers: Performance, kin: Set<Int>, all: [Career]) -> Li
   comparison.herdmates(cow_id, hers, all).filter(mate => not kin.has(mate.cow_id))
 }
 
-spec fn mean(tenths: [Int]) -> Int? {
+pub spec fn mean(tenths: [Int]) -> Int? {
   if tenths.size == 0 { none } else { nearest(tenths.sum(), tenths.size) }
 }
 
-fn average(percents: [Percent]) -> Percent? {
+pub fn average(percents: [Percent]) -> Percent? {
   claim result?.units == mean(percents.map(percent => percent.units))
 
   if percents.is_empty() { return none }

@@ -57,3 +57,42 @@ pub fn history_of(id: Int, samples: [Sample]) -> History {
     }),
   }
 }
+
+type Kilograms = Int where 0 <= it <= 200
+type LastTest = Int where 55 <= it <= 310
+type Choice = Int where 0 <= it <= 7
+type Yields = List<Kilograms> where it.size <= 3
+
+// A generated cow, with a day's yield for each year. Most are tested to day 300.
+pub data Relative { dam: Choice, sire: Choice, yields: Yields, first_ends: LastTest? }
+pub type Relatives = List<Relative> where it.size <= 8
+
+// Cows 1 to 3 are always there, so that the others often have herdmates. Sires and dams are few, so
+// many cows are related twice over.
+pub fn related_herd(relatives: [Relative]) -> List<History> {
+  founders =
+    List.filled_by(3, i => Relative { dam: 0, sire: i, yields: [25 + i], first_ends: none })
+  sires: List<Text?> = [none, "Duke", "Rex", "DUKE"]
+  var histories = List<History>()
+  for at, relative in founders + relatives {
+    years = List.filled_by(relative.yields.size, year => {
+      last_day = if year == 0 { relative.first_ends else 300 } else { 300 }
+      kg = relative.yields[year]
+      Sample {
+        calved: 350 * year,
+        age_days: 3000 - at,
+        tests: [(30, 1000 * kg), (last_day, 900 * kg)],
+        fat_tests: [(30, 300 + kg), (last_day, 400)],
+        last_day,
+      }
+    })
+
+    var history = history_of(at + 1, years + [Sample { age_days: 3000 - at }])
+    history.lactations.truncate(years.size)  // The extra one gave a heifer her date of birth.
+    history.cow.dam_id = if 1 <= relative.dam <= at { relative.dam } else { none }
+    history.cow.sire = sires[relative.sire % sires.size]
+    histories.push(history)
+  }
+
+  histories
+}
