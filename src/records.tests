@@ -3,6 +3,7 @@
 import json
 import keys
 import server/scenarios { TestClient }
+import ./breeding
 import ./daughters { Side }
 import ./drops
 import ./lactation { Measure }
@@ -145,6 +146,8 @@ fn Model.expect_reports(self, reader: TestClient, day: Day, by: Measure) {
   expect reader.get("/rankings{query}").body == json.encode(ranking.rankings(all, by, as_of))
   expect reader.get("/cows/2/herdmates{query}").body
     == json.encode(ranking.group_of(2, all, by, as_of))
+  expect reader.get("/breeding-list{query}&sire=duke").body
+    == json.encode(breeding.list(all, by, as_of, "duke"))
   for side in Side.all {
     expect reader.get("/daughters/{side.name}{query}").body
       == json.encode(daughters.comparisons(all, side, by, as_of))

@@ -6,6 +6,8 @@ import server/db
 import server/http { Request, SignedIn }
 import server/verbs { Verbs }
 import ./access { Bearer }
+import ./api { Name }
+import ./breeding { BreedingList }
 import ./calendar { AsOf }
 import ./daughters { Comparisons, Side }
 import ./drops { Drops }
@@ -21,6 +23,7 @@ pub fn add_routes(edit router: http.Router<Bearer>) {
     reports.read("GET /cows/:cow_id/herdmates", show_herdmates)
     reports.read("GET /drops", show_drops)
     reports.read("GET /daughters/:of", show_daughters)
+    reports.read("GET /breeding-list", show_breeding_list)
   })
 }
 
@@ -63,4 +66,23 @@ fn show_daughters(
   as_of = query.day()
   histories = load_herd(as_of)
   request.compute(() => daughters.comparisons(histories, of, basis.by, as_of))
+}
+
+// It's the database that refuses a NUL in a name that's saved, and this one is never sent there.
+type BullName = Name where not it.contains("\u{0}"), "can't have a NUL character"
+
+// An empty name is refused, or a blank would quietly let the bull's daughters be ranked.
+data Mating { sire: BullName? = none }
+Mating is http.Query { null_is_none = false }
+
+fn show_breeding_list(
+  _: SignedIn<Bearer>,
+  request: Request,
+  basis: Basis,
+  mating: Mating,
+  query: AsOf,
+) -> BreedingList {
+  as_of = query.day()
+  histories = load_herd(as_of)
+  request.compute(() => breeding.list(histories, basis.by, as_of, mating.sire))
 }

@@ -1,3 +1,4 @@
+import json
 import keys
 import server/scenarios { Reply, TestClient }
 import ./samples { day_at }
@@ -228,5 +229,180 @@ test "fat is compared only as far as a cow's latest butterfat result" {
     // Her total still has all 300 days.
     totals = tess.get("/cows/1/lactations?as_of={on_day(300)}")
     expect totals.json_at("lactations.0.fat_kg") == "216.00"
+  })
+}
+
+fn breeding_list(as_of: Str = "2026-12-01", query: Str = "") -> Reply {
+  owner().get("/breeding-list?as_of={as_of}&{query}")
+}
+
+fn merits(list: Reply) -> List<Text> { rows(list, "ranked", ["rank", "tag", "merit"]) }
+
+fn enter_steady(tags: [Str], kg: Kg) { enter_milkers(tags, [(30, kg), (300, kg)]) }
+
+fn add(details: Str) { expect owner().post("/cows", details).status() == 201 }
+
+fn correct(cow: Int, details: Str) { expect owner().patch("/cows/{cow}", details).status() == 204 }
+
+test "on the breeding list, two good months don't outweigh a poor year" {
+  with_server(() => {
+    enter_milkers(["A"], [(30, 39), (60, 39)])
+    enter_steady(["B", "C"], 30)
+    enter_steady(["D"], 36)
+    expect calve(owner(), 1, "2025-01-01", "2025-10-27").status() == 201
+    for day in ["2025-01-30", "2025-10-27"] { weigh(owner(), 1, day, 13.5, 13.5) }
+
+    expect rows(rankings_on(335), "ranked", ["rank", "tag"]).has("2 A")
+    list = breeding_list()
+    expect merits(list) == ["1 D 108.0", "2 B 98.9", "2 C 98.9", "4 A 96.5"]
+    expect list.json_at("ranked.3")
+      == `{"rank":4,"cow_id":1,"tag":"A","merit":96.5,"family_percent":100.0,"dam_percent":null,`
+        + `"sisters_scored":0,"lactations":[`
+        + `{"lactation_id":5,"days_compared":300,"percent_of_herdmates":84.4},`
+        + `{"lactation_id":1,"days_compared":60,"percent_of_herdmates":121.9}]}`
+    expect rows(list, "ranked", ["family_percent"]).all(percent => percent == "100.0")
+    expect list.json_at("sire_known") == "null"
+    expect reasons(breeding_list("2026-02-28"), "excluded")
+      == ["A no_scores", "B no_scores", "C no_scores", "D no_scores"]
+  })
+}
+
+// Cows 1 to 6 are M, B, C, S, T and the heifer H. S and H are out of M, and share a sire with T.
+fn enter_family(s_kg: Kg = 33) {
+  enter_steady(["M"], 36)
+  enter_steady(["B", "C"], 27)
+  enter_steady(["S"], s_kg)
+  enter_steady(["T"], 36)
+  correct(1, `{"born_on":"2016-01-01","sire":"Rex"}`)
+  correct(4, `{"sire":"Duke","dam_id":1}`)
+  correct(5, `{"sire":"Duke"}`)
+  add(`{"tag":"H","born_on":"2025-06-01","sire":"DUKE","dam_id":1}`)
+}
+
+fn families(list: Reply) -> List<Text> {
+  rows(list, "ranked", ["rank", "tag", "merit", "family_percent", "dam_percent", "sisters_scored"])
+}
+
+test "a cow's dam and sisters count toward her merit, even once they've left" {
+  with_server(() => {
+    enter_family()
+    list = add_person("vic", :adviser).get("/breeding-list?as_of=2026-12-01")
+    expect families(list) == [
+      "1 H 107.5 107.5 120.0 2",
+      "2 T 106.3 100.9 null 1",
+      "3 S 106.1 106.8 120.0 1",
+      "4 M 105.7 100.0 null 0",
+      "5 B 93.9 100.0 null 0",
+      "5 C 93.9 100.0 null 0",
+    ]
+    expect List.filled_by(
+      6,
+      i => rows(list, "ranked.{i}.lactations", ["percent_of_herdmates"]).join(" "),
+    ) == ["", "117.1", "104.8", "117.1", "81.8", "81.8"]
+    expect list.json_at("excluded") == "[]"
+
+    for cow in [1, 5] {
+      _ = owner().patch("/lactations/{cow}", `{"last_milked_on":"2026-11-01"}`)
+      correct(cow, `{"left_on":"2026-12-01"}`)
+    }
+
+    expect merits(breeding_list()) == ["1 H 107.5", "2 S 106.1", "3 B 93.9", "3 C 93.9"]
+    expect families(breeding_list("2026-11-30")) == families(list)
+    by_rex = breeding_list(query: "sire=Rex")
+    expect by_rex.json_at("sire_known") == "true"
+    expect reasons(by_rex, "excluded") == ["S related_to_sire", "H related_to_sire"]
+  })
+}
+
+test "a poor cow lowers her sisters' family percent, and not her own" {
+  with_server(() => {
+    enter_family(s_kg: 15)
+    list = breeding_list()
+    expect rows(list, "ranked", ["tag", "merit", "family_percent"]).has("S 87.1 106.8")
+    expect rows(list, "ranked", ["tag", "merit"]).has("H 102.5")
+    expect rows(list, "ranked", ["tag", "family_percent"]).has("T 95.5")
+  })
+}
+
+test "the named bull excludes three generations of his daughters' line" {
+  with_server(() => {
+    enter_family()
+    add(`{"tag":"G","born_on":"2022-01-01","dam_id":4}`)
+    add(`{"tag":"K","born_on":"2025-01-01","dam_id":7}`)
+
+    by_rex = breeding_list(query: "sire=rex")
+    expect by_rex.json_at("sire_known") == "true"
+    expect reasons(by_rex, "excluded")
+      == ["M", "S", "H", "G"].map(tag => "{tag} related_to_sire") + ["K no_scores"]
+    expect merits(by_rex) == ["1 T 106.3", "2 B 93.9", "2 C 93.9"]
+
+    expect reasons(breeding_list(query: "sire=Duke"), "excluded")
+      == ["S", "T", "H", "G", "K"].map(tag => "{tag} related_to_sire")
+
+    misspelled = breeding_list(query: "sire=Rax")
+    expect misspelled.json_at("sire_known") == "false"
+    expect misspelled.json_at("excluded") == `[{"cow_id":8,"tag":"K","reason":"no_scores"}]`
+    expect families(misspelled)[4] == "5 G 101.2 101.2 104.8 0"
+  })
+}
+
+test "a bull's name is refused if it couldn't be saved as a sire's" {
+  with_server(() => {
+    cow = enter_cow(owner(), "A")
+    for name in ["", " Duke", "Duke ", "x".repeat(101), "Du\u{0}ke"] {
+      expect owner().patch("/cows/{cow}", json.object().put("sire", name).finish()).status() == 400
+      expect breeding_list(query: "sire={name.percent_encode()}").status() == 400
+    }
+
+    correct(cow, json.object().put("sire", "É".repeat(100)).finish())
+    before_her_birth = breeding_list("2023-01-01", "sire={"é".repeat(100).percent_encode()}")
+    expect before_her_birth.body
+      == `{"as_of":"2023-01-01","by":"milk","sire_known":true,"ranked":[],"excluded":[]}`
+  })
+}
+
+test "a marked cow is excluded from that day, and changes nobody's score" {
+  with_server(() => {
+    enter_family()
+    others = ["/rankings", "/daughters/sires", "/daughters/dams"]
+    (unmarked, before) = (families(breeding_list()), others.map(path => owner().get(path).body))
+
+    correct(5, `{"do_not_breed_since":"2026-11-15"}`)
+    expect reasons(breeding_list("2026-11-15"), "excluded") == ["T do_not_breed"]
+    expect reasons(breeding_list(query: "sire=Duke"), "excluded")
+      == ["S related_to_sire", "T do_not_breed", "H related_to_sire"]
+    expect merits(breeding_list())[..2] == ["1 H 107.5", "2 S 106.1"]
+    expect others.map(path => owner().get(path).body) == before
+    expect families(breeding_list("2026-11-14")) == unmarked
+
+    correct(5, `{"do_not_breed_since":null}`)
+    expect families(breeding_list()) == unmarked
+  })
+}
+
+test "a heifer is listed from her birth, and is too young for 365 days" {
+  with_server(() => {
+    enter_family()
+    expect not breeding_list("2025-05-31").contains(`"H"`)
+    expect reasons(breeding_list("2025-06-01"), "excluded").has("H too_young")
+    expect reasons(breeding_list("2026-05-31"), "excluded").has("H too_young")
+    expect reasons(breeding_list("2026-05-31", "sire=Duke"), "excluded").has("H related_to_sire")
+    expect reasons(breeding_list("2026-06-01"), "excluded").has("H no_scores")
+  })
+}
+
+test "the breeding list by fat excludes a cow who was never sampled" {
+  with_server(() => {
+    tess = add_person("tess", :tester)
+    enter_steady(["A"], 24)
+    enter_steady(["B", "C", "D"], 30)
+    for cow in 1..=3 {
+      sample = if cow == 1 { `{"percent":5}` } else { `{"percent":3.5}` }
+      for day in [30, 300] { _ = tess.put("/cows/{cow}/butterfat/{on_day(day)}", sample) }
+    }
+
+    list = tess.get("/breeding-list?as_of=2026-12-01&by=fat")
+    expect merits(list) == ["1 A 104.8", "2 B 97.8", "2 C 97.8"]
+    expect reasons(list, "excluded") == ["D no_scores"]
   })
 }
