@@ -230,40 +230,53 @@ spec fn fair_match(other: Career, hers: Performance) -> Herdmate? {
   }
 }
 
-// A herdmate counts once, by the comparable lactation that began closest to hers.
-fn as_herdmate(other: Career, hers: Performance) -> Herdmate? {
-  claim result == fair_match(other, hers)
-  claim (result is not none) == other.performances.any(theirs => is_within_limits(hers, theirs))
-  claim if result is some(mate) { is_fair_match(mate, other, hers) }
+fn find_closest(hers: Performance, others: [Performance]) -> Int? {
+  claim (result is none) == (closest_match(hers, others) is none)
+  claim if result is some(found) { others.get(found) == closest_match(hers, others) }
 
-  var closest: Herdmate? = none, closest_gap = 0
-  for at, theirs in other.performances {
-    spec best = closest_match(hers, other.performances[..at])
+  var closest: Int? = none, closest_gap = max_days_between_calvings + 1
+  for at, theirs in others {
+    spec best = closest_match(hers, others[..at])
 
     invariant (closest is none) == (best is none)
-    invariant if best is some(found) and closest is some(mate) {
-      closest_gap == days_apart(hers, found)
-        and mate.cow_id == other.cow.id
-        and mate.lactation_id == found.lactation_id
-        and mate.days == min(hers.totals.size, found.totals.size)
-        and mate.grams_per_day == found.average(mate.days)
+    invariant if closest is some(found) {
+      0 <= found < at and others[found] == best and closest_gap == days_apart(hers, others[found])
+    } else {
+      closest_gap == max_days_between_calvings + 1
     }
 
+    // The gap is tested first, since it rules out most of a cow's lactations.
     gap = (hers.calved_day - theirs.calved_day).abs()
-    if is_comparable(hers, theirs) and (closest is none or gap < closest_gap) {
-      days = min(hers.days(), theirs.days())
-      closest = Herdmate {
-        cow_id: other.cow.id,
-        lactation_id: theirs.lactation_id,
-        days,
-        grams_per_day: theirs.grams_per_day(days),
-      }
-
+    if gap < closest_gap and is_comparable(hers, theirs) {
+      closest = at
       closest_gap = gap
     }
   }
 
   closest
+}
+
+data Match { cow_id: Int, theirs: read Performance }
+
+fn Match.as_herdmate(self, hers: Performance) -> Herdmate {
+  days = min(hers.days(), @theirs.days())
+  Herdmate {
+    cow_id: @cow_id,
+    lactation_id: @theirs.lactation_id,
+    days,
+    grams_per_day: @theirs.grams_per_day(days),
+  }
+}
+
+// A herdmate counts once, by the comparable lactation that began closest to hers.
+fn Match.of(other: Career, hers: Performance) -> Match? {
+  claim (result is none) == (fair_match(other, hers) is none)
+  claim if result is some(found) { found.as_herdmate(hers) == fair_match(other, hers) }
+  claim (result is not none) == other.performances.any(theirs => is_within_limits(hers, theirs))
+  claim if result is some(found) { is_fair_match(found.as_herdmate(hers), other, hers) }
+
+  at = try find_closest(hers, other.performances)
+  Match { cow_id: other.cow.id, theirs: other.performances[at] }
 }
 
 spec fn is_fair_match(mate: Herdmate, other: Career, hers: Performance) -> Bool {
@@ -298,7 +311,11 @@ pub fn herdmates(cow_id: Int, hers: Performance, all: [Career]) -> List<Herdmate
     other.cow.id != cow_id and other.performances.any(theirs => is_within_limits(hers, theirs))
   })
 
-  all.filter_map(other => if other.cow.id == cow_id { none } else { as_herdmate(other, hers) })
+  // Reading a herdmate's total usually misses the cache. In a pass of their own, those reads
+  // overlap.
+  all
+    .filter_map(other => if other.cow.id == cow_id { none } else { Match.of(other, hers) })
+    .map(found => found.as_herdmate(hers))
 }
 
 pub type NoScore = not_tested | too_few_days | too_few_herdmates | herdmates_gave_nothing
