@@ -137,7 +137,7 @@ pub data Career {
   sire_key: Text?,
   is_tested: Bool,                  // Whether any lactation was tested, however briefly.
   performances: List<Performance>,  // Those that have enough days to compare, oldest first.
-}
+} where (sire_key is none) == (cow.sire is none)
 
 spec fn Career.is_true_of(self, history: History, measure: Measure) -> Bool {
   opaque
@@ -311,11 +311,16 @@ pub fn herdmates(cow_id: Int, hers: Performance, all: [Career]) -> List<Herdmate
     other.cow.id != cow_id and other.performances.any(theirs => is_within_limits(hers, theirs))
   })
 
+  var matches = List<Match>()
+  for at, other in all {
+    invariant matches.map(it => it.as_herdmate(hers)) == fair_group(cow_id, hers, all[..at])
+
+    if other.cow.id != cow_id and Match.of(other, hers) is some(found) { matches.push(found) }
+  }
+
   // Reading a herdmate's total usually misses the cache. In a pass of their own, those reads
   // overlap.
-  all
-    .filter_map(other => if other.cow.id == cow_id { none } else { Match.of(other, hers) })
-    .map(found => found.as_herdmate(hers))
+  matches.map(it => it.as_herdmate(hers))
 }
 
 pub type NoScore = not_tested | too_few_days | too_few_herdmates | herdmates_gave_nothing
