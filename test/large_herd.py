@@ -28,6 +28,7 @@ class Cow:
     sire: str
     dam: object
     left: object = None
+    marked: object = None
     lactations: list = field(default_factory=list)
 
 
@@ -75,6 +76,8 @@ def make_herd():
             calved += rng.randrange(345, 430) * DAY
         if calved <= AS_OF:
             cow.left = cow.lactations[-1].last
+        if i % 20 == 0:
+            cow.marked = born + 700 * DAY
         herd.append(cow)
     return herd
 
@@ -82,8 +85,9 @@ def make_herd():
 def store(herd):
     lactations = [milked for cow in herd for milked in cow.lactations]
     tables = {
-        "cow (id, tag, born_on, sire, dam_id, left_on)":
-            [(cow.id, f"C{cow.id}", cow.born, cow.sire, cow.dam, cow.left) for cow in herd],
+        "cow (id, tag, born_on, sire, dam_id, left_on, do_not_breed_since)":
+            [(cow.id, f"C{cow.id}", cow.born, cow.sire, cow.dam, cow.left, cow.marked)
+             for cow in herd],
         "lactation": [(m.id, cow.id, m.calved, m.last) for cow in herd for m in cow.lactations],
         "weighing": [(m.id, day, milking, grams * tenths / 10_000)
                      for m in lactations for day, grams in m.grams.items()
@@ -104,6 +108,11 @@ def rounded(number, places=0):
     return size if number >= 0 else -size
 
 
+def nearest(part, whole):
+    """rounded(part / whole) for each day's grams, which are too many for Fractions."""
+    return (2 * part + whole) // (2 * whole)
+
+
 def mean(numbers):
     return Fraction(sum(numbers), len(numbers))
 
@@ -111,8 +120,10 @@ def mean(numbers):
 def filled_in(tests, day):
     before = max((test for test in tests if test <= day), default=min(tests))
     after = min((test for test in tests if test >= day), default=max(tests))
-    share = Fraction((day - before).days, (after - before).days) if before != after else 0
-    return int(rounded(tests[before] + (tests[after] - tests[before]) * share))
+    if before == after:
+        return tests[before]
+    weighted = tests[before] * (after - day).days + tests[after] * (day - before).days
+    return nearest(weighted, (after - before).days)
 
 
 def is_tested(milked, by):
@@ -123,10 +134,11 @@ def is_tested(milked, by):
 def daily(milked, by):
     if by == "milk":
         return [filled_in(milked.grams, day) for day in milked.days()]
-    return [int(rounded(Fraction(grams * filled_in(milked.fat, day), 10_000)))
+    return [nearest(grams * filled_in(milked.fat, day), 10_000)
             for day, grams in zip(milked.days(), daily(milked, "milk"))]
 
 
+@functools.cache
 def stage(milked, by):
     latest = [max(milked.grams)] + ([max(milked.fat)] if by == "fat" else [])
     return min((min(latest) - milked.calved).days + 1, 305)
@@ -157,6 +169,45 @@ def score(hers, others, by):
     matches = [list(filter(is_similar, other.lactations)) for other in others]
     group = [per_day(min(m, key=lambda t: abs(t.calved - hers.calved))) for m in matches if m]
     return rounded(100 * per_day(hers) / mean(group), 1) if len(group) >= 2 else None
+
+
+def scores_of(cow, others, by):
+    """Each of her lactations that has a score, with that score."""
+    others = [other for other in others if other is not cow]
+    return [(m, percent) for m in cow.lactations
+            if is_compared(m, by) and (percent := score(m, others, by)) is not None]
+
+
+def lifetime_score(cow, others, by):
+    scores = [percent for _, percent in scores_of(cow, others, by)]
+    return rounded(mean(scores), 1) if scores else None
+
+
+def reason_to_exclude(cow, bull, herd):
+    """Any reason but no_scores."""
+    line = [cow]
+    while len(line) < 3 and line[-1].dam:
+        line.append(herd[line[-1].dam - 1])
+    reasons = {"do_not_breed": cow.marked and cow.marked <= AS_OF,
+               "related_to_sire": any(hers.sire.lower() == bull.lower() for hers in line),
+               "too_young": (AS_OF - cow.born).days < 365}
+    return next((reason for reason, is_true in reasons.items() if is_true), None)
+
+
+def assessment(cow, herd, as_daughters, by):
+    own = scores_of(cow, herd, by)
+    dam = cow.dam and lifetime_score(herd[cow.dam - 1], [c for c in herd if c.dam != cow.dam], by)
+    sisters = [as_daughters[c.id] for c in herd
+               if c is not cow and c.sire == cow.sire and as_daughters.get(c.id) is not None]
+    if not own and dam is None and not sisters:
+        return None
+    family = rounded(100 + (0 if dam is None else (dam - 100) / 4)
+                     + Fraction(sum(percent - 100 for percent in sisters), len(sisters) + 10), 1)
+    weighted = [family] * 600 + [percent for m, percent in own for _ in range(stage(m, by))]
+    return {"merit": rounded(mean(weighted), 1), "family_percent": family, "dam_percent": dam,
+            "sisters_scored": len(sisters),
+            "lactations": [{"lactation_id": m.id, "days_compared": stage(m, by),
+                            "percent_of_herdmates": percent} for m, percent in own]}
 
 
 def fall(before, after):
@@ -216,10 +267,12 @@ def get(path):
         return json.load(reply, parse_float=Fraction)
 
 
-def timed_get(path):
+def timed_get(path, limit=math.inf):
     began = time.monotonic()
     reply = get(path)
-    print(f"{path}: {time.monotonic() - began:.2f} s")
+    seconds = time.monotonic() - began
+    print(f"{path}: {seconds:.2f} s")
+    assert seconds < limit, path
     return reply
 
 
@@ -270,9 +323,35 @@ def check_daughters(herd, side, parent_name):
     for parent in rng.sample(timed_get(f"/daughters/{side}?as_of={AS_OF}")["parents"], 2):
         others = [cow for cow in herd if parent["name"] not in (parent_name(cow), f"C{cow.id}")]
         row = parent["daughters"][0]
-        compared = [m for m in herd[row["cow_id"] - 1].lactations if is_compared(m, "milk")]
-        scores = [s for s in (score(m, others, "milk") for m in compared) if s is not None]
-        assert row["percent_of_herdmates"] == (rounded(mean(scores), 1) if scores else None), row
+        expected = lifetime_score(herd[row["cow_id"] - 1], others, "milk")
+        assert row["percent_of_herdmates"] == expected, row
+
+
+def check_breeding_list(herd, by):
+    report = timed_get(f"/breeding-list?by={by}&as_of={AS_OF}&sire=BULL%203", limit=3)
+    assert report["sire_known"] is True
+    ranked, excluded = report["ranked"], report["excluded"]
+    present = [cow for cow in herd if not cow.left]
+    assert sorted(row["cow_id"] for row in ranked + excluded) == [cow.id for cow in present]
+    assert ranked == sorted(ranked, key=lambda row: (-row["merit"], row["cow_id"]))
+    assert excluded == sorted(excluded, key=lambda row: row["cow_id"])
+    for row in ranked:
+        assert row["rank"] == 1 + sum(other["merit"] > row["merit"] for other in ranked), row
+
+    rows = {row["cow_id"]: row for row in ranked + excluded}
+    eligible = []
+    for cow in present:
+        if reason := reason_to_exclude(cow, "BULL 3", herd):
+            assert rows[cow.id].get("reason") == reason, rows[cow.id]
+        else:
+            eligible.append(cow)
+
+    sires = get(f"/daughters/sires?by={by}&as_of={AS_OF}")["parents"]
+    as_daughters = {row["cow_id"]: row["percent_of_herdmates"]
+                    for sire in sires for row in sire["daughters"]}
+    for cow in rng.sample(eligible, 8) + eligible[-1:]:  # The youngest is a heifer.
+        expected = assessment(cow, herd, as_daughters, by) or {"reason": "no_scores"}
+        assert {key: rows[cow.id].get(key) for key in expected} == expected, rows[cow.id]
 
 
 def wait_until_up():
@@ -296,6 +375,8 @@ def main():
         check_drops(herd)
         check_daughters(herd, "sires", lambda cow: cow.sire)
         check_daughters(herd, "dams", lambda cow: f"C{cow.dam}")
+        check_breeding_list(herd, "milk")
+        check_breeding_list(herd, "fat")
     finally:
         server.terminate()
         server.wait()
