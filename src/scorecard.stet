@@ -1,7 +1,7 @@
 // Scores each of a cow's lactations in the three ways that the breeding list needs. Finding the
 // herdmates is nearly all of the work, so that's done once for the three.
-import ./comparison { Career, Herdmate, Performance }
-import ./daughters { average }
+import ./comparison { Career, Herdmate, Performance, fair_group, fair_score }
+import ./daughters { average, mean }
 import ./units { Percent }
 
 // A lactation's score, as the rankings would give it.
@@ -15,7 +15,68 @@ pub data Scorecard {
   as_sister: Percent?,       // Her score in the sires' report, without her sire's daughters.
 }
 
+// The id, the days and the score of each lactation that has one against all of her herdmates.
+pub spec fn own_scores(cow_id: Int, lactations: [Performance], all: [Career]) -> [(Int, Int, Int)] {
+  lactations.filter_map(hers => {
+    tenths = try fair_score(hers, fair_group(cow_id, hers, all))
+    some((hers.lactation_id, hers.totals.size, tenths))
+  })
+}
+
+pub spec fn figures(lactations: [Scored]) -> [(Int, Int, Int)] {
+  lactations.map(it => (it.lactation_id, it.days_compared, it.percent_of_herdmates.units))
+}
+
+pub spec fn group_without(kin: [Int], cow_id: Int, hers: Performance, all: [Career]) -> [Herdmate] {
+  opaque
+  fair_group(cow_id, hers, all).filter(mate => not kin.has(mate.cow_id))
+}
+
+pub spec fn scores_without(
+  kin: [Int],
+  cow_id: Int,
+  lactations: [Performance],
+  all: [Career],
+) -> [Int] {
+  lactations.filter_map(hers => fair_score(hers, group_without(kin, cow_id, hers, all)))
+}
+
+pub spec fn daughters_of_dam(dam_id: Int, all: [Career]) -> [Int] {
+  all.filter(other => other.cow.dam_id == dam_id).map(other => other.cow.id)
+}
+
+pub spec fn daughters_of_sire(sire_key: Text?, all: [Career]) -> [Int] {
+  all.filter(other => other.sire_key == sire_key).map(other => other.cow.id)
+}
+
+pub spec fn score_as_dam(career: Career, all: [Career]) -> Int? {
+  opaque
+  kin = daughters_of_dam(career.cow.id, all)
+  mean(scores_without(kin, career.cow.id, career.performances, all))
+}
+
+pub spec fn score_as_sister(career: Career, all: [Career]) -> Int? {
+  opaque
+  if career.sire_key is none { return none }
+  kin = daughters_of_sire(career.sire_key, all)
+  mean(scores_without(kin, career.cow.id, career.performances, all))
+}
+
+pub spec fn Scorecard.is_true_of(self, career: Career, all: [Career]) -> Bool {
+  @cow_id == career.cow.id
+    and @sire_key == career.sire_key
+    and figures(@lactations) == own_scores(career.cow.id, career.performances, all)
+    and @as_dam?.units == score_as_dam(career, all)
+    and @as_sister?.units == score_as_sister(career, all)
+}
+
+pub spec fn are_true_of(cards: [Scorecard], all: [Career]) -> Bool {
+  cards.size == all.size and every i, card in cards { card.is_true_of(all[i], all) }
+}
+
 fn percent_of(hers: Performance, group: [Herdmate]) -> Percent? {
+  claim result?.units == fair_score(hers, group)
+
   score = comparison.score(hers, group) catch _ { return none }
   score.percent
 }
@@ -37,12 +98,28 @@ fn ids_where(all: [Career], is_kin: fn(Career) -> Bool) -> Set<Int> {
 }
 
 fn Scorecard.of(career: Career, all: [Career]) -> Scorecard {
+  claim result.is_true_of(career, all)
+
   her_daughters = ids_where(all, other => other.cow.dam_id == career.cow.id)
   her_sisters = ids_where(all, other => other.sire_key == career.sire_key)
+  spec daughter_ids = daughters_of_dam(career.cow.id, all)
+  spec sister_ids = daughters_of_sire(career.sire_key, all)
+  prove every id: Int { her_daughters.has(id) == daughter_ids.has(id) }
+  prove every id: Int { her_sisters.has(id) == sister_ids.has(id) }
 
   var lactations = List<Scored>(), as_dam = List<Percent>(), as_sister = List<Percent>()
-  for hers in career.performances {
+  for at, hers in career.performances {
+    spec done = career.performances[..at]
+
+    invariant figures(lactations) == own_scores(career.cow.id, done, all)
+    invariant as_dam.map(it => it.units) == scores_without(daughter_ids, career.cow.id, done, all)
+    invariant as_sister.map(it => it.units) == scores_without(sister_ids, career.cow.id, done, all)
+
     group = comparison.herdmates(career.cow.id, hers, all)
+    prove group.filter(mate => not her_daughters.has(mate.cow_id))
+      == group_without(daughter_ids, career.cow.id, hers, all)
+    prove group.filter(mate => not her_sisters.has(mate.cow_id))
+      == group_without(sister_ids, career.cow.id, hers, all)
     if scored(hers, group) is some(row) { lactations.push(row) }
     if percent_without(her_daughters, hers, group) is some(percent) { as_dam.push(percent) }
     if percent_without(her_sisters, hers, group) is some(percent) { as_sister.push(percent) }
@@ -57,4 +134,8 @@ fn Scorecard.of(career: Career, all: [Career]) -> Scorecard {
   }
 }
 
-pub fn scorecards(all: [Career]) -> List<Scorecard> { all.map(career => Scorecard.of(career, all)) }
+pub fn scorecards(all: [Career]) -> List<Scorecard> {
+  claim are_true_of(result, all)
+
+  all.map(career => Scorecard.of(career, all))
+}
