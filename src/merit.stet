@@ -1,8 +1,13 @@
 // A cow's merit for breeding, from her own lactations and her family's.
+part proofs/merit
+
 import json { Json }
+import ./comparison { Career }
 import ./herd { Cow }
-import ./scorecard { Scorecard, Scored }
-import ./units { Percent }
+import ./scorecard {
+  Scorecard, Scored, are_true_of, figures, own_scores, score_as_dam, score_as_sister,
+}
+import ./units { Percent, nearest }
 
 // A daughter gets a quarter of her dam's lead over 100.
 const dam_divisor = 4
@@ -13,33 +18,97 @@ const imagined_sisters = 10
 // Her family weighs as much as this many of her own days.
 const family_days = 600
 
+spec fn dam_score(cow: Cow, all: [Career]) -> Int? {
+  score_as_dam(try all.first_where(other => other.cow.id == cow.dam_id), all)
+}
+
+spec fn sister_scores(cow: Cow, among: [Career], all: [Career]) -> [Int] {
+  sire_key = herd.sire_key(cow.sire)
+  among.filter_map(other => {
+    if other.cow.id != cow.id and other.sire_key == sire_key {
+      score_as_sister(other, all)
+    } else {
+      none
+    }
+  })
+}
+
+// In tenths, 1000 + (dam - 1000) / 4 + the sum of (sister - 1000) / (sisters + 10).
+spec fn fair_family_percent(dam: Int?, sisters: [Int]) -> Int {
+  opaque
+  n = sisters.size + 10
+  from_dam = if dam is some(score) { score - 1000 } else { 0 }
+  nearest(4000 * n + from_dam * n + 4 * sisters.sum(score => score - 1000), 4 * n)
+}
+
 data FamilyScores { dam: Percent?, sisters: List<Percent> }
 
 // Neither kind of score has her as a herdmate, so her own results can't change these.
 fn FamilyScores.of(cow: Cow, cards: [Scorecard]) -> FamilyScores {
-  sire_key = herd.sire_key(cow.sire)
-  FamilyScores {
-    dam: cards.first_where(card => card.cow_id == cow.dam_id)?.as_dam,
-    sisters: cards.filter_map(card => {
-      if card.cow_id != cow.id and card.sire_key == sire_key { card.as_sister } else { none }
-    }),
+  claim every all: [Career] {
+    if are_true_of(cards, all) {
+      result.dam?.units == dam_score(cow, all)
+        and result.sisters.map(it => it.units) == sister_scores(cow, all, all)
+    }
   }
+
+  sire_key = herd.sire_key(cow.sire)
+  var sisters = List<Percent>()
+  for at, card in cards {
+    invariant every all: [Career] {
+      if are_true_of(cards, all) {
+        sisters.map(it => it.units) == sister_scores(cow, all[..at], all)
+      }
+    }
+
+    if card.cow_id != cow.id and card.sire_key == sire_key and card.as_sister is some(score) {
+      sisters.push(score)
+    }
+  }
+
+  FamilyScores { dam: cards.first_where(card => card.cow_id == cow.dam_id)?.as_dam, sisters }
 }
 
 // The shares are added over a common denominator, so that the result is rounded only once.
 fn FamilyScores.percent(self) -> Percent {
+  claim result.units == fair_family_percent(@dam?.units, @sisters.map(it => it.units))
+
   dam_lead = (@dam else 100) - 100
   sisters_lead = @sisters.sum(score => score - 100)
   sisters_divisor = @sisters.size + imagined_sisters
   whole = dam_divisor * sisters_divisor
   total = Percent(100) * whole + dam_lead * sisters_divisor + sisters_lead * dam_divisor
-  total.div(whole, :half_up)
+  prove sisters_lead.units == @sisters.sum(it => it.units - 1000)
+  prove sisters_lead.units == @sisters.map(it => it.units).sum(score => score - 1000)
+  units.divide(total, whole)
+}
+
+spec fn fair_merit(lactations: [Scored], family_percent: Percent) -> Int {
+  opaque
+  nearest(
+    600 * family_percent.units
+      + lactations.sum(it => it.days_compared * it.percent_of_herdmates.units),
+    600 + lactations.sum(it => it.days_compared),
+  )
+}
+
+// Whether it's neither above the highest of those scores, nor below the lowest.
+pub spec fn is_among(merit: Percent, lactations: [Scored], family_percent: Percent) -> Bool {
+  (merit <= family_percent or lactations.any(it => merit <= it.percent_of_herdmates))
+    and (merit >= family_percent or lactations.any(it => merit >= it.percent_of_herdmates))
 }
 
 fn weighted_average(lactations: [Scored], family_percent: Percent) -> Percent {
+  claim result.units == fair_merit(lactations, family_percent)
+  claim is_among(result, lactations, family_percent)
+
   own = lactations.sum(it => it.percent_of_herdmates * it.days_compared)
   own_days = lactations.sum(it => it.days_compared)
-  (own + family_percent * family_days).div(own_days + family_days, :half_up)
+  prove own.units == lactations.sum(it => it.days_compared * it.percent_of_herdmates.units)
+  merit = units.divide(own + family_percent * family_days, own_days + family_days)
+  proof merit_keeps_bounds(lactations, family_percent, merit.units - 1)
+  proof merit_keeps_bounds(lactations, family_percent, merit.units + 1)
+  merit
 }
 
 pub data Assessment {
@@ -54,8 +123,49 @@ pub data Assessment {
 
 pub Assessment is Json { writes_null = true }
 
+pub spec fn her_scores(cow: Cow, all: [Career]) -> [(Int, Int, Int)] {
+  hers = all.first_where(career => career.cow.id == cow.id) else return []
+  own_scores(cow.id, hers.performances, all)
+}
+
+pub spec fn family_tenths(cow: Cow, all: [Career]) -> Int {
+  fair_family_percent(dam_score(cow, all), sister_scores(cow, all, all))
+}
+
+pub spec fn has_scores(cow: Cow, all: [Career]) -> Bool {
+  opaque
+  her_scores(cow, all).size > 0
+    or dam_score(cow, all) is not none
+    or sister_scores(cow, all, all).size > 0
+}
+
+pub spec fn Assessment.is_true_of(self, cow: Cow, all: [Career]) -> Bool {
+  opaque
+  @cow_id == cow.id
+    and @tag == cow.tag
+    and figures(@lactations) == her_scores(cow, all)
+    and @dam_percent?.units == dam_score(cow, all)
+    and @sisters_scored == sister_scores(cow, all, all).size
+    and @family_percent.units == family_tenths(cow, all)
+    and @merit.units == fair_merit(@lactations, @family_percent)
+}
+
 // This is none if neither she, her dam nor a sister has a score.
 pub fn assess(cow: Cow, cards: [Scorecard]) -> Assessment? {
+  claim every all: [Career] {
+    if are_true_of(cards, all) {
+      if result is some(row) {
+        has_scores(cow, all) and row.is_true_of(cow, all)
+      } else {
+        not has_scores(cow, all)
+      }
+    }
+  }
+
+  claim if result is some(row) {
+    row.cow_id == cow.id and is_among(row.merit, row.lactations, row.family_percent)
+  }
+
   family = FamilyScores.of(cow, cards)
   lactations = cards.first_where(card => card.cow_id == cow.id)?.lactations else []
   if lactations.is_empty() and family.dam is none and family.sisters.is_empty() { return none }

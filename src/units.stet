@@ -17,6 +17,12 @@ pub proof fn nearest_is_within_a_half(part: Int, whole: Int) {
   claim -whole <= 2 * (nearest(part, whole) * whole - part) <= whole
 }
 
+pub proof fn nearest_keeps_bounds(part: Int, whole: Int, bound: Int) {
+  require whole > 0
+  claim if part <= bound * whole { nearest(part, whole) <= bound }
+  claim if part >= bound * whole { nearest(part, whole) >= bound }
+}
+
 pub fn to_kg(grams: Int) -> Kg {
   claim result.units == nearest(grams, 10)
 
@@ -28,4 +34,11 @@ pub fn percent(part: Int, whole: Int) -> Percent {
   claim result.units == nearest(1000 * part, whole)
 
   Percent.from_ratio(100 * part, whole, :half_up) else panic("a ratio of yields fits in a Percent")
+}
+
+pub fn divide(total: Percent, divisor: Int) -> Percent {
+  require divisor > 0
+  claim result.units == nearest(total.units, divisor)
+
+  total.div(divisor, :half_up)
 }
