@@ -139,7 +139,7 @@ pub data Career {
   performances: List<Performance>,  // Those that have enough days to compare, oldest first.
 } where (sire_key is none) == (cow.sire is none)
 
-spec fn Career.is_true_of(self, history: History, measure: Measure) -> Bool {
+pub spec fn Career.is_true_of(self, history: History, measure: Measure) -> Bool {
   opaque
   compared = history.lactations.filter(milked => days_to_compare(milked, measure) >= 60)
   @cow == history.cow
@@ -147,6 +147,32 @@ spec fn Career.is_true_of(self, history: History, measure: Measure) -> Bool {
     and @is_tested == history.lactations.any(milked => milked.is_tested(measure))
     and @performances.size == compared.size
     and every i, hers in @performances { hers.is_true_of(history.cow, compared[i], measure) }
+}
+
+// So a career depends on nothing but that cow's records.
+pub proof fn only_one_is_true(a: Career, b: Career, history: History, measure: Measure) {
+  require a.is_true_of(history, measure) and b.is_true_of(history, measure)
+  claim identical(a, b)
+
+  compared = history.lactations.filter(milked => days_to_compare(milked, measure) >= 60)
+  prove every i, hers in a.performances { identical(hers, b.performances[i]) } by {
+    same_totals(hers, b.performances[i], hers.totals.size, history.cow, compared[i], measure)
+  }
+}
+
+proof fn same_totals(
+  a: Performance,
+  b: Performance,
+  days: Int,
+  cow: Cow,
+  milked: Lactation,
+  measure: Measure,
+) {
+  require a.is_true_of(cow, milked, measure) and b.is_true_of(cow, milked, measure)
+  require 0 <= days <= a.totals.size
+  claim a.totals.size == b.totals.size and every i in 0..days { a.totals[i] == b.totals[i] }
+
+  if days > 0 { same_totals(a, b, days - 1, cow, milked, measure) }
 }
 
 fn Career.of(history: History, measure: Measure) -> Career {

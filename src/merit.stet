@@ -2,8 +2,9 @@
 part proofs/merit
 
 import json { Json }
-import ./comparison { Career }
-import ./herd { Cow }
+import ./comparison { Career, Performance }
+import ./herd { Cow, History }
+import ./lactation { Measure }
 import ./scorecard {
   Scorecard, Scored, are_true_of, figures, own_scores, score_as_dam, score_as_sister,
 }
@@ -179,5 +180,27 @@ pub fn assess(cow: Cow, cards: [Scorecard]) -> Assessment? {
     dam_percent: family.dam,
     sisters_scored: family.sisters.size,
     lactations,
+  }
+}
+
+// Two sets of records that differ only in one cow's lactations give her the same family percent.
+pub proof fn family_ignores_her_results(cow: Cow, a: [History], b: [History], by: Measure) {
+  require cow.dam_id != cow.id  // The database sees to that.
+  require differ_only_in(cow, a, b)
+  claim if comparison.careers(a, by) returns of_a and comparison.careers(b, by) returns of_b {
+    family_tenths(cow, of_a) == family_tenths(cow, of_b)
+  }
+
+  if comparison.careers(a, by) returns of_a and comparison.careers(b, by) returns of_b {
+    same_calved(cow, a, b)
+    careers_are_alike(cow, calved(a), calved(b), of_a, of_b, by)
+    same_family(cow, of_a, of_b)
+  }
+}
+
+spec fn differ_only_in(cow: Cow, a: [History], b: [History]) -> Bool {
+  a.size == b.size and every i in 0..a.size {
+    identical(a[i], b[i])
+      or (a[i].cow == cow and b[i].cow == cow and a[i].lactations.size == b[i].lactations.size)
   }
 }
