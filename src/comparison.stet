@@ -149,7 +149,7 @@ pub spec fn Career.is_true_of(self, history: History, measure: Measure) -> Bool 
     and every i, hers in @performances { hers.is_true_of(history.cow, compared[i], measure) }
 }
 
-// So a career depends on nothing but that cow's records.
+// Only one career is true of a cow's records, so it depends on nothing else.
 pub proof fn only_one_is_true(a: Career, b: Career, history: History, measure: Measure) {
   require a.is_true_of(history, measure) and b.is_true_of(history, measure)
   claim identical(a, b)
@@ -339,6 +339,7 @@ pub fn herdmates(cow_id: Int, hers: Performance, all: [Career]) -> List<Herdmate
 
   var matches = List<Match>()
   for at, other in all {
+    // The matches so far stand for her herdmates among the cows so far.
     invariant matches.map(it => it.as_herdmate(hers)) == fair_group(cow_id, hers, all[..at])
 
     if other.cow.id != cow_id and Match.of(other, hers) is some(found) { matches.push(found) }

@@ -181,11 +181,6 @@ fn by_sire(all: [Career]) -> List<Parent> {
     sisters.size > 0 and all.has(sisters[0]) and sisters[0].sire_key == key
   }
 
-  prove every _, sisters in groups {
-    identical(sisters, all.filter(other => other.sire_key == sisters[0].sire_key))
-  }
-
-  prove every key, sisters in groups { (key is none) == (sisters[0].cow.sire is none) }
   prove every daughter in all {
     daughter.cow.sire is none or any _, sisters in groups {
       sisters[0].cow.sire is not none

@@ -79,8 +79,6 @@ fn FamilyScores.percent(self) -> Percent {
   sisters_divisor = @sisters.size + imagined_sisters
   whole = dam_divisor * sisters_divisor
   total = Percent(100) * whole + dam_lead * sisters_divisor + sisters_lead * dam_divisor
-  prove sisters_lead.units == @sisters.sum(it => it.units - 1000)
-  prove sisters_lead.units == @sisters.map(it => it.units).sum(score => score - 1000)
   units.divide(total, whole)
 }
 
@@ -105,8 +103,9 @@ fn weighted_average(lactations: [Scored], family_percent: Percent) -> Percent {
 
   own = lactations.sum(it => it.percent_of_herdmates * it.days_compared)
   own_days = lactations.sum(it => it.days_compared)
-  prove own.units == lactations.sum(it => it.days_compared * it.percent_of_herdmates.units)
   merit = units.divide(own + family_percent * family_days, own_days + family_days)
+
+  // If every score were at least a tenth to one side of it, their average would be too.
   proof merit_keeps_bounds(lactations, family_percent, merit.units - 1)
   proof merit_keeps_bounds(lactations, family_percent, merit.units + 1)
   merit

@@ -14,9 +14,11 @@ proof fn merit_keeps_bounds(lactations: [Scored], family_percent: Percent, bound
     fair_merit(lactations, family_percent) >= bound
   }
 
+  total_keeps_bounds(lactations, bound)
   total = lactations.sum(it => it.days_compared * it.percent_of_herdmates.units)
   days = lactations.sum(it => it.days_compared)
-  total_keeps_bounds(lactations, bound)
+
+  // The bound is a whole number of tenths, so rounding can't cross it.
   units.nearest_keeps_bounds(600 * family_percent.units + total, 600 + days, bound)
 }
 
@@ -117,7 +119,6 @@ proof fn same_dam_score(cow: Cow, a: [Career], b: [Career]) {
 
   if a.find_where(other => other.cow.id == cow.dam_id) is some(at) {
     dam = a[at]
-    prove b.find_where(other => other.cow.id == cow.dam_id) == at
     same_kin(cow, dam.cow.id, none, a, b)
     same_scores(scorecard.daughters_of_dam(dam.cow.id, a), dam.cow.id, dam.performances, a, b)
   }
@@ -140,7 +141,6 @@ proof fn same_sister_scores(cow: Cow, count: Int, a: [Career], b: [Career]) {
         a,
         b,
       )
-      prove score_as_sister(other, a) == score_as_sister(b[count - 1], b)
     }
   }
 }
