@@ -39,6 +39,14 @@ fn assessed(at: Int, histories: [History], by: Measure) -> Assessment? {
   assess(histories[at].cow, scorecard.scorecards(comparison.careers(histories, by)))
 }
 
+test "a dam who's also her sister counts as both" {
+  // Cow 3, by Rex, gives 27 kg against 25 and 26.
+  heifer = Relative { dam: 3, sire: 2, yields: [], first_ends: none }
+  row = assessed(3, related_herd([heifer]), :milk) else panic("her dam has a score")
+  expect row.dam_percent == 105.9 and row.sisters_scored == 1
+  expect row.family_percent == 102.0 and row.merit == 102.0
+}
+
 test "her own results never change her family's percent" (
   older: Relatives,
   her: Relative,
