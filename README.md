@@ -1,6 +1,6 @@
 # Milk yield herd rankings
 
-An HTTP service on Postgres for one dairy herd. The family records calvings and occasional milk weights, and a tester adds butterfat. The service totals each lactation, ranks each cow against her herdmates, flags sudden drops, and compares the daughters of each sire and dam.
+An HTTP service on Postgres for one dairy herd. The family records calvings and occasional milk weights, and a tester adds butterfat. The service totals each lactation, ranks each cow against her herdmates, flags sudden drops, compares the daughters of each sire and dam, and lists the cows to breed from.
 
 ## Running it
 Build it with `stet build`, and give it an empty database on Postgres 14 or later. It creates its own tables.
@@ -38,8 +38,9 @@ An account is an `owner`, `family`, a `tester` or an `adviser`. An owner is fami
 | `GET /cows/:id/herdmates` | all | The comparison group behind her rank |
 | `GET /daughters/sires` or `/dams` | all | Each parent's daughters against the rest of the herd |
 | `GET /drops` | all | The cows to look at this morning, and those who couldn't be checked |
+| `GET /breeding-list` | all | The herd by merit, heifers included, and why any cow is excluded. `?sire=Duke` names the bull, and `sire_known` says whether any cow on record is by him |
 
-The last five take `?as_of=2026-06-30` for an earlier day. Rankings, herdmates and daughters take `?by=fat` to compare kilograms of fat in place of milk. If a list has a `next`, pass that as `?after=` for the rest.
+The last six take `?as_of=2026-06-30` for an earlier day. Rankings, herdmates, daughters and the breeding list take `?by=fat` to compare kilograms of fat in place of milk. If a list has a `next`, pass that as `?after=` for the rest.
 
 ## How it calculates
 - **Totals.** Each day in milk gets the yield on the straight line between the tests on either side. The first test stands for the days before it, and the last for those after. Butterfat is filled in the same way.
@@ -50,6 +51,9 @@ The last five take `?as_of=2026-06-30` for an earlier day. Rankings, herdmates a
 - **Flags.** A cow is flagged by her newest drop that stands. A drop stands until milking stops, a later test is no longer both 2 kg and 15% below that drop's `previous_kg`, or she has a test over 14 days after the drop that can be judged.
 - **Unchecked cows.** A cow in milk is listed as `too_few_tests` until her second test, `too_few_herdmates` if her latest test can't be judged, and `half_weighed` if her latest weights lack a milking. She's `missed_test` if a herd test day came after her last weight of this lactation. That's a day on which more than half of the cows who were then in milk had a test.
 - **Daughters.** Each lactation is scored as for the rankings, without that parent's other daughters, or the dam herself. A daughter gets the average of her lactations, and a parent the average of the daughters. Look at `daughters_scored` before trusting one.
+- **Family.** A cow's `family_percent` is 100, plus a quarter of (her dam's score − 100), plus the sum of each (sister's score − 100) divided by (number of sisters + 10). Her dam is scored without any of the dam's daughters as herdmates. Her sisters are her sire's other daughters who have a score in the sires' report. Relatives count even if they've left or are excluded.
+- **Merit.** This is the weighted average of her lactations' scores and her `family_percent`. Each lactation is scored as for the rankings and weighs its days compared, and the family weighs 600. Both figures are worked from scores as they're shown, and rounded once to a tenth, with halves away from zero.
+- **Breeding list.** Each cow who has been born and hasn't left is ranked by merit, or excluded for the first of these that's true: `do_not_breed`, from her `do_not_breed_since` on; `related_to_sire`, if the bull is her sire, her dam's sire or her dam's dam's sire; `too_young`, under 365 days; and `no_scores`, if neither she, her dam nor a sister has one. `do_not_breed_since` is a day from her birth to today, and null clears it.
 
 ## What's proved
 The proofs start from the records once they've been read from the database, and end at each report before it's written as JSON. They hold for any records, whenever a report is returned. They don't show that one always is, or how soon.
@@ -78,18 +82,28 @@ The proofs start from the records once they've been read from the database, and 
 - Each lactation is scored against all of her herdmates but that parent's daughters and, for a dam, the dam herself. So no cow is compared with herself here either.
 - A daughter's score is the average of her scored lactations, and a parent's is the average of the scored daughters.
 
+**Breeding list**
+- Each cow who has been born and hasn't left is listed once, and no other is. She's excluded for the first reason that's true, and ranked if none is.
+- A cow who's marked is never ranked, nor is one whose sire, dam's sire or dam's dam's sire is the named bull.
+- A ranked row's lactations, dam's score, number of sisters, `family_percent` and merit are as described above, and so is `sire_known`.
+- A cow's own weights and butterfat never change her `family_percent`. That relies on the database's refusing to make a cow her own dam.
+- Her merit is never above the highest, or below the lowest, of her lactations' scores and her `family_percent`.
+- The best comes first, ties are in order of id, and a rank is one more than the number with a higher merit.
+
 **Roles**
 - The check for family admits just the family and owners, and the check for a tester admits just testers.
 - Neither of those, nor the check for an owner, admits anyone without a second check of their token.
 
 ## What's checked at run time
-The database refuses any write that would overlap two of a cow's lactations, put one before her birth or after she left, leave a result outside its lactation, make a cow as old as her dam, or change the admin's account.
+The database refuses any write that would overlap two of a cow's lactations, put one before her birth or after she left, leave a result outside its lactation, make a cow as old as her dam, mark her as not for breeding before her birth, or change the admin's account.
 
 ## What's only tested
 - Signing in, that the second check refuses a revoked token, that only owners manage accounts, and that each route asks for the right role.
 - That equal cows score within 15% of each other whenever they were tested, on yields that change steadily.
-- Saving the records, reading them as of a day, and passing each report the right ones. The proofs rely on that to give each cow once, her lactations oldest first, only whole days as tests, and the last day that she was weighed. src/records.tests makes generated changes to the server and to a plain model, and compares every report.
+- Saving the records, reading them as of a day, and passing each report the right ones. The proofs rely on that to give each cow once and in order of id, her lactations oldest first, only whole days as tests, and the last day that she was weighed. src/records.tests makes generated changes to the server and to a plain model, and compares every report.
 - Which reason is given for an unranked cow.
+- That the breeding list's scores for a dam and a sister equal those that the daughters' reports show. Each is proved against its own statement of the rule.
+- Which dates are accepted for a mark and which names for a bull, and that capitals don't matter in a sire's name.
 - That no parent is listed twice, and the order of a parent's daughters.
 
-test/large_herd.py also compares the built server with a plain model, on ten years of records for 1,500 cows. Each report on those takes under a second. With 6,000 cows the daughters take about 8 s, and the others under 2 s.
+test/large_herd.py also compares the built server with a plain model, on ten years of records for 1,500 cows. Each report on those takes under a second. If all 1,500 were milked for the whole ten years, the breeding list takes a little over 2 s. With 6,000 cows on record it and the daughters take under 5 s, and the others under 2 s.
