@@ -176,7 +176,7 @@ pub fn list(histories: [History], by: Measure, as_of: Date, bull: Text?) -> Bree
     == bull.map(name => on_record.any(cow => descends_from(name, cow, 1, on_record)))
 
   cows = histories.map(history => history.cow)
-  cards = scorecard.scorecards(comparison.careers(histories, by))
+  cards = scorecard.scorecards(comparison.careers(histories, by), cows)
   var assessed = List<Assessment>(), excluded = List<Excluded>()
   for at, cow in cows {
     invariant every id: Int {

@@ -25,6 +25,18 @@ pub fn Cow.has_left(self, as_of: Date) -> Bool {
   @left_on is some(day) and day <= as_of
 }
 
+pub spec fn dams_dam_id(cow: Cow, cows: [Cow]) -> Int? {
+  dam = try cows.first_where(other => other.id == cow.dam_id)
+  dam.dam_id
+}
+
+// This needs every cow on record, since her dam may never have calved.
+pub fn Cow.granddam_id(self, cows: [Cow]) -> Int? {
+  claim result == dams_dam_id(self, cows)
+
+  cows.first_where(other => other.id == @dam_id)?.dam_id
+}
+
 // A sire is known only by a name that people type, so its capitals don't matter.
 pub fn sire_key(name: Text?) -> Text? {
   claim result == name.map(typed => unicode.name_key(typed))

@@ -36,7 +36,8 @@ test "a family that gave nothing can be below zero, where a half rounds down" {
 }
 
 fn assessed(at: Int, histories: [History], by: Measure) -> Assessment? {
-  assess(histories[at].cow, scorecard.scorecards(comparison.careers(histories, by)))
+  cows = histories.map(history => history.cow)
+  assess(cows[at], scorecard.scorecards(comparison.careers(histories, by), cows))
 }
 
 test "a dam who's also her sister counts as both" {

@@ -1,7 +1,8 @@
-// Scores each of a cow's lactations in the three ways that the breeding list needs. Finding the
-// herdmates is nearly all of the work, so that's done once for the three.
+// Scores each of a cow's lactations in the four ways that the breeding list needs. Finding the
+// herdmates is nearly all of the work, so that's done once for the four.
 import ./comparison { Career, Herdmate, Performance, fair_group, fair_score }
 import ./daughters { average, mean }
+import ./herd { Cow }
 import ./units { Percent }
 
 // A lactation's score, as the rankings would give it.
@@ -13,6 +14,10 @@ pub data Scorecard {
   lactations: List<Scored>,  // Those that have a score, oldest first.
   as_dam: Percent?,          // Her own score in the dams' report, without her daughters.
   as_sister: Percent?,       // Her score in the sires' report, without her sire's daughters.
+
+  // By each granddaughter's id, her score as a dam without that granddaughter either. Otherwise a
+  // cow's own results could change her family percent.
+  as_granddam: Map<Int, Percent?>,
 }
 
 // The id, the days and the score of each lactation that has one against all of her herdmates.
@@ -85,6 +90,19 @@ fn percent_without(kin: Set<Int>, hers: Performance, group: [Herdmate]) -> Perce
   percent_of(hers, group.filter(mate => not kin.has(mate.cow_id)))
 }
 
+// Her average score without one more cow. `groups` has the herdmates of each of her lactations.
+fn average_without(cow_id: Int, career: Career, groups: [List<Herdmate>]) -> Percent? {
+  require groups.size == career.performances.size
+
+  var percents = List<Percent>()
+  for at, hers in career.performances {
+    others = groups[at].filter(mate => mate.cow_id != cow_id)
+    if percent_of(hers, others) is some(percent) { percents.push(percent) }
+  }
+
+  average(percents)
+}
+
 fn scored(hers: Performance, group: [Herdmate]) -> Scored? {
   Scored {
     lactation_id: hers.lactation_id,
@@ -97,7 +115,7 @@ fn ids_where(all: [Career], is_kin: fn(Career) -> Bool) -> Set<Int> {
   Set.of(all.filter_map(other => if is_kin(other) { some(other.cow.id) } else { none }))
 }
 
-fn Scorecard.of(career: Career, all: [Career]) -> Scorecard {
+fn Scorecard.of(career: Career, granddaughters: [Cow], all: [Career]) -> Scorecard {
   claim result.is_true_of(career, all)
 
   her_daughters = ids_where(all, other => other.cow.dam_id == career.cow.id)
@@ -108,6 +126,7 @@ fn Scorecard.of(career: Career, all: [Career]) -> Scorecard {
   prove every id: Int { her_sisters.has(id) == sister_ids.has(id) }
 
   var lactations = List<Scored>(), as_dam = List<Percent>(), as_sister = List<Percent>()
+  var groups_as_dam = List<List<Herdmate>>()
   for at, hers in career.performances {
     spec done = career.performances[..at]
 
@@ -121,8 +140,11 @@ fn Scorecard.of(career: Career, all: [Career]) -> Scorecard {
     prove group.filter(mate => not her_sisters.has(mate.cow_id))
       == group_without(sister_ids, career.cow.id, hers, all)
     if scored(hers, group) is some(row) { lactations.push(row) }
-    if percent_without(her_daughters, hers, group) is some(percent) { as_dam.push(percent) }
     if percent_without(her_sisters, hers, group) is some(percent) { as_sister.push(percent) }
+
+    group_as_dam = group.filter(mate => not her_daughters.has(mate.cow_id))
+    if percent_of(hers, group_as_dam) is some(percent) { as_dam.push(percent) }
+    groups_as_dam.push(group_as_dam)
   }
 
   Scorecard {
@@ -131,11 +153,17 @@ fn Scorecard.of(career: Career, all: [Career]) -> Scorecard {
     lactations,
     as_dam: average(as_dam),
     as_sister: if career.sire_key is none { none } else { average(as_sister) },
+    as_granddam: Map.of(
+      granddaughters,
+      it => (it.id, average_without(it.id, career, groups_as_dam)),
+    ),
   }
 }
 
-pub fn scorecards(all: [Career]) -> List<Scorecard> {
+// `cows` is every cow on record, whether or not she has calved.
+pub fn scorecards(all: [Career], cows: [Cow]) -> List<Scorecard> {
   claim are_true_of(result, all)
 
-  all.map(career => Scorecard.of(career, all))
+  by_granddam = cows.group_by(cow => cow.granddam_id(cows))
+  all.map(career => Scorecard.of(career, by_granddam.get(career.cow.id) else [], all))
 }

@@ -1,6 +1,11 @@
+import ./herd { History }
 import ./lactation { Measure }
 import ./ranking
 import ./samples { Relatives, Sample, day_at, history_of, related_herd }
+
+fn cards_of(histories: [History], by: Measure) -> List<Scorecard> {
+  scorecards(comparison.careers(histories, by), histories.map(history => history.cow))
+}
 
 test "a cow is scored against all of her herdmates, without her daughters, and without her sisters" {
   var histories = List.filled_by(5, i => {
@@ -10,7 +15,7 @@ test "a cow is scored against all of her herdmates, without her daughters, and w
   histories[0].cow.sire = "Duke"
   histories[1].cow.dam_id = 1
   histories[2].cow.sire = "DUKE"
-  cards = scorecards(comparison.careers(histories, :milk))
+  cards = cards_of(histories, :milk)
   expect cards[0].lactations
     == [Scored { lactation_id: 10, days_compared: 60, percent_of_herdmates: 120.0 }]
   expect cards[0].as_dam == 180.0
@@ -18,9 +23,25 @@ test "a cow is scored against all of her herdmates, without her daughters, and w
   expect cards[3].as_sister is none
 }
 
+test "a granddam is scored for each granddaughter, without her daughters or that granddaughter" {
+  var histories = List.filled_by(6, i => {
+    history_of(i + 1, [Sample { tests: [(60, 1000 * [30, 50, 10, 40, 20, 0][i])] }])
+  })
+
+  // Cow 2 is out of cow 1. Cows 3 and 4 and the heifer 6 are out of cow 2.
+  histories[1].cow.dam_id = 1
+  for at in [2, 3, 5] { histories[at].cow.dam_id = 2 }
+  histories[5].lactations.clear()
+  cards = cards_of(histories, :milk)
+  expected: List<(Int, Percent?)> = [(3, 100.0), (4, 200.0), (6, 128.6)]
+  expect cards[0].as_granddam == Map.of_pairs(expected)
+  expect cards[0].as_dam == 128.6
+  expect cards[1].as_granddam.is_empty()
+}
+
 test "a scorecard has the scores of the other reports" (relatives: Relatives, by: Measure) {
   (histories, as_of) = (related_herd(relatives), day_at(1100))
-  cards = Map.of(scorecards(comparison.careers(histories, by)), card => (card.cow_id, card))
+  cards = Map.of(cards_of(histories, by), card => (card.cow_id, card))
   for row in ranking.rankings(histories, by, as_of).ranked {
     shown = row.standing.value
     expect cards[shown.cow_id].lactations.last() == Scored {
