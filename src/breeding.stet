@@ -71,7 +71,7 @@ fn judge(cow: Cow, bull: Text?, as_of: Date, cows: [Cow], cards: [Scorecard]) ->
   if cow.do_not_breed_since is some(marked_on) and marked_on <= as_of { fail Reason.do_not_breed }
   if bull is some(name) and is_related(cow, name, cows) { fail Reason.related_to_sire }
   if time.days_between(cow.born_on, as_of) < min_age_days { fail Reason.too_young }
-  merit.assess(cow, cards) else fail Reason.no_scores
+  merit.assess(cow, cows, cards) else fail Reason.no_scores
 }
 
 pub data Ranked { rank: Int, assessment: format.Flat<Assessment> }

@@ -10,8 +10,9 @@ import ./scorecard {
 }
 import ./units { Percent, nearest }
 
-// A daughter gets a quarter of her dam's lead over 100.
+// A daughter gets a quarter of her dam's lead over 100, and an eighth of her granddam's.
 const dam_divisor = 4
+const granddam_divisor = 8
 
 // Her sisters are averaged with this many imagined ones who score 100, so a few count for little.
 const imagined_sisters = 10
@@ -42,10 +43,16 @@ spec fn fair_family_percent(dam: Int?, sisters: [Int]) -> Int {
   nearest(4000 * n + from_dam * n + 4 * sisters.sum(score => score - 1000), 4 * n)
 }
 
-data FamilyScores { dam: Percent?, sisters: List<Percent> }
+fn granddam_percent(cow: Cow, cows: [Cow], cards: [Scorecard]) -> Percent? {
+  granddam_id = cow.granddam_id(cows)
+  granddam = try cards.first_where(card => card.cow_id == granddam_id)
+  granddam.as_granddam.get(cow.id) else panic("a scorecard has each granddaughter on record")
+}
 
-// Neither kind of score has her as a herdmate, so her own results can't change these.
-fn FamilyScores.of(cow: Cow, cards: [Scorecard]) -> FamilyScores {
+data FamilyScores { dam: Percent?, granddam: Percent?, sisters: List<Percent> }
+
+// None of these scores has her as a herdmate, so her own results can't change them.
+fn FamilyScores.of(cow: Cow, cows: [Cow], cards: [Scorecard]) -> FamilyScores {
   claim every all: [Career] {
     if are_true_of(cards, all) {
       result.dam?.units == dam_score(cow, all)
@@ -67,7 +74,15 @@ fn FamilyScores.of(cow: Cow, cards: [Scorecard]) -> FamilyScores {
     }
   }
 
-  FamilyScores { dam: cards.first_where(card => card.cow_id == cow.dam_id)?.as_dam, sisters }
+  FamilyScores {
+    dam: cards.first_where(card => card.cow_id == cow.dam_id)?.as_dam,
+    granddam: granddam_percent(cow, cows, cards),
+    sisters,
+  }
+}
+
+fn FamilyScores.is_empty(self) -> Bool {
+  @dam is none and @granddam is none and @sisters.is_empty()
 }
 
 // The shares are added over a common denominator, so that the result is rounded only once.
@@ -75,10 +90,14 @@ fn FamilyScores.percent(self) -> Percent {
   claim result.units == fair_family_percent(@dam?.units, @sisters.map(it => it.units))
 
   dam_lead = (@dam else 100) - 100
+  granddam_lead = (@granddam else 100) - 100
   sisters_lead = @sisters.sum(score => score - 100)
   sisters_divisor = @sisters.size + imagined_sisters
-  whole = dam_divisor * sisters_divisor
-  total = Percent(100) * whole + dam_lead * sisters_divisor + sisters_lead * dam_divisor
+  whole = dam_divisor * granddam_divisor * sisters_divisor
+  total = Percent(100) * whole
+    + dam_lead * granddam_divisor * sisters_divisor
+    + granddam_lead * dam_divisor * sisters_divisor
+    + sisters_lead * dam_divisor * granddam_divisor
   units.divide(total, whole)
 }
 
@@ -117,6 +136,7 @@ pub data Assessment {
   merit: Percent,
   family_percent: Percent,
   dam_percent: Percent?,
+  granddam_percent: Percent?,
   sisters_scored: Int,
   lactations: List<Scored>,
 }
@@ -150,8 +170,8 @@ pub spec fn Assessment.is_true_of(self, cow: Cow, all: [Career]) -> Bool {
     and @merit.units == fair_merit(@lactations, @family_percent)
 }
 
-// This is none if neither she, her dam nor a sister has a score.
-pub fn assess(cow: Cow, cards: [Scorecard]) -> Assessment? {
+// This is none if neither she, her dam, her granddam nor a sister has a score.
+pub fn assess(cow: Cow, cows: [Cow], cards: [Scorecard]) -> Assessment? {
   claim every all: [Career] {
     if are_true_of(cards, all) {
       if result is some(row) {
@@ -166,9 +186,9 @@ pub fn assess(cow: Cow, cards: [Scorecard]) -> Assessment? {
     row.cow_id == cow.id and is_among(row.merit, row.lactations, row.family_percent)
   }
 
-  family = FamilyScores.of(cow, cards)
+  family = FamilyScores.of(cow, cows, cards)
   lactations = cards.first_where(card => card.cow_id == cow.id)?.lactations else []
-  if lactations.is_empty() and family.dam is none and family.sisters.is_empty() { return none }
+  if lactations.is_empty() and family.is_empty() { return none }
 
   family_percent = family.percent()
   Assessment {
@@ -177,6 +197,7 @@ pub fn assess(cow: Cow, cards: [Scorecard]) -> Assessment? {
     merit: weighted_average(lactations, family_percent),
     family_percent,
     dam_percent: family.dam,
+    granddam_percent: family.granddam,
     sisters_scored: family.sisters.size,
     lactations,
   }

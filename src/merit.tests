@@ -3,17 +3,21 @@ import ./herd { History }
 import ./lactation { Measure }
 import ./samples { Relative, Relatives, related_herd }
 
-fn family_percent_of(dam: Percent?, sisters: List<Percent>) -> Percent {
-  FamilyScores { dam, sisters }.percent()
+fn family_percent_of(dam: Percent?, granddam: Percent?, sisters: List<Percent>) -> Percent {
+  FamilyScores { dam, granddam, sisters }.percent()
 }
 
 test family_percent_of {
-  none, []             => 100.0
-  120.0, []            => 105.0
-  none, [111.0]        => 101.0
-  80.0, [112.0, 124.0] => 98.0
-  100.1, [100.3]       => 100.1  // Neither share would round up alone.
-  99.8, []             => 100.0  // It's 99.95 that's rounded, and not -0.05.
+  none, none, []              => 100.0
+  120.0, none, []             => 105.0
+  none, none, [111.0]         => 101.0
+  80.0, none, [112.0, 124.0]  => 98.0
+  100.1, none, [100.3]        => 100.1  // Neither share would round up alone.
+  99.8, none, []              => 100.0  // It's 99.95 that's rounded, and not -0.05.
+  none, 120.0, []             => 102.5
+  none, 0.0, []               => 87.5
+  80.0, 140.0, [112.0, 124.0] => 103.0
+  100.1, 100.1, [100.2]       => 100.1  // It takes all three to round up.
 }
 
 fn merit_of(lactations: List<(Size, Percent)>, family_percent: Percent) -> Percent {
@@ -31,13 +35,13 @@ test merit_of {
 }
 
 test "a family that gave nothing can be below zero, where a half rounds down" {
-  expect family_percent_of(0.2, List.filled(40, Percent(0))) == -5.0
+  expect family_percent_of(0.2, none, List.filled(40, Percent(0))) == -5.0
   expect merit_of([(200, 0.1)], -0.1) == -0.1
 }
 
 fn assessed(at: Int, histories: [History], by: Measure) -> Assessment? {
   cows = histories.map(history => history.cow)
-  assess(cows[at], scorecard.scorecards(comparison.careers(histories, by), cows))
+  assess(cows[at], cows, scorecard.scorecards(comparison.careers(histories, by), cows))
 }
 
 test "a dam who's also her sister counts as both" {
@@ -61,4 +65,22 @@ test "her own results never change her family's percent" (
   })
 
   expect percents[0] == percents[1]
+}
+
+// Few generated herds have three generations, so these always do.
+test "her own results never change her granddam's score" (
+  dam: Relative,
+  her: Relative,
+  younger: Relatives,
+  other: Relative,
+  by: Measure,
+) {
+  rows = [her, other].map(version => {
+    line = [Relative { ..dam, dam: 1 }, Relative { ..version, dam: 4, sire: her.sire }]
+    assessed(4, related_herd(line + younger), by) else panic("her granddam has a score")
+  })
+
+  expect rows[0].granddam_percent is not none
+  expect rows[0].granddam_percent == rows[1].granddam_percent
+  expect rows[0].family_percent == rows[1].family_percent
 }

@@ -240,6 +240,12 @@ fn merits(list: Reply) -> List<Text> { rows(list, "ranked", ["rank", "tag", "mer
 
 fn enter_steady(tags: [Str], kg: Kg) { enter_milkers(tags, [(30, kg), (300, kg)]) }
 
+fn sample_steady(tester: TestClient, cow: Int, sample: Str) {
+  for day in [30, 300] {
+    _ = tester.put("/cows/{cow}/butterfat/{on_day(day)}", sample)
+  }
+}
+
 fn add(details: Str) { expect owner().post("/cows", details).status() == 201 }
 
 fn correct(cow: Int, details: Str) { expect owner().patch("/cows/{cow}", details).status() == 204 }
@@ -257,7 +263,7 @@ test "on the breeding list, two good months don't outweigh a poor year" {
     expect merits(list) == ["1 D 108.0", "2 B 98.9", "2 C 98.9", "4 A 96.5"]
     expect list.json_at("ranked.3")
       == `{"rank":4,"cow_id":1,"tag":"A","merit":96.5,"family_percent":100.0,"dam_percent":null,`
-        + `"sisters_scored":0,"lactations":[`
+        + `"granddam_percent":null,"sisters_scored":0,"lactations":[`
         + `{"lactation_id":5,"days_compared":300,"percent_of_herdmates":84.4},`
         + `{"lactation_id":1,"days_compared":60,"percent_of_herdmates":121.9}]}`
     expect rows(list, "ranked", ["family_percent"]).all(percent => percent == "100.0")
@@ -281,6 +287,12 @@ fn enter_family(s_kg: Kg = 33) {
 
 fn families(list: Reply) -> List<Text> {
   rows(list, "ranked", ["rank", "tag", "merit", "family_percent", "dam_percent", "sisters_scored"])
+}
+
+fn dam_lines(list: Reply) -> List<Text> {
+  rows(list, "ranked", [
+    "rank", "tag", "merit", "family_percent", "dam_percent", "granddam_percent",
+  ])
 }
 
 test "a cow's dam and sisters count toward her merit, even once they've left" {
@@ -332,17 +344,18 @@ test "the named bull excludes three generations of his daughters' line" {
 
     by_rex = breeding_list(query: "sire=rex")
     expect by_rex.json_at("sire_known") == "true"
-    expect reasons(by_rex, "excluded")
-      == ["M", "S", "H", "G"].map(tag => "{tag} related_to_sire") + ["K no_scores"]
-    expect merits(by_rex) == ["1 T 106.3", "2 B 93.9", "2 C 93.9"]
+    expect reasons(by_rex, "excluded") == ["M", "S", "H", "G"].map(tag => "{tag} related_to_sire")
+    expect merits(by_rex) == ["1 T 106.3", "2 K 100.6", "3 B 93.9", "3 C 93.9"]
 
     expect reasons(breeding_list(query: "sire=Duke"), "excluded")
       == ["S", "T", "H", "G", "K"].map(tag => "{tag} related_to_sire")
 
     misspelled = breeding_list(query: "sire=Rax")
     expect misspelled.json_at("sire_known") == "false"
-    expect misspelled.json_at("excluded") == `[{"cow_id":8,"tag":"K","reason":"no_scores"}]`
-    expect families(misspelled)[4] == "5 G 101.2 101.2 104.8 0"
+    expect misspelled.json_at("excluded") == "[]"
+    expect families(misspelled)[4] == "5 G 103.7 103.7 104.8 0"
+    expect dam_lines(misspelled)[4..6]
+      == ["5 G 103.7 103.7 104.8 120.0", "6 K 100.6 100.6 null 104.8"]
   })
 }
 
@@ -398,11 +411,112 @@ test "the breeding list by fat excludes a cow who was never sampled" {
     enter_steady(["B", "C", "D"], 30)
     for cow in 1..=3 {
       sample = if cow == 1 { `{"percent":5}` } else { `{"percent":3.5}` }
-      for day in [30, 300] { _ = tess.put("/cows/{cow}/butterfat/{on_day(day)}", sample) }
+      sample_steady(tess, cow, sample)
     }
 
     list = tess.get("/breeding-list?as_of=2026-12-01&by=fat")
     expect merits(list) == ["1 A 104.8", "2 B 97.8", "2 C 97.8"]
     expect reasons(list, "excluded") == ["D no_scores"]
+  })
+}
+
+// Cows 1 to 6 are N, M, B, C and the heifers H and J. M is out of N, H out of M, and J out of B.
+fn enter_three_generations(n_kg: Kg = 36, m_has_calved: Bool = true) {
+  enter_steady(["N"], n_kg)
+  if m_has_calved { enter_steady(["M"], 30) } else { add(`{"tag":"M","born_on":"2019-01-01"}`) }
+  enter_steady(["B", "C"], 30)
+  correct(1, `{"born_on":"2014-01-01"}`)
+  correct(2, `{"dam_id":1}`)
+  add(`{"tag":"H","born_on":"2025-06-01","dam_id":2}`)
+  add(`{"tag":"J","born_on":"2025-06-01","dam_id":3}`)
+}
+
+test "a good granddam raises a heifer's merit, from the day that she has a score" {
+  with_server(() => {
+    enter_three_generations()
+    list = breeding_list()
+    expect dam_lines(list) == [
+      "1 N 106.7 100.0 null null",
+      "2 M 101.3 105.0 120.0 null",
+      "3 H 101.0 101.0 93.8 120.0",
+      "4 J 98.5 98.5 93.8 null",
+      "5 B 97.9 100.0 null null",
+      "5 C 97.9 100.0 null null",
+    ]
+    expect list.json_at("excluded") == "[]"
+    expect reasons(breeding_list(on_day(299)), "excluded").has("H no_scores")
+    expect dam_lines(breeding_list(on_day(300))) == dam_lines(list)
+  })
+}
+
+test "a poor granddam lowers a heifer's merit" {
+  with_server(() => {
+    enter_three_generations(n_kg: 24)
+    expect dam_lines(breeding_list())[2..4]
+      == ["3 J 101.8 101.8 107.1 null", "4 H 99.3 99.3 107.1 80.0"]
+  })
+}
+
+test "a granddam counts even if she's excluded or has left" {
+  with_server(() => {
+    enter_three_generations()
+    correct(1, `{"do_not_breed_since":"2026-11-01"}`)
+    expect dam_lines(breeding_list())[1] == "2 H 101.0 101.0 93.8 120.0"
+
+    _ = owner().patch("/lactations/1", `{"last_milked_on":"2026-10-27"}`)
+    correct(1, `{"do_not_breed_since":null,"left_on":"2026-11-01"}`)
+    expect dam_lines(breeding_list())[1] == "2 H 101.0 101.0 93.8 120.0"
+  })
+}
+
+test "a granddam's score is enough to be ranked, and a great-granddam's isn't" {
+  with_server(() => {
+    enter_three_generations(m_has_calved: false)
+    correct(5, `{"born_on":"2022-01-01"}`)
+    add(`{"tag":"K","born_on":"2025-01-01","dam_id":5}`)
+    list = breeding_list()
+    expect dam_lines(list)[2] == "3 H 102.5 102.5 null 120.0"
+    expect list.json_at("excluded") == `[{"cow_id":7,"tag":"K","reason":"no_scores"}]`
+  })
+}
+
+test "a granddam who's also a sister counts as both" {
+  with_server(() => {
+    enter_three_generations()
+    for cow in [1, 5] { correct(cow, `{"sire":"Duke"}`) }
+    list = breeding_list()
+    expect dam_lines(list)[1] == "2 H 102.8 102.8 93.8 120.0"
+    expect list.int_at("ranked.1.sisters_scored") == 1
+  })
+}
+
+test "by fat, a granddam counts once she's sampled" {
+  with_server(() => {
+    tess = add_person("tess", :tester)
+    enter_three_generations()
+    for cow in 2..=4 { sample_steady(tess, cow, `{"percent":4}`) }
+    expect dam_lines(breeding_list(query: "by=fat")).has("1 H 100.0 100.0 100.0 null")
+
+    sample_steady(tess, 1, `{"percent":3}`)
+    expect dam_lines(breeding_list(query: "by=fat")).has("4 H 99.6 99.6 103.4 90.0")
+  })
+}
+
+test "a cow who's milked beside her granddam isn't in the granddam's score that her own row uses" {
+  cases: List<(Kg, Text)> = [(12, "Cousin 106.3 150.0"), (60, "Cousin 98.8 90.0")]
+  (kg, cousins_row) = each(cases)
+  with_server(() => {
+    enter_three_generations(m_has_calved: false)
+    enter_steady(["G"], kg)
+    correct(7, `{"born_on":"2021-01-01","dam_id":2}`)
+    add(`{"tag":"Aunt","born_on":"2020-01-01","dam_id":1}`)
+    add(`{"tag":"Cousin","born_on":"2025-01-01","dam_id":8}`)
+    fields = ["tag", "family_percent", "granddam_percent"]
+    shown = rows(breeding_list(), "ranked", fields)
+    expect shown.has("G 102.5 120.0") and shown.has(cousins_row)
+
+    // With B as her daughter, N has only one herdmate besides G.
+    correct(3, `{"dam_id":1}`)
+    expect rows(breeding_list(), "ranked", fields).has("G 100.0 null")
   })
 }
