@@ -194,18 +194,27 @@ def reason_to_exclude(cow, bull, herd):
     return next((reason for reason, is_true in reasons.items() if is_true), None)
 
 
+def granddam_score(cow, herd, by):
+    """The cow is no herdmate here, or her own results would change her family percent."""
+    granddam = cow.dam and herd[cow.dam - 1].dam
+    others = [c for c in herd if c.dam != granddam and c is not cow]
+    return granddam and lifetime_score(herd[granddam - 1], others, by)
+
+
 def assessment(cow, herd, as_daughters, by):
     own = scores_of(cow, herd, by)
     dam = cow.dam and lifetime_score(herd[cow.dam - 1], [c for c in herd if c.dam != cow.dam], by)
+    granddam = granddam_score(cow, herd, by)
     sisters = [as_daughters[c.id] for c in herd
                if c is not cow and c.sire == cow.sire and as_daughters.get(c.id) is not None]
-    if not own and dam is None and not sisters:
+    if not own and dam is None and granddam is None and not sisters:
         return None
     family = rounded(100 + (0 if dam is None else (dam - 100) / 4)
+                     + (0 if granddam is None else (granddam - 100) / 8)
                      + Fraction(sum(percent - 100 for percent in sisters), len(sisters) + 10), 1)
     weighted = [family] * 600 + [percent for m, percent in own for _ in range(stage(m, by))]
     return {"merit": rounded(mean(weighted), 1), "family_percent": family, "dam_percent": dam,
-            "sisters_scored": len(sisters),
+            "granddam_percent": granddam, "sisters_scored": len(sisters),
             "lactations": [{"lactation_id": m.id, "days_compared": stage(m, by),
                             "percent_of_herdmates": percent} for m, percent in own]}
 
