@@ -44,17 +44,18 @@ spec fn first_reason(cow: Cow, bull: Text?, as_of: Date, cows: [Cow], all: [Care
   if is_marked(cow, as_of) { return :do_not_breed }
   if bull is some(name) and descends_from(name, cow, 3, cows) { return :related_to_sire }
   if time.epoch_day(as_of) < time.epoch_day(cow.born_on) + 365 { return :too_young }
-  if not merit.has_scores(cow, all) { return :no_scores }
+  if not merit.has_scores(cow, cows, all) { return :no_scores }
   none
 }
 
 // Fails with the first reason to exclude her that's true.
 fn judge(cow: Cow, bull: Text?, as_of: Date, cows: [Cow], cards: [Scorecard]) -> Assessment {
+  proved require cows.has(cow)
   claim every all: [Career] {
-    if are_true_of(cards, all) {
+    if are_true_of(cards, cows, all) {
       match first_reason(cow, bull, as_of, cows, all) {
         some(expected) => fails Reason(reason) and reason == expected
-        none => succeeds and result.is_true_of(cow, all)
+        none => succeeds and result.is_true_of(cow, cows, all)
       }
     }
   }
@@ -160,7 +161,7 @@ pub fn list(histories: [History], by: Measure, as_of: Date, bull: Text?) -> Bree
   // Each ranked row has the figures of a cow who isn't marked, or close to the bull.
   claim every row in result.ranked {
     any cow in on_record {
-      row.assessment.value.is_true_of(cow, all)
+      row.assessment.value.is_true_of(cow, on_record, all)
         and not is_marked(cow, as_of)
         and not (bull is some(name) and descends_from(name, cow, 3, on_record))
     }
@@ -192,7 +193,7 @@ pub fn list(histories: [History], by: Measure, as_of: Date, bull: Text?) -> Bree
 
     invariant every row in assessed {
       any hers in cows {
-        row.is_true_of(hers, all)
+        row.is_true_of(hers, cows, all)
           and not is_marked(hers, as_of)
           and not (bull is some(name) and descends_from(name, hers, 3, cows))
       }

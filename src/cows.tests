@@ -49,6 +49,15 @@ test "a cow who couldn't exist is refused" {
   })
 }
 
+test "a cow can't be her own granddam" {
+  with_server(() => {
+    ann = add_person("ann", :family)
+    (cow, daughter) = (enter_cow(ann, "A", "2020-01-01"), enter_cow(ann, "B", "2023-01-01"))
+    expect ann.patch("/cows/{daughter}", json.object().put("dam_id", cow).finish()).status() == 204
+    expect ann.patch("/cows/{cow}", json.object().put("dam_id", daughter).finish()).status() == 409
+  })
+}
+
 test "only the family marks a cow as not for breeding, and clears the mark" {
   with_server(() => {
     ann = add_person("ann", :family)

@@ -33,6 +33,12 @@ pub spec fn dams_dam_id(cow: Cow, cows: [Cow]) -> Int? {
 // This needs every cow on record, since her dam may never have calved.
 pub fn Cow.granddam_id(self, cows: [Cow]) -> Int? {
   claim result == dams_dam_id(self, cows)
+  claim result is none or any dam in cows { dam.id == @dam_id and dam.dam_id == result }
+  claim if cows.all_distinct(cow => cow.id) {
+    every dam in cows {
+      if dam.id == @dam_id { result == dam.dam_id }
+    }
+  }
 
   cows.first_where(other => other.id == @dam_id)?.dam_id
 }

@@ -6,7 +6,8 @@ import ./comparison { Career, Performance }
 import ./herd { Cow, History }
 import ./lactation { Measure }
 import ./scorecard {
-  Scorecard, Scored, are_true_of, figures, own_scores, score_as_dam, score_as_sister,
+  Scorecard, Scored, are_true_of, figures, own_scores, score_as_dam, score_as_granddam,
+  score_as_sister,
 }
 import ./units { Percent, nearest }
 
@@ -24,6 +25,11 @@ spec fn dam_score(cow: Cow, all: [Career]) -> Int? {
   score_as_dam(try all.first_where(other => other.cow.id == cow.dam_id), all)
 }
 
+spec fn granddam_score(cow: Cow, cows: [Cow], all: [Career]) -> Int? {
+  granddam_id = herd.dams_dam_id(cow, cows)
+  score_as_granddam(try all.first_where(other => other.cow.id == granddam_id), cow.id, all)
+}
+
 spec fn sister_scores(cow: Cow, among: [Career], all: [Career]) -> [Int] {
   sire_key = herd.sire_key(cow.sire)
   among.filter_map(other => {
@@ -35,8 +41,19 @@ spec fn sister_scores(cow: Cow, among: [Career], all: [Career]) -> [Int] {
   })
 }
 
-// In tenths, 1000 + (dam - 1000) / 4 + the sum of (sister - 1000) / (sisters + 10).
-spec fn fair_family_percent(dam: Int?, sisters: [Int]) -> Int {
+// In tenths, 1000 + (dam - 1000) / 4 + (granddam - 1000) / 8, plus the sum of
+// (sister - 1000) / (sisters + 10).
+spec fn fair_family_percent(dam: Int?, granddam: Int?, sisters: [Int]) -> Int {
+  opaque
+  n = sisters.size + 10
+  from_dam = if dam is some(score) { score - 1000 } else { 0 }
+  from_granddam = if granddam is some(score) { score - 1000 } else { 0 }
+  from_sisters = sisters.sum(score => score - 1000)
+  nearest(8000 * n + 2 * from_dam * n + from_granddam * n + 8 * from_sisters, 8 * n)
+}
+
+// The rule from before granddams were counted.
+spec fn from_dam_and_sisters(dam: Int?, sisters: [Int]) -> Int {
   opaque
   n = sisters.size + 10
   from_dam = if dam is some(score) { score - 1000 } else { 0 }
@@ -44,6 +61,11 @@ spec fn fair_family_percent(dam: Int?, sisters: [Int]) -> Int {
 }
 
 fn granddam_percent(cow: Cow, cows: [Cow], cards: [Scorecard]) -> Percent? {
+  proved require cows.has(cow)
+  claim every all: [Career] {
+    if are_true_of(cards, cows, all) { result?.units == granddam_score(cow, cows, all) }
+  }
+
   granddam_id = cow.granddam_id(cows)
   granddam = try cards.first_where(card => card.cow_id == granddam_id)
   granddam.as_granddam.get(cow.id) else panic("a scorecard has each granddaughter on record")
@@ -53,9 +75,11 @@ data FamilyScores { dam: Percent?, granddam: Percent?, sisters: List<Percent> }
 
 // None of these scores has her as a herdmate, so her own results can't change them.
 fn FamilyScores.of(cow: Cow, cows: [Cow], cards: [Scorecard]) -> FamilyScores {
+  proved require cows.has(cow)
   claim every all: [Career] {
-    if are_true_of(cards, all) {
+    if are_true_of(cards, cows, all) {
       result.dam?.units == dam_score(cow, all)
+        and result.granddam?.units == granddam_score(cow, cows, all)
         and result.sisters.map(it => it.units) == sister_scores(cow, all, all)
     }
   }
@@ -64,7 +88,7 @@ fn FamilyScores.of(cow: Cow, cows: [Cow], cards: [Scorecard]) -> FamilyScores {
   var sisters = List<Percent>()
   for at, card in cards {
     invariant every all: [Career] {
-      if are_true_of(cards, all) {
+      if are_true_of(cards, cows, all) {
         sisters.map(it => it.units) == sister_scores(cow, all[..at], all)
       }
     }
@@ -87,7 +111,9 @@ fn FamilyScores.is_empty(self) -> Bool {
 
 // The shares are added over a common denominator, so that the result is rounded only once.
 fn FamilyScores.percent(self) -> Percent {
-  claim result.units == fair_family_percent(@dam?.units, @sisters.map(it => it.units))
+  spec sisters = @sisters.map(it => it.units)
+  claim result.units == fair_family_percent(@dam?.units, @granddam?.units, sisters)
+  claim if @granddam is none { result.units == from_dam_and_sisters(@dam?.units, sisters) }
 
   dam_lead = (@dam else 100) - 100
   granddam_lead = (@granddam else 100) - 100
@@ -98,6 +124,10 @@ fn FamilyScores.percent(self) -> Percent {
     + dam_lead * granddam_divisor * sisters_divisor
     + granddam_lead * dam_divisor * sisters_divisor
     + sisters_lead * dam_divisor * granddam_divisor
+
+  // The rules have this same fraction in lower terms.
+  proof units.nearest_cancels(total.units / 4, 8 * sisters_divisor, 4)
+  proof units.nearest_cancels(total.units / 8, 4 * sisters_divisor, 8)
   units.divide(total, whole)
 }
 
@@ -148,36 +178,46 @@ pub spec fn her_scores(cow: Cow, all: [Career]) -> [(Int, Int, Int)] {
   own_scores(cow.id, hers.performances, all)
 }
 
-pub spec fn family_tenths(cow: Cow, all: [Career]) -> Int {
-  fair_family_percent(dam_score(cow, all), sister_scores(cow, all, all))
+pub spec fn family_tenths(cow: Cow, cows: [Cow], all: [Career]) -> Int {
+  fair_family_percent(
+    dam_score(cow, all),
+    granddam_score(cow, cows, all),
+    sister_scores(cow, all, all),
+  )
 }
 
-pub spec fn has_scores(cow: Cow, all: [Career]) -> Bool {
+pub spec fn has_scores(cow: Cow, cows: [Cow], all: [Career]) -> Bool {
   opaque
   her_scores(cow, all).size > 0
     or dam_score(cow, all) is not none
+    or granddam_score(cow, cows, all) is not none
     or sister_scores(cow, all, all).size > 0
 }
 
-pub spec fn Assessment.is_true_of(self, cow: Cow, all: [Career]) -> Bool {
+pub spec fn Assessment.is_true_of(self, cow: Cow, cows: [Cow], all: [Career]) -> Bool {
   opaque
   @cow_id == cow.id
     and @tag == cow.tag
     and figures(@lactations) == her_scores(cow, all)
     and @dam_percent?.units == dam_score(cow, all)
+    and @granddam_percent?.units == granddam_score(cow, cows, all)
     and @sisters_scored == sister_scores(cow, all, all).size
-    and @family_percent.units == family_tenths(cow, all)
+    and @family_percent.units == family_tenths(cow, cows, all)
+    and (@granddam_percent is not none
+      or @family_percent.units
+        == from_dam_and_sisters(dam_score(cow, all), sister_scores(cow, all, all)))
     and @merit.units == fair_merit(@lactations, @family_percent)
 }
 
 // This is none if neither she, her dam, her granddam nor a sister has a score.
 pub fn assess(cow: Cow, cows: [Cow], cards: [Scorecard]) -> Assessment? {
+  proved require cows.has(cow)
   claim every all: [Career] {
-    if are_true_of(cards, all) {
+    if are_true_of(cards, cows, all) {
       if result is some(row) {
-        has_scores(cow, all) and row.is_true_of(cow, all)
+        has_scores(cow, cows, all) and row.is_true_of(cow, cows, all)
       } else {
-        not has_scores(cow, all)
+        not has_scores(cow, cows, all)
       }
     }
   }
@@ -205,18 +245,22 @@ pub fn assess(cow: Cow, cows: [Cow], cards: [Scorecard]) -> Assessment? {
 
 // Two sets of records that differ only in one cow's lactations give her the same family percent.
 pub proof fn family_ignores_her_results(cow: Cow, a: [History], b: [History], by: Measure) {
-  require cow.dam_id != cow.id  // The database sees to that.
+  // The database sees to that, since a cow has to be born after her dam.
+  require cow.dam_id != cow.id and herd.dams_dam_id(cow, cows_in(a)) != cow.id
   require differ_only_in(cow, a, b)
   claim if comparison.careers(a, by) returns of_a and comparison.careers(b, by) returns of_b {
-    family_tenths(cow, of_a) == family_tenths(cow, of_b)
+    family_tenths(cow, cows_in(a), of_a) == family_tenths(cow, cows_in(b), of_b)
   }
 
   if comparison.careers(a, by) returns of_a and comparison.careers(b, by) returns of_b {
     same_calved(cow, a, b)
     careers_are_alike(cow, calved(a), calved(b), of_a, of_b, by)
-    same_family(cow, of_a, of_b)
+    prove identical(cows_in(a), cows_in(b))
+    same_family(cow, cows_in(a), of_a, of_b)
   }
 }
+
+spec fn cows_in(histories: [History]) -> [Cow] { histories.map(history => history.cow) }
 
 spec fn differ_only_in(cow: Cow, a: [History], b: [History]) -> Bool {
   a.size == b.size and every i in 0..a.size {

@@ -23,6 +23,11 @@ pub proof fn nearest_keeps_bounds(part: Int, whole: Int, bound: Int) {
   claim if part >= bound * whole { nearest(part, whole) >= bound }
 }
 
+pub proof fn nearest_cancels(part: Int, whole: Int, factor: Int) {
+  require whole > 0 and factor > 0
+  claim nearest(factor * part, factor * whole) == nearest(part, whole)
+}
+
 pub fn to_kg(grams: Int) -> Kg {
   claim result.units == nearest(grams, 10)
 

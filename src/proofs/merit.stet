@@ -124,6 +124,20 @@ proof fn same_dam_score(cow: Cow, a: [Career], b: [Career]) {
   }
 }
 
+// She's left out of her granddam's herdmates.
+proof fn same_granddam_score(cow: Cow, cows: [Cow], a: [Career], b: [Career]) {
+  require herd.dams_dam_id(cow, cows) != cow.id and are_alike(cow, a, b)
+  claim granddam_score(cow, cows, a) == granddam_score(cow, cows, b)
+
+  granddam_id = herd.dams_dam_id(cow, cows)
+  if a.find_where(other => other.cow.id == granddam_id) is some(at) {
+    granddam = a[at]
+    kin = scorecard.daughters_of_dam(granddam.cow.id, a) + [cow.id]
+    same_kin(cow, granddam.cow.id, none, a, b)
+    same_scores(kin, granddam.cow.id, granddam.performances, a, b)
+  }
+}
+
 // She's one of her sire's daughters, so she's none of her sisters' herdmates.
 proof fn same_sister_scores(cow: Cow, count: Int, a: [Career], b: [Career]) {
   require 0 <= count <= a.size and are_alike(cow, a, b)
@@ -145,10 +159,11 @@ proof fn same_sister_scores(cow: Cow, count: Int, a: [Career], b: [Career]) {
   }
 }
 
-proof fn same_family(cow: Cow, a: [Career], b: [Career]) {
-  require cow.dam_id != cow.id and are_alike(cow, a, b)
-  claim family_tenths(cow, a) == family_tenths(cow, b)
+proof fn same_family(cow: Cow, cows: [Cow], a: [Career], b: [Career]) {
+  require cow.dam_id != cow.id and herd.dams_dam_id(cow, cows) != cow.id and are_alike(cow, a, b)
+  claim family_tenths(cow, cows, a) == family_tenths(cow, cows, b)
 
   same_dam_score(cow, a, b)
+  same_granddam_score(cow, cows, a, b)
   same_sister_scores(cow, a.size, a, b)
 }
