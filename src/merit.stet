@@ -255,7 +255,6 @@ pub proof fn family_ignores_her_results(cow: Cow, a: [History], b: [History], by
   if comparison.careers(a, by) returns of_a and comparison.careers(b, by) returns of_b {
     same_calved(cow, a, b)
     careers_are_alike(cow, calved(a), calved(b), of_a, of_b, by)
-    prove identical(cows_in(a), cows_in(b))
     same_family(cow, cows_in(a), of_a, of_b)
   }
 }
