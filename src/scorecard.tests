@@ -1,7 +1,7 @@
 import ./herd { History }
 import ./lactation { Measure }
 import ./ranking
-import ./samples { Relatives, Sample, day_at, history_of, related_herd }
+import ./samples { Relative, Relatives, Sample, day_at, history_of, related_herd }
 
 fn cards_of(histories: [History], by: Measure) -> List<Scorecard> {
   scorecards(comparison.careers(histories, by), histories.map(history => history.cow))
@@ -60,4 +60,14 @@ test "a scorecard has the scores of the other reports" (relatives: Relatives, by
       expect cards[row.cow_id].as_sister == row.percent_of_herdmates
     }
   }
+}
+
+test "for a heifer, a granddam's score is her score as a dam" (
+  dam: Relative,
+  younger: Relatives,
+  by: Measure,
+) {
+  heifer = Relative { dam: 4, sire: 0, yields: [], first_ends: none }
+  cards = cards_of(related_herd([Relative { ..dam, dam: 1 }, heifer] + younger), by)
+  expect cards[0].as_dam is not none and cards[0].as_granddam[5] == cards[0].as_dam
 }
