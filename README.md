@@ -51,9 +51,9 @@ The last six take `?as_of=2026-06-30` for an earlier day. Rankings, herdmates, d
 - **Flags.** A cow is flagged by her newest drop that stands. A drop stands until milking stops, a later test is no longer both 2 kg and 15% below that drop's `previous_kg`, or she has a test over 14 days after the drop that can be judged.
 - **Unchecked cows.** A cow in milk is listed as `too_few_tests` until her second test, `too_few_herdmates` if her latest test can't be judged, and `half_weighed` if her latest weights lack a milking. She's `missed_test` if a herd test day came after her last weight of this lactation. That's a day on which more than half of the cows who were then in milk had a test.
 - **Daughters.** Each lactation is scored as for the rankings, without that parent's other daughters, or the dam herself. A daughter gets the average of her lactations, and a parent the average of the daughters. Look at `daughters_scored` before trusting one.
-- **Family.** A cow's `family_percent` is 100, plus a quarter of (her dam's score − 100), plus the sum of each (sister's score − 100) divided by (number of sisters + 10). Her dam is scored without any of the dam's daughters as herdmates. Her sisters are her sire's other daughters who have a score in the sires' report. Relatives count even if they've left or are excluded.
+- **Family.** A cow's `family_percent` is 100, plus a quarter of (her dam's score − 100), plus an eighth of (her granddam's score − 100), plus the sum of each (sister's score − 100) divided by (number of sisters + 10). Her dam is scored without any of the dam's daughters as herdmates. Her granddam is her dam's dam, who's scored in the same way, and also without the cow herself (NOTES.md says why). A row shows those scores as `dam_percent` and `granddam_percent`. A dam or granddam who's unknown or has no score is null there, and adds nothing. Her sisters are her sire's other daughters who have a score in the sires' report. Relatives count even if they've left or are excluded.
 - **Merit.** This is the weighted average of her lactations' scores and her `family_percent`. Each lactation is scored as for the rankings and weighs its days compared, and the family weighs 600. Both figures are worked from scores as they're shown, and rounded once to a tenth, with halves away from zero.
-- **Breeding list.** Each cow who has been born and hasn't left is ranked by merit, or excluded for the first of these that's true: `do_not_breed`, from her `do_not_breed_since` on; `related_to_sire`, if the bull is her sire, her dam's sire or her dam's dam's sire; `too_young`, under 365 days; and `no_scores`, if neither she, her dam nor a sister has one. `do_not_breed_since` is a day from her birth to today, and null clears it.
+- **Breeding list.** Each cow who has been born and hasn't left is ranked by merit, or excluded for the first of these that's true: `do_not_breed`, from her `do_not_breed_since` on; `related_to_sire`, if the bull is her sire, her dam's sire or her dam's dam's sire; `too_young`, under 365 days; and `no_scores`, if neither she, her dam, her granddam nor a sister has one. `do_not_breed_since` is a day from her birth to today, and null clears it.
 
 ## What's proved
 The proofs start from the records once they've been read from the database, and end at each report before it's written as JSON. They hold for any records, whenever a report is returned. They don't show that one always is, or how soon.
@@ -85,8 +85,9 @@ The proofs start from the records once they've been read from the database, and 
 **Breeding list**
 - Each cow who has been born and hasn't left is listed once, and no other is. She's excluded for the first reason that's true, and ranked if none is.
 - A cow who's marked is never ranked, nor is one whose sire, dam's sire or dam's dam's sire is the named bull.
-- A ranked row's lactations, dam's score, number of sisters, `family_percent` and merit are as described above, and so is `sire_known`.
-- A cow's own weights and butterfat never change her `family_percent`. That relies on the database's refusing to make a cow her own dam.
+- A ranked row's lactations, dam's and granddam's scores, number of sisters, `family_percent` and merit are as described above, and so is `sire_known`.
+- A row's `family_percent` is worked from the `granddam_percent` that it shows. If that's null, it's what her dam and sisters alone would give.
+- A cow's own weights and butterfat never change her `family_percent`. That relies on the database's refusing to make a cow her own dam or granddam.
 - Her merit is never above the highest, or below the lowest, of her lactations' scores and her `family_percent`.
 - The best comes first, ties are in order of id, and a rank is one more than the number with a higher merit.
 
@@ -102,7 +103,7 @@ The database refuses any write that would overlap two of a cow's lactations, put
 - That equal cows score within 15% of each other whenever they were tested, on yields that change steadily.
 - Saving the records, reading them as of a day, and passing each report the right ones. The proofs rely on that to give each cow once and in order of id, her lactations oldest first, only whole days as tests, and the last day that she was weighed. src/records.tests makes generated changes to the server and to a plain model, and compares every report.
 - Which reason is given for an unranked cow.
-- That the breeding list's scores for a dam and a sister equal those that the daughters' reports show. Each is proved against its own statement of the rule.
+- That the breeding list's scores for a dam, a heifer's granddam and a sister equal those that the daughters' reports show. Each is proved against its own statement of the rule.
 - Which dates are accepted for a mark and which names for a bull, and that capitals don't matter in a sire's name.
 - That no parent is listed twice, and the order of a parent's daughters.
 
