@@ -56,55 +56,57 @@ The last six take `?as_of=2026-06-30` for an earlier day. Rankings, herdmates, d
 - **Breeding list.** Each cow who has been born and hasn't left is ranked by merit, or excluded for the first of these that's true: `do_not_breed`, from her `do_not_breed_since` on; `related_to_sire`, if the bull is her sire, her dam's sire or her dam's dam's sire; `too_young`, under 365 days; and `no_scores`, if neither she, her dam, her granddam nor a sister has one. `do_not_breed_since` is a day from her birth to today, and null clears it.
 
 ## What's proved
-The proofs start from the records once they've been read from the database, and end at each report before it's written as JSON. They hold for any records, whenever a report is returned. They don't show that one always is, or how soon.
+The proofs start from the records once they've been read from the database, and end at each report before it's written as JSON. They hold for any records, whenever a report is returned. They don't show that one always is, or how soon. Whether two spellings name the same sire is only tested, and every rule about a sire, a sister or the named bull relies on that.
 
 **Totals**
-- No milk or fat is credited before calving or after milking stops. Days in milk are counted exactly, and the total that's shown has each of them once.
+- No milk or fat is credited before calving, or after the recorded last day of milking. Days in milk are counted exactly, and the total that's shown has each of them once.
 - A test day is credited with the milk that was weighed, and a day between tests is on the line between them, to the nearest gram. The first test stands for the days before it, and the last for those after. No day is above her best test or below her worst.
 - A day's fat is that day's milk at that day's butterfat.
 
 **Rankings**
-- Her age at calving, her stage and the yields that are compared follow from her records, as described above.
-- A lactation takes part exactly if it has 60 days to compare, here and for the daughters. A cow with no such lactation has no rank and no herdmates.
+- A cow's age at calving, her stage of milking and the yields that are compared follow from her records, as described above.
+- Every lactation with at least 60 days to compare takes part, and no other does. A cow with no such lactation has no rank and no herdmates.
 - No day is compared after that lactation's latest test or, by fat, its latest butterfat result.
 - Her herdmates are exactly the other cows within the limits above, each by the lactation that began closest to hers. She's never one of them, and the group that's shown is the one that she was scored against.
 - Her score is her average as a percentage of theirs. It's never under 100 if no herdmate beat her, or over 100 if she beat none.
-- Each cow who has calved and hasn't left is listed once, and is ranked exactly if she has a score. The best comes first, and a cow's rank is one more than the number with a higher score.
+- Each cow who has calved and hasn't left is listed once, and is ranked exactly if her latest lactation with 60 days has a score. The best comes first, and a cow's rank is one more than the number with a higher score.
 
 **Drops**
-- A cow is flagged, once, exactly if she's in milk and has a drop that stands. The worst comes first, and each row has the dates, weights and percentages of her newest such drop.
-- The herd's drop is from that drop's own day. It counts every other cow who has a drop that day, and never herself.
-- A flagged cow's milk really fell, and more than half of those others dropped at least 15 points less.
-- The unchecked list has one row for each reason that's true of a cow in milk, and no other rows.
+- A cow is flagged, once, exactly if she's in milk and has a drop that stands. The largest percentage comes first, and each row has the dates, weights and percentages of her newest such drop.
+- The herd's drop is from the same day as hers, and never counts her. It's the median of all the other cows who were tested that day and have an earlier yield to compare, whether their milk fell or rose. They may be as few as two.
+- A flagged cow's milk really fell, and more than half of those others fell at least 15 percentage points less.
+- The unchecked list has one row for each of the four reasons above that's true of a cow in milk, and no other rows.
+
+That doesn't show that a cow who's in neither list has kept her milk. Each test is judged only against her one before, and against the cows tested with her. So a fall can be missed if it came in small steps, or first showed when she was weighed alone or with other sick cows. REVIEWS.md has examples.
 
 **Daughters**
 - Every sire or dam of a cow who has calved is listed by name, with each such daughter once, and no other parent is. The best parent comes first.
-- Each lactation is scored against all of her herdmates but that parent's daughters and, for a dam, the dam herself. So no cow is compared with herself here either.
+- Each of a daughter's lactations is scored against all of her herdmates, except that parent's other daughters and, for a dam, the dam herself. So no cow is compared with herself here either.
 - A daughter's score is the average of her scored lactations, and a parent's is the average of the scored daughters.
 
 **Breeding list**
 - Each cow who has been born and hasn't left is listed once, and no other is. She's excluded for the first reason that's true, and ranked if none is.
-- A cow who's marked is never ranked, nor is one whose sire, dam's sire or dam's dam's sire is the named bull.
-- A ranked row's lactations, dam's and granddam's scores, number of sisters, `family_percent` and merit are as described above, and so is `sire_known`.
-- A row's `family_percent` is worked from the `granddam_percent` that it shows. If that's null, it's what her dam and sisters alone would give.
+- A cow who's marked as not for breeding by the list's day is never ranked, nor is one whose sire, dam's sire or dam's dam's sire is the named bull.
+- Every figure in a ranked row is worked out as "Family" and "Merit" say above. `sire_known` is true exactly if a cow on record is by the named bull.
+- A row's `family_percent` is worked from the `granddam_percent` that it shows. With no score for her granddam, it's what her dam and sisters alone would give.
 - A cow's own weights and butterfat never change her `family_percent`. That relies on the database's refusing to make a cow her own dam or granddam.
 - Her merit is never above the highest, or below the lowest, of her lactations' scores and her `family_percent`.
 - The best comes first, ties are in order of id, and a rank is one more than the number with a higher merit.
 
 **Roles**
-- The check for family admits just the family and owners, and the check for a tester admits just testers.
-- Neither of those, nor the check for an owner, admits anyone without a second check of their token.
+- A route that asks for the family admits only the family and owners, and one that asks for a tester admits only testers.
+- A route that asks for the family, a tester or an owner runs a second check of the caller's token. That this check refuses a revoked token, and that each route asks for the right role, are only tested.
 
 ## What's checked at run time
 The database refuses any write that would overlap two of a cow's lactations, put one before her birth or after she left, leave a result outside its lactation, make a cow as old as her dam, mark her as not for breeding before her birth, or change the admin's account.
 
 ## What's only tested
-- Signing in, that the second check refuses a revoked token, that only owners manage accounts, and that each route asks for the right role.
-- That equal cows score within 15% of each other whenever they were tested, on yields that change steadily.
+- Signing in, and that only owners manage accounts.
+- That equal cows score from 85 to 115, if their yields follow a straight line and their tests are at most 60 days apart. Real yields rise and then fall, so a cow whose tests miss her peak can score well below that.
 - Saving the records, reading them as of a day, and passing each report the right ones. The proofs rely on that to give each cow once and in order of id, her lactations oldest first, only whole days as tests, and the last day that she was weighed. src/records.tests makes generated changes to the server and to a plain model, and compares every report.
 - Which reason is given for an unranked cow.
 - That the breeding list's scores for a dam, a heifer's granddam and a sister equal those that the daughters' reports show. Each is proved against its own statement of the rule.
 - Which dates are accepted for a mark and which names for a bull, and that capitals don't matter in a sire's name.
 - That no parent is listed twice, and the order of a parent's daughters.
 
-test/large_herd.py also compares the built server with a plain model, on ten years of records for 1,500 cows. Each report on those takes under a second. If all 1,500 were milked for the whole ten years, the breeding list takes a little over 2 s. With 6,000 cows on record it and the daughters take under 5 s, and the others under 2 s.
+test/large_herd.py also compares the built server with a plain model, on ten years of monthly tests for 1,500 cows. Each report on those takes under a second. If all 1,500 were milked for the whole ten years, the breeding list takes a little over 2 s. With 6,000 cows on record it and the daughters take under 5 s, and the others under 2 s. With over a million weights on record, a report can fail with 500 (REVIEWS.md).
