@@ -33,3 +33,29 @@ Each of these was seen, breaks no rule in README.md or NOTES.md, and could hurt.
 - **The granddam isn't always scored as the ticket says** (the open question in NOTES.md). N, born on 2014-01-01, gives 36 kg on days 30 and 300, and G and B give 30. G and the heifer H are out of N's daughter, who never calved. H has `granddam_percent` 120.0 and `family_percent` 102.5. By the ticket so would G, but she has null and 100.0. Here the ticket and rule 10 can't both hold.
 - **Drying off early costs nothing.** A cow who gave 33 kg and stopped on day 60 heads the rankings and the breeding list, over three who gave 30 kg for 300 days. One who gave 40 kg, but was first tested on day 80, is `no_scores`.
 - **A forgotten stop is credited for years.** A cow who calved on 2021-01-01, and had one test of 30 kg, now has 2,199 days in milk and 65,970 kg.
+
+## 2027-01-08, of bb7e849
+This looked where the review above didn't. Tried on the built program: a database that's down or that drops its replies to commits, idempotency keys across callers, two copies of the server racing, a new ADMIN_TOKEN, a dump and restore, an upgrade from 60ad63d, 40 reports at once, 16 writers at once, one core, odd patches and queries, correcting old records, cows at different stages, and more of the limits in NOTES.md. No data was lost or saved twice, and no race broke a rule.
+
+Cases have the same defaults as above.
+
+### Bugs
+**4. A cow who calves a month before the others loses her whole record, so the worst cow is second to breed from.**
+- Input: A, by Duke, calves on 2026-01-01 and gives 15 kg. Eleven others calve on 2026-02-01: S, also by Duke, gives 36 kg, and ten with no sire give 30. Each is tested on the 15th of every month that she's in milk, and last milked on 2026-10-31. `GET /breeding-list` and `GET /daughters/sires`.
+- Right answer: A is last, and Duke is below 100. She gave half of what the others did in ten tests, and all of them have 257 days to set beside hers. SPEC.md promises fair rankings to breed from. If she calves on 2026-02-01 too, she's last at 86.0, and Duke scores 85.0.
+- The program: A is second of twelve at 101.8, above the ten at 100.8, and Duke scores 120.0. Her row has no lactations, like a heifer's, and only `/rankings` says `too_few_herdmates`. She still counts as the others' herdmate. The season is over, so no later test of it can mend this.
+- One more test does the same. A gives 15 kg on days 30 and 90, her sister 36, and two others 30. Weighing A alone on day 120, at 15 kg again, lifts her from last at 94.6 to second at 101.8.
+- This follows README.md's nine tenths and the breeding list's ticket, which leaves out a lactation with no score, so the proofs allow it. The owner has accepted that such a cow is unranked in `/rankings`, but no ticket has a case of what that does to her merit or her sire.
+
+### For the owner to decide
+Each of these was seen, and could hurt.
+- **The first to calve is compared with last year's herd.** Five cows all gave 24 kg in 2025, from 1 February to 31 October, and all give 30 in 2026. A calves on 2026-01-01 and the rest on 2026-02-01, and they're tested on each 15th. As of 2026-06-15, A scores 125.0 and heads both lists, and the rest score 100.0.
+- **A missed calving is hard to put right.** A calved on 2025-01-01, and neither her stop on 2025-10-27 nor her calving on 2026-01-01 was entered. Her weights and butterfat of 2026-01-30 are accepted into the old lactation, which is credited through the dry months. The stop and the calving then both get 409, until every later result is deleted. The family can't delete the butterfat, and all of it has to be typed again.
+- **Her drop and the herd's can cover different times.** All give 30 kg on days 30 and 60. B and C give 22 on day 180. A gives 22 on day 179 and 15 on day 180, and isn't listed: her 32% overnight is set against their 27% in four months. Unlike in bug 1, the fall is on the herd's own test day.
+- **A cow who missed the herd's peak can fall unnoticed.** B and C give 25, 35 and 28 kg on days 10, 50 and 90. A gives 25 on day 10 and 17 on day 90, and is in neither list.
+- **Fresh cows can get a well cow flagged.** A gives 30 kg on day 30 and 24 on day 120, as B and C do, and isn't flagged. Add three who calved on her day 81 and give 30 on her days 90 and 120, and she's flagged, at 20.0 against 0.0.
+- **A cow who's sick from calving is never flagged.** A gave 30 kg last year, and gives 5 on days 30 and 60 while the others give 30. On day 60 she's in neither list.
+- **One sick day at a first test stands for a month.** A gives 10 kg on day 30, and 30 on days 31 and 60. She's credited with 1,200 kg against her equals' 1,800, and scores 66.7.
+- **An evening and the next morning never make a test.** A herd that's weighed that way for ten months has null totals, and every cow is `not_tested`.
+- **Two poor herdmates make any score possible.** A gives 30 kg, and her only herdmates 0 and 3. She scores 2000.0, and her heifer's merit is 575.0.
+- **More tags that can be taken twice,** beside bug 3's: `Straße` and `STRASSE`, and `Éire` with its accent as one character and as two. As sires' names, such pairs do match.
