@@ -59,8 +59,8 @@ pub fn history_of(id: Int, samples: [Sample]) -> History {
 }
 
 type Kilograms = Int where 0 <= it <= 200
-type LastTest = Int where 55 <= it <= 310
-type Choice = Int where 0 <= it <= 7
+pub type LastTest = Int where 55 <= it <= 310
+pub type Choice = Int where 0 <= it <= 7
 type Yields = List<Kilograms> where it.size <= 3
 
 // A generated cow, with a day's yield for each year. Most are tested to day 300.

@@ -1,7 +1,8 @@
+import ./curve { Level }
 import ./herd { History }
 import ./lactation { Measure }
 import ./ranking
-import ./samples { Relative, Relatives, Sample, day_at, history_of, related_herd }
+import ./samples { Choice, LastTest, Relative, Relatives, Sample, day_at, history_of, related_herd }
 
 fn cards_of(histories: [History], by: Measure) -> List<Scorecard> {
   scorecards(comparison.careers(histories, by), histories.map(history => history.cow))
@@ -70,4 +71,54 @@ test "for a heifer, a granddam's score is her score as a dam" (
   heifer = Relative { dam: 4, sire: 0, yields: [], first_ends: none }
   cards = cards_of(related_herd([Relative { ..dam, dam: 1 }, heifer] + younger), by)
   expect cards[0].as_dam is not none and cards[0].as_granddam[5] == cards[0].as_dam
+}
+
+// A generated cow. They all calve together, and differ only in their kin and their latest test.
+data Stage { last_test: LastTest, dam: Choice, is_by_duke: Bool }
+type Stages = List<Stage> where it.size <= 7
+
+fn herd_at(stages: [Stage]) -> List<History> {
+  List.filled_by(stages.size, at => {
+    Stage { last_test, dam, is_by_duke } = stages[at]
+    tests: List<(Int, Level)> = [(30, 20_000), (last_test, 20_000)]
+    var history = history_of(at + 1, [Sample { tests, fat_tests: [(30, 400), (last_test, 400)] }])
+    history.cow.dam_id = if at > 0 and dam > 0 { at - (dam - 1) % at } else { none }
+    history.cow.sire = if is_by_duke { "Duke" } else { none }
+    history
+  })
+}
+
+test "however far along she is, a cow has every score for which two other cows are allowed" (
+  stages: Stages,
+  by: Measure,
+) {
+  (histories, as_of) = (herd_at(stages), day_at(400))
+  cows = histories.map(history => history.cow)
+  compared = cows.filter(cow => stages[cow.id - 1].last_test >= 60)
+  ranked = ranking.rankings(histories, by, as_of).ranked.map(row => row.standing.value.cow_id)
+  for card in cards_of(histories, by) {
+    others = compared.filter(cow => cow.id != card.cow_id)
+    allowed = if others.size < compared.size { others } else { [] }
+    expect ranked.has(card.cow_id) == (allowed.size >= 2)
+    expect card.lactations.is_empty() == (allowed.size < 2)
+    expect (card.as_sister is not none)
+      == (card.sire_key is not none and allowed.count(cow => cow.sire is none) >= 2)
+
+    for_dam = allowed.filter(cow => cow.dam_id != card.cow_id)
+    expect (card.as_dam is not none) == (for_dam.size >= 2)
+    for granddaughter, percent in card.as_granddam {
+      expect (percent is not none) == (for_dam.count(cow => cow.id != granddaughter) >= 2)
+    }
+  }
+
+  for side in daughters.Side.all {
+    for parent in daughters.comparisons(histories, side, by, as_of).parents {
+      family = parent.daughters + if parent.dam is some(dam) { [dam] } else { [] }
+      outsiders = compared.count(cow => not family.any(row => row.cow_id == cow.id))
+      for row in family {
+        expect (row.percent_of_herdmates is not none)
+          == (outsiders >= 2 and compared.any(cow => cow.id == row.cow_id))
+      }
+    }
+  }
 }
