@@ -1,7 +1,7 @@
 # Notes
 
 ## Open questions for the owner
-- Is it right to leave a cow out of her own granddam's herdmates? You asked for a granddam to be scored as a dam is, without her daughters. But a granddaughter who has calved can be her herdmate, and then the more she gave, the lower her own `family_percent` would be, against rule 10. So rule 10 was kept, and she's left out too, for her own row only. Her `granddam_percent` can then differ from a cousin's and from the dams' report, and is null if too few herdmates remain. Heifers aren't affected.
+None.
 
 ## Rules that must always hold
 1. No cow is credited with milk from before she calved, or after her milking stopped.
@@ -18,6 +18,7 @@
 12. Each cow in the herd is on the breeding list once. One who's marked, or whose sire, dam's sire or dam's dam's sire is the named bull, is never ranked there.
 13. A granddam who's unknown or has no score makes no difference to a cow's `family_percent` or merit.
 14. A row's `family_percent` is worked from the `granddam_percent` that the row shows.
+15. A lactation never goes without a score just because it's further along than its herdmates'.
 
 ## Other rules
 - There's one herd, and weights are in kilograms. Everyone with a token may read all of it, so a second farm needs its own database.

@@ -202,41 +202,51 @@ fn is_similar_age(a_days: Int, b_days: Int) -> Bool {
   4 * max(a, b) <= 5 * min(a, b)
 }
 
-fn is_comparable(hers: Performance, theirs: Performance) -> Bool {
-  claim result == is_within_limits(hers, theirs)
+// Every limit for a herdmate but the one on her days.
+fn is_alike(hers: Performance, theirs: Performance) -> Bool {
+  claim result == meets_other_limits(hers, theirs)
 
   (hers.calved_day - theirs.calved_day).abs() <= max_days_between_calvings
     and is_similar_age(hers.age_days, theirs.age_days)
     and (hers.days_to_milk_test - theirs.days_to_milk_test).abs() <= max_days_between_first_tests
     and (hers.days_to_fat_test - theirs.days_to_fat_test).abs() <= max_days_between_first_tests
-    and 10 * theirs.days() >= 9 * hers.days()
 }
 
-// Written apart from the code above, in the words of README.md.
-spec fn is_within_limits(hers: Performance, theirs: Performance) -> Bool {
+// Here and below, `days` is how many of her days are compared.
+fn is_comparable(hers: Performance, days: Int, theirs: Performance) -> Bool {
+  claim result == is_within_limits(hers, days, theirs)
+
+  is_alike(hers, theirs) and 10 * theirs.days() >= 9 * days
+}
+
+// These two are written apart from the code above, in the words of README.md.
+spec fn meets_other_limits(hers: Performance, theirs: Performance) -> Bool {
   younger = min(hers.age_days, theirs.age_days)
   older = max(hers.age_days, theirs.age_days)
   -365 <= hers.calved_day - theirs.calved_day <= 365
     and 4 * min(older, 1826) <= 5 * younger
     and -45 <= hers.days_to_milk_test - theirs.days_to_milk_test <= 45
     and -45 <= hers.days_to_fat_test - theirs.days_to_fat_test <= 45
-    and 10 * theirs.totals.size >= 9 * hers.totals.size
+}
+
+spec fn is_within_limits(hers: Performance, days: Int, theirs: Performance) -> Bool {
+  meets_other_limits(hers, theirs) and 10 * theirs.totals.size >= 9 * days
 }
 
 pub data Herdmate { cow_id: Int, lactation_id: Int, days: Int, grams_per_day: Size }
 
 // Of the lactations that are within the limits, the first that began closest to hers.
-spec fn closest_match(hers: Performance, others: [Performance]) -> Performance? {
-  claim (result is not none) == others.any(theirs => is_within_limits(hers, theirs))
+spec fn closest_match(hers: Performance, days: Int, others: [Performance]) -> Performance? {
+  claim (result is not none) == others.any(theirs => is_within_limits(hers, days, theirs))
   claim if result is some(closest) {
-    others.has(closest) and is_within_limits(hers, closest) and every theirs in others {
-      if is_within_limits(hers, theirs) { days_apart(hers, closest) <= days_apart(hers, theirs) }
+    others.has(closest) and is_within_limits(hers, days, closest) and every theirs in others {
+      if is_within_limits(hers, days, theirs) { days_apart(hers, closest) <= days_apart(hers, theirs) }
     }
   }
 
   last = try others.last()
-  earlier = closest_match(hers, others[..others.size - 1])
-  if not is_within_limits(hers, last) { return earlier }
+  earlier = closest_match(hers, days, others[..others.size - 1])
+  if not is_within_limits(hers, days, last) { return earlier }
   if earlier is some(rival) and days_apart(hers, rival) <= days_apart(hers, last) { return rival }
   last
 }
@@ -244,25 +254,25 @@ spec fn closest_match(hers: Performance, others: [Performance]) -> Performance? 
 spec fn days_apart(a: Performance, b: Performance) -> Int { (a.calved_day - b.calved_day).abs() }
 
 // Another cow's average over the days that both were tested for.
-spec fn fair_match(other: Career, hers: Performance) -> Herdmate? {
+spec fn fair_match(other: Career, hers: Performance, days: Int) -> Herdmate? {
   opaque
-  theirs = try closest_match(hers, other.performances)
-  days = min(hers.totals.size, theirs.totals.size)
+  theirs = try closest_match(hers, days, other.performances)
+  shared_days = min(days, theirs.totals.size)
   Herdmate {
     cow_id: other.cow.id,
     lactation_id: theirs.lactation_id,
-    days,
-    grams_per_day: theirs.average(days),
+    days: shared_days,
+    grams_per_day: theirs.average(shared_days),
   }
 }
 
-fn find_closest(hers: Performance, others: [Performance]) -> Int? {
-  claim (result is none) == (closest_match(hers, others) is none)
-  claim if result is some(found) { others.get(found) == closest_match(hers, others) }
+fn find_closest(hers: Performance, days: Int, others: [Performance]) -> Int? {
+  claim (result is none) == (closest_match(hers, days, others) is none)
+  claim if result is some(found) { others.get(found) == closest_match(hers, days, others) }
 
   var closest: Int? = none, closest_gap = max_days_between_calvings + 1
   for at, theirs in others {
-    spec best = closest_match(hers, others[..at])
+    spec best = closest_match(hers, days, others[..at])
 
     invariant (closest is none) == (best is none)
     invariant if closest is some(found) {
@@ -273,7 +283,7 @@ fn find_closest(hers: Performance, others: [Performance]) -> Int? {
 
     // The gap is tested first, since it rules out most of a cow's lactations.
     gap = (hers.calved_day - theirs.calved_day).abs()
-    if gap < closest_gap and is_comparable(hers, theirs) {
+    if gap < closest_gap and is_comparable(hers, days, theirs) {
       closest = at
       closest_gap = gap
     }
@@ -284,8 +294,8 @@ fn find_closest(hers: Performance, others: [Performance]) -> Int? {
 
 data Match { cow_id: Int, theirs: read Performance }
 
-fn Match.as_herdmate(self, hers: Performance) -> Herdmate {
-  days = min(hers.days(), @theirs.days())
+fn Match.as_herdmate(self, her_days: Int) -> Herdmate {
+  days = min(her_days, @theirs.days())
   Herdmate {
     cow_id: @cow_id,
     lactation_id: @theirs.lactation_id,
@@ -295,59 +305,131 @@ fn Match.as_herdmate(self, hers: Performance) -> Herdmate {
 }
 
 // A herdmate counts once, by the comparable lactation that began closest to hers.
-fn Match.of(other: Career, hers: Performance) -> Match? {
-  claim (result is none) == (fair_match(other, hers) is none)
-  claim if result is some(found) { found.as_herdmate(hers) == fair_match(other, hers) }
-  claim (result is not none) == other.performances.any(theirs => is_within_limits(hers, theirs))
-  claim if result is some(found) { is_fair_match(found.as_herdmate(hers), other, hers) }
+fn Match.of(other: Career, hers: Performance, days: Int) -> Match? {
+  require days >= min_days
+  claim (result is none) == (fair_match(other, hers, days) is none)
+  claim if result is some(found) { found.as_herdmate(days) == fair_match(other, hers, days) }
+  claim (result is not none) == other.performances.any(theirs => is_within_limits(hers, days, theirs))
+  claim if result is some(found) { is_fair_match(found.as_herdmate(days), other, hers, days) }
 
-  at = try find_closest(hers, other.performances)
+  at = try find_closest(hers, days, other.performances)
   Match { cow_id: other.cow.id, theirs: other.performances[at] }
 }
 
-spec fn is_fair_match(mate: Herdmate, other: Career, hers: Performance) -> Bool {
+spec fn is_fair_match(mate: Herdmate, other: Career, hers: Performance, days: Int) -> Bool {
   mate.cow_id == other.cow.id
-    and 9 * hers.totals.size <= 10 * mate.days <= 10 * hers.totals.size
+    and 9 * days <= 10 * mate.days <= 10 * days
     and any theirs in other.performances {
       theirs.lactation_id == mate.lactation_id
-        and is_within_limits(hers, theirs)
+        and is_within_limits(hers, days, theirs)
         and 1 <= mate.days <= theirs.totals.size
         and mate.grams_per_day == theirs.average(mate.days)
     }
 }
 
-// Every other cow who has a lactation within the limits, once each.
-pub spec fn fair_group(cow_id: Int, hers: Performance, all: [Career]) -> [Herdmate] {
-  opaque
-  all.filter_map(other => if other.cow.id == cow_id { none } else { fair_match(other, hers) })
+// The cows who are allowed as her herdmates for one score: all but herself and some of her kin.
+pub spec fn allowed(cow_id: Int, kin: Set<Int>, all: [Career]) -> [Career] {
+  all.filter(other => other.cow.id != cow_id and not kin.has(other.cow.id))
 }
 
-// The comparison group for one of a cow's lactations.
-pub fn herdmates(cow_id: Int, hers: Performance, all: [Career]) -> List<Herdmate> {
-  claim result == fair_group(cow_id, hers, all)
+// Each of those who has a lactation within the limits, once.
+pub spec fn group_over(days: Int, hers: Performance, others: [Career]) -> [Herdmate] {
+  opaque
+  others.filter_map(other => fair_match(other, hers, days))
+}
+
+// Her herdmates among all the other cows, for so many days of one of her lactations.
+pub fn herdmates(cow_id: Int, hers: Performance, days: Int, all: [Career]) -> List<Herdmate> {
+  require days >= min_days
+  claim result == group_over(days, hers, allowed(cow_id, Set(), all))
 
   // It never includes herself, not even by another of her lactations.
   claim every mate in result { mate.cow_id != cow_id }
   claim every mate in result {
-    any other in all { is_fair_match(mate, other, hers) }
+    any other in all { is_fair_match(mate, other, hers, days) }
   }
 
   // Every other cow who's comparable is counted.
   claim result.size == all.count(other => {
-    other.cow.id != cow_id and other.performances.any(theirs => is_within_limits(hers, theirs))
+    other.cow.id != cow_id and other.performances.any(theirs => is_within_limits(hers, days, theirs))
   })
 
   var matches = List<Match>()
   for at, other in all {
     // The matches so far stand for her herdmates among the cows so far.
-    invariant matches.map(it => it.as_herdmate(hers)) == fair_group(cow_id, hers, all[..at])
+    invariant matches.map(it => it.as_herdmate(days))
+      == group_over(days, hers, allowed(cow_id, Set(), all[..at]))
 
-    if other.cow.id != cow_id and Match.of(other, hers) is some(found) { matches.push(found) }
+    if other.cow.id != cow_id and Match.of(other, hers, days) is some(found) { matches.push(found) }
   }
 
   // Reading a herdmate's total usually misses the cache. In a pass of their own, those reads
   // overlap.
-  matches.map(it => it.as_herdmate(hers))
+  matches.map(it => it.as_herdmate(days))
+}
+
+// How many cows have this many days, in a lactation that meets every other limit.
+pub spec fn cows_with(days: Int, hers: Performance, others: [Career]) -> Int {
+  others.count(other => {
+    other.performances.any(theirs => meets_other_limits(hers, theirs) and theirs.totals.size >= days)
+  })
+}
+
+// With under two herdmates, her days are cut to the most that two cows have, if any two have 60.
+pub spec fn fair_days(hers: Performance, others: [Career]) -> Int {
+  opaque
+  all_days = hers.totals.size
+  if group_over(all_days, hers, others).size >= 2 { return all_days }
+  range_list(60, all_days).last_where(days => cows_with(days, hers, others) >= 2) else all_days
+}
+
+pub spec fn fair_group(hers: Performance, others: [Career]) -> [Herdmate] {
+  group_over(fair_days(hers, others), hers, others)
+}
+
+fn most_days_of_two(cow_id: Int, hers: Performance, kin: Set<Int>, all: [Career]) -> Int? {
+  longest = all.filter_map(other => {
+    if other.cow.id == cow_id or kin.has(other.cow.id) { return none }
+    other.performances.filter_map(it => if is_alike(hers, it) { some(it.days()) } else { none }).max()
+  })
+
+  longest.sorted().get(longest.size - min_herdmates)
+}
+
+// What one score is made from: her average over her first so many days, and her herdmates'.
+pub data Comparison { days: Size, grams_per_day: Size, herdmates: List<Herdmate> }
+
+pub spec fn Comparison.is_true_of(self, hers: Performance, others: [Career]) -> Bool {
+  @days == fair_days(hers, others)
+    and @grams_per_day == hers.average(@days)
+    and @herdmates == fair_group(hers, others)
+}
+
+// Compares one of a cow's lactations with every cow but herself and `kin`.
+pub fn compare(cow_id: Int, hers: Performance, kin: Set<Int>, all: [Career]) -> Comparison {
+  claim result.is_true_of(hers, allowed(cow_id, kin, all))
+
+  compare_from(herdmates(cow_id, hers, hers.days(), all), cow_id, hers, kin, all)
+}
+
+// The same, for a caller who has found her herdmates over all of her days, kin included.
+pub fn compare_from(
+  found: [Herdmate],
+  cow_id: Int,
+  hers: Performance,
+  kin: Set<Int>,
+  all: [Career],
+) -> Comparison {
+  proved require found == group_over(hers.totals.size, hers, allowed(cow_id, Set(), all))
+  claim result.is_true_of(hers, allowed(cow_id, kin, all))
+
+  var days = hers.days(), group = found.filter(mate => not kin.has(mate.cow_id))
+  if group.size < min_herdmates and most_days_of_two(cow_id, hers, kin, all) is some(fewer) {
+    days = fewer
+    group = herdmates(cow_id, hers, days, all).filter(mate => not kin.has(mate.cow_id))
+  }
+
+  Comparison { days, grams_per_day: hers.grams_per_day(days), herdmates: group }
 }
 
 pub type NoScore = not_tested | too_few_days | too_few_herdmates | herdmates_gave_nothing
@@ -357,24 +439,27 @@ pub NoScore is Json
 pub data Score { percent: Percent, herdmates: Int, herdmate_grams_per_day: Int }
 
 // Her average as a share of her average herdmate's, in tenths of a percent.
-pub spec fn fair_score(hers: Performance, group: [Herdmate]) -> Int? {
+pub spec fn share_of(grams: Int, group: [Herdmate]) -> Int? {
   opaque
   total = group.sum(mate => mate.grams_per_day)
   if group.size < 2 or total == 0 { return none }
-  nearest(1000 * hers.average(hers.totals.size) * group.size, total)
+  nearest(1000 * grams * group.size, total)
 }
 
-pub fn score(hers: Performance, group: [Herdmate]) -> Score {
-  claim fails == (fair_score(hers, group) is none)
+pub spec fn fair_score(hers: Performance, others: [Career]) -> Int? {
+  share_of(hers.average(fair_days(hers, others)), fair_group(hers, others))
+}
+
+pub fn score(grams: Size, group: [Herdmate]) -> Score {
+  claim fails == (share_of(grams, group) is none)
   claim if succeeds {
-    fair_score(hers, group) == result.percent.units
+    share_of(grams, group) == result.percent.units
       and result.herdmates == group.size
       and result.herdmate_grams_per_day
         == nearest(group.sum(mate => mate.grams_per_day), group.size)
   }
 
   // A cow whom no herdmate beat is never called below average, nor one who beat none above it.
-  spec grams = hers.average(hers.totals.size)
   claim if succeeds and group.all(mate => mate.grams_per_day <= grams) { result.percent >= 100 }
   claim if succeeds and group.all(mate => mate.grams_per_day >= grams) { result.percent <= 100 }
 
@@ -386,8 +471,15 @@ pub fn score(hers: Performance, group: [Herdmate]) -> Score {
   prove if group.all(mate => mate.grams_per_day <= grams) { total <= grams * group.size }
 
   Score {
-    percent: units.percent(hers.grams_per_day(hers.days()) * group.size, total),
+    percent: units.percent(grams * group.size, total),
     herdmates: group.size,
     herdmate_grams_per_day: (total + group.size / 2) / group.size,
   }
+}
+
+pub fn Comparison.percent(self) -> Percent? {
+  claim result?.units == share_of(@grams_per_day, @herdmates)
+
+  scored = score(@grams_per_day, @herdmates) catch _ { return none }
+  scored.percent
 }

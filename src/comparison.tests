@@ -1,10 +1,14 @@
 import ./samples { Sample, history_of }
 import ./curve
 
-// The group for the latest lactation of the first cow.
-fn group_of(histories: [History], by: Measure = :milk) -> List<Herdmate> {
+// The comparison for the latest lactation of the first cow.
+fn compared(histories: [History], by: Measure = :milk) -> Comparison {
   all = careers(histories, by)
-  herdmates(all[0].cow.id, all[0].performances.last() else panic("she was tested"), all)
+  compare(all[0].cow.id, all[0].performances.last() else panic("she was tested"), Set(), all)
+}
+
+fn group_of(histories: [History], by: Measure = :milk) -> List<Herdmate> {
+  compared(histories, by).herdmates
 }
 
 fn is_herdmate(hers: Sample, theirs: Sample, by: Measure = :milk) -> Bool {
@@ -105,13 +109,47 @@ test "by fat, the nine tenths and the 60 days go by a herdmate's latest butterfa
   expect is_herdmate(tested_until(300, hers), tested_until(300, theirs), :milk)
 }
 
+// How many of her 200 days are compared, and how many of each herdmate's.
+fn days_among(last_tests: List<Int>) -> (Int, List<Int>) {
+  all = [200] + last_tests
+  found = compared(List.filled_by(all.size, i => history_of(i + 1, [tested_until(all[i], 60)])))
+  (found.days, found.herdmates.map(mate => mate.days))
+}
+
+test days_among {
+  [180, 180, 179] => (200, [180, 180])
+  [180, 179] => (179, [179, 179])
+  [300, 100, 90, 89] => (100, [100, 100, 90])
+  [60, 60] => (60, [60, 60])
+  [300, 59] => (200, [200])
+  [100] => (200, [])
+}
+
+test "her days are cut to those of two cows, each by her longest lactation within the other limits" {
+  grown = Sample { ..tested_until(200, 60), age_days: 2000 }
+  histories = [
+    history_of(1, [grown]),
+    history_of(2, [
+      Sample { ..tested_until(150, 60), calved: -350, age_days: 2000, last_day: 300 },
+      tested_until(140, 60),
+    ]),
+    history_of(3, [
+      Sample { ..tested_until(100, 60), calved: -350, age_days: 2000, last_day: 300 },
+      tested_until(70, 60),
+    ]),
+    history_of(4, [tested_until(170, 60)]),  // She's too young.
+  ]
+  expect compared(histories).days == 100
+  expect group_of(histories).map(mate => mate.lactation_id) == [21, 30]
+}
+
 fn score_among(her_grams: curve.Level, others: [curve.Level]) -> Score {
   var histories: List<History> = [history_of(1, [Sample { tests: [(60, her_grams)] }])]
   for i, grams in others {
     histories.push(history_of(i + 2, [Sample { tests: [(60, grams)] }]))
   }
 
-  score(careers(histories, :milk)[0].performances[0], group_of(histories))
+  score(compared(histories).grams_per_day, group_of(histories))
 }
 
 test "a score is her yield as a percentage of her average herdmate's" {

@@ -2,23 +2,10 @@
 // count too, since the poorest are the likeliest to have been sold.
 import json { Json }
 import time { Date }
-import ./comparison { Career, Herdmate, Performance, fair_group, fair_score }
+import ./comparison { Career, Performance, allowed, fair_score }
 import ./herd { History }
 import ./lactation { Measure }
 import ./units { Percent, nearest }
-
-spec fn fair_outsiders(cow_id: Int, hers: Performance, kin: Set<Int>, all: [Career]) -> [Herdmate] {
-  opaque
-  fair_group(cow_id, hers, all).filter(mate => not kin.has(mate.cow_id))
-}
-
-// Her herdmates, apart from her kin. Sisters who were compared with each other would cancel out.
-fn outsiders(cow_id: Int, hers: Performance, kin: Set<Int>, all: [Career]) -> List<Herdmate> {
-  claim every mate in result { mate.cow_id != cow_id and not kin.has(mate.cow_id) }
-  claim result == fair_outsiders(cow_id, hers, kin, all)
-
-  comparison.herdmates(cow_id, hers, all).filter(mate => not kin.has(mate.cow_id))
-}
 
 pub spec fn mean(tenths: [Int]) -> Int? {
   if tenths.size == 0 { none } else { nearest(tenths.sum(), tenths.size) }
@@ -42,7 +29,7 @@ pub data Lifetime { cow_id: Int, tag: Text, percent_of_herdmates: Percent?, lact
 pub Lifetime is Json { writes_null = true }
 
 spec fn fair_scores(cow_id: Int, lactations: [Performance], kin: Set<Int>, all: [Career]) -> [Int] {
-  lactations.filter_map(hers => fair_score(hers, fair_outsiders(cow_id, hers, kin, all)))
+  lactations.filter_map(hers => fair_score(hers, allowed(cow_id, kin, all)))
 }
 
 spec fn Lifetime.is_true_of(self, career: Career, kin: Set<Int>, all: [Career]) -> Bool {
@@ -54,6 +41,7 @@ spec fn Lifetime.is_true_of(self, career: Career, kin: Set<Int>, all: [Career]) 
     and @lactations_scored == scores.size
 }
 
+// Her kin aren't her herdmates here. Sisters who were compared with each other would cancel out.
 fn lifetime_of(career: Career, kin: Set<Int>, all: [Career]) -> Lifetime {
   claim result.cow_id == career.cow.id and result.is_true_of(career, kin, all)
 
@@ -62,8 +50,9 @@ fn lifetime_of(career: Career, kin: Set<Int>, all: [Career]) -> Lifetime {
     invariant percents.map(percent => percent.units)
       == fair_scores(career.cow.id, career.performances[..at], kin, all)
 
-    score = comparison.score(hers, outsiders(career.cow.id, hers, kin, all)) catch _ { continue }
-    percents.push(score.percent)
+    if comparison.compare(career.cow.id, hers, kin, all).percent() is some(percent) {
+      percents.push(percent)
+    }
   }
 
   Lifetime {

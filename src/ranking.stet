@@ -2,7 +2,7 @@
 import format
 import json { Json }
 import time { Date }
-import ./comparison { Career, NoScore, fair_group, fair_score }
+import ./comparison { Career, NoScore, allowed, fair_days, fair_group, fair_score }
 import ./herd { History }
 import ./lactation { Measure }
 import ./units { Kg, Percent, nearest, to_kg }
@@ -31,19 +31,20 @@ pub data Rankings is Json {
 // Whether her latest lactation with enough days has a score against the other cows.
 spec fn has_score(career: Career, all: [Career]) -> Bool {
   career.performances.last() is some(latest)
-    and fair_score(latest, fair_group(career.cow.id, latest, all)) is not none
+    and fair_score(latest, allowed(career.cow.id, Set(), all)) is not none
 }
 
 spec fn Standing.is_true_of(self, career: Career, all: [Career]) -> Bool {
   opaque
   latest = career.performances.last() else return false
-  group = fair_group(@cow_id, latest, all)
+  others = allowed(@cow_id, Set(), all)
+  group = fair_group(latest, others)
   @cow_id == career.cow.id
     and @tag == career.cow.tag
-    and fair_score(latest, group) == @percent_of_herdmates.units
+    and fair_score(latest, others) == @percent_of_herdmates.units
     and @lactation_id == latest.lactation_id
-    and @days_compared == latest.totals.size
-    and @kg_per_day.units == nearest(latest.average(latest.totals.size), 10)
+    and @days_compared == fair_days(latest, others)
+    and @kg_per_day.units == nearest(latest.average(@days_compared), 10)
     and @herdmates == group.size
     and @herdmate_kg_per_day.units
       == nearest(nearest(group.sum(mate => mate.grams_per_day), group.size), 10)
@@ -57,14 +58,15 @@ fn standing_of(career: Career, all: [Career]) -> Standing {
 
   latest = career.performances.last()
     else fail if career.is_tested { NoScore.too_few_days } else { NoScore.not_tested }
-  score = comparison.score(latest, comparison.herdmates(career.cow.id, latest, all))
+  compared = comparison.compare(career.cow.id, latest, Set(), all)
+  score = comparison.score(compared.grams_per_day, compared.herdmates)
   Standing {
     cow_id: career.cow.id,
     tag: career.cow.tag,
     percent_of_herdmates: score.percent,
     lactation_id: latest.lactation_id,
-    days_compared: latest.days(),
-    kg_per_day: to_kg(latest.grams_per_day(latest.days())),
+    days_compared: compared.days,
+    kg_per_day: to_kg(compared.grams_per_day),
     herdmates: score.herdmates,
     herdmate_kg_per_day: to_kg(score.herdmate_grams_per_day),
   }
@@ -148,7 +150,7 @@ pub fn group_of(cow_id: Int, histories: [History], by: Measure, as_of: Date) -> 
   claim if everyone.first_where(career => career.cow.id == cow_id) is some(career)
       and career.performances.last() is some(scored) {
     result.herdmates.map(it => (it.cow_id, it.lactation_id, it.days_compared, it.kg_per_day.units))
-      == fair_group(cow_id, scored, everyone)
+      == fair_group(scored, allowed(cow_id, Set(), everyone))
         .map(it => (it.cow_id, it.lactation_id, it.days, nearest(it.grams_per_day, 10)))
   } else {
     result.herdmates.size == 0
@@ -158,7 +160,7 @@ pub fn group_of(cow_id: Int, histories: [History], by: Measure, as_of: Date) -> 
   var group = Group { as_of, by, herdmates: [] }
   if all.first_where(career => career.cow.id == cow_id) is some(hers)
       and hers.performances.last() is some(latest) {
-    group.herdmates = comparison.herdmates(cow_id, latest, all).map(mate => Member {
+    group.herdmates = comparison.compare(cow_id, latest, Set(), all).herdmates.map(mate => Member {
       cow_id: mate.cow_id,
       lactation_id: mate.lactation_id,
       days_compared: mate.days,

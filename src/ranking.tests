@@ -66,7 +66,7 @@ test "nor is her fat scored against cows whose butterfat was first tested when n
   fresh = [Sample { calved: 190, tests: [(60, 20_000)], fat_tests: [(60, 360)] }]
   histories = [history_of(1, fresh), history_of(2, late), history_of(3, late)]
   expect rankings(histories, :fat, day_at(250)).ranked.is_empty()
-  expect places(histories, :milk) == [(1, 1)]
+  expect places(histories, :milk) == [(1, 1), (1, 2), (1, 3)]
 }
 
 type FirstDay = Int where 1 <= it <= 320

@@ -186,7 +186,7 @@ test "a cow is ranked from her test on day 60" {
   with_server(() => {
     enter_milkers(["A"], [(30, 33), (60, 33)])
     enter_milkers(["B", "C"], [(30, 30), (60, 30), (90, 30)])
-    expect scores(rankings_on(90)) == ["A 110.0 60"]
+    expect scores(rankings_on(90)) == ["A 110.0 60", "B 95.2 60", "C 95.2 60"]
     expect reasons(rankings_on(59), "unranked")[0] == "A too_few_days"
     expect reasons(rankings_on(29), "unranked")[0] == "A not_tested"
   })
@@ -221,8 +221,8 @@ test "fat is compared only as far as a cow's latest butterfat result" {
     }
 
     by_fat = rankings_on(300, "fat")
-    expect scores(by_fat) == ["A 100.0 60"]
-    expect reasons(by_fat, "unranked") == ["B too_few_herdmates", "C too_few_herdmates"]
+    expect scores(by_fat) == ["A 100.0 60", "B 100.0 60", "C 100.0 60"]
+    expect reasons(by_fat, "unranked").is_empty()
     expect scores(rankings_on(299, "fat")) == ["A 100.0 60", "B 100.0 60", "C 100.0 60"]
     expect scores(rankings_on(300)) == ["A 100.0 300", "B 100.0 300", "C 100.0 300"]
 

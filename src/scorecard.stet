@@ -1,6 +1,6 @@
 // Scores each of a cow's lactations in the four ways that the breeding list needs. Finding the
 // herdmates is nearly all of the work, so that's done once for the four.
-import ./comparison { Career, Herdmate, Performance, fair_group, fair_score }
+import ./comparison { Career, Herdmate, Performance, allowed, fair_days, fair_score, group_over }
 import ./daughters { average, mean }
 import ./herd { Cow, dams_dam_id }
 import ./units { Percent }
@@ -22,9 +22,10 @@ pub data Scorecard {
 
 // The id, the days and the score of each lactation that has one against all of her herdmates.
 pub spec fn own_scores(cow_id: Int, lactations: [Performance], all: [Career]) -> [(Int, Int, Int)] {
+  others = allowed(cow_id, Set(), all)
   lactations.filter_map(hers => {
-    tenths = try fair_score(hers, fair_group(cow_id, hers, all))
-    some((hers.lactation_id, hers.totals.size, tenths))
+    tenths = try fair_score(hers, others)
+    some((hers.lactation_id, fair_days(hers, others), tenths))
   })
 }
 
@@ -32,9 +33,8 @@ pub spec fn figures(lactations: [Scored]) -> [(Int, Int, Int)] {
   lactations.map(it => (it.lactation_id, it.days_compared, it.percent_of_herdmates.units))
 }
 
-pub spec fn group_without(kin: [Int], cow_id: Int, hers: Performance, all: [Career]) -> [Herdmate] {
-  opaque
-  fair_group(cow_id, hers, all).filter(mate => not kin.has(mate.cow_id))
+pub spec fn others_without(kin: [Int], cow_id: Int, all: [Career]) -> [Career] {
+  all.filter(other => other.cow.id != cow_id and not kin.has(other.cow.id))
 }
 
 pub spec fn scores_without(
@@ -43,7 +43,7 @@ pub spec fn scores_without(
   lactations: [Performance],
   all: [Career],
 ) -> [Int] {
-  lactations.filter_map(hers => fair_score(hers, group_without(kin, cow_id, hers, all)))
+  lactations.filter_map(hers => fair_score(hers, others_without(kin, cow_id, all)))
 }
 
 pub spec fn daughters_of_dam(dam_id: Int, all: [Career]) -> [Int] {
@@ -94,90 +94,51 @@ pub spec fn are_true_of(cards: [Scorecard], cows: [Cow], all: [Career]) -> Bool 
   }
 }
 
-fn percent_of(hers: Performance, group: [Herdmate]) -> Percent? {
-  claim result?.units == fair_score(hers, group)
-
-  score = comparison.score(hers, group) catch _ { return none }
-  score.percent
-}
-
-fn percent_without(kin: Set<Int>, hers: Performance, group: [Herdmate]) -> Percent? {
-  percent_of(hers, group.filter(mate => not kin.has(mate.cow_id)))
-}
-
-spec fn are_groups_without(
-  kin: [Int],
-  groups: [List<Herdmate>],
-  career: Career,
-  all: [Career],
-) -> Bool {
-  groups.size <= career.performances.size and every i, group in groups {
-    group == group_without(kin, career.cow.id, career.performances[i], all)
+// Whether these are the herdmates of each of her lactations, over all of its days.
+spec fn are_groups_of(groups: [List<Herdmate>], career: Career, all: [Career]) -> Bool {
+  groups.size == career.performances.size and every i, hers in career.performances {
+    groups[i] == group_over(hers.totals.size, hers, allowed(career.cow.id, Set(), all))
   }
 }
 
-proof fn without_one_more(
-  kin: [Int],
-  other_id: Int,
-  cow_id: Int,
-  hers: Performance,
-  all: [Career],
-) {
-  claim group_without(kin + [other_id], cow_id, hers, all)
-    == group_without(kin, cow_id, hers, all).filter(mate => mate.cow_id != other_id)
+fn scored(career: Career, groups: [List<Herdmate>], all: [Career]) -> List<Scored> {
+  proved require are_groups_of(groups, career, all)
+  claim figures(result) == own_scores(career.cow.id, career.performances, all)
 
-  prove every id: Int {
-    (kin + [other_id]).has(id) == (kin.has(id) or id == other_id)
+  var rows = List<Scored>()
+  for at, hers in career.performances {
+    invariant figures(rows) == own_scores(career.cow.id, career.performances[..at], all)
+
+    compared = comparison.compare_from(groups[at], career.cow.id, hers, Set(), all)
+    rows.push(Scored {
+      lactation_id: hers.lactation_id,
+      days_compared: compared.days,
+      percent_of_herdmates: compared.percent() else continue,
+    })
   }
 
-  if all.size > 0 {
-    without_one_more(kin, other_id, cow_id, hers, all[..all.size - 1])
-  }
+  rows
 }
 
-// Her average score without one more cow. `groups` has the herdmates of each of her lactations.
-fn average_without(cow_id: Int, career: Career, groups: [List<Herdmate>]) -> Percent? {
-  require groups.size == career.performances.size
-  claim every kin: [Int], all: [Career] {
-    if are_groups_without(kin, groups, career, all) {
-      result?.units == mean(scores_without(kin + [cow_id], career.cow.id, career.performances, all))
-    }
-  }
+fn average_without(kin: [Int], career: Career, groups: [List<Herdmate>], all: [Career]) -> Percent? {
+  proved require are_groups_of(groups, career, all)
+  claim result?.units == mean(scores_without(kin, career.cow.id, career.performances, all))
 
+  left_out = Set.of(kin)
   var percents = List<Percent>()
   for at, hers in career.performances {
-    invariant every kin: [Int], all: [Career] {
-      if are_groups_without(kin, groups, career, all) {
-        percents.map(it => it.units)
-          == scores_without(kin + [cow_id], career.cow.id, career.performances[..at], all)
-      }
-    }
+    invariant percents.map(it => it.units)
+      == scores_without(kin, career.cow.id, career.performances[..at], all)
 
-    others = groups[at].filter(mate => mate.cow_id != cow_id)
-    prove every kin: [Int], all: [Career] {
-      if are_groups_without(kin, groups, career, all) {
-        others == group_without(kin + [cow_id], career.cow.id, hers, all)
-      }
-    } by {
-      without_one_more(kin, cow_id, career.cow.id, hers, all)
-    }
-
-    if percent_of(hers, others) is some(percent) { percents.push(percent) }
+    compared = comparison.compare_from(groups[at], career.cow.id, hers, left_out, all)
+    if compared.percent() is some(percent) { percents.push(percent) }
   }
 
   average(percents)
 }
 
-fn scored(hers: Performance, group: [Herdmate]) -> Scored? {
-  Scored {
-    lactation_id: hers.lactation_id,
-    days_compared: hers.days(),
-    percent_of_herdmates: try percent_of(hers, group),
-  }
-}
-
-fn ids_where(all: [Career], is_kin: fn(Career) -> Bool) -> Set<Int> {
-  Set.of(all.filter_map(other => if is_kin(other) { some(other.cow.id) } else { none }))
+fn ids_where(all: [Career], is_kin: fn(Career) -> Bool) -> List<Int> {
+  all.filter_map(other => if is_kin(other) { some(other.cow.id) } else { none })
 }
 
 fn Scorecard.of(career: Career, granddaughters: [Cow], all: [Career]) -> Scorecard {
@@ -186,49 +147,23 @@ fn Scorecard.of(career: Career, granddaughters: [Cow], all: [Career]) -> Scoreca
 
   her_daughters = ids_where(all, other => other.cow.dam_id == career.cow.id)
   her_sisters = ids_where(all, other => other.sire_key == career.sire_key)
-  spec daughter_ids = daughters_of_dam(career.cow.id, all)
-  spec sister_ids = daughters_of_sire(career.sire_key, all)
-  prove every id: Int { her_daughters.has(id) == daughter_ids.has(id) }
-  prove every id: Int { her_sisters.has(id) == sister_ids.has(id) }
-
-  var lactations = List<Scored>(), as_dam = List<Percent>(), as_sister = List<Percent>()
-  var groups_as_dam = List<List<Herdmate>>()
-  for at, hers in career.performances {
-    spec done = career.performances[..at]
-
-    invariant figures(lactations) == own_scores(career.cow.id, done, all)
-    invariant as_dam.map(it => it.units) == scores_without(daughter_ids, career.cow.id, done, all)
-    invariant as_sister.map(it => it.units) == scores_without(sister_ids, career.cow.id, done, all)
-    invariant groups_as_dam.size == at
-    invariant are_groups_without(daughter_ids, groups_as_dam, career, all)
-
-    group = comparison.herdmates(career.cow.id, hers, all)
-    prove group.filter(mate => not her_daughters.has(mate.cow_id))
-      == group_without(daughter_ids, career.cow.id, hers, all)
-    prove group.filter(mate => not her_sisters.has(mate.cow_id))
-      == group_without(sister_ids, career.cow.id, hers, all)
-    if scored(hers, group) is some(row) { lactations.push(row) }
-    if percent_without(her_sisters, hers, group) is some(percent) { as_sister.push(percent) }
-
-    group_as_dam = group.filter(mate => not her_daughters.has(mate.cow_id))
-    if percent_of(hers, group_as_dam) is some(percent) { as_dam.push(percent) }
-    groups_as_dam.push(group_as_dam)
-  }
+  groups =
+    career.performances.map(hers => comparison.herdmates(career.cow.id, hers, hers.days(), all))
 
   var as_granddam = Map<Int, Percent?>()
   for at, cow in granddaughters {
     invariant every done in granddaughters[..at] { as_granddam.has(done.id) }
     invariant every id, score in as_granddam { score?.units == score_as_granddam(career, id, all) }
 
-    as_granddam[cow.id] = average_without(cow.id, career, groups_as_dam)
+    as_granddam[cow.id] = average_without(her_daughters + [cow.id], career, groups, all)
   }
 
   Scorecard {
     cow_id: career.cow.id,
     sire_key: career.sire_key,
-    lactations,
-    as_dam: average(as_dam),
-    as_sister: if career.sire_key is none { none } else { average(as_sister) },
+    lactations: scored(career, groups, all),
+    as_dam: average_without(her_daughters, career, groups, all),
+    as_sister: if career.sire_key is none { none } else { average_without(her_sisters, career, groups, all) },
     as_granddam,
   }
 }

@@ -157,29 +157,38 @@ def began_alike(hers, theirs, by):
 
 
 def score(hers, others, by):
+    """Her percentage, if she has one, and the days that were compared."""
     def is_similar(theirs):
         younger, older = sorted([min(hers.age, 1826), min(theirs.age, 1826)])
         return (abs(hers.calved - theirs.calved) <= 365 * DAY and older <= younger * 1.25
-                and is_compared(theirs, by) and began_alike(hers, theirs, by)
-                and stage(theirs, by) >= Fraction(9, 10) * stage(hers, by))
+                and is_compared(theirs, by) and began_alike(hers, theirs, by))
+
+    similar = [list(filter(is_similar, other.lactations)) for other in others]
+
+    def having(days):
+        matches = [[m for m in of_one_cow if stage(m, by) >= days] for of_one_cow in similar]
+        return [min(m, key=lambda t: abs(t.calved - hers.calved)) for m in matches if m]
+
+    days = stage(hers, by)
+    if len(having(Fraction(9, 10) * days)) < 2:
+        days = next((fewer for fewer in range(days, 59, -1) if len(having(fewer)) >= 2), days)
 
     def per_day(milked):
-        return rounded(mean(daily(milked, by)[:min(stage(hers, by), stage(milked, by))]))
+        return rounded(mean(daily(milked, by)[:min(days, stage(milked, by))]))
 
-    matches = [list(filter(is_similar, other.lactations)) for other in others]
-    group = [per_day(min(m, key=lambda t: abs(t.calved - hers.calved))) for m in matches if m]
-    return rounded(100 * per_day(hers) / mean(group), 1) if len(group) >= 2 else None
+    group = [per_day(theirs) for theirs in having(Fraction(9, 10) * days)]
+    return rounded(100 * per_day(hers) / mean(group), 1) if len(group) >= 2 else None, days
 
 
 def scores_of(cow, others, by):
-    """Each of her lactations that has a score, with that score."""
+    """Each of her lactations that has a score, with that score and its days."""
     others = [other for other in others if other is not cow]
-    return [(m, percent) for m in cow.lactations
-            if is_compared(m, by) and (percent := score(m, others, by)) is not None]
+    rows = [(m, *score(m, others, by)) for m in cow.lactations if is_compared(m, by)]
+    return [(m, percent, days) for m, percent, days in rows if percent is not None]
 
 
 def lifetime_score(cow, others, by):
-    scores = [percent for _, percent in scores_of(cow, others, by)]
+    scores = [percent for _, percent, _ in scores_of(cow, others, by)]
     return rounded(mean(scores), 1) if scores else None
 
 
@@ -212,11 +221,11 @@ def assessment(cow, herd, as_daughters, by):
     family = rounded(100 + (0 if dam is None else (dam - 100) / 4)
                      + (0 if granddam is None else (granddam - 100) / 8)
                      + Fraction(sum(percent - 100 for percent in sisters), len(sisters) + 10), 1)
-    weighted = [family] * 600 + [percent for m, percent in own for _ in range(stage(m, by))]
+    weighted = [family] * 600 + [percent for _, percent, days in own for _ in range(days)]
     return {"merit": rounded(mean(weighted), 1), "family_percent": family, "dam_percent": dam,
             "granddam_percent": granddam, "sisters_scored": len(sisters),
-            "lactations": [{"lactation_id": m.id, "days_compared": stage(m, by),
-                            "percent_of_herdmates": percent} for m, percent in own]}
+            "lactations": [{"lactation_id": m.id, "days_compared": days,
+                            "percent_of_herdmates": percent} for m, percent, days in own]}
 
 
 def fall(before, after):
@@ -308,7 +317,8 @@ def check_rankings(herd, by):
             assert rows[cow.id].get("reason") == ("too_few_days" if tested else "not_tested"), cow
     for cow in rng.sample(present, 15):
         compared = [milked for milked in cow.lactations if is_compared(milked, by)]
-        expected = score(compared[-1], [c for c in herd if c is not cow], by) if compared else None
+        others = [other for other in herd if other is not cow]
+        expected = score(compared[-1], others, by)[0] if compared else None
         assert rows[cow.id].get("percent_of_herdmates") == expected, (rows[cow.id], expected)
 
 

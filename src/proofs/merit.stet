@@ -81,14 +81,11 @@ spec fn differ_only_in_kin(kin: [Int], a: [Career], b: [Career]) -> Bool {
   }
 }
 
-proof fn same_group(kin: [Int], cow_id: Int, hers: Performance, a: [Career], b: [Career]) {
+proof fn same_others(kin: [Int], cow_id: Int, a: [Career], b: [Career]) {
   require differ_only_in_kin(kin, a, b)
-  claim scorecard.group_without(kin, cow_id, hers, a)
-    == scorecard.group_without(kin, cow_id, hers, b)
+  claim identical(scorecard.others_without(kin, cow_id, a), scorecard.others_without(kin, cow_id, b))
 
-  if a.size > 0 {
-    same_group(kin, cow_id, hers, a[..a.size - 1], b[..b.size - 1])
-  }
+  if a.size > 0 { same_others(kin, cow_id, a[..a.size - 1], b[..b.size - 1]) }
 }
 
 proof fn same_scores(kin: [Int], cow_id: Int, lactations: [Performance], a: [Career], b: [Career]) {
@@ -96,10 +93,7 @@ proof fn same_scores(kin: [Int], cow_id: Int, lactations: [Performance], a: [Car
   claim scorecard.scores_without(kin, cow_id, lactations, a)
     == scorecard.scores_without(kin, cow_id, lactations, b)
 
-  if lactations.last() is some(hers) {
-    same_group(kin, cow_id, hers, a, b)
-    same_scores(kin, cow_id, lactations[..lactations.size - 1], a, b)
-  }
+  same_others(kin, cow_id, a, b)
 }
 
 proof fn same_kin(cow: Cow, dam_id: Int, sire_key: Text?, a: [Career], b: [Career]) {
