@@ -1,5 +1,7 @@
 // Compares a cow with her herdmates. Her first so many days in milk are set against the same days
 // of theirs, so a fresh cow gains nothing over one who's nearly dry.
+part proofs/comparison
+
 import json { Json }
 import time { Date }
 import ./herd { Cow, History }
@@ -240,7 +242,9 @@ spec fn closest_match(hers: Performance, days: Int, others: [Performance]) -> Pe
   claim (result is not none) == others.any(theirs => is_within_limits(hers, days, theirs))
   claim if result is some(closest) {
     others.has(closest) and is_within_limits(hers, days, closest) and every theirs in others {
-      if is_within_limits(hers, days, theirs) { days_apart(hers, closest) <= days_apart(hers, theirs) }
+      if is_within_limits(hers, days, theirs) {
+        days_apart(hers, closest) <= days_apart(hers, theirs)
+      }
     }
   }
 
@@ -256,6 +260,10 @@ spec fn days_apart(a: Performance, b: Performance) -> Int { (a.calved_day - b.ca
 // Another cow's average over the days that both were tested for.
 spec fn fair_match(other: Career, hers: Performance, days: Int) -> Herdmate? {
   opaque
+
+  claim if result is some(mate) { mate.cow_id == other.cow.id }
+
+  if days < 60 { return none }
   theirs = try closest_match(hers, days, other.performances)
   shared_days = min(days, theirs.totals.size)
   Herdmate {
@@ -309,7 +317,8 @@ fn Match.of(other: Career, hers: Performance, days: Int) -> Match? {
   require days >= min_days
   claim (result is none) == (fair_match(other, hers, days) is none)
   claim if result is some(found) { found.as_herdmate(days) == fair_match(other, hers, days) }
-  claim (result is not none) == other.performances.any(theirs => is_within_limits(hers, days, theirs))
+  claim (result is not none)
+    == other.performances.any(theirs => is_within_limits(hers, days, theirs))
   claim if result is some(found) { is_fair_match(found.as_herdmate(days), other, hers, days) }
 
   at = try find_closest(hers, days, other.performances)
@@ -351,7 +360,8 @@ pub fn herdmates(cow_id: Int, hers: Performance, days: Int, all: [Career]) -> Li
 
   // Every other cow who's comparable is counted.
   claim result.size == all.count(other => {
-    other.cow.id != cow_id and other.performances.any(theirs => is_within_limits(hers, days, theirs))
+    other.cow.id != cow_id
+      and other.performances.any(theirs => is_within_limits(hers, days, theirs))
   })
 
   var matches = List<Match>()
@@ -368,16 +378,21 @@ pub fn herdmates(cow_id: Int, hers: Performance, days: Int, all: [Career]) -> Li
   matches.map(it => it.as_herdmate(days))
 }
 
-// How many cows have this many days, in a lactation that meets every other limit.
+// Whether another cow has this many days, in a lactation that meets every other limit.
+spec fn has_days(other: Career, days: Int, hers: Performance) -> Bool {
+  other.performances.any(theirs => meets_other_limits(hers, theirs) and theirs.totals.size >= days)
+}
+
 pub spec fn cows_with(days: Int, hers: Performance, others: [Career]) -> Int {
-  others.count(other => {
-    other.performances.any(theirs => meets_other_limits(hers, theirs) and theirs.totals.size >= days)
-  })
+  others.count(other => has_days(other, days, hers))
 }
 
 // With under two herdmates, her days are cut to the most that two cows have, if any two have 60.
 pub spec fn fair_days(hers: Performance, others: [Career]) -> Int {
   opaque
+
+  claim 60 <= result <= hers.totals.size
+
   all_days = hers.totals.size
   if group_over(all_days, hers, others).size >= 2 { return all_days }
   range_list(60, all_days).last_where(days => cows_with(days, hers, others) >= 2) else all_days
@@ -387,13 +402,47 @@ pub spec fn fair_group(hers: Performance, others: [Career]) -> [Herdmate] {
   group_over(fair_days(hers, others), hers, others)
 }
 
-fn most_days_of_two(cow_id: Int, hers: Performance, kin: Set<Int>, all: [Career]) -> Int? {
-  longest = all.filter_map(other => {
-    if other.cow.id == cow_id or kin.has(other.cow.id) { return none }
-    other.performances.filter_map(it => if is_alike(hers, it) { some(it.days()) } else { none }).max()
-  })
+// The days of her longest lactation that meets every other limit.
+fn most_days_of(other: Career, hers: Performance) -> Int? {
+  claim every days: Int {
+    has_days(other, days, hers) == (result is some(most) and days <= most)
+  }
 
-  longest.sorted().get(longest.size - min_herdmates)
+  claim if result is some(most) { most >= 60 }
+
+  other.performances.filter_map(it => if is_alike(hers, it) { some(it.days()) } else { none }).max()
+}
+
+fn most_days_of_two(cow_id: Int, hers: Performance, kin: Set<Int>, all: [Career]) -> Int? {
+  claim every days: Int {
+    (cows_with(days, hers, allowed(cow_id, kin, all)) >= 2)
+      == (result is some(most) and days <= most)
+  }
+
+  claim if result is some(most) { most >= 60 }
+
+  var longest = List<Int>()
+  for at, other in all {
+    invariant every most in longest { most >= 60 }
+    invariant every days: Int {
+      cows_with(days, hers, allowed(cow_id, kin, all[..at])) == longest.count(most => days <= most)
+    }
+
+    if other.cow.id == cow_id or kin.has(other.cow.id) { continue }
+    if most_days_of(other, hers) is some(most) { longest.push(most) }
+  }
+
+  second_largest(longest)
+}
+
+fn second_largest(numbers: [Int]) -> Int? {
+  claim every bound: Int {
+    (numbers.count(it => bound <= it) >= 2) == (result is some(second) and bound <= second)
+  }
+
+  claim if result is some(second) { numbers.has(second) }
+
+  numbers.sorted().get(numbers.size - 2)
 }
 
 // What one score is made from: her average over her first so many days, and her herdmates'.
@@ -423,10 +472,19 @@ pub fn compare_from(
   proved require found == group_over(hers.totals.size, hers, allowed(cow_id, Set(), all))
   claim result.is_true_of(hers, allowed(cow_id, kin, all))
 
+  // She never lacks herdmates just because she's further along than they are.
+  claim if cows_with(60, hers, allowed(cow_id, kin, all)) >= 2 { result.herdmates.size >= 2 }
+
   var days = hers.days(), group = found.filter(mate => not kin.has(mate.cow_id))
+  proof leaving_out_kin(days, cow_id, hers, kin, all)
+  prove group == group_over(days, hers, allowed(cow_id, kin, all))
+  proof enough_days_make_a_herdmate(days, hers, allowed(cow_id, kin, all))
   if group.size < min_herdmates and most_days_of_two(cow_id, hers, kin, all) is some(fewer) {
     days = fewer
     group = herdmates(cow_id, hers, days, all).filter(mate => not kin.has(mate.cow_id))
+    proof leaving_out_kin(days, cow_id, hers, kin, all)
+    proof enough_days_make_a_herdmate(days, hers, allowed(cow_id, kin, all))
+    proof cut_to_the_most(days, hers, allowed(cow_id, kin, all))
   }
 
   Comparison { days, grams_per_day: hers.grams_per_day(days), herdmates: group }

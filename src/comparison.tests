@@ -117,12 +117,12 @@ fn days_among(last_tests: List<Int>) -> (Int, List<Int>) {
 }
 
 test days_among {
-  [180, 180, 179] => (200, [180, 180])
-  [180, 179] => (179, [179, 179])
+  [180, 180, 179]    => (200, [180, 180])
+  [180, 179]         => (179, [179, 179])
   [300, 100, 90, 89] => (100, [100, 100, 90])
-  [60, 60] => (60, [60, 60])
-  [300, 59] => (200, [200])
-  [100] => (200, [])
+  [60, 60]           => (60, [60, 60])
+  [300, 59]          => (200, [200])
+  [100]              => (200, [])
 }
 
 test "her days are cut to those of two cows, each by her longest lactation within the other limits" {

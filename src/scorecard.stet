@@ -120,7 +120,12 @@ fn scored(career: Career, groups: [List<Herdmate>], all: [Career]) -> List<Score
   rows
 }
 
-fn average_without(kin: [Int], career: Career, groups: [List<Herdmate>], all: [Career]) -> Percent? {
+fn average_without(
+  kin: [Int],
+  career: Career,
+  groups: [List<Herdmate>],
+  all: [Career],
+) -> Percent? {
   proved require are_groups_of(groups, career, all)
   claim result?.units == mean(scores_without(kin, career.cow.id, career.performances, all))
 
@@ -155,7 +160,8 @@ fn Scorecard.of(career: Career, granddaughters: [Cow], all: [Career]) -> Scoreca
     invariant every done in granddaughters[..at] { as_granddam.has(done.id) }
     invariant every id, score in as_granddam { score?.units == score_as_granddam(career, id, all) }
 
-    as_granddam[cow.id] = average_without(her_daughters + [cow.id], career, groups, all)
+    kin = her_daughters[..] + [cow.id]
+    as_granddam[cow.id] = average_without(kin, career, groups, all)
   }
 
   Scorecard {
@@ -163,7 +169,11 @@ fn Scorecard.of(career: Career, granddaughters: [Cow], all: [Career]) -> Scoreca
     sire_key: career.sire_key,
     lactations: scored(career, groups, all),
     as_dam: average_without(her_daughters, career, groups, all),
-    as_sister: if career.sire_key is none { none } else { average_without(her_sisters, career, groups, all) },
+    as_sister: if career.sire_key is none {
+      none
+    } else {
+      average_without(her_sisters, career, groups, all)
+    },
     as_granddam,
   }
 }

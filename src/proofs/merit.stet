@@ -83,7 +83,10 @@ spec fn differ_only_in_kin(kin: [Int], a: [Career], b: [Career]) -> Bool {
 
 proof fn same_others(kin: [Int], cow_id: Int, a: [Career], b: [Career]) {
   require differ_only_in_kin(kin, a, b)
-  claim identical(scorecard.others_without(kin, cow_id, a), scorecard.others_without(kin, cow_id, b))
+  claim identical(
+    scorecard.others_without(kin, cow_id, a),
+    scorecard.others_without(kin, cow_id, b),
+  )
 
   if a.size > 0 { same_others(kin, cow_id, a[..a.size - 1], b[..b.size - 1]) }
 }
