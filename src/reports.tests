@@ -588,3 +588,33 @@ test "days aren't cut to those of a cow who has under 60" {
     expect rows(breeding_list(), "ranked", ["tag", "merit"]).has("A 91.3")
   })
 }
+
+fn flags_on(day: Int) -> List<Text> {
+  fields = ["tag", "tested_on", "previous_kg", "drop_percent", "herd_drop_percent", "herdmates"]
+  rows(drops_on(day), "flagged", fields)
+}
+
+test "a sick cow who's weighed the day before the herd's test is still flagged" {
+  cases: List<(Kg, Kg, List<Text>)> = [
+    (15, 14, ["A 2026-03-01 30.00 53.3 3.3 2"]),
+    (20, 14, ["A 2026-03-01 20.00 30.0 3.3 2"]),
+    (15, 26, []),
+  ]
+  (day_before, with_the_herd, expected) = each(cases)
+  with_server(() => {
+    enter_milkers(["A"], [(30, 30), (59, day_before), (60, with_the_herd)])
+    enter_milkers(["B", "C"], [(30, 30), (60, 29)])
+    expect flags_on(60) == expected
+    expect reasons(drops_on(60), "unchecked").is_empty()
+  })
+}
+
+test "sick cows who are weighed together are flagged at the herd's next test" {
+  with_server(() => {
+    enter_milkers(["A", "B", "C"], [(30, 30), (60, 30), (70, 15), (90, 15)])
+    enter_milkers(["D", "E", "F", "G", "H"], [(30, 30), (60, 30), (90, 30)])
+    expect flags_on(90) == ["A", "B", "C"].map(tag => "{tag} 2026-03-31 30.00 50.0 0.0 7")
+    expect drops_on(90).text_at("flagged.0.previous_tested_on") == on_day(60)
+    expect flags_on(70).is_empty()
+  })
+}
