@@ -179,3 +179,28 @@ test "a herd test day goes by the cows who were in milk on that day, and not tod
   expect first_cows_reasons(herd_of([absent, regular, regular, fourth])).has(:missed_test)
     == is_missed
 }
+
+type DayBetween = Int where 31 <= it <= 59
+type Kilograms = Int where 0 <= it <= 40
+
+// What a cow gave at the herd's tests on days 30 and 60, and on any days between.
+data Milker { first: Kilograms, second: Kilograms, between: Map<DayBetween, Kilograms> }
+
+fn Milker.sample(self, is_weighed_between: Bool) -> Sample {
+  between = if is_weighed_between { @between.map((day, kg) => (Int(day), kg)) } else { [] }
+  tests = [(30, @first)] + between.sorted() + [(60, @second)]
+  Sample { tests: tests.map(((day, kg)) => (day, Level(1000 * kg))) }
+}
+
+test "weighing a cow between herd test days never hides her drop from one to the next" (
+  hers: Milker,
+  others: [Milker; 5],
+) {
+  is_flagged = [false, true].map(is_weighed_between => {
+    // Two of the others are weighed between too, which is never more than half of the herd.
+    samples = List.filled_by(5, i => others[i].sample(is_weighed_between: i < 2))
+    flagged(herd_of([hers.sample(is_weighed_between)] + samples)).has(1)
+  })
+
+  if is_flagged[0] { expect is_flagged[1] }
+}
