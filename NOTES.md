@@ -1,7 +1,7 @@
 # Notes
 
 ## Open questions for the owner
-None.
+- Should weighing her herdmates between herd test days be able to hide a cow's drop? Her own extra weights can't (rule 16). But a herdmate's drop is still the larger of that over the same months and that since her own last test. So if half of the others were weighed between, and gave more than at the herd's test before, the herd's drop rises. The ticket asks for today's rule here, so it's kept.
 
 ## Rules that must always hold
 1. No cow is credited with milk from before she calved, or after her milking stopped.
@@ -19,6 +19,7 @@ None.
 13. A granddam who's unknown or has no score makes no difference to a cow's `family_percent` or merit.
 14. A row's `family_percent` is worked from the `granddam_percent` that the row shows.
 15. A lactation never goes without a score just because it's further along than its herdmates'.
+16. Weighing a cow between herd test days never hides her drop from one to the next.
 
 ## Other rules
 - There's one herd, and weights are in kilograms. Everyone with a token may read all of it, so a second farm needs its own database.
@@ -42,6 +43,8 @@ None.
 - A morning weight alone raises no flag. A drop is listed once both of that day's milkings are in.
 - A drop is never measured across a calving. It's still listed on the last day that she's milked, and once it has ended it doesn't come back.
 - If a herdmate had tests that the cow missed, the herdmate's drop is the larger of that over the same months and that since her own last test. If she was first tested during those months, they start at her first test.
+- One more cow's weights can take a day past half of the herd. It's then a herd test day like any other.
+- Whether a test can be judged, for the unchecked list and for ending a drop, goes by her test just before it.
 - A herdmate has no drop on the day of a lactation's first test, or if she gave nothing before, so she isn't counted in the herd's.
 - The unchecked list has a row for each reason, so a cow may be in it up to three times, and be flagged as well.
 - With an even number of other cows, the herd's drop is the larger of the middle two.

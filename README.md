@@ -48,9 +48,9 @@ The last six take `?as_of=2026-06-30` for an earlier day. Rankings, herdmates, d
 - **Too few days.** A lactation with fewer than 60 days to compare is in no score, as hers or as a herdmate's, even if it has ended. She's ranked by her latest that has 60. With none, she's unranked as `too_few_days`, or as `not_tested` if she has no lactation that was tested for what's compared.
 - **Herdmates.** A herdmate is another cow who calved within 365 days of her, and has at least nine tenths as many days to compare in that lactation. Their first tests were at most 45 days apart in their own lactations, and to compare fat so were their first butterfat results. The older of the two was at most a quarter older at calving, and any age over five years counts as five.
 - **Further along than the rest.** If a lactation has fewer than two herdmates, its days to compare are cut to the most that two other cows both have, each in a lactation that meets every other limit, including the 60 days. Her herdmates are then found, and she's scored, over those days, which `days_compared` shows. Without two such cows nothing is cut. Each score makes its own cut, counting only the cows who are allowed as herdmates for it. As another's herdmate she keeps all her days.
-- **Drops.** A test is a drop if it's at least 2 kg and 15% below her one before, and her fall passes the herd's by at least 15 percentage points. The herd's drop is the median of the other cows who were tested that day and gave milk at an earlier test of that lactation (NOTES.md says which), and there have to be two to judge it.
-- **Flags.** A cow is flagged by her newest drop that stands. A drop stands until milking stops, a later test is no longer both 2 kg and 15% below that drop's `previous_kg`, or she has a test over 14 days after the drop that can be judged.
-- **Unchecked cows.** A cow in milk is listed as `too_few_tests` until her second test, `too_few_herdmates` if her latest test can't be judged, and `half_weighed` if her latest weights lack a milking. She's `missed_test` if a herd test day came after her last weight of this lactation. That's a day on which more than half of the cows who were then in milk had a test.
+- **Drops.** A test is a drop if it's at least 2 kg and 15% below her one before, and her fall passes the herd's by at least 15 percentage points. The herd's drop is the median of the other cows who were tested that day and gave milk at an earlier test of that lactation (NOTES.md says which), and there have to be two to judge it. Each test is also judged in that way against her latest earlier test of the lactation that was on a herd test day, as though she'd had none between. A herd test day is one on which more than half of the cows who were then in milk had a test.
+- **Flags.** A cow is flagged by her newest drop that stands. If one test has two, the one against her test just before is shown. A drop stands until milking stops, a later test is no longer both 2 kg and 15% below that drop's `previous_kg`, or she has a test over 14 days after the drop that can be judged.
+- **Unchecked cows.** A cow in milk is listed as `too_few_tests` until her second test, `too_few_herdmates` if her latest test can't be judged, and `half_weighed` if her latest weights lack a milking. She's `missed_test` if a herd test day came after her last weight of this lactation.
 - **Daughters.** Each lactation is scored as for the rankings, without that parent's other daughters, or the dam herself. A daughter gets the average of her lactations, and a parent the average of the daughters. Look at `daughters_scored` before trusting one.
 - **Family.** A cow's `family_percent` is 100, plus a quarter of (her dam's score − 100), plus an eighth of (her granddam's score − 100), plus the sum of each (sister's score − 100) divided by (number of sisters + 10). Her dam is scored without any of the dam's daughters as herdmates. Her granddam is her dam's dam, who's scored in the same way, and also without the cow herself, since a cow's own results must not change her `family_percent`. So a milking cow's `granddam_percent` can differ from a cousin's and from the dams' report, and is null if too few herdmates remain. A row shows those scores as `dam_percent` and `granddam_percent`. A dam or granddam who's unknown or has no score is null there, and adds nothing. Her sisters are her sire's other daughters who have a score in the sires' report. Relatives count even if they've left or are excluded.
 - **Merit.** This is the weighted average of her lactations' scores and her `family_percent`. Each lactation is scored as for the rankings and weighs its days compared, and the family weighs 600. Both figures are worked from scores as they're shown, and rounded once to a tenth, with halves away from zero.

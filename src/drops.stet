@@ -58,36 +58,51 @@ spec fn is_median(middle: Int, falls: [Int]) -> Bool {
     and 2 * falls.count(other => other >= middle) >= falls.size
 }
 
-// What a test is judged by: her test before it, and the other cows' drops on its day.
+// What a test is judged by: an earlier test of hers, and the other cows' drops on its day.
 spec data Evidence { before: Reading, after: Reading, others: List<Int> }
 
-// For her test at the index `at`. There's none without an earlier test and two other cows.
-spec fn evidence(cow_id: Int, milked: Lactation, at: Int, all: [History]) -> Evidence? {
+// For her tests at the indexes `earlier` and `at`. There's none without two other cows.
+spec fn evidence(cow_id: Int, milked: Lactation, earlier: Int, at: Int, all: [History]) -> Evidence? {
   opaque
   tests = milked.milk.readings
-  if at < 1 or at >= tests.size { return none }
-  (before, after) = (tests[at - 1], tests[at])
+  if not (0 <= earlier < at < tests.size) { return none }
+  (before, after) = (tests[earlier], tests[at])
   others = herd_falls(cow_id, before.day, after.day, all)
   if others.size < 2 { none } else { Evidence { before, after, others } }
 }
 
-spec fn is_drop(cow_id: Int, milked: Lactation, at: Int, all: [History]) -> Bool {
-  evidence(cow_id, milked, at, all) is some(seen)
+spec fn is_judged(cow_id: Int, milked: Lactation, at: Int, all: [History]) -> Bool {
+  evidence(cow_id, milked, at - 1, at, all) is not none
+}
+
+spec fn is_drop(cow_id: Int, milked: Lactation, earlier: Int, at: Int, all: [History]) -> Bool {
+  evidence(cow_id, milked, earlier, at, all) is some(seen)
     and is_clearly_larger(seen.before.level, seen.after.level, seen.others)
 }
 
 // A drop stands until she recovers, or has a test over 14 days later that can be judged.
-spec fn stands(cow_id: Int, milked: Lactation, at: Int, all: [History]) -> Bool {
+spec fn stands(cow_id: Int, milked: Lactation, earlier: Int, at: Int, all: [History]) -> Bool {
   tests = milked.milk.readings
-  1 <= at < tests.size and is_drop(cow_id, milked, at, all) and every later in at + 1..tests.size {
-    is_far_below(tests[at - 1].level, tests[later].level)
-      and (tests[later].day <= tests[at].day + 14 or evidence(cow_id, milked, later, all) is none)
+  0 <= earlier < at < tests.size and is_drop(cow_id, milked, earlier, at, all) and every later in at + 1..tests.size {
+    is_far_below(tests[earlier].level, tests[later].level)
+      and (tests[later].day <= tests[at].day + 14 or not is_judged(cow_id, milked, later, all))
   }
+}
+
+// The test from which her drop at the index `at` stands: the one just before, or else her latest
+// on a herd test day.
+spec fn stands_from(cow_id: Int, milked: Lactation, at: Int, all: [History]) -> Int? {
+  opaque
+  tests = milked.milk.readings
+  if not (1 <= at < tests.size) { return none }
+  if stands(cow_id, milked, at - 1, at, all) { return at - 1 }
+  with_herd = try tests[..at].find_last_where(it => is_herd_test_day(it.day, all))
+  if stands(cow_id, milked, with_herd, at, all) { with_herd } else { none }
 }
 
 spec fn has_dropped(cow_id: Int, milked: Lactation, all: [History]) -> Bool {
   opaque
-  any at in 1..milked.milk.readings.size { stands(cow_id, milked, at, all) }
+  any at in 1..milked.milk.readings.size { stands_from(cow_id, milked, at, all) is not none }
 }
 
 // Whether a row of the report shows her newest drop that stands.
@@ -95,16 +110,16 @@ spec fn Drop.is_true_of(self, milked: Lactation, all: [History]) -> Bool {
   opaque
   count = milked.milk.readings.size
   any at in 1..count {
-    stands(@cow_id, milked, at, all)
-      and @shows(milked, at, all)
-      and every later in at + 1..count { not stands(@cow_id, milked, later, all) }
+    stands_from(@cow_id, milked, at, all) is some(earlier)
+      and @shows(milked, earlier, at, all)
+      and every later in at + 1..count { stands_from(@cow_id, milked, later, all) is none }
   }
 }
 
 // Whether a row has the dates and figures that this test was judged by.
-spec fn Drop.shows(self, milked: Lactation, at: Int, all: [History]) -> Bool {
+spec fn Drop.shows(self, milked: Lactation, earlier: Int, at: Int, all: [History]) -> Bool {
   opaque
-  evidence(@cow_id, milked, at, all) is some(seen)
+  evidence(@cow_id, milked, earlier, at, all) is some(seen)
     and time.epoch_day(@tested_on) == seen.after.day
     and time.epoch_day(@previous_tested_on) == seen.before.day
     and @kg.units == nearest(seen.after.level, 10)
@@ -148,9 +163,9 @@ spec fn is_herd_test_day(day: Int, all: [History]) -> Bool {
     > all.count(hers => hers.lactations.any(milked => milked.covers(day)))
 }
 
-spec fn is_latest_herd_test_day(found: Int?, all: [History]) -> Bool {
-  (if found is some(latest) { is_herd_test_day(latest, all) }) and every day: Int {
-    if is_herd_test_day(day, all) { found is some(latest) and day <= latest }
+spec fn are_the_herd_test_days(days: Set<time.DayNumber>, all: [History]) -> Bool {
+  (every day in days { is_herd_test_day(day, all) }) and every day: Int {
+    if is_herd_test_day(day, all) { time.DayNumber.of(day) is some(known) and days.has(known) }
   }
 }
 
@@ -159,7 +174,7 @@ spec fn NoCheck.is_true_of(self, cow_id: Int, milked: Lactation, all: [History])
   count = milked.milk.readings.size
   match self {
     :too_few_tests => count < 2
-    :too_few_herdmates => count >= 2 and evidence(cow_id, milked, count - 1, all) is none
+    :too_few_herdmates => count >= 2 and not is_judged(cow_id, milked, count - 1, all)
     :half_weighed => milked.last_weighed_on is some(weighed)
       and milked.milk.readings.last()?.day != time.epoch_day(weighed)
     :missed_test => milked.last_weighed_on is some(weighed)
@@ -281,28 +296,39 @@ pub data Drop {
   herdmates: Int,
 }
 
-// Whether her test at the index `at` has enough herdmates.
-fn can_judge(cow_id: Int, milked: Lactation, at: Int, all: [History]) -> Bool {
-  require 1 <= at < milked.milk.readings.size
-  claim result == (evidence(cow_id, milked, at, all) is not none)
-
-  tests = milked.milk.readings
-  herdmate_drops(cow_id, tests[at - 1], tests[at], all).size >= min_herdmates
+spec fn is_latest_judged(found: Int?, cow_id: Int, milked: Lactation, all: [History]) -> Bool {
+  count = milked.milk.readings.size
+  (if found is some(at) { 1 <= at < count and is_judged(cow_id, milked, at, all) })
+    and every later in (found else 0) + 1..count { not is_judged(cow_id, milked, later, all) }
 }
 
-// Judges her test at the index `at` against the one before it.
-fn drop_at(cow: Cow, milked: Lactation, at: Int, all: [History]) -> Drop? {
-  require 1 <= at < milked.milk.readings.size
-  claim (result is not none) == is_drop(cow.id, milked, at, all)
+// The index of her latest test that has enough herdmates.
+fn latest_judged(cow_id: Int, milked: Lactation, all: [History]) -> Int? {
+  claim is_latest_judged(result, cow_id, milked, all)
+
+  tests = milked.milk.readings
+  for at in reverse 1..tests.size {
+    invariant every later in at..tests.size { not is_judged(cow_id, milked, later, all) }
+
+    if herdmate_drops(cow_id, tests[at - 1], tests[at], all).size >= min_herdmates { return at }
+  }
+
+  none
+}
+
+// Judges her test at the index `at` against an earlier one.
+fn drop_at(cow: Cow, milked: Lactation, earlier: Int, at: Int, all: [History]) -> Drop? {
+  require 0 <= earlier < at < milked.milk.readings.size
+  claim (result is not none) == is_drop(cow.id, milked, earlier, at, all)
   claim if result is some(drop) {
-    drop.cow_id == cow.id and drop.tag == cow.tag and drop.shows(milked, at, all)
+    drop.cow_id == cow.id and drop.tag == cow.tag and drop.shows(milked, earlier, at, all)
   }
 
   claim if result is some(drop) {
     drop.kg < drop.previous_kg and drop.drop_percent > drop.herd_drop_percent
   }
 
-  (before, after) = (milked.milk.readings[at - 1], milked.milk.readings[at])
+  (before, after) = (milked.milk.readings[earlier], milked.milk.readings[at])
   others = herdmate_drops(cow.id, before, after, all).map(mate => mate.percent)
   if others.size < min_herdmates { return none }
 
@@ -320,26 +346,26 @@ fn drop_at(cow: Cow, milked: Lactation, at: Int, all: [History]) -> Drop? {
   }
 }
 
-// Whether she has a test that can be judged, over two weeks after the one at the index `at`.
-fn is_outdated(cow_id: Int, milked: Lactation, at: Int, all: [History]) -> Bool {
-  require 1 <= at < milked.milk.readings.size
-  claim result == any later in at + 1..milked.milk.readings.size {
-    milked.milk.readings[later].day > milked.milk.readings[at].day + 14
-      and evidence(cow_id, milked, later, all) is not none
-  }
+// That drop, unless she has recovered from it.
+fn lasting_drop(cow: Cow, milked: Lactation, earlier: Int, at: Int, all: [History]) -> Drop? {
+  require 0 <= earlier < at < milked.milk.readings.size
 
+  // This comes first, since it rules out most tests without a search of the herd.
   tests = milked.milk.readings
-  for later in at + 1..tests.size {
-    if tests[later].day - tests[at].day > follow_up_days and can_judge(cow_id, milked, later, all) {
-      return true
-    }
-  }
-
-  false
+  if not tests[at..].all(since => is_down(tests[earlier].level, since.level)) { return none }
+  drop_at(cow, milked, earlier, at, all)
 }
 
 // Her newest drop that stands.
-fn standing_drop(cow: Cow, milked: Lactation, all: [History]) -> Drop? {
+fn standing_drop(
+  cow: Cow,
+  milked: Lactation,
+  judged: Int?,
+  herd_days: Set<time.DayNumber>,
+  all: [History],
+) -> Drop? {
+  proved require is_latest_judged(judged, cow.id, milked, all)
+  proved require are_the_herd_test_days(herd_days, all)
   claim (result is not none) == has_dropped(cow.id, milked, all)
   claim if result is some(drop) {
     drop.cow_id == cow.id and drop.tag == cow.tag and drop.is_true_of(milked, all)
@@ -351,12 +377,14 @@ fn standing_drop(cow: Cow, milked: Lactation, all: [History]) -> Drop? {
 
   tests = milked.milk.readings
   for at in reverse 1..tests.size {
-    invariant every later in at..tests.size { not stands(cow.id, milked, later, all) }
+    invariant every later in at..tests.size { stands_from(cow.id, milked, later, all) is none }
 
-    // This comes first, since it rules out most tests without a search of the herd.
-    if not tests[at..].all(since => is_down(tests[at - 1].level, since.level)) { continue }
-    if is_outdated(cow.id, milked, at, all) { return none }  // So is every earlier test.
-    if drop_at(cow, milked, at, all) is some(drop) { return drop }
+    // A drop here has ended, and so has any earlier one.
+    if judged is some(latest) and tests[latest].day - tests[at].day > follow_up_days { return none }
+    if lasting_drop(cow, milked, at - 1, at, all) is some(drop) { return drop }
+
+    with_herd = tests[..at].find_last_where(it => herd_days.has(it.day)) else continue
+    if with_herd < at - 1 and lasting_drop(cow, milked, with_herd, at, all) is some(drop) { return drop }
   }
 
   none
@@ -399,21 +427,17 @@ fn days_with_a_test(all: [History]) -> Set<time.DayNumber> {
   days
 }
 
-fn latest_herd_test_day(all: [History]) -> Int? {
-  claim is_latest_herd_test_day(result, all)
-
-  days = days_with_a_test(all).keys().sorted()
+fn herd_test_days(all: [History]) -> Set<time.DayNumber> {
+  claim are_the_herd_test_days(result, all)
 
   // Some cow was tested on each herd test day, so no other days need to be tried.
   prove every day: Int {
     if is_herd_test_day(day, all) { all.any(hers => had_test(hers, day)) }
   }
 
-  prove every day: Int {
-    if is_herd_test_day(day, all) { days.any(it => it == day) }
-  }
-
-  days.last_where(day => was_herd_tested(day, all))
+  var days = days_with_a_test(all)
+  days.retain(day => was_herd_tested(day, all))
+  days
 }
 
 pub type NoCheck = too_few_tests | too_few_herdmates | half_weighed | missed_test
@@ -422,16 +446,18 @@ pub type NoCheck = too_few_tests | too_few_herdmates | half_weighed | missed_tes
 fn unchecked_rows(
   cow: Cow,
   milked: Lactation,
-  herd_test_day: Int?,
+  judged: Int?,
+  herd_days: Set<time.DayNumber>,
   all: [History],
 ) -> List<Unchecked> {
-  proved require is_latest_herd_test_day(herd_test_day, all)
+  proved require is_latest_judged(judged, cow.id, milked, all)
+  proved require are_the_herd_test_days(herd_days, all)
   claim every reason: NoCheck {
     result.filter(row => row.reason == reason).map(row => row.cow_id)
       == if reason.is_true_of(cow.id, milked, all) { [cow.id] } else { [] }
   }
 
-  claim if evidence(cow.id, milked, milked.milk.readings.size - 1, all) is none
+  claim if not is_judged(cow.id, milked, milked.milk.readings.size - 1, all)
       or milked.is_half_weighed() {
     result.size > 0 and result[0].cow_id == cow.id
   }
@@ -442,13 +468,11 @@ fn unchecked_rows(
   latest = milked.milk.readings.size - 1
   if latest < 1 {
     reasons.push(:too_few_tests)
-  } else if not can_judge(cow.id, milked, latest, all) {
+  } else if judged != latest {
     reasons.push(:too_few_herdmates)
   }
 
-  if herd_test_day is some(day)
-      and milked.last_weighed_on is some(weighed)
-      and weighed.day_number() < day {
+  if milked.last_weighed_on is some(weighed) and herd_days.any(day => weighed.day_number() < day) {
     reasons.push(:missed_test)
   }
 
@@ -481,13 +505,13 @@ pub fn find(all: [History], as_of: Date) -> Drops {
   // A cow in milk who couldn't be judged is never passed over in silence.
   claim every history in all {
     if in_milk(history, as_of) is some(milked)
-        and (evidence(history.cow.id, milked, milked.milk.readings.size - 1, all) is none
+        and (not is_judged(history.cow.id, milked, milked.milk.readings.size - 1, all)
           or milked.is_half_weighed()) {
       any row in result.unchecked { row.cow_id == history.cow.id }
     }
   }
 
-  herd_test_day = latest_herd_test_day(all)
+  herd_days = herd_test_days(all)
   var report = Drops { as_of }
   for at, history in all {
     invariant report.flagged.map(drop => drop.cow_id) == dropped_among(all[..at], all, as_of)
@@ -500,10 +524,11 @@ pub fn find(all: [History], as_of: Date) -> Drops {
     cow = history.cow
     milked = history.lactations.first_where(milked => milked.is_in_milk(as_of)) else continue
 
-    report.unchecked += unchecked_rows(cow, milked, herd_test_day, all)
+    judged = latest_judged(cow.id, milked, all)
+    report.unchecked += unchecked_rows(cow, milked, judged, herd_days, all)
 
     // An unchecked cow keeps her flag, so this morning's weight can't hide yesterday's drop.
-    if standing_drop(cow, milked, all) is some(drop) { report.flagged.push(drop) }
+    if standing_drop(cow, milked, judged, herd_days, all) is some(drop) { report.flagged.push(drop) }
   }
 
   report.flagged.sort_by(drop => -drop.drop_percent)

@@ -45,7 +45,8 @@ class Lactation:
         return [self.calved + i * DAY for i in range(((self.last or AS_OF) - self.calved).days + 1)]
 
 
-# The herd, which is tested on the 15th of each month. Half of the sick cows are weighed again.
+# The herd, which is tested on the 15th of each month. Half of the sick cows are weighed again, and
+# some were weighed the day before.
 
 def make_lactation(cow, calved, peak_kg):
     last = calved + rng.randrange(240, 340) * DAY
@@ -60,6 +61,8 @@ def make_lactation(cow, calved, peak_kg):
             again = day + rng.choice([1, 2, 3, 14, 15]) * DAY
             if health == 0.6 and rng.random() < 0.5 and again <= min(last, AS_OF):
                 milked.grams[again] = round(milked.grams[day] * rng.uniform(0.7, 1.7) / 100) * 100
+            if health == 0.6 and i > 0 and rng.random() < 0.3:
+                milked.grams[day - DAY] = milked.grams[day] + 1000
     return milked
 
 
@@ -240,11 +243,9 @@ def judges(hers, day, lactations):
     return [m for m in lactations if m is not hers and day in m.grams and min(m.grams) < day]
 
 
-def standing_drop(hers, lactations):
-    """The day of her newest drop that stands, if she has one."""
-    def stands(day):
-        before = previous_test(hers, day)
-
+def standing_drop(hers, lactations, herd_days):
+    """The days of her newest drop that stands and of its previous test, if she has one."""
+    def stands(day, before):
         def is_down(test):
             return (hers.grams[before] - hers.grams[test] >= 2000
                     and fall(hers.grams[before], hers.grams[test]) >= 15)
@@ -267,7 +268,12 @@ def standing_drop(hers, lactations):
         return (is_down(day) and not any(ends_it(test) for test in hers.grams if test > day)
                 and is_clearly_larger())
 
-    return max(filter(stands, sorted(hers.grams)[1:]), default=None)
+    def earlier_tests(day):
+        with_herd = [test for test in hers.grams if test < day and test in herd_days]
+        return [previous_test(hers, day)] + sorted(with_herd)[-1:]
+
+    return max(((day, before) for day in sorted(hers.grams)[1:] for before in earlier_tests(day)
+                if stands(day, before)), default=None)
 
 
 def herd_test_days(lactations):
@@ -326,12 +332,13 @@ def check_drops(herd):
     lactations = [milked for cow in herd for milked in cow.lactations]
     in_milk = {cow.id: m for cow in herd for m in cow.lactations if m.days()[-1] == AS_OF}
     report = timed_get(f"/drops?as_of={AS_OF}")
-    expected = [(cow_id, str(day)) for cow_id, hers in in_milk.items()
-                if (day := standing_drop(hers, lactations))]
-    flagged = sorted((row["cow_id"], row["tested_on"]) for row in report["flagged"])
+    herd_days = herd_test_days(lactations)
+    expected = [(cow_id, *map(str, days)) for cow_id, hers in in_milk.items()
+                if (days := standing_drop(hers, lactations, herd_days))]
+    flagged = sorted((row["cow_id"], row["tested_on"], row["previous_tested_on"])
+                     for row in report["flagged"])
     assert flagged and flagged == expected, (flagged, expected)
 
-    herd_days = herd_test_days(lactations)
     expected = [cow_id for cow_id, hers in in_milk.items()
                 if hers.grams and any(day > max(hers.grams) for day in herd_days)]
     missed = [row["cow_id"] for row in report["unchecked"] if row["reason"] == "missed_test"]
