@@ -62,7 +62,13 @@ spec fn is_median(middle: Int, falls: [Int]) -> Bool {
 spec data Evidence { before: Reading, after: Reading, others: List<Int> }
 
 // For her tests at the indexes `earlier` and `at`. There's none without two other cows.
-spec fn evidence(cow_id: Int, milked: Lactation, earlier: Int, at: Int, all: [History]) -> Evidence? {
+spec fn evidence(
+  cow_id: Int,
+  milked: Lactation,
+  earlier: Int,
+  at: Int,
+  all: [History],
+) -> Evidence? {
   opaque
   tests = milked.milk.readings
   if not (0 <= earlier < at < tests.size) { return none }
@@ -80,13 +86,23 @@ spec fn is_drop(cow_id: Int, milked: Lactation, earlier: Int, at: Int, all: [His
     and is_clearly_larger(seen.before.level, seen.after.level, seen.others)
 }
 
-// A drop stands until she recovers, or has a test over 14 days later that can be judged.
-spec fn stands(cow_id: Int, milked: Lactation, earlier: Int, at: Int, all: [History]) -> Bool {
+// Whether she has a test that can be judged, over 14 days after the one at the index `at`.
+spec fn is_outdated(cow_id: Int, milked: Lactation, at: Int, all: [History]) -> Bool {
+  opaque
   tests = milked.milk.readings
-  0 <= earlier < at < tests.size and is_drop(cow_id, milked, earlier, at, all) and every later in at + 1..tests.size {
-    is_far_below(tests[earlier].level, tests[later].level)
-      and (tests[later].day <= tests[at].day + 14 or not is_judged(cow_id, milked, later, all))
+  0 <= at and any later in at + 1..tests.size {
+    tests[later].day > tests[at].day + 14 and is_judged(cow_id, milked, later, all)
   }
+}
+
+// A drop stands until she recovers, or it's outdated.
+spec fn stands(cow_id: Int, milked: Lactation, earlier: Int, at: Int, all: [History]) -> Bool {
+  opaque
+  tests = milked.milk.readings
+  0 <= earlier < at < tests.size
+    and is_drop(cow_id, milked, earlier, at, all)
+    and not is_outdated(cow_id, milked, at, all)
+    and every later in at + 1..tests.size { is_far_below(tests[earlier].level, tests[later].level) }
 }
 
 // The test from which her drop at the index `at` stands: the one just before, or else her latest
@@ -103,6 +119,28 @@ spec fn stands_from(cow_id: Int, milked: Lactation, at: Int, all: [History]) -> 
 spec fn has_dropped(cow_id: Int, milked: Lactation, all: [History]) -> Bool {
   opaque
   any at in 1..milked.milk.readings.size { stands_from(cow_id, milked, at, all) is not none }
+}
+
+// If her latest test is a drop from the herd's test before it, it doesn't matter what she gave
+// between.
+pub proof fn weights_between_hide_nothing(
+  cow_id: Int,
+  milked: Lactation,
+  earlier: Int,
+  all: [History],
+) {
+  spec tests = milked.milk.readings
+
+  require 0 <= earlier < tests.size - 1 and is_herd_test_day(tests[earlier].day, all)
+  require every between in earlier + 1..tests.size - 1 {
+    not is_herd_test_day(tests[between].day, all)
+  }
+
+  require is_drop(cow_id, milked, earlier, tests.size - 1, all)
+
+  claim has_dropped(cow_id, milked, all)
+
+  prove stands_from(cow_id, milked, tests.size - 1, all) is not none
 }
 
 // Whether a row of the report shows her newest drop that stands.
@@ -164,6 +202,7 @@ spec fn is_herd_test_day(day: Int, all: [History]) -> Bool {
 }
 
 spec fn are_the_herd_test_days(days: Set<time.DayNumber>, all: [History]) -> Bool {
+  opaque
   (every day in days { is_herd_test_day(day, all) }) and every day: Int {
     if is_herd_test_day(day, all) { time.DayNumber.of(day) is some(known) and days.has(known) }
   }
@@ -349,11 +388,41 @@ fn drop_at(cow: Cow, milked: Lactation, earlier: Int, at: Int, all: [History]) -
 // That drop, unless she has recovered from it.
 fn lasting_drop(cow: Cow, milked: Lactation, earlier: Int, at: Int, all: [History]) -> Drop? {
   require 0 <= earlier < at < milked.milk.readings.size
+  proved require not is_outdated(cow.id, milked, at, all)
+  claim (result is not none) == stands(cow.id, milked, earlier, at, all)
+  claim if result is some(drop) { drop_at(cow, milked, earlier, at, all) == drop }
 
   // This comes first, since it rules out most tests without a search of the herd.
   tests = milked.milk.readings
   if not tests[at..].all(since => is_down(tests[earlier].level, since.level)) { return none }
   drop_at(cow, milked, earlier, at, all)
+}
+
+// Her drop at the index `at`: from her test just before, or else from her latest on a herd test
+// day.
+fn either_drop(
+  cow: Cow,
+  milked: Lactation,
+  at: Int,
+  herd_days: Set<time.DayNumber>,
+  all: [History],
+) -> Drop? {
+  require 1 <= at < milked.milk.readings.size
+  proved require not is_outdated(cow.id, milked, at, all) and are_the_herd_test_days(herd_days, all)
+  claim (result is none) == (stands_from(cow.id, milked, at, all) is none)
+  claim if result is some(drop) and stands_from(cow.id, milked, at, all) is some(earlier) {
+    drop.cow_id == cow.id
+      and drop.tag == cow.tag
+      and drop.shows(milked, earlier, at, all)
+      and drop.kg < drop.previous_kg
+      and drop.drop_percent > drop.herd_drop_percent
+  }
+
+  if lasting_drop(cow, milked, at - 1, at, all) is some(drop) { return drop }
+  tests = milked.milk.readings[..at]
+  prove every hers in tests { herd_days.has(hers.day) == is_herd_test_day(hers.day, all) }
+  with_herd = try tests.find_last_where(it => herd_days.has(it.day))
+  if with_herd == at - 1 { none } else { lasting_drop(cow, milked, with_herd, at, all) }
 }
 
 // Her newest drop that stands.
@@ -379,12 +448,13 @@ fn standing_drop(
   for at in reverse 1..tests.size {
     invariant every later in at..tests.size { stands_from(cow.id, milked, later, all) is none }
 
-    // A drop here has ended, and so has any earlier one.
-    if judged is some(latest) and tests[latest].day - tests[at].day > follow_up_days { return none }
-    if lasting_drop(cow, milked, at - 1, at, all) is some(drop) { return drop }
+    if judged is some(latest) and tests[latest].day - tests[at].day > follow_up_days {
+      // A drop here has ended, and so has any earlier one.
+      prove every older in 1..=at { is_outdated(cow.id, milked, older, all) }
+      return none
+    }
 
-    with_herd = tests[..at].find_last_where(it => herd_days.has(it.day)) else continue
-    if with_herd < at - 1 and lasting_drop(cow, milked, with_herd, at, all) is some(drop) { return drop }
+    if either_drop(cow, milked, at, herd_days, all) is some(drop) { return drop }
   }
 
   none
@@ -528,7 +598,9 @@ pub fn find(all: [History], as_of: Date) -> Drops {
     report.unchecked += unchecked_rows(cow, milked, judged, herd_days, all)
 
     // An unchecked cow keeps her flag, so this morning's weight can't hide yesterday's drop.
-    if standing_drop(cow, milked, judged, herd_days, all) is some(drop) { report.flagged.push(drop) }
+    if standing_drop(cow, milked, judged, herd_days, all) is some(drop) {
+      report.flagged.push(drop)
+    }
   }
 
   report.flagged.sort_by(drop => -drop.drop_percent)

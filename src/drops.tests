@@ -186,19 +186,22 @@ fn flag_between(tests: List<(Int, Level)>, also: List<Int>) -> (Int, Int)? {
   (regular, often) = (tested_on([30, 60, 90]), tested_on(([30, 60, 90] + also).sorted()))
   all = herd_of([Sample { tests }, regular, regular, often, often, tested_on([])])
   drop = try find(all, day_at(200)).flagged.first()
-  (time.days_between(day_at(-1), drop.previous_tested_on), time.days_between(day_at(-1), drop.tested_on))
+  (
+    time.days_between(day_at(-1), drop.previous_tested_on),
+    time.days_between(day_at(-1), drop.tested_on),
+  )
 }
 
 test flag_between {
-  [(30, 30_000), (59, 15_000), (90, 15_000)], [] => (30, 90)  // She missed day 60.
-  [(60, 30_000), (69, 15_000), (70, 15_000)], [70] => (60, 70)  // The later needn't be the herd's.
-  [(30, 30_000), (59, 15_000), (60, 15_000), (90, 15_000)], [] => none
-  [(31, 30_000), (59, 15_000), (60, 15_000)], [] => none
+  [(30, 30_000), (59, 15_000), (90, 15_000)], []                 => (30, 90)  // She missed day 60.
+  [(60, 30_000), (69, 15_000), (70, 15_000)], [70]               => (60, 70)  // The later needn't be the herd's.
+  [(30, 30_000), (59, 15_000), (60, 15_000), (90, 15_000)], []   => none
+  [(31, 30_000), (59, 15_000), (60, 15_000)], []                 => none
 
   // Each drop ends by its own earlier test.
-  [(30, 30_000), (59, 20_000), (60, 14_000), (61, 15_000)], [] => (59, 60)
-  [(30, 30_000), (59, 20_000), (60, 14_000), (61, 19_000)], [] => (30, 60)
-  [(30, 30_000), (59, 20_000), (60, 14_000), (61, 26_000)], [] => none
+  [(30, 30_000), (59, 20_000), (60, 14_000), (61, 15_000)], []   => (59, 60)
+  [(30, 30_000), (59, 20_000), (60, 14_000), (61, 19_000)], []   => (30, 60)
+  [(30, 30_000), (59, 20_000), (60, 14_000), (61, 26_000)], []   => none
   [(30, 30_000), (59, 15_000), (60, 15_000), (74, 15_000)], [74] => (30, 60)
   [(30, 30_000), (59, 15_000), (60, 15_000), (75, 15_000)], [75] => none
 }
