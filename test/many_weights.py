@@ -1,0 +1,88 @@
+#!/usr/bin/env python3
+"""Runs the built server on ten years of a herd that's weighed often, and times each report. COWS
+sets the herd's size, and DAYS_APART how often it's weighed."""
+import json
+import os
+import subprocess
+import time
+import urllib.error
+import urllib.request
+
+COWS = int(os.environ.get("COWS", 100))
+DAYS_APART = int(os.environ.get("DAYS_APART", 1))
+TOKEN = "a token for this test alone"
+REPORTS = ["/rankings", "/cows/1/herdmates", "/drops", "/daughters/sires", "/daughters/dams",
+           "/breeding-list"]
+AS_OF = "2025-10-01"
+
+
+def store():
+    """Each cow has ten yearly lactations of 311 days, and is sampled every 30."""
+    subprocess.run(["psql", "-qX", "-v", "ON_ERROR_STOP=1", os.environ["DATABASE_URL"]], check=True,
+                   text=True, input=f"""
+        insert into cow (id, tag, born_on, sire, dam_id)
+          select id, 'C' || id, date '2008-01-01' + id, 'Bull ' || id % 12, nullif(id / 2, 0)
+          from generate_series(1, {COWS}) id;
+        insert into lactation
+          select 10 * id + year, id, calved, calved + 310
+          from cow, generate_series(0, 9) year,
+            lateral (select make_date(2016 + year, 1, 1) + id::int % 30) dates (calved);
+        insert into weighing
+          select id, calved_on + days, milking, 12 + cow_id % 9 - days / 50.0
+          from lactation, generate_series(0, 310, {DAYS_APART}) days,
+            unnest(array['morning', 'evening']) milking;
+        insert into fat_result
+          select id, calved_on + days, 3.5 + id % 10 / 10.0
+          from lactation, generate_series(0, 310, 30) days;
+        """)
+
+
+def get(path):
+    request = urllib.request.Request(os.environ["URL"] + path,
+                                     headers={"Authorization": f"Bearer {TOKEN}"})
+    try:
+        with urllib.request.urlopen(request, timeout=120) as reply:
+            return json.load(reply)
+    except urllib.error.HTTPError as refusal:
+        raise SystemExit(f"{path}: {refusal.code} {refusal.read().decode()}")
+
+
+def timed_get(path):
+    began = time.monotonic()
+    reply = get(f"{path}?as_of={AS_OF}")
+    seconds = time.monotonic() - began
+    print(f"{path}: {seconds:.2f} s", flush=True)
+    assert seconds < 15, path
+    return reply
+
+
+def check_reports():
+    rankings, group, drops, sires, dams, breeding = map(timed_get, REPORTS)
+    assert len(rankings["ranked"]) == len(breeding["ranked"]) == COWS
+    assert all(len(row["lactations"]) == 10 for row in breeding["ranked"])
+    assert len(group["herdmates"]) == COWS - 1
+    assert drops["flagged"] == drops["unchecked"] == []
+    assert len(sires["parents"]) == 12 and len(dams["parents"]) == COWS // 2
+
+
+def wait_until_up():
+    for _ in range(300):
+        try:
+            return get("/cows")
+        except OSError:
+            time.sleep(0.1)
+    raise SystemExit("the server didn't start")
+
+
+def main():
+    server = subprocess.Popen([os.environ["PROGRAM"]], env={**os.environ, "ADMIN_TOKEN": TOKEN})
+    try:
+        wait_until_up()
+        store()
+        check_reports()
+    finally:
+        server.terminate()
+        server.wait()
+
+
+main()
