@@ -10,8 +10,12 @@ export URL="http://127.0.0.1:$PORT"
 
 check() {
   echo "$1 cows, weighed every $2 days"
-  COWS=$1 DAYS_APART=$2 DATA="$folder/$1-$2" kit/bin/with-database test/many_weights.py
+  COWS=$1 DAYS_APART=$2 SECONDS_ALLOWED=$3 DATA="$folder/$1-$2" \
+    kit/bin/with-database test/many_weights.py
 }
 
-check 1500 7
-check 300 1
+check 1500 7 15
+check 300 1 15
+
+# With 9.3 million weights, this is also past a request's usual limits on memory and time.
+check 1500 1 120

@@ -1,15 +1,18 @@
 #!/usr/bin/env python3
 """Runs the built server on ten years of a herd that's weighed often, and times each report. COWS
-sets the herd's size, and DAYS_APART how often it's weighed."""
+sets the herd's size, DAYS_APART how often it's weighed, and SECONDS_ALLOWED how long a report
+may take."""
 import json
 import os
 import subprocess
 import time
 import urllib.error
 import urllib.request
+from concurrent.futures import ThreadPoolExecutor
 
 COWS = int(os.environ.get("COWS", 100))
 DAYS_APART = int(os.environ.get("DAYS_APART", 1))
+SECONDS_ALLOWED = int(os.environ.get("SECONDS_ALLOWED", 15))
 TOKEN = "a token for this test alone"
 REPORTS = ["/rankings", "/cows/1/herdmates", "/drops", "/daughters/sires", "/daughters/dams",
            "/breeding-list"]
@@ -41,7 +44,7 @@ def get(path):
     request = urllib.request.Request(os.environ["URL"] + path,
                                      headers={"Authorization": f"Bearer {TOKEN}"})
     try:
-        with urllib.request.urlopen(request, timeout=120) as reply:
+        with urllib.request.urlopen(request, timeout=600) as reply:
             return json.load(reply)
     except urllib.error.HTTPError as refusal:
         raise SystemExit(f"{path}: {refusal.code} {refusal.read().decode()}")
@@ -52,7 +55,7 @@ def timed_get(path):
     reply = get(f"{path}?as_of={AS_OF}")
     seconds = time.monotonic() - began
     print(f"{path}: {seconds:.2f} s", flush=True)
-    assert seconds < 15, path
+    assert seconds < SECONDS_ALLOWED, path
     return reply
 
 
@@ -63,6 +66,16 @@ def check_reports():
     assert len(group["herdmates"]) == COWS - 1
     assert drops["flagged"] == drops["unchecked"] == []
     assert len(sires["parents"]) == 12 and len(dams["parents"]) == COWS // 2
+
+
+def check_all_at_once():
+    """A busy server may be slower, but it still gives every answer."""
+    paths = [f"{path}?as_of={AS_OF}" for path in REPORTS]
+    paths += [f"{path}&by=fat" for path in paths if not path.startswith("/drops")]
+    began = time.monotonic()
+    with ThreadPoolExecutor(len(paths)) as callers:
+        assert all(reply["as_of"] == AS_OF for reply in callers.map(get, paths))
+    print(f"{len(paths)} reports at once: {time.monotonic() - began:.2f} s")
 
 
 def wait_until_up():
@@ -80,6 +93,7 @@ def main():
         wait_until_up()
         store()
         check_reports()
+        check_all_at_once()
     finally:
         server.terminate()
         server.wait()
