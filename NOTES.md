@@ -20,6 +20,7 @@
 14. A row's `family_percent` is worked from the `granddam_percent` that the row shows.
 15. A lactation never goes without a score just because it's further along than its herdmates'.
 16. Weighing a cow between herd test days never hides her drop from one to the next.
+17. A report may take longer with more records, but it answers. Fifteen seconds is enough for ten years of 1,500 cows weighed weekly, or of 300 weighed daily.
 
 ## Other rules
 - There's one herd, and weights are in kilograms. Everyone with a token may read all of it, so a second farm needs its own database.

@@ -110,4 +110,6 @@ The database refuses any write that would overlap two of a cow's lactations, put
 - Which dates are accepted for a mark and which names for a bull, and that capitals don't matter in a sire's name.
 - That no parent is listed twice, and the order of a parent's daughters.
 
-test/large_herd.py also compares the built server with a plain model, on ten years of monthly tests for 1,500 cows. Each report on those takes under a second. If all 1,500 were milked for the whole ten years, the breeding list takes a little over 2 s. With 6,000 cows on record it and the daughters take under 5 s, and the others under 2 s. With over a million weights on record, a report can fail with 500 (REVIEWS.md).
+test/large_herd.py also compares the built server with a plain model, on ten years of monthly tests for 1,500 cows. Each report on those takes under a second. If all 1,500 were milked for the whole ten years, the breeding list takes a little over 2 s. With 6,000 cows on record it and the daughters take under 5 s, and the others under 2 s.
+
+A report has no limit on its time or memory. test/many_weights.py asks for each on a herd that's weighed daily, in turn and then all at once. slow/big_herds.sh, which the gate doesn't run, does that for larger herds.

@@ -1,32 +1,31 @@
 // Reads cows' histories from the database, as they stood on a given day. Later calvings and results
 // are left out, so a report for a past day shows what could be known then.
 import sql { Row }
-import time { Date }
+import time { Date, DayNumber }
 import server/db { Tx }
 import ./access { Lactations }
 import ./curve { Curve, Level, Reading }
 import ./herd { Cow, History }
 import ./lactation { Lactation }
 
-data ReadingRow is Row { lactation_id: Int, day: Date, level: Level }
-
-// The rows have to be in order of lactation, and then of day.
-fn curves_by_lactation(rows: [ReadingRow]) -> Map<Int, Curve> {
-  var curves = Map<Int, Curve>()
-  for run in rows.chunks_by(row => row.lactation_id) {
-    readings = run.map(row => Reading { day: row.day.day_number(), level: row.level })
-    curves[run[0].lactation_id] = Curve { readings }
-  }
-
-  curves
-}
-
+// A lactation's results come as arrays. With a row for each, a large herd's would hold up a core
+// for seconds, and the database would end the idle transaction.
 data LactationRow is Row {
   id: Int,
   cow_id: Int,
   calved_on: Date,
   last_milked_on: Date?,
   last_weighed_on: Date?,
+  milk_days: List<DayNumber>,
+  milk_levels: List<Level>,
+  fat_days: List<DayNumber>,
+  fat_levels: List<Level>,
+}
+
+fn curve_of(days: [DayNumber], levels: [Level]) -> Curve {
+  require days.size == levels.size
+
+  Curve { readings: List.filled_by(days.size, i => Reading { day: days[i], level: levels[i] }) }
 }
 
 fn lactations_by_cow(
@@ -35,22 +34,23 @@ fn lactations_by_cow(
   as_of: Date,
 ) -> Map<Int, List<Lactation>> {
   // One milking alone would look like half a day's yield, so a day counts once it has both.
-  var milk = curves_by_lactation(tx.all<ReadingRow>("""
-    select lactation_id, day, (sum(kg) * 1000)::int as level from {access.weighings()}
-    where day <= {as_of} and lactation_id in (select id from {wanted})
-    group by lactation_id, day having count(*) = 2
-    order by lactation_id, day
-    """))
-  var butterfat = curves_by_lactation(tx.all<ReadingRow>("""
-    select lactation_id, day, (percent * 100)::int as level from {access.fat_results()}
-    where day <= {as_of} and lactation_id in (select id from {wanted})
-    order by lactation_id, day
-    """))
   rows = tx.all<LactationRow>("""
-    select id, cow_id, calved_on, last_milked_on,
-      (select max(day) from {access.weighings()}
-        where lactation_id = lactation.id and day <= {as_of}) as last_weighed_on
-    from {wanted} where calved_on <= {as_of} order by calved_on
+    select id, cow_id, calved_on, last_milked_on, milk.*, fat.*
+    from {wanted},
+      lateral (
+        select max(day) as last_weighed_on,
+          coalesce(array_agg(day - date 'epoch' order by day) filter (where is_whole), '\{}')
+            as milk_days,
+          coalesce(array_agg(grams order by day) filter (where is_whole), '\{}') as milk_levels
+        from (
+          select day, (sum(kg) * 1000)::int as grams, count(*) = 2 as is_whole
+          from {access.weighings()} where lactation_id = lactation.id and day <= {as_of}
+          group by day) weighed) milk,
+      lateral (
+        select coalesce(array_agg(day - date 'epoch' order by day), '\{}') as fat_days,
+          coalesce(array_agg((percent * 100)::int order by day), '\{}') as fat_levels
+        from {access.fat_results()} where lactation_id = lactation.id and day <= {as_of}) fat
+    where calved_on <= {as_of} order by calved_on
     """)
 
   var by_cow = Map<Int, List<Lactation>>()
@@ -59,8 +59,8 @@ fn lactations_by_cow(
       id: row.id,
       calved_on: row.calved_on,
       last_milked_on: row.last_milked_on,
-      milk: milk.swap_remove(row.id) else Curve {},
-      butterfat: butterfat.swap_remove(row.id) else Curve {},
+      milk: curve_of(row.milk_days, row.milk_levels),
+      butterfat: curve_of(row.fat_days, row.fat_levels),
       last_weighed_on: row.last_weighed_on,
     })
   }

@@ -1,6 +1,7 @@
 // The routes for reports on the whole herd. Each reads the records in one snapshot, and gives up
 // its database connection before it calculates. Nothing is cached, so a correction shows at once.
 import error
+import system
 import time { Date }
 import server/db
 import server/http { Request, SignedIn }
@@ -17,8 +18,10 @@ import ./ranking { Group, Rankings }
 import ./records
 
 pub fn add_routes(edit router: http.Router<Bearer>) {
-  // A large herd's report can outlast the usual CPU limit. It then goes on behind other requests.
-  router.with(http.Options { slow: :finish }, reports => {
+  // A report reads every record, and a caller can't ask for less, so the usual limits on a request
+  // don't suit it. The CPU limit is on each stretch between waits, and 60 s is the most allowed.
+  unlimited = http.Options { time_limit: forever, cpu: 60s, memory: system.no_limit }
+  router.with(unlimited, reports => {
     reports.read("GET /rankings", show_rankings)
     reports.read("GET /cows/:cow_id/herdmates", show_herdmates)
     reports.read("GET /drops", show_drops)
