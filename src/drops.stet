@@ -201,11 +201,19 @@ spec fn is_herd_test_day(day: Int, all: [History]) -> Bool {
     > all.count(hers => hers.lactations.any(milked => milked.covers(day)))
 }
 
-spec fn are_the_herd_test_days(days: Set<time.DayNumber>, all: [History]) -> Bool {
+// Each is a herd test day, and none is left out from the day that this lactation was first weighed.
+spec fn has_her_herd_days(days: Set<time.DayNumber>, milked: Lactation, all: [History]) -> Bool {
   opaque
   (every day in days { is_herd_test_day(day, all) }) and every day: Int {
-    if is_herd_test_day(day, all) { time.DayNumber.of(day) is some(known) and days.has(known) }
+    if is_herd_test_day(day, all) and is_weighed_by(milked, day) {
+      time.DayNumber.of(day) is some(known) and days.has(known)
+    }
   }
+}
+
+spec fn is_weighed_by(milked: Lactation, day: Int) -> Bool {
+  milked.milk.readings.any(it => it.day <= day)
+    or (milked.last_weighed_on is some(last) and time.epoch_day(last) <= day)
 }
 
 spec fn NoCheck.is_true_of(self, cow_id: Int, milked: Lactation, all: [History]) -> Bool {
@@ -408,7 +416,8 @@ fn either_drop(
   all: [History],
 ) -> Drop? {
   require 1 <= at < milked.milk.readings.size
-  proved require not is_outdated(cow.id, milked, at, all) and are_the_herd_test_days(herd_days, all)
+  proved require not is_outdated(cow.id, milked, at, all)
+    and has_her_herd_days(herd_days, milked, all)
   claim (result is none) == (stands_from(cow.id, milked, at, all) is none)
   claim if result is some(drop) and stands_from(cow.id, milked, at, all) is some(earlier) {
     drop.cow_id == cow.id
@@ -434,7 +443,7 @@ fn standing_drop(
   all: [History],
 ) -> Drop? {
   proved require is_latest_judged(judged, cow.id, milked, all)
-  proved require are_the_herd_test_days(herd_days, all)
+  proved require has_her_herd_days(herd_days, milked, all)
   claim (result is not none) == has_dropped(cow.id, milked, all)
   claim if result is some(drop) {
     drop.cow_id == cow.id and drop.tag == cow.tag and drop.is_true_of(milked, all)
@@ -497,17 +506,34 @@ fn days_with_a_test(all: [History]) -> Set<time.DayNumber> {
   days
 }
 
-fn herd_test_days(all: [History]) -> Set<time.DayNumber> {
-  claim are_the_herd_test_days(result, all)
+fn was_weighed_by(milked: Lactation, day: Int) -> Bool {
+  claim result == is_weighed_by(milked, day)
+
+  (milked.milk.readings.first() is some(first) and first.day <= day)
+    or (milked.last_weighed_on is some(last) and last.day_number() <= day)
+}
+
+// Trying a day takes a search of the herd, so this skips the days before any of these lactations
+// was weighed.
+fn herd_days_for(lactations: [Lactation], all: [History]) -> Set<time.DayNumber> {
+  claim every milked in lactations { has_her_herd_days(result, milked, all) }
+
+  tested = days_with_a_test(all).keys()
 
   // Some cow was tested on each herd test day, so no other days need to be tried.
   prove every day: Int {
     if is_herd_test_day(day, all) { all.any(hers => had_test(hers, day)) }
   }
 
-  var days = days_with_a_test(all)
-  days.retain(day => was_herd_tested(day, all))
-  days
+  prove every day: Int {
+    if is_herd_test_day(day, all) { tested.any(it => it == day) }
+  }
+
+  Set.of(
+    tested.filter(
+      day => lactations.any(milked => was_weighed_by(milked, day)) and was_herd_tested(day, all)
+    )
+  )
 }
 
 pub type NoCheck = too_few_tests | too_few_herdmates | half_weighed | missed_test
@@ -521,7 +547,7 @@ fn unchecked_rows(
   all: [History],
 ) -> List<Unchecked> {
   proved require is_latest_judged(judged, cow.id, milked, all)
-  proved require are_the_herd_test_days(herd_days, all)
+  proved require has_her_herd_days(herd_days, milked, all)
   claim every reason: NoCheck {
     result.filter(row => row.reason == reason).map(row => row.cow_id)
       == if reason.is_true_of(cow.id, milked, all) { [cow.id] } else { [] }
@@ -581,7 +607,8 @@ pub fn find(all: [History], as_of: Date) -> Drops {
     }
   }
 
-  herd_days = herd_test_days(all)
+  current = all.filter_map(hers => hers.lactations.first_where(milked => milked.is_in_milk(as_of)))
+  herd_days = herd_days_for(current, all)
   var report = Drops { as_of }
   for at, history in all {
     invariant report.flagged.map(drop => drop.cow_id) == dropped_among(all[..at], all, as_of)
