@@ -4,7 +4,7 @@ import server/scenarios { wait }
 import server/test_db
 import ./database
 import ./main
-import ./scenes { add_person, enter_cow, owner, test_keys, with_server, with_settings }
+import ./scenes { add_person, enter_cow, owner, spellings, test_keys, with_server, with_settings }
 
 with scenarios
 with Keys, keys.KeyChecks = test_keys()
@@ -129,5 +129,26 @@ test "a tester or an adviser can't delete a cow" {
     expect add_person("tess", :tester).delete(path).status() == 403
     expect add_person("vic", :adviser).delete(path).status() == 403
     expect ann.delete(path).status() == 204
+  })
+}
+
+fn tagged(tag: Str) -> Text {
+  json.object().put("tag", tag).put("born_on", "2019-01-01").finish()
+}
+
+// The tags of the cows that are found by this one.
+fn look_up(tag: Str) -> List<Text> {
+  found = owner().get("/cows?tag={tag.percent_encode()}")
+  List.filled_by(found.int_at("items.size"), i => found.text_at("items.{i}.tag"))
+}
+
+test "a tag is taken, and finds its cow, however it's typed" {
+  (first, second, is_same) = each(spellings)
+  with_server(() => {
+    for tag in [first, "other"] { expect owner().post("/cows", tagged(tag)).status() == 201 }
+    expect look_up(second) == if is_same { [first] } else { [] }
+    expect owner().patch("/cows/2", tagged(second)).status() == if is_same { 409 } else { 204 }
+    expect owner().delete("/cows/2").status() == 204
+    expect owner().post("/cows", tagged(second)).status() == if is_same { 409 } else { 201 }
   })
 }

@@ -2,7 +2,7 @@ import json
 import keys
 import server/scenarios { Reply, TestClient }
 import ./samples { day_at }
-import ./scenes { add_person, calve, enter_cow, owner, test_keys, weigh, with_server }
+import ./scenes { add_person, calve, enter_cow, owner, spellings, test_keys, weigh, with_server }
 import ./units { Kg }
 
 with scenarios
@@ -616,5 +616,19 @@ test "sick cows who are weighed together are flagged at the herd's next test" {
     expect flags_on(90) == ["A", "B", "C"].map(tag => "{tag} 2026-03-31 30.00 50.0 0.0 7")
     expect drops_on(90).text_at("flagged.0.previous_tested_on") == on_day(60)
     expect flags_on(70).is_empty()
+  })
+}
+
+test "a bull's daughters are excluded, and counted together, however his name was typed" {
+  (first, second, is_same) = each(spellings)
+  with_server(() => {
+    enter_steady(["A"], 36)
+    enter_steady(["B", "C", "D"], 30)
+    correct(1, json.object().put("sire", first).finish())
+    correct(2, json.object().put("sire", second).finish())
+    expect reasons(breeding_list(query: "sire={second.percent_encode()}"), "excluded")
+      == if is_same { ["A related_to_sire", "B related_to_sire"] } else { ["B related_to_sire"] }
+    expect sires() == if is_same { ["{first} 110.0"] } else { ["{first} 120.0", "{second} 93.8"] }
+    expect owner().get("/cows/2").text_at("sire") == second
   })
 }

@@ -51,3 +51,17 @@ pub fn weigh(family: TestClient, cow: Int, day: Str, morning: Kg, evening: Kg) {
     expect family.put("/cows/{cow}/weights/{day}/{milking}", body).status() == 204
   }
 }
+
+// Pairs of spellings, and whether they're the same name.
+pub const spellings: List<(Text, Text, Bool)> = [
+  ("O'Man", "O’Man", true),
+  ("IŞIK", "Işık", true),
+  ("İnci", "inci", true),
+  ("Big Ben", "Big  Ben", true),
+  ("Big Ben", "Big\u{a0}Ben", true),
+  ("Straße", "STRASSE", true),
+  ("ΟΔΟΣ", "οδος", true),
+  ("Éire", "E\u{301}ire", true),
+  ("Éire", "Eire", false),
+  ("Big Ben", "BigBen", false),
+]
