@@ -2,8 +2,8 @@
 import json { Json }
 import sql { Row }
 import time { Date }
-import unicode
 import ./lactation { Lactation }
+import ./names
 
 pub data Cow {
   id: Int,
@@ -43,11 +43,11 @@ pub fn Cow.granddam_id(self, cows: [Cow]) -> Int? {
   cows.first_where(other => other.id == @dam_id)?.dam_id
 }
 
-// A sire is known only by a name that people type, so its capitals don't matter.
+// A sire is known only by a name that people type.
 pub fn sire_key(name: Text?) -> Text? {
-  claim result == name.map(typed => unicode.name_key(typed))
+  claim result == name.map(typed => names.key(typed))
 
-  name.map(typed => unicode.name_key(typed))
+  name.map(typed => names.key(typed))
 }
 
 // A cow and her lactations, oldest first.
