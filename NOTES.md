@@ -21,6 +21,7 @@
 15. A lactation never goes without a score just because it's further along than its herdmates'.
 16. Weighing a cow between herd test days never hides her drop from one to the next.
 17. A report may take longer with more records, but it answers. Fifteen seconds is enough for ten years of 1,500 cows weighed weekly, or of 300 weighed daily.
+18. Sires, the named bull, tags and looking up a tag all go by one rule for when two names are the same. So a bull's close kin are never ranked for him, in whichever of its ways his name was typed, and no cow is given a tag that another has.
 
 ## Other rules
 - There's one herd, and weights are in kilograms. Everyone with a token may read all of it, so a second farm needs its own database.
@@ -33,7 +34,9 @@
 - A date has to be from 1900 to today. A milking is 0 to 100 kg and butterfat is 0 to 20%, each to two decimal places.
 - A result for a day on which she wasn't in milk is refused. Sending one again replaces it, and butterfat may come before the weights.
 - A cow or a lactation can be deleted only while no other record refers to it.
-- Capitals don't matter in a tag or a sire's name, but spaces do, so "Big Ben" with two is another sire. A tag stays taken after its cow has left.
+- A tag stays taken after its cow has left. A tab or a line break between words counts as a space.
+- Cows whose tags matched only once the rule for names changed keep them, and are all found by that tag. Such a tag can be retyped in another way, unless it would differ from the other's in no more than capitals. Once it's changed to another name, it can't be changed back.
+- The sires' report spells a sire as his first daughter on record who has calved does.
 - A cow is ranked by her latest lactation with 60 days to compare, however old, and even while she's dry. One who has never calved isn't in the rankings, or listed as a daughter.
 - Once she has 60 days, drying off early doesn't lower her rank, since no day after her last test is compared. Her totals show the short lactation.
 - A cow whose tests began late may have no herdmates within the 45 days, so one who's bought in milk may have no rank until she calves again.

@@ -42,6 +42,15 @@ An account is an `owner`, `family`, a `tester` or an `adviser`. An owner is fami
 
 The last six take `?as_of=2026-06-30` for an earlier day. Rankings, herdmates, daughters and the breeding list take `?by=fat` to compare kilograms of fat in place of milk. If a list has a `next`, pass that as `?after=` for the rest.
 
+## Names
+Tags and sires' names are kept and shown as they were typed. Two are the same, as a tag, a tag to look up, a sire or the named bull, if they differ only in:
+- capitals, including `ß` and `SS`, both small Greek sigmas, and `i`, `ı`, `İ` and `I` as one letter;
+- whether an accent is typed with its letter or separately;
+- straight or curly apostrophes (`'`, `‘`, `’`);
+- the kind or number of spaces between words.
+
+Any other difference makes another name. So `Éire` isn't `Eire`, and `Big Ben` isn't `BigBen`. A tag that another cow has gets 409.
+
 ## How it calculates
 - **Totals.** Each day in milk gets the yield on the straight line between the tests on either side. The first test stands for the days before it, and the last for those after. Butterfat is filled in the same way.
 - **Rankings.** A lactation's days to compare run from calving to the earliest of its latest test, day 305 and, by fat, its latest butterfat result. Her average daily yield over those is given as a percentage of her herdmates' over the same days of their own lactations. A herdmate who's a little behind her is averaged over the days that she has. She needs two herdmates. Equal cows can still score some points apart, by when their tests fell.

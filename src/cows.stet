@@ -8,12 +8,13 @@ import server/owned
 import server/row
 import server/verbs { Verbs }
 import ./access { Bearer, Family }
-import ./api { Added, Name }
+import ./api { Added, Name, NameToFind }
 import ./calendar { RecordDate }
 import ./herd { Cow }
+import ./names
 
 pub fn add_routes(edit router: http.Router<Bearer>) {
-  router.read("GET /cows", list_cows)
+  router.query("GET /cows", list_cows)
   router.query("GET /cows/:id", show_cow)
   router.change("POST /cows", add_cow)
   router.change("PATCH /cows/:id", correct_cow)
@@ -23,12 +24,36 @@ pub fn add_routes(edit router: http.Router<Bearer>) {
 // Fails with 404 if there's no such cow.
 pub fn find(edit tx: Tx, id: Int) -> Cow { error.found(tx.find<Cow>(access.cows(), id)) }
 
-data Filter is http.Query { tag: Name? = none }
+data Tagged is Row { id: Int, tag: Text }
 
-fn list_cows(_: SignedIn<Bearer>, filter: Filter, paging: owned.Wanted<500>) -> Page<Cow> {
+// The database can't compare names as we do, so this reads every tag. There may be several cows,
+// from before their tags counted as the same.
+fn ids_tagged(edit tx: Tx, tag: Str) -> List<Int> {
+  wanted = names.key(tag)
+  all = tx.all<Tagged>("select id, tag from {access.cows()}")
+  all.filter(cow => names.key(cow.tag) == wanted).map(cow => cow.id)
+}
+
+// Transactions are serializable, so the tag is still free when this one commits.
+fn refuse_taken(edit tx: Tx, tag: Str) {
+  if not ids_tagged(edit tx, tag).is_empty() { fail error.conflict("it already exists") }
+}
+
+data Filter is http.Query { tag: NameToFind? = none }
+
+fn list_cows(
+  _: SignedIn<Bearer>,
+  edit tx: Tx,
+  filter: Filter,
+  paging: owned.Wanted<500>,
+) -> Page<Cow> {
   var rows = access.cows()
-  if filter.tag is some(tag) { rows = rows.where("lower(tag) = lower({tag})") }
-  db.page<Cow>(rows, "id", paging.page())
+  if filter.tag is some(tag) {
+    ids = ids_tagged(edit tx, tag)
+    rows = rows.where("id = any({ids})")
+  }
+
+  tx.page<Cow>(rows, "id", paging.page())
 }
 
 fn show_cow(_: SignedIn<Bearer>, edit tx: Tx, id: Int) -> Cow { find(edit tx, id) }
@@ -59,6 +84,7 @@ fn Details.check(self) {
 
 fn add_cow(family: Family, edit tx: Tx, new: Details) -> Created<Added> {
   new.check()
+  refuse_taken(edit tx, new.tag)
   Created(row.required(tx.execute_one<Added>("""
     insert into {family.cows()} (tag, name, born_on, dam_id, sire, left_on, do_not_breed_since)
     values ({new.tag}, {new.name}, {new.born_on}, {new.dam_id}, {new.sire}, {new.left_on},
@@ -73,6 +99,7 @@ fn correct_cow(family: Family, edit tx: Tx, id: Int, patch: http.Patch<Details>)
   before = error.found(tx.find<Editable>(family.cows(), id))
   details = patch.applied_to(before.details)
   details.check()
+  if names.key(details.tag) != names.key(before.details.tag) { refuse_taken(edit tx, details.tag) }
   tx.save(family.cows(), before, Editable { id, details })
 }
 

@@ -1,4 +1,5 @@
 import keys
+import tasks
 import server/db { Schema }
 import server/scenarios { wait }
 import server/test_db
@@ -150,5 +151,39 @@ test "a tag is taken, and finds its cow, however it's typed" {
     expect owner().patch("/cows/2", tagged(second)).status() == if is_same { 409 } else { 204 }
     expect owner().delete("/cows/2").status() == 204
     expect owner().post("/cows", tagged(second)).status() == if is_same { 409 } else { 201 }
+  })
+}
+
+test "cows whose tags have come to match keep them, can be corrected, and are all found" {
+  old_cows: Sql = """
+    insert into cow (tag, born_on)
+    values ('O''Man', '2019-01-01'), ('O’Man', '2019-01-01'), ('B', '2019-01-01')
+    """
+  test_db.run(main.main, database.Migrations.steps, inserts: [old_cows], () => {
+    expect look_up("o‘man") == ["O'Man", "O’Man"]
+    for correction in [`{"name":"Bess"}`, `{"tag":"O’Man"}`, `{"tag":"O’MAN"}`] {
+      expect owner().patch("/cows/2", correction).status() == 204
+    }
+
+    expect owner().post("/cows", tagged("O‘Man")).status() == 409
+    expect owner().patch("/cows/3", tagged("O‘Man")).status() == 409
+    expect owner().patch("/cows/2", tagged("C")).status() == 204
+    expect owner().patch("/cows/2", tagged("O’Man")).status() == 409
+    expect look_up("O’Man") == ["O'Man"]
+    expect owner().get("/cows?tag=O%00").status() == 400
+  })
+}
+
+test "of several who enter or correct to one tag at the same time, one gets it" {
+  with_server(() => {
+    cow = enter_cow(owner(), "A")
+    statuses = simulate(only: [], () => {
+      tasks.map(["O'Man", "O’Man", "O‘Man"], tag => {
+        if tag == "O'Man" { return owner().patch("/cows/{cow}", tagged(tag)).status() }
+        owner().post("/cows", tagged(tag)).status()
+      })
+    })
+
+    expect statuses.count(status => status == 409) == 2 and look_up("O'Man").size == 1
   })
 }

@@ -7,7 +7,7 @@ import server/db
 import server/http { Request, SignedIn }
 import server/verbs { Verbs }
 import ./access { Bearer }
-import ./api { Name }
+import ./api { NameToFind }
 import ./breeding { BreedingList }
 import ./calendar { AsOf }
 import ./daughters { Comparisons, Side }
@@ -71,11 +71,8 @@ fn show_daughters(
   request.compute(() => daughters.comparisons(histories, of, basis.by, as_of))
 }
 
-// It's the database that refuses a NUL in a name that's saved, and this one is never sent there.
-type BullName = Name where not it.contains("\u{0}"), "can't have a NUL character"
-
 // An empty name is refused, or a blank would quietly let the bull's daughters be ranked.
-data Mating { sire: BullName? = none }
+data Mating { sire: NameToFind? = none }
 Mating is http.Query { null_is_none = false }
 
 fn show_breeding_list(
