@@ -632,3 +632,21 @@ test "a bull's daughters are excluded, and counted together, however his name wa
     expect owner().get("/cows/2").text_at("sire") == second
   })
 }
+
+test "a report refuses a query parameter that it doesn't take, and names it" {
+  with_server(() => {
+    for (path, name) in [
+      ("/breeding-list?Sire=Duke", "Sire"),
+      ("/breeding-list?bull=Duke", "bull"),
+      ("/rankings?asof=2026-03-01", "asof"),
+      ("/rankings?sire=Duke", "sire"),
+      ("/drops?by=fat", "by"),
+    ] {
+      reply = owner().get(path)
+      expect reply.status() == 400
+      expect reply.text_at("field") == name and reply.text_at("error").contains(name)
+    }
+
+    expect owner().get("/breeding-list?sire=Duke&by=fat&as_of=2026-12-01").status() == 200
+  })
+}
