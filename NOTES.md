@@ -2,6 +2,7 @@
 
 ## Open questions for the owner
 - Should weighing her herdmates between herd test days be able to hide a cow's drop? Her own extra weights can't (rule 16). But a herdmate's drop is still the larger of that over the same months and that since her own last test. So if half of the others were weighed between, and gave more than at the herd's test before, the herd's drop rises. The ticket asks for today's rule here, so it's kept.
+- Should `/cows` and a cow's `/lactations` and `/test-days` refuse unknown parameters too? The ticket's "six reports" were taken to be the six of its case 5. So `/cows/1/lactations?asof=2026-03-01` still answers for today, as its `as_of` shows.
 
 ## Rules that must always hold
 1. No cow is credited with milk from before she calved, or after her milking stopped.
@@ -22,6 +23,7 @@
 16. Weighing a cow between herd test days never hides her drop from one to the next.
 17. A report may take longer with more records, but it answers. Fifteen seconds is enough for ten years of 1,500 cows weighed weekly, or of 300 weighed daily.
 18. Sires, the named bull, tags and looking up a tag all go by one rule for when two names are the same. So a bull's close kin are never ranked for him, in whichever of its ways his name was typed, and no cow is given a tag that another has.
+19. No report ignores a query parameter.
 
 ## Other rules
 - There's one herd, and weights are in kilograms. Everyone with a token may read all of it, so a second farm needs its own database.

@@ -40,7 +40,7 @@ An account is an `owner`, `family`, a `tester` or an `adviser`. An owner is fami
 | `GET /drops` | all | The cows to look at this morning, and those who couldn't be checked |
 | `GET /breeding-list` | all | The herd by merit, heifers included, and why any cow is excluded. `?sire=Duke` names the bull, and `sire_known` says whether any cow on record is by him |
 
-The last six take `?as_of=2026-06-30` for an earlier day. Rankings, herdmates, daughters and the breeding list take `?by=fat` to compare kilograms of fat in place of milk. If a list has a `next`, pass that as `?after=` for the rest.
+The last six take `?as_of=2026-06-30` for an earlier day. Rankings, herdmates, daughters and the breeding list take `?by=fat` to compare kilograms of fat in place of milk. The reports, from `/rankings` down, answer 400 to any parameter that they don't take, and name it in `field`. If a list has a `next`, pass that as `?after=` for the rest.
 
 ## Names
 Tags and sires' names are kept and shown as they were typed. Two are the same, as a tag, a tag to look up, a sire or the named bull, if they differ only in:

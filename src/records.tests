@@ -142,7 +142,7 @@ fn Model.history(self, cow: Int, as_of: Day) -> History {
 fn Model.expect_reports(self, reader: TestClient, day: Day, by: Measure) {
   (all, as_of) = (List.filled_by(4, i => @history(i + 1, day)), date_of(day))
   query = "?as_of={as_of}&by={by.name}"
-  expect reader.get("/drops{query}").body == json.encode(drops.find(all, as_of))
+  expect reader.get("/drops?as_of={as_of}").body == json.encode(drops.find(all, as_of))
   expect reader.get("/rankings{query}").body == json.encode(ranking.rankings(all, by, as_of))
   expect reader.get("/cows/2/herdmates{query}").body
     == json.encode(ranking.group_of(2, all, by, as_of))

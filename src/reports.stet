@@ -3,6 +3,7 @@
 import error
 import system
 import time { Date }
+import url
 import server/db
 import server/http { Request, SignedIn }
 import server/verbs { Verbs }
@@ -30,11 +31,23 @@ pub fn add_routes(edit router: http.Router<Bearer>) {
   })
 }
 
+// The library ignores a name that no input has, so a mistyped `sire` would exclude nobody.
+fn refuse_other_parameters(request: Request, taken: [Str]) {
+  (_, query) = request.target().cut('?')
+  for sent in url.parse_query(query else return) {
+    if not taken.has(sent.name) {
+      refusal = error.bad_request("isn't a parameter of this report", code: "unknown_name")
+      fail error.with_field(refusal, sent.name)
+    }
+  }
+}
+
 fn load_herd(as_of: Date) -> List<History> { db.snapshot(tx => records.whole_herd(edit tx, as_of)) }
 
 data Basis is http.Query { by: Measure = :milk }
 
 fn show_rankings(_: SignedIn<Bearer>, request: Request, basis: Basis, query: AsOf) -> Rankings {
+  refuse_other_parameters(request, ["as_of", "by"])
   as_of = query.day()
   histories = load_herd(as_of)
   request.compute(() => ranking.rankings(histories, basis.by, as_of))
@@ -47,6 +60,7 @@ fn show_herdmates(
   basis: Basis,
   query: AsOf,
 ) -> Group {
+  refuse_other_parameters(request, ["as_of", "by"])
   as_of = query.day()
   histories = load_herd(as_of)
   if not histories.any(history => history.cow.id == cow_id) { fail error.not_found() }
@@ -54,6 +68,7 @@ fn show_herdmates(
 }
 
 fn show_drops(_: SignedIn<Bearer>, request: Request, query: AsOf) -> Drops {
+  refuse_other_parameters(request, ["as_of"])
   as_of = query.day()
   histories = load_herd(as_of)
   request.compute(() => drops.find(histories, as_of))
@@ -66,6 +81,7 @@ fn show_daughters(
   basis: Basis,
   query: AsOf,
 ) -> Comparisons {
+  refuse_other_parameters(request, ["as_of", "by"])
   as_of = query.day()
   histories = load_herd(as_of)
   request.compute(() => daughters.comparisons(histories, of, basis.by, as_of))
@@ -82,6 +98,7 @@ fn show_breeding_list(
   mating: Mating,
   query: AsOf,
 ) -> BreedingList {
+  refuse_other_parameters(request, ["as_of", "by", "sire"])
   as_of = query.day()
   histories = load_herd(as_of)
   request.compute(() => breeding.list(histories, basis.by, as_of, mating.sire))
