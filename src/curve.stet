@@ -41,6 +41,8 @@ fn Curve.count_through(self, day: Int) -> Int {
 pub fn Curve.latest(self, day: Int) -> Reading? {
   claim result == @readings.last_where(reading => reading.day <= day)
 
+  // The drops ask this of every lactation on record, and most of those ended long ago.
+  if @readings.last() is some(last) and last.day <= day { return last }
   @readings[..@count_through(day)].last()
 }
 
