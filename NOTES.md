@@ -31,7 +31,7 @@
 - A read that was already open when its token was revoked may still be answered.
 - A test day counts once both milkings are recorded. For a milking that didn't happen, as with a cow who's milked once a day, record 0.
 - A lactation with no test has a total of null, and not 0. So has its fat, with no butterfat result.
-- A lactation is credited up to today until its stop is recorded, even for years, and her next calving is refused until then.
+- A cow's next calving is refused until her last lactation's stop is recorded.
 - Unlikely dates are accepted: a cow may calve the day after she's born, or be born years after her dam left.
 - A date has to be from 1900 to today. A milking is 0 to 100 kg and butterfat is 0 to 20%, each to two decimal places.
 - A result for a day on which she wasn't in milk is refused. Sending one again replaces it, and butterfat may come before the weights.
@@ -40,7 +40,6 @@
 - Cows whose tags matched only once the rule for names changed keep them, and are all found by that tag. Such a tag can be retyped in another way, unless it would differ from the other's in no more than capitals. Once it's changed to another name, it can't be changed back.
 - The sires' report spells a sire as his first daughter on record who has calved does.
 - A cow is ranked by her latest lactation with 60 days to compare, however old, and even while she's dry. One who has never calved isn't in the rankings, or listed as a daughter.
-- Once she has 60 days, drying off early doesn't lower her rank, since no day after her last test is compared. Her totals show the short lactation.
 - A cow whose tests began late may have no herdmates within the 45 days, so one who's bought in milk may have no rank until she calves again.
 - A herdmate who's up to a tenth behind is averaged over fewer days. As yield falls that favors the herdmate, by about 2%.
 - A cow who has left isn't ranked, but still counts as a herdmate and as a daughter.
@@ -59,3 +58,4 @@
 - `sire_known` looks at every cow on record, even one who has left or was born after the list's day.
 - An empty `sire=` gets 400, since no sire can have that name. To name no bull, leave it out.
 - Only her dam's line is followed for `related_to_sire`. A bull's own parents aren't recorded, so his dam and his sisters can be ranked.
+- /healthz only says that the server is running. It answers 200 while the database is down.

@@ -53,7 +53,7 @@ Any other difference makes another name. So `Éire` isn't `Eire`, and `Big Ben` 
 
 ## How it calculates
 - **Totals.** Each day in milk gets the yield on the straight line between the tests on either side. The first test stands for the days before it, and the last for those after. Butterfat is filled in the same way.
-- **Rankings.** A lactation's days to compare run from calving to the earliest of its latest test, day 305 and, by fat, its latest butterfat result. Her average daily yield over those is given as a percentage of her herdmates' over the same days of their own lactations. A herdmate who's a little behind her is averaged over the days that she has. She needs two herdmates. Equal cows can still score some points apart, by when their tests fell.
+- **Rankings.** A lactation's days to compare run from calving to the earliest of its latest test, day 305 and, by fat, its latest butterfat result. Her average daily yield over those is given as a percentage of her herdmates' over the same days of their own lactations. A herdmate who's a little behind her is averaged over the days that she has. She needs two herdmates.
 - **Too few days.** A lactation with fewer than 60 days to compare is in no score, as hers or as a herdmate's, even if it has ended. She's ranked by her latest that has 60. With none, she's unranked as `too_few_days`, or as `not_tested` if she has no lactation that was tested for what's compared.
 - **Herdmates.** A herdmate is another cow who calved within 365 days of her, and has at least nine tenths as many days to compare in that lactation. Their first tests were at most 45 days apart in their own lactations, and to compare fat so were their first butterfat results. The older of the two was at most a quarter older at calving, and any age over five years counts as five.
 - **Further along than the rest.** If a lactation has fewer than two herdmates, its days to compare are cut to the most that two other cows both have, each in a lactation that meets every other limit, including the 60 days. Her herdmates are then found, and she's scored, over those days, which `days_compared` shows. Without two such cows nothing is cut. Each score makes its own cut, counting only the cows who are allowed as herdmates for it. As another's herdmate she keeps all her days.
@@ -64,6 +64,30 @@ Any other difference makes another name. So `Éire` isn't `Eire`, and `Big Ben` 
 - **Family.** A cow's `family_percent` is 100, plus a quarter of (her dam's score − 100), plus an eighth of (her granddam's score − 100), plus the sum of each (sister's score − 100) divided by (number of sisters + 10). Her dam is scored without any of the dam's daughters as herdmates. Her granddam is her dam's dam, who's scored in the same way, and also without the cow herself, since a cow's own results must not change her `family_percent`. So a milking cow's `granddam_percent` can differ from a cousin's and from the dams' report, and is null if too few herdmates remain. A row shows those scores as `dam_percent` and `granddam_percent`. A dam or granddam who's unknown or has no score is null there, and adds nothing. Her sisters are her sire's other daughters who have a score in the sires' report. Relatives count even if they've left or are excluded.
 - **Merit.** This is the weighted average of her lactations' scores and her `family_percent`. Each lactation is scored as for the rankings and weighs its days compared, and the family weighs 600. Both figures are worked from scores as they're shown, and rounded once to a tenth, with halves away from zero.
 - **Breeding list.** Each cow who has been born and hasn't left is ranked by merit, or excluded for the first of these that's true: `do_not_breed`, from her `do_not_breed_since` on; `related_to_sire`, if the bull is her sire, her dam's sire or her dam's dam's sire; `too_young`, under 365 days; and `no_scores`, if neither she, her dam, her granddam nor a sister has one. `do_not_breed_since` is a day from her birth to today, and null clears it.
+
+## Limits
+These are known, and the owner has chosen to leave them. REVIEWS.md has examples.
+
+**Drops**
+- Sick cows who are weighed together are their own herd that day, so they aren't flagged until they're tested with the rest.
+- A slide in steps of under 15% is never flagged if each step is on a herd test day, however fast it is.
+- A cow who stays low loses her flag at a test over 14 days later, and one who's sick from calving is never flagged.
+- Her drop and the herd's can cover different times, so her fall overnight may be set against theirs over months.
+- A cow who missed the herd's peak can fall unnoticed, since the herd's drop is from that peak.
+- The herd's drop counts cows at every stage, so fresh cows can get a well cow flagged for her natural decline.
+- If no more than half of the herd is tested on a day, the rest aren't listed as having missed it.
+
+**Scores**
+- Equal cows can score tens of points apart, by when their tests fell.
+- One sick day at a first test stands for all the days before it.
+- Drying off early costs nothing once she has 60 days, and a cow whose tests began late may have no score.
+- The first cows to calve in a season can be compared with last year's herd, if that gives them two herdmates.
+- A score has no upper bound, so two poor herdmates can make it, and her family's merit, as high as any number.
+
+**Records**
+- An evening and the next morning don't make a test. Both milkings have to be on one day.
+- A forgotten stop is credited up to today, even for years.
+- If a stop and the next calving were both missed, later results go into the old lactation. They all have to be deleted, the butterfat by a tester, and typed again once the dates are in.
 
 ## What's proved
 The proofs start from the records once they've been read from the database, and end at each report before it's written as JSON. They hold for any records, whenever a report is returned. They don't show that one always is, or how soon. Whether two spellings name the same sire is only tested, and every rule about a sire, a sister or the named bull relies on that.
@@ -77,17 +101,19 @@ The proofs start from the records once they've been read from the database, and 
 - A cow's age at calving, her stage of milking and the yields that are compared follow from her records, as described above.
 - Every lactation with at least 60 days to compare takes part, and no other does. A cow with no such lactation has no rank and no herdmates.
 - No day is compared after that lactation's latest test or, by fat, its latest butterfat result.
-- Her herdmates are exactly the other cows within the limits above, each by the lactation that began closest to hers. She's never one of them, and the group that's shown is the one that she was scored against.
+- Her days are cut only if she has fewer than two herdmates, and then to the most that two other cows have. So if two other cows have 60 days and meet the other limits, she has herdmates, however far along she is. That holds for each score in the reports below too, among the cows who are allowed for it.
+- Her herdmates are exactly the other cows within the limits above, over those days, each by the lactation that began closest to hers. She's never one of them, and the group that's shown is the one that she was scored against.
 - Her score is her average as a percentage of theirs. It's never under 100 if no herdmate beat her, or over 100 if she beat none.
 - Each cow who has calved and hasn't left is listed once, and is ranked exactly if her latest lactation with 60 days has a score. The best comes first, and a cow's rank is one more than the number with a higher score.
 
 **Drops**
 - A cow is flagged, once, exactly if she's in milk and has a drop that stands. The largest percentage comes first, and each row has the dates, weights and percentages of her newest such drop.
+- If her latest test is a drop from her one on the last herd test day before it, she's flagged, whatever she gave between.
 - The herd's drop is from the same day as hers, and never counts her. It's the median of all the other cows who were tested that day and have an earlier yield to compare, whether their milk fell or rose. They may be as few as two.
 - A flagged cow's milk really fell, and more than half of those others fell at least 15 percentage points less.
 - The unchecked list has one row for each of the four reasons above that's true of a cow in milk, and no other rows.
 
-That doesn't show that a cow who's in neither list has kept her milk. Each test is judged only against her one before, and against the cows tested with her. So a fall can be missed if it came in small steps, or first showed when she was weighed alone or with other sick cows. REVIEWS.md has examples.
+That doesn't show that a cow who's in neither list has kept her milk, as "Limits" says.
 
 **Daughters**
 - Every sire or dam of a cow who has calved is listed by name, with each such daughter once, and no other parent is. The best parent comes first.
@@ -116,9 +142,11 @@ The database refuses any write that would overlap two of a cow's lactations, put
 - Saving the records, reading them as of a day, and passing each report the right ones. The proofs rely on that to give each cow once and in order of id, her lactations oldest first, only whole days as tests, and the last day that she was weighed. src/records.tests makes generated changes to the server and to a plain model, and compares every report.
 - Which reason is given for an unranked cow.
 - That the breeding list's scores for a dam, a heifer's granddam and a sister equal those that the daughters' reports show. Each is proved against its own statement of the rule.
-- Which dates are accepted for a mark and which names for a bull, and that capitals don't matter in a sire's name.
+- Which dates are accepted for a mark, and which names for a bull.
+- Which spellings are the same name, and that no cow is given another's tag, even by requests at the same time. That check is the server's, so it doesn't cover rows that are loaded straight into the database.
+- That a report refuses a parameter that it doesn't take.
 - That no parent is listed twice, and the order of a parent's daughters.
 
-test/large_herd.py also compares the built server with a plain model, on ten years of monthly tests for 1,500 cows. Each report on those takes under a second. If all 1,500 were milked for the whole ten years, the breeding list takes a little over 2 s. With 6,000 cows on record it and the daughters take under 5 s, and the others under 2 s.
+test/large_herd.py also compares the built server with a plain model, on ten years of monthly tests for 1,500 cows. Each report on those takes under a second. If all 1,500 were milked for the whole ten years, the slowest takes 2 to 4 s.
 
-A report has no limit on its time or memory. test/many_weights.py asks for each on a herd that's weighed daily, in turn and then all at once. slow/big_herds.sh, which the gate doesn't run, does that for larger herds.
+A report has no limit on its time or memory. test/many_weights.py asks for each on a herd that's weighed daily, in turn and then all at once. slow/big_herds.sh, which the gate doesn't run, does that for larger herds. With ten years of 1,500 cows weighed weekly, or of 300 weighed daily, each report takes under 5 s. With 1,500 weighed daily it takes under 20 s, and about 250 MB.
