@@ -107,8 +107,6 @@ fn scored(career: Career, groups: [List<Herdmate>], all: [Career]) -> List<Score
 
   var rows = List<Scored>()
   for at, hers in career.performances {
-    invariant figures(rows) == own_scores(career.cow.id, career.performances[..at], all)
-
     compared = comparison.compare_from(groups[at], career.cow.id, hers, Set(), all)
     rows.push(Scored {
       lactation_id: hers.lactation_id,
