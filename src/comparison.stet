@@ -472,6 +472,8 @@ pub fn compare_from(
   proved require found == group_over(hers.totals.size, hers, allowed(cow_id, Set(), all))
   claim result.is_true_of(hers, allowed(cow_id, kin, all))
 
+  claim every mate in result.herdmates { mate.cow_id != cow_id and not kin.has(mate.cow_id) }
+
   // She never lacks herdmates just because she's further along than they are.
   claim if cows_with(60, hers, allowed(cow_id, kin, all)) >= 2 { result.herdmates.size >= 2 }
 

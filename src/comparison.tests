@@ -125,7 +125,7 @@ test days_among {
   [100]              => (200, [])
 }
 
-test "her days are cut to those of two cows, each by her longest lactation within the other limits" {
+test "her days are cut to two cows', each by her longest lactation within the other limits" {
   grown = Sample { ..tested_until(200, 60), age_days: 2000 }
   histories = [
     history_of(1, [grown]),

@@ -194,7 +194,7 @@ fn flag_between(tests: List<(Int, Level)>, also: List<Int>) -> (Int, Int)? {
 
 test flag_between {
   [(30, 30_000), (59, 15_000), (90, 15_000)], []                 => (30, 90)  // She missed day 60.
-  [(60, 30_000), (69, 15_000), (70, 15_000)], [70]               => (60, 70)  // The later needn't be the herd's.
+  [(60, 30_000), (69, 15_000), (70, 15_000)], [70]               => (60, 70)  // It's not the herd's day.
   [(30, 30_000), (59, 15_000), (60, 15_000), (90, 15_000)], []   => none
   [(31, 30_000), (59, 15_000), (60, 15_000)], []                 => none
 
