@@ -1,6 +1,6 @@
 # Milk yield herd rankings
 
-An HTTP service on Postgres for one dairy herd. The family records calvings and occasional milk weights, and a tester adds butterfat. The service totals each lactation, ranks each cow against her herdmates, flags sudden drops, compares the daughters of each sire and dam, and lists the cows to breed from.
+An HTTP service on Postgres for one dairy herd. The family records calvings and occasional milk weights in kilograms, and a tester adds butterfat. The service totals each lactation, ranks each cow against her herdmates, flags sudden drops, compares the daughters of each sire and dam, and lists the cows to breed from.
 
 ## Running it
 Build it with `stet build`, and give it an empty database on Postgres 14 or later. It creates its own tables.
@@ -52,21 +52,21 @@ Tags and sires' names are kept and shown as they were typed. Two are the same, a
 Any other difference makes another name. So `Éire` isn't `Eire`, and `Big Ben` isn't `BigBen`. A tag that another cow has gets 409.
 
 ## How it calculates
-- **Totals.** Each day in milk gets the yield on the straight line between the tests on either side. The first test stands for the days before it, and the last for those after. Butterfat is filled in the same way.
+- **Totals.** A test is a day on which both of her milkings were weighed. Each day in milk gets the yield on the straight line between the tests on either side. The first test stands for the days before it, and the last for those after. Butterfat is filled in the same way.
 - **Rankings.** A lactation's days to compare run from calving to the earliest of its latest test, day 305 and, by fat, its latest butterfat result. Her average daily yield over those is given as a percentage of her herdmates' over the same days of their own lactations. A herdmate who's a little behind her is averaged over the days that she has. She needs two herdmates.
 - **Too few days.** A lactation with fewer than 60 days to compare is in no score, as hers or as a herdmate's, even if it has ended. She's ranked by her latest that has 60. With none, she's unranked as `too_few_days`, or as `not_tested` if she has no lactation that was tested for what's compared.
 - **Herdmates.** A herdmate is another cow who calved within 365 days of her, and has at least nine tenths as many days to compare in that lactation. Their first tests were at most 45 days apart in their own lactations, and to compare fat so were their first butterfat results. The older of the two was at most a quarter older at calving, and any age over five years counts as five.
 - **Further along than the rest.** If a lactation has fewer than two herdmates, its days to compare are cut to the most that two other cows both have, each in a lactation that meets every other limit, including the 60 days. Her herdmates are then found, and she's scored, over those days, which `days_compared` shows. Without two such cows nothing is cut. Each score makes its own cut, counting only the cows who are allowed as herdmates for it. As another's herdmate she keeps all her days.
 - **Drops.** A test is a drop if it's at least 2 kg and 15% below her one before, and her fall passes the herd's by at least 15 percentage points. The herd's drop is the median of the other cows who were tested that day and gave milk at an earlier test of that lactation (NOTES.md says which), and there have to be two to judge it. Each test is also judged in that way against her latest earlier test of the lactation that was on a herd test day, as though she'd had none between. A herd test day is one on which more than half of the cows who were then in milk had a test.
 - **Flags.** A cow is flagged by her newest drop that stands. If one test has two, the one against her test just before is shown. A drop stands until milking stops, a later test is no longer both 2 kg and 15% below that drop's `previous_kg`, or she has a test over 14 days after the drop that can be judged.
-- **Unchecked cows.** A cow in milk is listed as `too_few_tests` until her second test, `too_few_herdmates` if her latest test can't be judged, and `half_weighed` if her latest weights lack a milking. She's `missed_test` if a herd test day came after her last weight of this lactation.
+- **Unchecked cows.** A cow in milk is listed as `too_few_tests` until her second test, `too_few_herdmates` if her latest test can't be judged, and `half_weighed` if her latest weights lack a milking. She's `missed_test` if a herd test day came after her last weight of this lactation. She has a row for each reason, and may be flagged as well.
 - **Daughters.** Each lactation is scored as for the rankings, without that parent's other daughters, or the dam herself. A daughter gets the average of her lactations, and a parent the average of the daughters. Look at `daughters_scored` before trusting one.
 - **Family.** A cow's `family_percent` is 100, plus a quarter of (her dam's score − 100), plus an eighth of (her granddam's score − 100), plus the sum of each (sister's score − 100) divided by (number of sisters + 10). Her dam is scored without any of the dam's daughters as herdmates. Her granddam is her dam's dam, who's scored in the same way, and also without the cow herself, since a cow's own results must not change her `family_percent`. So a milking cow's `granddam_percent` can differ from a cousin's and from the dams' report, and is null if too few herdmates remain. A row shows those scores as `dam_percent` and `granddam_percent`. A dam or granddam who's unknown or has no score is null there, and adds nothing. Her sisters are her sire's other daughters who have a score in the sires' report. Relatives count even if they've left or are excluded.
 - **Merit.** This is the weighted average of her lactations' scores and her `family_percent`. Each lactation is scored as for the rankings and weighs its days compared, and the family weighs 600. Both figures are worked from scores as they're shown, and rounded once to a tenth, with halves away from zero.
 - **Breeding list.** Each cow who has been born and hasn't left is ranked by merit, or excluded for the first of these that's true: `do_not_breed`, from her `do_not_breed_since` on; `related_to_sire`, if the bull is her sire, her dam's sire or her dam's dam's sire; `too_young`, under 365 days; and `no_scores`, if neither she, her dam, her granddam nor a sister has one. `do_not_breed_since` is a day from her birth to today, and null clears it.
 
 ## Limits
-These are known, and the owner has chosen to leave them. REVIEWS.md has examples.
+These are known, and the owner has chosen to leave them.
 
 **Drops**
 - Sick cows who are weighed together are their own herd that day, so they aren't flagged until they're tested with the rest.
@@ -74,13 +74,16 @@ These are known, and the owner has chosen to leave them. REVIEWS.md has examples
 - A cow who stays low loses her flag at a test over 14 days later, and one who's sick from calving is never flagged.
 - Her drop and the herd's can cover different times, so her fall overnight may be set against theirs over months.
 - A cow who missed the herd's peak can fall unnoticed, since the herd's drop is from that peak.
+- Herdmates who were weighed between herd test days, and gave more, can raise the herd's drop and so hide a cow's.
 - The herd's drop counts cows at every stage, so fresh cows can get a well cow flagged for her natural decline.
 - If no more than half of the herd is tested on a day, the rest aren't listed as having missed it.
 
 **Scores**
 - Equal cows can score tens of points apart, by when their tests fell.
 - One sick day at a first test stands for all the days before it.
-- Drying off early costs nothing once she has 60 days, and a cow whose tests began late may have no score.
+- A herdmate who's up to a tenth behind is averaged over fewer days. As yield falls, that favors the herdmate by about 2%.
+- Drying off early costs nothing once she has 60 days.
+- A cow whose tests began late may have no herdmates, so one who's bought in milk may have no score until she calves again.
 - The first cows to calve in a season can be compared with last year's herd, if that gives them two herdmates.
 - A score has no upper bound, so two poor herdmates can make it, and her family's merit, as high as any number.
 
@@ -88,6 +91,9 @@ These are known, and the owner has chosen to leave them. REVIEWS.md has examples
 - An evening and the next morning don't make a test. Both milkings have to be on one day.
 - A forgotten stop is credited up to today, even for years.
 - If a stop and the next calving were both missed, later results go into the old lactation. They all have to be deleted, the butterfat by a tester, and typed again once the dates are in.
+
+**Requests**
+- `/cows`, and a cow's `/lactations` and `/test-days`, ignore a parameter that they don't take. So `/cows/1/lactations?asof=2026-03-01` answers for today, as its `as_of` shows.
 
 ## What's proved
 The proofs start from the records once they've been read from the database, and end at each report before it's written as JSON. They hold for any records, whenever a report is returned. They don't show that one always is, or how soon. Whether two spellings name the same sire is only tested, and every rule about a sire, a sister or the named bull relies on that.
