@@ -1,4 +1,4 @@
-import ./samples { Sample, history_of }
+import ./samples { Sample, herd_of, history_of }
 import ./curve
 
 // The comparison for the latest lactation of the first cow.
@@ -12,7 +12,7 @@ fn group_of(histories: [History], by: Measure = :milk) -> List<Herdmate> {
 }
 
 fn is_herdmate(hers: Sample, theirs: Sample, by: Measure = :milk) -> Bool {
-  not group_of([history_of(1, [hers]), history_of(2, [theirs])], by).is_empty()
+  not group_of(herd_of([hers, theirs]), by).is_empty()
 }
 
 test "a herdmate calved at a similar age" {
@@ -57,9 +57,9 @@ test "a herdmate's first test was within 45 days of the same stage as hers" {
 }
 
 test "a fresh cow is compared with what a herdmate gave when she was fresh too" {
-  fresh = history_of(1, [Sample { tests: [(60, 30_000)] }])
-  stale = history_of(2, [Sample { calved: -270, tests: [(60, 32_000), (300, 8_000)] }])
-  expect group_of([fresh, stale])
+  fresh = Sample { tests: [(60, 30_000)] }
+  stale = Sample { calved: -270, tests: [(60, 32_000), (300, 8_000)] }
+  expect group_of(herd_of([fresh, stale]))
     == [Herdmate { cow_id: 2, lactation_id: 20, days: 60, grams_per_day: 32_000 }]
 }
 
@@ -77,9 +77,9 @@ test "of two lactations that began equally close to hers, the earlier counts" {
 }
 
 test "a herdmate who's a little behind her is averaged only as far as her own latest test" {
-  hers = history_of(1, [Sample { tests: [(1, 20_000), (100, 20_000)] }])
-  behind = history_of(2, [Sample { tests: [(1, 30_000), (91, 21_000)] }])
-  expect group_of([hers, behind])
+  hers = Sample { tests: [(1, 20_000), (100, 20_000)] }
+  behind = Sample { tests: [(1, 30_000), (91, 21_000)] }
+  expect group_of(herd_of([hers, behind]))
     == [Herdmate { cow_id: 2, lactation_id: 20, days: 91, grams_per_day: 25_500 }]
 }
 
@@ -111,8 +111,7 @@ test "by fat, the nine tenths and the 60 days go by a herdmate's latest butterfa
 
 // How many of her 200 days are compared, and how many of each herdmate's.
 fn days_among(last_tests: List<Int>) -> (Int, List<Int>) {
-  all = [200] + last_tests
-  found = compared(List.filled_by(all.size, i => history_of(i + 1, [tested_until(all[i], 60)])))
+  found = compared(herd_of(([200] + last_tests).map(day => tested_until(day, 60))))
   (found.days, found.herdmates.map(mate => mate.days))
 }
 
@@ -144,11 +143,7 @@ test "her days are cut to two cows', each by her longest lactation within the ot
 }
 
 fn score_among(her_grams: curve.Level, others: [curve.Level]) -> Score {
-  var histories: List<History> = [history_of(1, [Sample { tests: [(60, her_grams)] }])]
-  for i, grams in others {
-    histories.push(history_of(i + 2, [Sample { tests: [(60, grams)] }]))
-  }
-
+  histories = herd_of(([her_grams] + others).map(grams => Sample { tests: [(60, grams)] }))
   score(compared(histories).grams_per_day, group_of(histories))
 }
 

@@ -1,14 +1,27 @@
+import json
 import keys
 import tasks
 import server/db { Schema }
-import server/scenarios { wait }
+import server/scenarios { Reply, wait }
 import server/test_db
 import ./database
 import ./main
-import ./scenes { add_person, enter_cow, owner, spellings, test_keys, with_server, with_settings }
+import ./scenes {
+  add_person, enter_cow, owner, spellings, test_keys, try_to_enter_cow, with_server, with_settings,
+}
 
 with scenarios
 with Keys, keys.KeyChecks = test_keys()
+
+fn retag(cow: Int, tag: Str) -> Reply {
+  owner().patch("/cows/{cow}", json.object().put("tag", tag).finish())
+}
+
+// The tags of the cows that are found by this one.
+fn look_up(tag: Str) -> List<Text> {
+  found = owner().get("/cows?tag={tag.percent_encode()}")
+  List.filled_by(found.int_at("items.size"), i => found.text_at("items.{i}.tag"))
+}
 
 test "the family adds a cow, finds her by her tag, and corrects her" {
   with_server(() => {
@@ -133,24 +146,14 @@ test "a tester or an adviser can't delete a cow" {
   })
 }
 
-fn tagged(tag: Str) -> Text {
-  json.object().put("tag", tag).put("born_on", "2019-01-01").finish()
-}
-
-// The tags of the cows that are found by this one.
-fn look_up(tag: Str) -> List<Text> {
-  found = owner().get("/cows?tag={tag.percent_encode()}")
-  List.filled_by(found.int_at("items.size"), i => found.text_at("items.{i}.tag"))
-}
-
 test "a tag is taken, and finds its cow, however it's typed" {
   (first, second, is_same) = each(spellings)
   with_server(() => {
-    for tag in [first, "other"] { expect owner().post("/cows", tagged(tag)).status() == 201 }
+    for tag in [first, "other"] { _ = enter_cow(owner(), tag) }
     expect look_up(second) == if is_same { [first] } else { [] }
-    expect owner().patch("/cows/2", tagged(second)).status() == if is_same { 409 } else { 204 }
+    expect retag(2, second).status() == if is_same { 409 } else { 204 }
     expect owner().delete("/cows/2").status() == 204
-    expect owner().post("/cows", tagged(second)).status() == if is_same { 409 } else { 201 }
+    expect try_to_enter_cow(owner(), second).status() == if is_same { 409 } else { 201 }
   })
 }
 
@@ -165,10 +168,10 @@ test "cows whose tags have come to match keep them, can be corrected, and are al
       expect owner().patch("/cows/2", correction).status() == 204
     }
 
-    expect owner().post("/cows", tagged("O‘Man")).status() == 409
-    expect owner().patch("/cows/3", tagged("O‘Man")).status() == 409
-    expect owner().patch("/cows/2", tagged("C")).status() == 204
-    expect owner().patch("/cows/2", tagged("O’Man")).status() == 409
+    expect try_to_enter_cow(owner(), "O‘Man").status() == 409
+    expect retag(3, "O‘Man").status() == 409
+    expect retag(2, "C").status() == 204
+    expect retag(2, "O’Man").status() == 409
     expect look_up("O’Man") == ["O'Man"]
     expect owner().get("/cows?tag=O%00").status() == 400
   })
@@ -179,8 +182,8 @@ test "of several who enter or correct to one tag at the same time, one gets it" 
     cow = enter_cow(owner(), "A")
     statuses = simulate(only: [], () => {
       tasks.map(["O'Man", "O’Man", "O‘Man"], tag => {
-        if tag == "O'Man" { return owner().patch("/cows/{cow}", tagged(tag)).status() }
-        owner().post("/cows", tagged(tag)).status()
+        if tag == "O'Man" { return retag(cow, tag).status() }
+        try_to_enter_cow(owner(), tag).status()
       })
     })
 

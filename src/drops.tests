@@ -1,10 +1,8 @@
-import ./samples { Sample, day_at, history_of }
+import ./samples { Sample, day_at, herd_of, history_of }
 
 // Cows 1, 2 and so on, with what each gave on days 30 and 60.
 fn tested_twice(grams: [(Level, Level)]) -> List<History> {
-  List.filled_by(grams.size, i => {
-    history_of(i + 1, [Sample { tests: [(30, grams[i].0), (60, grams[i].1)] }])
-  })
+  herd_of(grams.map(((first, second)) => Sample { tests: [(30, first), (60, second)] }))
 }
 
 fn flagged(all: [History]) -> List<Int> { find(all, day_at(100)).flagged.map(drop => drop.cow_id) }
@@ -34,21 +32,21 @@ test "two sick cows don't hide each other, and the worse comes first" {
 }
 
 test "a cow who missed a test is compared with the herd over the same months" {
-  regular = [Sample { tests: [(30, 30_000), (60, 24_000), (90, 21_000)] }]
-  missed = [Sample { tests: [(30, 30_000), (90, 21_000)] }]
-  expect flagged([history_of(1, missed), history_of(2, regular), history_of(3, regular)]).is_empty()
+  regular = Sample { tests: [(30, 30_000), (60, 24_000), (90, 21_000)] }
+  missed = Sample { tests: [(30, 30_000), (90, 21_000)] }
+  expect flagged(herd_of([missed, regular, regular])).is_empty()
 }
 
 test "a cow who missed the herd's peak isn't flagged on the day that the herd falls from it" {
-  regular = [Sample { tests: [(30, 20_000), (60, 30_000), (90, 20_000)] }]
-  missed = [Sample { tests: [(30, 20_000), (90, 15_000)] }]
-  expect flagged([history_of(1, missed), history_of(2, regular), history_of(3, regular)]).is_empty()
+  regular = Sample { tests: [(30, 20_000), (60, 30_000), (90, 20_000)] }
+  missed = Sample { tests: [(30, 20_000), (90, 15_000)] }
+  expect flagged(herd_of([missed, regular, regular])).is_empty()
 }
 
 // Cow 1 missed the tests on days 60 and 75, and cows 2 to 4 calved after her test on day 30.
 fn among_fresh_cows(her_grams: Level, fresh_tests: [(Int, Level)]) -> List<History> {
-  [history_of(1, [Sample { tests: [(30, 30_000), (90, her_grams)] }])]
-    + List.filled_by(3, i => history_of(i + 2, [Sample { calved: 50, tests: fresh_tests }]))
+  fresh = Sample { calved: 50, tests: fresh_tests }
+  herd_of([Sample { tests: [(30, 30_000), (90, her_grams)] }, fresh, fresh, fresh])
 }
 
 test "cows who calved since her last test count in the herd's drop" {
@@ -94,8 +92,8 @@ test "a dry cow isn't listed, and a new lactation isn't compared with the last" 
 
 // The day in milk of each flag, where two other cows give a steady 30 kg on the herd's days.
 fn flag_days(tests: List<(Int, Level)>, herd_days: [Int]) -> List<Int> {
-  steady = [Sample { tests: herd_days.map(day => (day, Level(30_000))) }]
-  all = [history_of(1, [Sample { tests }]), history_of(2, steady), history_of(3, steady)]
+  steady = Sample { tests: herd_days.map(day => (day, Level(30_000))) }
+  all = herd_of([Sample { tests }, steady, steady])
   find(all, day_at(200)).flagged.map(drop => time.days_between(day_at(-1), drop.tested_on))
 }
 
@@ -133,15 +131,11 @@ test "weighing a sick cow again never clears her flag, until a herd test over 14
     day += next.wait
     hers.tests.push((day, next.hers))
     if next.theirs is some(grams) and day <= 74 { theirs.tests.push((day, grams)) }
-    expect flagged([history_of(1, [hers]), history_of(2, [theirs]), history_of(3, [theirs])]).has(1)
+    expect flagged(herd_of([hers, theirs, theirs])).has(1)
   }
 }
 
 fn tested_on(days: [Int]) -> Sample { Sample { tests: days.map(day => (day, Level(30_000))) } }
-
-fn herd_of(samples: [Sample]) -> List<History> {
-  List.filled_by(samples.size, i => history_of(i + 1, [samples[i]]))
-}
 
 fn first_cows_reasons(all: [History]) -> List<NoCheck> {
   find(all, day_at(100)).unchecked.filter(row => row.cow_id == 1).map(row => row.reason)
@@ -207,10 +201,10 @@ test flag_between {
 }
 
 type DayBetween = Int where 31 <= it <= 59
-type Kilograms = Int where 0 <= it <= 40
+type UsualKg = Int where 0 <= it <= 40
 
 // What a cow gave at the herd's tests on days 30 and 60, and on any days between.
-data Milker { first: Kilograms, second: Kilograms, between: Map<DayBetween, Kilograms> }
+data Milker { first: UsualKg, second: UsualKg, between: Map<DayBetween, UsualKg> }
 
 fn Milker.sample(self, is_weighed_between: Bool) -> Sample {
   between = if is_weighed_between { @between.map((day, kg) => (Int(day), kg)) } else { [] }

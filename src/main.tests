@@ -16,8 +16,7 @@ fn set_up_farm(name: Str) -> Customer {
   adviser = add_person("{name} adviser", :adviser)
 
   dam = enter_cow(family, "{name} dam", "2020-01-01")
-  daughter = json.object().put("tag", "{name} cow").put("born_on", "2024-01-01").put("dam_id", dam)
-  cow = family.post("/cows", daughter.put("sire", name).finish()).int_at("id")
+  cow = enter_cow(family, "{name} cow", sire: name, dam_id: dam)
   _ = family.patch("/cows/{cow}", json.object().put("dam_id", dam).finish())
   _ = family.delete("/cows/{enter_cow(family, "{name} mistake")}")
   _ = calve(family, dam, "2026-01-01", "2026-10-01")

@@ -1,7 +1,6 @@
-import json
 import keys
 import server/scenarios
-import ./scenes { owner, test_keys, with_server }
+import ./scenes { enter_cow, owner, test_keys, try_to_enter_cow, with_server }
 
 with scenarios
 with Keys, keys.KeyChecks = test_keys()
@@ -50,17 +49,12 @@ test "no letter's capital, or its accents typed separately, makes another name" 
   }
 }
 
-fn add_cow(name: Str) -> Int {
-  details = json.object().put("tag", name).put("born_on", "2019-01-01").put("sire", name)
-  owner().post("/cows", details.finish()).status()
-}
-
 test "tags, looking one up and the named bull all go by the same rule" {
   with_server(() => {
-    for ways in pieces { expect add_cow(ways[0]) == 201 }
+    for ways in pieces { _ = enter_cow(owner(), ways[0], sire: ways[0]) }
     for at, ways in pieces {
       for name in ways {
-        expect add_cow(name) == 409
+        expect try_to_enter_cow(owner(), name, sire: name).status() == 409
         found = owner().get("/cows?tag={name.percent_encode()}")
         expect found.int_at("items.size") == 1 and found.text_at("items.0.tag") == ways[0]
         list = owner().get("/breeding-list?sire={name.percent_encode()}")

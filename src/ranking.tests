@@ -1,5 +1,5 @@
 import ./curve { Level }
-import ./samples { Sample, day_at, history_of }
+import ./samples { Sample, day_at, herd_of, history_of }
 
 fn milker(id: Int, grams: Level, age_days: Int = 730) -> History {
   history_of(id, [Sample { age_days, tests: [(60, grams)] }])
@@ -22,11 +22,11 @@ test "equal scores share a rank" {
 }
 
 test "rich milk can win by fat and lose by weight" {
-  histories = [
-    history_of(1, [Sample { tests: [(60, 18_000)], fat_tests: [(60, 550)] }]),
-    history_of(2, [Sample { tests: [(60, 20_000)], fat_tests: [(60, 400)] }]),
-    history_of(3, [Sample { tests: [(60, 25_000)], fat_tests: [(60, 350)] }]),
-  ]
+  histories = herd_of([
+    Sample { tests: [(60, 18_000)], fat_tests: [(60, 550)] },
+    Sample { tests: [(60, 20_000)], fat_tests: [(60, 400)] },
+    Sample { tests: [(60, 25_000)], fat_tests: [(60, 350)] },
+  ])
   expect places(histories, :milk) == [(1, 3), (2, 2), (3, 1)]
   expect places(histories, :fat) == [(1, 1), (2, 3), (3, 2)]
 }
@@ -54,17 +54,17 @@ test "a cow who can't be ranked fairly is listed with the reason" {
 
 test "on a herd's first test day, a fresh cow isn't scored against cows who are nearly dry" {
   // All three give 35 kg on day 60, and 20 kg by day 250. Each has been weighed just once.
-  late = [Sample { tests: [(250, 20_000)] }]
-  fresh = [Sample { calved: 190, tests: [(60, 35_000)] }]
-  histories = [history_of(1, fresh), history_of(2, late), history_of(3, late)]
+  late = Sample { tests: [(250, 20_000)] }
+  fresh = Sample { calved: 190, tests: [(60, 35_000)] }
+  histories = herd_of([fresh, late, late])
   expect rankings(histories, :milk, day_at(250)).ranked.is_empty()
 }
 
 test "nor is her fat scored against cows whose butterfat was first tested when nearly dry" {
   tests: List<(Int, Level)> = [(60, 20_000), (250, 20_000)]
-  late = [Sample { tests, fat_tests: [(250, 460)] }]
-  fresh = [Sample { calved: 190, tests: [(60, 20_000)], fat_tests: [(60, 360)] }]
-  histories = [history_of(1, fresh), history_of(2, late), history_of(3, late)]
+  late = Sample { tests, fat_tests: [(250, 460)] }
+  fresh = Sample { calved: 190, tests: [(60, 20_000)], fat_tests: [(60, 360)] }
+  histories = herd_of([fresh, late, late])
   expect rankings(histories, :fat, day_at(250)).ranked.is_empty()
   expect places(histories, :milk) == [(1, 1), (1, 2), (1, 3)]
 }
@@ -92,8 +92,7 @@ test "whenever they were tested, equal cows score within 15% of each other" (
   theirs: Schedule,
   by: Measure,
 ) {
-  schedules = [hers, theirs, theirs, theirs]
-  histories = List.filled_by(4, i => history_of(i + 1, [schedules[i].sample(by)]))
+  histories = herd_of([hers, theirs, theirs, theirs].map(schedule => schedule.sample(by)))
   ranked = rankings(histories, by, day_at(600)).ranked
   last_day = theirs.first + (theirs.count - 1) * theirs.interval
   expect if last_day >= 60 { ranked.size >= 3 } else { ranked.is_empty() }

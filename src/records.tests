@@ -9,7 +9,7 @@ import ./drops
 import ./lactation { Measure }
 import ./ranking
 import ./samples { date, day_at }
-import ./scenes { add_person, test_keys, with_server }
+import ./scenes { add_person, enter_cow, test_keys, with_server }
 import ./units { to_kg }
 
 with scenarios
@@ -165,14 +165,11 @@ fn Model.expect_reports(self, reader: TestClient, day: Day, by: Measure) {
 }
 
 // Each cow calves on day 2, and is tested on days 3 and 5. Cow 1 drops.
-fn enter_herd(family: TestClient, tester: TestClient) -> Model {
+fn enter_modeled_herd(family: TestClient, tester: TestClient) -> Model {
   var model = Model {}
   for cow in 1..=4 {
     hers = cow_with(cow)
-    details = json.object().put("tag", hers.tag).put("born_on", hers.born_on)
-    expect family.post("/cows", details.put("dam_id", hers.dam_id).put("sire", hers.sire).finish())
-        .int_at("id")
-      == cow
+    expect enter_cow(family, hers.tag, "{hers.born_on}", hers.sire, hers.dam_id) == cow
     model.apply(
       :calve(Span { cow, first: 2, last: if cow == 3 { 5 } else { none } }),
       family,
@@ -191,7 +188,7 @@ fn enter_herd(family: TestClient, tester: TestClient) -> Model {
 fn expect_agreement(changes: [Change], days: [Day], measures: [Measure]) {
   with_server(() => {
     (family, tester) = (add_person("ann", :family), add_person("tess", :tester))
-    var model = enter_herd(family, tester)
+    var model = enter_modeled_herd(family, tester)
     for change in changes { model.apply(change, family, tester) }
     for day in days {
       for by in measures { model.expect_reports(family, day, by) }

@@ -9,7 +9,7 @@ with scenarios
 with Keys, keys.KeyChecks = test_keys()
 
 // Cows 1 to 4 calve together, and give 20, 24, 28 and 32 kg on their 63rd day.
-fn enter_herd(family: TestClient) {
+fn enter_four_cows(family: TestClient) {
   for i in 0..4 {
     cow = enter_cow(family, "C{i + 1}")
     _ = calve(family, cow, "2026-12-01")
@@ -19,7 +19,7 @@ fn enter_herd(family: TestClient) {
 
 test "an adviser reads the rankings, and the herdmates behind them" {
   with_server(() => {
-    enter_herd(add_person("ann", :family))
+    enter_four_cows(add_person("ann", :family))
     vic = add_person("vic", :adviser)
     expect vic.get("/rankings").json_at("ranked.0")
       == `{"rank":1,"cow_id":4,"tag":"C4","percent_of_herdmates":133.3,"lactation_id":4,`
@@ -41,7 +41,7 @@ test "an adviser reads the rankings, and the herdmates behind them" {
 test "yesterday's drop is on the morning's list, until its weight is corrected" {
   with_server(() => {
     ann = add_person("ann", :family)
-    enter_herd(ann)
+    enter_four_cows(ann)
     weigh(ann, 1, "2027-02-28", 10, 9)
     weigh(ann, 2, "2027-02-28", 12, 9.6)
     weigh(ann, 3, "2027-02-28", 14, 14)
@@ -63,7 +63,7 @@ test "yesterday's drop is on the morning's list, until its weight is corrected" 
 test "a cow whose latest weights lack a milking is listed as unchecked" {
   with_server(() => {
     ann = add_person("ann", :family)
-    enter_herd(ann)
+    enter_four_cows(ann)
     for cow in 1..=4 { weigh(ann, cow, "2027-02-27", 15, 15) }
     _ = ann.put("/cows/2/weights/2027-02-28/evening", `{"kg":3}`)
     expect ann.get("/drops").json_at("unchecked")
@@ -75,7 +75,7 @@ test "a cow whose latest weights lack a milking is listed as unchecked" {
 test "an adviser compares daughters by sire and by dam" {
   with_server(() => {
     (ann, vic) = (add_person("ann", :family), add_person("vic", :adviser))
-    enter_herd(ann)
+    enter_four_cows(ann)
     _ = enter_cow(ann, "Old", "2020-01-01")
     _ = ann.patch("/cows/4", `{"sire":"Duke","dam_id":5}`)
     expect vic.get("/daughters/sires").json_at("parents")
@@ -246,8 +246,6 @@ fn sample_steady(tester: TestClient, cow: Int, sample: Str) {
   }
 }
 
-fn add(details: Str) { expect owner().post("/cows", details).status() == 201 }
-
 fn correct(cow: Int, details: Str) { expect owner().patch("/cows/{cow}", details).status() == 204 }
 
 test "on the breeding list, two good months don't outweigh a poor year" {
@@ -282,7 +280,7 @@ fn enter_family(s_kg: Kg = 33) {
   correct(1, `{"born_on":"2016-01-01","sire":"Rex"}`)
   correct(4, `{"sire":"Duke","dam_id":1}`)
   correct(5, `{"sire":"Duke"}`)
-  add(`{"tag":"H","born_on":"2025-06-01","sire":"DUKE","dam_id":1}`)
+  _ = enter_cow(owner(), "H", "2025-06-01", sire: "DUKE", dam_id: 1)
 }
 
 fn families(list: Reply) -> List<Text> {
@@ -339,8 +337,8 @@ test "a poor cow lowers her sisters' family percent, and not her own" {
 test "the named bull excludes three generations of his daughters' line" {
   with_server(() => {
     enter_family()
-    add(`{"tag":"G","born_on":"2022-01-01","dam_id":4}`)
-    add(`{"tag":"K","born_on":"2025-01-01","dam_id":7}`)
+    _ = enter_cow(owner(), "G", "2022-01-01", dam_id: 4)
+    _ = enter_cow(owner(), "K", "2025-01-01", dam_id: 7)
 
     by_rex = breeding_list(query: "sire=rex")
     expect by_rex.json_at("sire_known") == "true"
@@ -423,12 +421,12 @@ test "the breeding list by fat excludes a cow who was never sampled" {
 // Cows 1 to 6 are N, M, B, C and the heifers H and J. M is out of N, H out of M, and J out of B.
 fn enter_three_generations(n_kg: Kg = 36, m_has_calved: Bool = true) {
   enter_steady(["N"], n_kg)
-  if m_has_calved { enter_steady(["M"], 30) } else { add(`{"tag":"M","born_on":"2019-01-01"}`) }
+  if m_has_calved { enter_steady(["M"], 30) } else { _ = enter_cow(owner(), "M", "2019-01-01") }
   enter_steady(["B", "C"], 30)
   correct(1, `{"born_on":"2014-01-01"}`)
   correct(2, `{"dam_id":1}`)
-  add(`{"tag":"H","born_on":"2025-06-01","dam_id":2}`)
-  add(`{"tag":"J","born_on":"2025-06-01","dam_id":3}`)
+  _ = enter_cow(owner(), "H", "2025-06-01", dam_id: 2)
+  _ = enter_cow(owner(), "J", "2025-06-01", dam_id: 3)
 }
 
 test "a good granddam raises a heifer's merit, from the day that she has a score" {
@@ -473,7 +471,7 @@ test "a granddam's score is enough to be ranked, and a great-granddam's isn't" {
   with_server(() => {
     enter_three_generations(m_has_calved: false)
     correct(5, `{"born_on":"2022-01-01"}`)
-    add(`{"tag":"K","born_on":"2025-01-01","dam_id":5}`)
+    _ = enter_cow(owner(), "K", "2025-01-01", dam_id: 5)
     list = breeding_list()
     expect dam_lines(list)[2] == "3 H 102.5 102.5 null 120.0"
     expect list.json_at("excluded") == `[{"cow_id":7,"tag":"K","reason":"no_scores"}]`
@@ -509,8 +507,8 @@ test "a cow who's milked beside her granddam isn't in the granddam's score that 
     enter_three_generations(m_has_calved: false)
     enter_steady(["G"], kg)
     correct(7, `{"born_on":"2021-01-01","dam_id":2}`)
-    add(`{"tag":"Aunt","born_on":"2020-01-01","dam_id":1}`)
-    add(`{"tag":"Cousin","born_on":"2025-01-01","dam_id":8}`)
+    _ = enter_cow(owner(), "Aunt", "2020-01-01", dam_id: 1)
+    _ = enter_cow(owner(), "Cousin", "2025-01-01", dam_id: 8)
     fields = ["tag", "family_percent", "granddam_percent"]
     shown = rows(breeding_list(), "ranked", fields)
     expect shown.has("G 102.5 120.0") and shown.has(cousins_row)

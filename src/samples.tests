@@ -58,10 +58,15 @@ pub fn history_of(id: Int, samples: [Sample]) -> History {
   }
 }
 
-type Kilograms = Int where 0 <= it <= 200
+// Cows 1, 2 and so on, with one lactation each.
+pub fn herd_of(samples: [Sample]) -> List<History> {
+  List.filled_by(samples.size, i => history_of(i + 1, [samples[i]]))
+}
+
+type PossibleKg = Int where 0 <= it <= 200
 pub type LastTest = Int where 55 <= it <= 310
 pub type Choice = Int where 0 <= it <= 7
-type Yields = List<Kilograms> where it.size <= 3
+type Yields = List<PossibleKg> where it.size <= 3
 
 // A generated cow, with a day's yield for each year. Most are tested to day 300.
 pub data Relative { dam: Choice, sire: Choice, yields: Yields, first_ends: LastTest? }

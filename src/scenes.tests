@@ -35,8 +35,30 @@ pub fn add_person(name: Str, role: Role) -> TestClient {
   with_token(name, owner().post("/accounts/{id}/token", "").text_at("token"))
 }
 
-pub fn enter_cow(family: TestClient, tag: Str, born_on: Str = "2024-01-01") -> Int {
-  family.post("/cows", json.object().put("tag", tag).put("born_on", born_on).finish()).int_at("id")
+data NewCow is json.Json { tag: Text, born_on: Text, sire: Text?, dam_id: Int? }
+
+// The reply has her `id`, unless she was refused.
+pub fn try_to_enter_cow(
+  family: TestClient,
+  tag: Str,
+  born_on: Str = "2024-01-01",
+  sire: Str? = none,
+  dam_id: Int? = none,
+) -> Reply {
+  family.post("/cows", json.encode(NewCow { tag, born_on, sire, dam_id }))
+}
+
+// Returns her id.
+pub fn enter_cow(
+  family: TestClient,
+  tag: Str,
+  born_on: Str = "2024-01-01",
+  sire: Str? = none,
+  dam_id: Int? = none,
+) -> Int {
+  reply = try_to_enter_cow(family, tag, born_on, sire, dam_id)
+  expect reply.status() == 201
+  reply.int_at("id")
 }
 
 data Calving is json.Json { calved_on: Text, last_milked_on: Text? }

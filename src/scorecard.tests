@@ -1,18 +1,14 @@
-import ./curve { Level }
 import ./herd { History }
 import ./lactation { Measure }
 import ./ranking
-import ./samples { Choice, LastTest, Relative, Relatives, Sample, day_at, history_of, related_herd }
+import ./samples { Choice, LastTest, Relative, Relatives, Sample, day_at, herd_of, related_herd }
 
 fn cards_of(histories: [History], by: Measure) -> List<Scorecard> {
   scorecards(comparison.careers(histories, by), histories.map(history => history.cow))
 }
 
 test "a cow is scored against all of her herdmates, without her daughters, and without her sisters" {
-  var histories = List.filled_by(5, i => {
-    history_of(i + 1, [Sample { tests: [(60, [30_000, 50_000, 10_000, 20_000, 20_000][i])] }])
-  })
-
+  var histories = herd_of([30, 50, 10, 20, 20].map(kg => Sample { tests: [(60, 1000 * kg)] }))
   histories[0].cow.sire = "Duke"
   histories[1].cow.dam_id = 1
   histories[2].cow.sire = "DUKE"
@@ -25,9 +21,7 @@ test "a cow is scored against all of her herdmates, without her daughters, and w
 }
 
 test "a granddam is scored for each granddaughter, without her daughters or that granddaughter" {
-  var histories = List.filled_by(6, i => {
-    history_of(i + 1, [Sample { tests: [(60, 1000 * [30, 50, 10, 40, 20, 0][i])] }])
-  })
+  var histories = herd_of([30, 50, 10, 40, 20, 0].map(kg => Sample { tests: [(60, 1000 * kg)] }))
 
   // Cow 2 is out of cow 1. Cows 3 and 4 and the heifer 6 are out of cow 2.
   histories[1].cow.dam_id = 1
@@ -77,15 +71,19 @@ test "for a heifer, a granddam's score is her score as a dam" (
 data Stage { last_test: LastTest, dam: Choice, is_by_duke: Bool }
 type Stages = List<Stage> where it.size <= 7
 
+fn Stage.sample(self) -> Sample {
+  Sample { tests: [(30, 20_000), (@last_test, 20_000)], fat_tests: [(30, 400), (@last_test, 400)] }
+}
+
 fn herd_at(stages: [Stage]) -> List<History> {
-  List.filled_by(stages.size, at => {
-    Stage { last_test, dam, is_by_duke } = stages[at]
-    tests: List<(Int, Level)> = [(30, 20_000), (last_test, 20_000)]
-    var history = history_of(at + 1, [Sample { tests, fat_tests: [(30, 400), (last_test, 400)] }])
-    history.cow.dam_id = if at > 0 and dam > 0 { at - (dam - 1) % at } else { none }
-    history.cow.sire = if is_by_duke { "Duke" } else { none }
-    history
-  })
+  var histories = herd_of(stages.map(stage => stage.sample()))
+  for at, stage in stages {
+    edit cow = histories[at].cow
+    cow.dam_id = if at > 0 and stage.dam > 0 { at - (stage.dam - 1) % at } else { none }
+    cow.sire = if stage.is_by_duke { "Duke" } else { none }
+  }
+
+  histories
 }
 
 test "however far along she is, a cow has every score for which two other cows are allowed" (
