@@ -1,21 +1,15 @@
 import json
 import keys
 import server/scenarios { Reply, TestClient }
-import ./samples { day_at }
 import ./scenes { add_person, calve, enter_cow, owner, spellings, test_keys, weigh, with_server }
 import ./units { Kg }
+import ./reports/helpers {
+  breeding_list, correct, enter_four_cows, enter_milkers, enter_steady, merits, on_day, rankings_on,
+  reasons, rows, scores, sires,
+}
 
 with scenarios
 with Keys, keys.KeyChecks = test_keys()
-
-// Cows 1 to 4 calve together, and give 20, 24, 28 and 32 kg on their 63rd day.
-fn enter_four_cows(family: TestClient) {
-  for i in 0..4 {
-    cow = enter_cow(family, "C{i + 1}")
-    _ = calve(family, cow, "2026-12-01")
-    weigh(family, cow, "2027-02-01", Kg(11 + 2 * i), Kg(9 + 2 * i))
-  }
-}
 
 test "an adviser reads the rankings, and the herdmates behind them" {
   with_server(() => {
@@ -38,40 +32,6 @@ test "an adviser reads the rankings, and the herdmates behind them" {
   })
 }
 
-test "yesterday's drop is on the morning's list, until its weight is corrected" {
-  with_server(() => {
-    ann = add_person("ann", :family)
-    enter_four_cows(ann)
-    weigh(ann, 1, "2027-02-28", 10, 9)
-    weigh(ann, 2, "2027-02-28", 12, 9.6)
-    weigh(ann, 3, "2027-02-28", 14, 14)
-    weigh(ann, 4, "2027-02-28", 16, 1.6)
-    _ = ann.put("/cows/4/weights/2027-03-01/morning", `{"kg":9}`)
-    expect ann.get("/drops").json_at("flagged")
-      == `[{"cow_id":4,"tag":"C4","tested_on":"2027-02-28","kg":17.60,`
-        + `"previous_tested_on":"2027-02-01","previous_kg":32.00,`
-        + `"drop_percent":45.0,"herd_drop_percent":5.0,"herdmates":3}]`
-    expect ann.get("/drops?as_of=2027-02-27").int_at("unchecked.size") == 4
-
-    weigh(ann, 4, "2027-02-28", 16, 16)
-    expect ann.get("/drops").body
-      == `{"as_of":"2027-03-01","flagged":[],`
-        + `"unchecked":[{"cow_id":4,"tag":"C4","reason":"half_weighed"}]}`
-  })
-}
-
-test "a cow whose latest weights lack a milking is listed as unchecked" {
-  with_server(() => {
-    ann = add_person("ann", :family)
-    enter_four_cows(ann)
-    for cow in 1..=4 { weigh(ann, cow, "2027-02-27", 15, 15) }
-    _ = ann.put("/cows/2/weights/2027-02-28/evening", `{"kg":3}`)
-    expect ann.get("/drops").json_at("unchecked")
-      == `[{"cow_id":2,"tag":"C2","reason":"half_weighed"}]`
-    expect ann.get("/drops?as_of=2027-02-27").json_at("unchecked") == "[]"
-  })
-}
-
 test "an adviser compares daughters by sire and by dam" {
   with_server(() => {
     (ann, vic) = (add_person("ann", :family), add_person("vic", :adviser))
@@ -86,84 +46,6 @@ test "an adviser compares daughters by sire and by dam" {
     expect vic.get("/daughters/dams?by=fat").int_at("parents.0.daughters_scored") == 0
     expect vic.get("/daughters/aunts").status() == 404
   })
-}
-
-// In the scenes below every cow calves on 2026-01-01, which is day 1.
-fn on_day(day: Int) -> Text { "{day_at(day - 1)}" }
-
-fn weigh_day(cow: Int, day: Int, kg: Kg) {
-  half = kg.div(2, :half_up)
-  weigh(owner(), cow, on_day(day), half, kg - half)
-}
-
-// Enters a cow for each tag, and gives them all the same tests.
-fn enter_milkers(tags: [Str], tests: [(Int, Kg)]) {
-  for tag in tags {
-    cow = enter_cow(owner(), tag, "2019-01-01")
-    expect calve(owner(), cow, on_day(1)).status() == 201
-    for (day, kg) in tests { weigh_day(cow, day, kg) }
-  }
-}
-
-fn drops_on(day: Int) -> Reply { owner().get("/drops?as_of={on_day(day)}") }
-
-// Some fields of each row in one of a report's lists, with spaces between them.
-fn rows(report: Reply, list: Str, fields: [Str]) -> List<Text> {
-  List.filled_by(report.int_at("{list}.size"), i => {
-    fields.map(field => report.text_at("{list}.{i}.{field}")).join(" ")
-  })
-}
-
-fn reasons(report: Reply, list: Str) -> List<Text> { rows(report, list, ["tag", "reason"]) }
-
-test "a flagged cow who's weighed again alone keeps her flag until she recovers" {
-  with_server(() => {
-    enter_milkers(["A"], [(30, 30), (60, 15)])
-    enter_milkers(["B", "C"], [(30, 30), (60, 29)])
-    flag = `[{"cow_id":1,"tag":"A","tested_on":"2026-03-01","kg":15.00,`
-      + `"previous_tested_on":"2026-01-30","previous_kg":30.00,`
-      + `"drop_percent":50.0,"herd_drop_percent":3.3,"herdmates":2}]`
-    cases: List<(Kg, Text)> = [(14, flag), (25.5, flag), (26, "[]")]
-    for (kg, expected) in cases {
-      weigh_day(1, 61, kg)
-      expect drops_on(61).json_at("flagged") == expected
-      expect reasons(drops_on(61), "unchecked") == ["A too_few_herdmates"]
-      expect drops_on(60).json_at("flagged") == flag
-    }
-  })
-}
-
-test "flagged cows who are weighed again together keep their flags for 14 days" {
-  (day, still_flagged) = each((74, 3), (75, 0))
-  with_server(() => {
-    enter_milkers(["A", "B", "C"], [(30, 30), (60, 15), (day, 15)])
-    enter_milkers(["D", "E", "F", "G", "H"], [(30, 30), (60, 29)])
-    expect rows(drops_on(day), "flagged", ["tag", "tested_on", "herdmates"])
-      == ["A", "B", "C"][..still_flagged].map(tag => "{tag} 2026-03-01 7")
-    expect reasons(drops_on(day), "unchecked").is_empty()
-  })
-}
-
-test "a cow who missed a test that most of the herd had is unchecked" {
-  with_server(() => {
-    enter_milkers(["A"], [(30, 30), (60, 29)])
-    enter_milkers(["B", "C"], [(30, 30), (60, 29), (90, 28)])
-    expect reasons(drops_on(90), "unchecked")
-      == ["A missed_test", "B too_few_herdmates", "C too_few_herdmates"]
-    expect drops_on(89).body == `{"as_of":"2026-03-30","flagged":[],"unchecked":[]}`
-
-    // Now only half were tested.
-    enter_milkers(["D"], [(30, 30), (60, 29)])
-    expect reasons(drops_on(90), "unchecked") == ["B too_few_herdmates", "C too_few_herdmates"]
-  })
-}
-
-fn rankings_on(day: Int, by: Str = "milk") -> Reply {
-  owner().get("/rankings?by={by}&as_of={on_day(day)}")
-}
-
-fn scores(rankings: Reply) -> List<Text> {
-  rows(rankings, "ranked", ["tag", "percent_of_herdmates", "days_compared"])
 }
 
 test "a cow has no rank, herdmates or score as a daughter until she has 60 days to compare" {
@@ -232,21 +114,11 @@ test "fat is compared only as far as a cow's latest butterfat result" {
   })
 }
 
-fn breeding_list(as_of: Str = "2026-12-01", query: Str = "") -> Reply {
-  owner().get("/breeding-list?as_of={as_of}&{query}")
-}
-
-fn merits(list: Reply) -> List<Text> { rows(list, "ranked", ["rank", "tag", "merit"]) }
-
-fn enter_steady(tags: [Str], kg: Kg) { enter_milkers(tags, [(30, kg), (300, kg)]) }
-
 fn sample_steady(tester: TestClient, cow: Int, sample: Str) {
   for day in [30, 300] {
     _ = tester.put("/cows/{cow}/butterfat/{on_day(day)}", sample)
   }
 }
-
-fn correct(cow: Int, details: Str) { expect owner().patch("/cows/{cow}", details).status() == 204 }
 
 test "on the breeding list, two good months don't outweigh a poor year" {
   with_server(() => {
@@ -519,13 +391,6 @@ test "a cow who's milked beside her granddam isn't in the granddam's score that 
   })
 }
 
-fn sires() -> List<Text> {
-  report = owner().get("/daughters/sires?as_of=2026-12-01")
-  List.filled_by(report.int_at("parents.size"), i => {
-    "{report.text_at("parents.{i}.name")} {report.json_at("parents.{i}.percent_of_herdmates")}"
-  })
-}
-
 // She calves on the first of that month, and is tested on each 15th until October.
 fn enter_season(tag: Str, month: Int, kg: Kg) {
   cow = enter_cow(owner(), tag, "2019-01-01")
@@ -584,36 +449,6 @@ test "days aren't cut to those of a cow who has under 60" {
     expect scores(rankings_on(335)) == ["S 157.5 120", "B 116.0 120", "A 47.6 120"]
     expect sires() == ["Duke null"]
     expect rows(breeding_list(), "ranked", ["tag", "merit"]).has("A 91.3")
-  })
-}
-
-fn flags_on(day: Int) -> List<Text> {
-  fields = ["tag", "tested_on", "previous_kg", "drop_percent", "herd_drop_percent", "herdmates"]
-  rows(drops_on(day), "flagged", fields)
-}
-
-test "a sick cow who's weighed the day before the herd's test is still flagged" {
-  cases: List<(Kg, Kg, List<Text>)> = [
-    (15, 14, ["A 2026-03-01 30.00 53.3 3.3 2"]),
-    (20, 14, ["A 2026-03-01 20.00 30.0 3.3 2"]),
-    (15, 26, []),
-  ]
-  (day_before, with_the_herd, expected) = each(cases)
-  with_server(() => {
-    enter_milkers(["A"], [(30, 30), (59, day_before), (60, with_the_herd)])
-    enter_milkers(["B", "C"], [(30, 30), (60, 29)])
-    expect flags_on(60) == expected
-    expect reasons(drops_on(60), "unchecked").is_empty()
-  })
-}
-
-test "sick cows who are weighed together are flagged at the herd's next test" {
-  with_server(() => {
-    enter_milkers(["A", "B", "C"], [(30, 30), (60, 30), (70, 15), (90, 15)])
-    enter_milkers(["D", "E", "F", "G", "H"], [(30, 30), (60, 30), (90, 30)])
-    expect flags_on(90) == ["A", "B", "C"].map(tag => "{tag} 2026-03-31 30.00 50.0 0.0 7")
-    expect drops_on(90).text_at("flagged.0.previous_tested_on") == on_day(60)
-    expect flags_on(70).is_empty()
   })
 }
 
