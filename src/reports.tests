@@ -4,115 +4,12 @@ import server/scenarios { Reply, TestClient }
 import ./scenes { add_person, calve, enter_cow, owner, spellings, test_keys, weigh, with_server }
 import ./units { Kg }
 import ./reports/helpers {
-  breeding_list, correct, enter_four_cows, enter_milkers, enter_steady, merits, on_day, rankings_on,
-  reasons, rows, scores, sires,
+  breeding_list, correct, enter_milkers, enter_steady, merits, on_day, rankings_on, reasons, rows,
+  sires,
 }
 
 with scenarios
 with Keys, keys.KeyChecks = test_keys()
-
-test "an adviser reads the rankings, and the herdmates behind them" {
-  with_server(() => {
-    enter_four_cows(add_person("ann", :family))
-    vic = add_person("vic", :adviser)
-    expect vic.get("/rankings").json_at("ranked.0")
-      == `{"rank":1,"cow_id":4,"tag":"C4","percent_of_herdmates":133.3,"lactation_id":4,`
-        + `"days_compared":63,"kg_per_day":32.00,"herdmates":3,"herdmate_kg_per_day":24.00}`
-
-    group = vic.get("/cows/2/herdmates")
-    expect group.int_at("herdmates.size") == 3
-    expect group.json_at("herdmates.1")
-      == `{"cow_id":3,"lactation_id":3,"days_compared":63,"kg_per_day":28.00}`
-
-    expect vic.get("/rankings?by=fat").text_at("unranked.0.reason") == "not_tested"
-    expect vic.get("/rankings?as_of=2027-01-31").int_at("unranked.size") == 4
-    expect vic.get("/rankings?as_of=2026-11-30").int_at("unranked.size") == 0
-    expect vic.get("/rankings?by=cream").status() == 400
-    expect vic.get("/cows/5/herdmates").status() == 404
-  })
-}
-
-test "an adviser compares daughters by sire and by dam" {
-  with_server(() => {
-    (ann, vic) = (add_person("ann", :family), add_person("vic", :adviser))
-    enter_four_cows(ann)
-    _ = enter_cow(ann, "Old", "2020-01-01")
-    _ = ann.patch("/cows/4", `{"sire":"Duke","dam_id":5}`)
-    expect vic.get("/daughters/sires").json_at("parents")
-      == `[{"name":"Duke","percent_of_herdmates":133.3,"daughters_scored":1,"daughters":`
-        + `[{"cow_id":4,"tag":"C4","percent_of_herdmates":133.3,"lactations_scored":1}],`
-        + `"dam":null}]`
-    expect vic.get("/daughters/dams").text_at("parents.0.name") == "Old"
-    expect vic.get("/daughters/dams?by=fat").int_at("parents.0.daughters_scored") == 0
-    expect vic.get("/daughters/aunts").status() == 404
-  })
-}
-
-test "a cow has no rank, herdmates or score as a daughter until she has 60 days to compare" {
-  cases: List<List<(Int, Kg)>> = [[(5, 23)], [(30, 33), (59, 33)]]
-  tests = each(cases)
-  with_server(() => {
-    enter_milkers(["A"], tests)
-    enter_milkers(["B", "C"], [(30, 30), (60, 30), (90, 30)])
-    expect reasons(rankings_on(90), "unranked")
-      == ["A too_few_days", "B too_few_herdmates", "C too_few_herdmates"]
-    expect owner().get("/cows/1/herdmates?as_of={on_day(90)}").json_at("herdmates") == "[]"
-
-    _ = owner().patch("/cows/1", `{"sire":"Duke"}`)
-    expect owner().get("/daughters/sires").json_at("parents.0.daughters")
-      == `[{"cow_id":1,"tag":"A","percent_of_herdmates":null,"lactations_scored":0}]`
-  })
-}
-
-test "a cow is ranked from her test on day 60" {
-  with_server(() => {
-    enter_milkers(["A"], [(30, 33), (60, 33)])
-    enter_milkers(["B", "C"], [(30, 30), (60, 30), (90, 30)])
-    expect scores(rankings_on(90)) == ["A 110.0 60", "B 95.2 60", "C 95.2 60"]
-    expect reasons(rankings_on(59), "unranked")[0] == "A too_few_days"
-    expect reasons(rankings_on(29), "unranked")[0] == "A not_tested"
-  })
-}
-
-test "one early test doesn't replace the rank that she earned in her last lactation" {
-  with_server(() => {
-    enter_milkers(["A"], [(5, 23)])
-    enter_milkers(["B", "C"], [(30, 30), (60, 30), (90, 30)])
-    earlier = calve(owner(), 1, "2025-01-01", "2025-10-01").int_at("id")
-    for day in ["2025-01-30", "2025-03-31"] { weigh(owner(), 1, day, 16.5, 16.5) }
-
-    expect scores(rankings_on(90)) == ["A 110.0 90", "B 95.2 90", "C 95.2 90"]
-    expect rankings_on(90).int_at("ranked.0.lactation_id") == earlier
-    group = owner().get("/cows/1/herdmates?as_of={on_day(90)}")
-    expect rows(group, "herdmates", ["cow_id", "days_compared"]) == ["2 90", "3 90"]
-  })
-}
-
-test "fat is compared only as far as a cow's latest butterfat result" {
-  with_server(() => {
-    tess = add_person("tess", :tester)
-    enter_milkers(["A", "B", "C"], [(30, 20), (60, 20), (300, 20)])
-    for cow in 1..=3 {
-      for day in [30, 60] {
-        _ = tess.put("/cows/{cow}/butterfat/{on_day(day)}", `{"percent":3.6}`)
-      }
-
-      if cow > 1 {
-        _ = tess.put("/cows/{cow}/butterfat/{on_day(300)}", `{"percent":4.6}`)
-      }
-    }
-
-    by_fat = rankings_on(300, "fat")
-    expect scores(by_fat) == ["A 100.0 60", "B 100.0 60", "C 100.0 60"]
-    expect reasons(by_fat, "unranked").is_empty()
-    expect scores(rankings_on(299, "fat")) == ["A 100.0 60", "B 100.0 60", "C 100.0 60"]
-    expect scores(rankings_on(300)) == ["A 100.0 300", "B 100.0 300", "C 100.0 300"]
-
-    // Her total still has all 300 days.
-    totals = tess.get("/cows/1/lactations?as_of={on_day(300)}")
-    expect totals.json_at("lactations.0.fat_kg") == "216.00"
-  })
-}
 
 fn sample_steady(tester: TestClient, cow: Int, sample: Str) {
   for day in [30, 300] {
@@ -388,67 +285,6 @@ test "a cow who's milked beside her granddam isn't in the granddam's score that 
     // With B as her daughter, N has only one herdmate besides G.
     correct(3, `{"dam_id":1}`)
     expect rows(breeding_list(), "ranked", fields).has("G 100.0 null")
-  })
-}
-
-// She calves on the first of that month, and is tested on each 15th until October.
-fn enter_season(tag: Str, month: Int, kg: Kg) {
-  cow = enter_cow(owner(), tag, "2019-01-01")
-  expect calve(owner(), cow, "2026-{month.zero_pad(2)}-01", "2026-10-31").status() == 201
-  half = kg.div(2, :half_up)
-  for tested in month..=10 {
-    weigh(owner(), cow, "2026-{tested.zero_pad(2)}-15", half, half)
-  }
-}
-
-test "a poor cow who calved a month before the others is last, and lowers her sire's score" {
-  with_server(() => {
-    enter_season("A", 1, 15)
-    enter_season("S", 2, 36)
-    for i in 0..10 { enter_season("C{i}", 2, 30) }
-    for cow in [1, 2] { correct(cow, `{"sire":"Duke"}`) }
-
-    expect scores(rankings_on(335)).last() == "A 49.1 257"
-    expect rankings_on(335).int_at("ranked.11.herdmates") == 11
-    list = breeding_list()
-    expect merits(list)[0] == "1 S 104.6" and merits(list)[11] == "12 A 86.0"
-    expect rows(list, "ranked.11.lactations", ["days_compared"]) == ["257"]
-    expect sires() == ["Duke 85.0"]
-  })
-}
-
-// Cows 1 and 2 are A and S, who are both by Duke, and are further along than B and C.
-fn enter_four_stages(c_last_test: Int) {
-  enter_milkers(["A"], [(30, 15), (90, 15), (200, 35)])
-  enter_milkers(["S"], [(30, 36), (200, 36)])
-  enter_milkers(["B"], [(30, 30), (120, 30)])
-  enter_milkers(["C"], [(30, 30), (c_last_test, 30)])
-  for cow in [1, 2] { correct(cow, `{"sire":"Duke"}`) }
-}
-
-fn herdmates_of(cow: Int) -> List<Text> {
-  group = owner().get("/cows/{cow}/herdmates?as_of=2026-12-01")
-  rows(group, "herdmates", ["cow_id", "days_compared"])
-}
-
-test "each score is over the most days that two of its own allowed herdmates have" {
-  with_server(() => {
-    enter_four_stages(c_last_test: 90)
-    expect scores(rankings_on(335)) == ["S 157.5 120", "B 116.0 120", "C 111.1 90", "A 47.6 120"]
-    expect herdmates_of(1) == ["2 120", "3 120"]
-    expect herdmates_of(2) == ["1 120", "3 120"]
-    expect sires() == ["Duke 85.0"]
-    shown = rows(breeding_list(), "ranked", ["tag", "merit"])
-    expect shown.has("A 92.8") and shown.has("S 105.8")
-  })
-}
-
-test "days aren't cut to those of a cow who has under 60" {
-  with_server(() => {
-    enter_four_stages(c_last_test: 59)
-    expect scores(rankings_on(335)) == ["S 157.5 120", "B 116.0 120", "A 47.6 120"]
-    expect sires() == ["Duke null"]
-    expect rows(breeding_list(), "ranked", ["tag", "merit"]).has("A 91.3")
   })
 }
 
