@@ -177,6 +177,16 @@ test "cows whose tags have come to match keep them, can be corrected, and are al
   })
 }
 
+test "a tag that has come to match another can be retyped, unless only their capitals would differ" {
+  old_cows: Sql =
+    "insert into cow (tag, born_on) values ('O''Man', '2019-01-01'), ('O’Man', '2019-01-01')"
+  test_db.run(main.main, database.Migrations.steps, inserts: [old_cows], () => {
+    expect retag(2, "o'man").status() == 409
+    expect retag(2, "O‘MAN").status() == 204
+    expect look_up("o‘man") == ["O'Man", "O‘MAN"]
+  })
+}
+
 test "of several who enter or correct to one tag at the same time, one gets it" {
   with_server(() => {
     cow = enter_cow(owner(), "A")

@@ -1,7 +1,8 @@
 // The parameters that the reports take. The tests of what each one answers are in reports/.
 import keys
 import server/scenarios
-import ./scenes { enter_cow, owner, test_keys, with_server }
+import ./scenes { enter_cow, owner, test_keys, with_server, with_token }
+import ./reports/helpers { enter_three_sires_daughters }
 
 with scenarios
 with Keys, keys.KeyChecks = test_keys()
@@ -62,5 +63,35 @@ test "no report answers as though a parameter hadn't been sent" {
 
     // A name that's escaped is still that name.
     expect owner().get("/rankings?%62y=fat").text_at("by") == "fat"
+  })
+}
+
+test "an unknown parameter is refused after a wrong token, and before a future day or no such cow" {
+  with_server(() => {
+    expect owner().get("/cows/999/herdmates").status() == 404
+    for query in ["x=1", "as_of=2999-01-01&x=1"] {
+      reply = owner().get("/cows/999/herdmates?{query}")
+      expect reply.status() == 400 and reply.text_at("field") == "x"
+    }
+
+    expect with_token("stranger", "wrong").get("/cows/999/herdmates?x=1").status() == 401
+  })
+}
+
+test "the breeding list refuses a second bull" {
+  with_server(() => {
+    reply = owner().get("/breeding-list?sire=Duke&sire=Rex")
+    expect reply.status() == 400 and reply.text_at("field") == "sire"
+  })
+}
+
+// README.md gives this as a limit.
+test "the list of cows, and a cow's own records, ignore a parameter that they don't take" {
+  with_server(() => {
+    enter_three_sires_daughters()
+    expect owner().get("/cows?Tag=A").int_at("items.size") == 7
+    expect owner().get("/cows/1/test-days?x=1").status() == 200
+    totals = owner().get("/cows/1/lactations?asof=2026-03-01")
+    expect totals.status() == 200 and totals.text_at("as_of") == "2027-03-01"
   })
 }

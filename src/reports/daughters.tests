@@ -1,8 +1,8 @@
 // GET /daughters/sires and /daughters/dams, on the running server.
 import keys
 import server/scenarios
-import ../scenes { add_person, enter_cow, test_keys, with_server }
-import ./helpers { enter_four_cows }
+import ../scenes { add_person, enter_cow, owner, test_keys, with_server }
+import ./helpers { enter_four_cows, enter_three_sires_daughters, rows, sires }
 
 with scenarios
 with Keys, keys.KeyChecks = test_keys()
@@ -20,5 +20,16 @@ test "an adviser compares daughters by sire and by dam" {
     expect vic.get("/daughters/dams").text_at("parents.0.name") == "Old"
     expect vic.get("/daughters/dams?by=fat").int_at("parents.0.daughters_scored") == 0
     expect vic.get("/daughters/aunts").status() == 404
+  })
+}
+
+test "equal sires keep their order, and a sire or a daughter with no score comes last" {
+  with_server(() => {
+    enter_three_sires_daughters()
+    expect sires() == ["Rex 100.0", "Duke 100.0", "Max null"]
+    report = owner().get("/daughters/sires?as_of=2026-12-01")
+    expect report.int_at("parents.0.daughters_scored") == 2
+    expect rows(report, "parents.0.daughters", ["tag", "percent_of_herdmates"])
+      == ["D 110.0", "C 90.0", "B null"]
   })
 }

@@ -86,3 +86,22 @@ test "days aren't cut to those of a cow who has under 60" {
     expect rows(breeding_list(), "ranked", ["tag", "merit"]).has("A 91.3")
   })
 }
+
+test "a dam's days are cut once her daughter is left out, for her granddaughter's row too" {
+  with_server(() => {
+    enter_milkers(["N"], [(30, 36), (120, 36), (300, 18)])
+    enter_milkers(["M", "B"], [(30, 30), (300, 30)])
+    enter_milkers(["C"], [(30, 30), (120, 30)])
+    correct(1, `{"born_on":"2014-01-01"}`)
+    correct(2, `{"dam_id":1}`)
+    _ = enter_cow(owner(), "H", "2025-06-01", dam_id: 2)
+
+    expect scores(rankings_on(335)).has("N 101.9 300")
+    dams = owner().get("/daughters/dams?as_of=2026-12-01")
+    expect rows(dams, "parents", ["name", "dam.percent_of_herdmates"]) == ["N 120.0"]
+    list = breeding_list()
+    expect merits(list) == ["1 M 103.0", "2 H 102.3", "3 N 100.6", "4 B 99.7", "5 C 99.0"]
+    expect list.json_at("ranked.0.dam_percent") == "120.0"
+    expect list.json_at("ranked.1.granddam_percent") == "120.0"
+  })
+}

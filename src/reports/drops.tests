@@ -1,7 +1,7 @@
 // GET /drops, on the running server.
 import keys
 import server/scenarios
-import ../scenes { add_person, test_keys, weigh, with_server }
+import ../scenes { add_person, owner, test_keys, weigh, with_server }
 import ../units { Kg }
 import ./helpers { drops_on, enter_four_cows, enter_milkers, on_day, reasons, rows, weigh_day }
 
@@ -90,6 +90,18 @@ test "sick cows who are weighed together are flagged at the herd's next test" {
   })
 }
 
+// README.md gives this as a limit.
+test "herdmates who gave more between herd test days can hide a cow's drop" {
+  with_server(() => {
+    enter_milkers(["A"], [(30, 30), (60, 22)])
+    enter_milkers(["B", "C", "D"], [(30, 30), (60, 30)])
+    expect flags_on(60) == ["A 2026-03-01 30.00 26.7 0.0 3"]
+
+    for cow in [2, 3] { weigh_day(cow, 45, 36) }
+    expect drops_on(60).body == `{"as_of":"2026-03-01","flagged":[],"unchecked":[]}`
+  })
+}
+
 // ## Unchecked cows
 
 test "a cow whose latest weights lack a milking is listed as unchecked" {
@@ -115,5 +127,21 @@ test "a cow who missed a test that most of the herd had is unchecked" {
     // Now only half were tested.
     enter_milkers(["D"], [(30, 30), (60, 29)])
     expect reasons(drops_on(90), "unchecked") == ["B too_few_herdmates", "C too_few_herdmates"]
+  })
+}
+
+test "a flagged cow can be unchecked for three reasons at once" {
+  with_server(() => {
+    enter_milkers(["A"], [(30, 30), (60, 15), (61, 14)])
+    expect owner().put("/cows/1/weights/{on_day(62)}/morning", `{"kg":7}`).status() == 204
+    enter_milkers(["B", "C"], [(30, 30), (60, 30), (90, 30)])
+    expect flags_on(90) == ["A 2026-03-01 30.00 50.0 0.0 2"]
+    expect reasons(drops_on(90), "unchecked") == [
+      "A half_weighed",
+      "A too_few_herdmates",
+      "A missed_test",
+      "B too_few_herdmates",
+      "C too_few_herdmates",
+    ]
   })
 }

@@ -38,6 +38,17 @@ pub fn correct(cow: Int, details: Str) {
   expect owner().patch("/cows/{cow}", details).status() == 204
 }
 
+// Cows 1 to 7 are A to G, of whom A and B have too few days for a score. F and G have no sire.
+pub fn enter_three_sires_daughters() {
+  enter_milkers(["A", "B"], [(30, 30)])
+  enter_milkers(["C"], [(30, 27), (60, 27)])
+  enter_milkers(["D"], [(30, 33), (60, 33)])
+  enter_milkers(["E", "F", "G"], [(30, 30), (60, 30)])
+  correct(1, `{"sire":"Max"}`)
+  for cow in 2..=4 { correct(cow, `{"sire":"Rex"}`) }
+  correct(5, `{"sire":"Duke"}`)
+}
+
 // ## Reading reports
 
 // Some fields of each row in one of a report's lists, with spaces between them.

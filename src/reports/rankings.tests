@@ -2,7 +2,9 @@
 import keys
 import server/scenarios
 import ../scenes { add_person, calve, owner, test_keys, weigh, with_server }
-import ./helpers { enter_four_cows, enter_milkers, on_day, rankings_on, reasons, rows, scores }
+import ./helpers {
+  breeding_list, enter_four_cows, enter_milkers, merits, on_day, rankings_on, reasons, rows, scores,
+}
 
 with scenarios
 with Keys, keys.KeyChecks = test_keys()
@@ -75,5 +77,17 @@ test "fat is compared only as far as a cow's latest butterfat result" {
     // Her total still has all 300 days.
     totals = tess.get("/cows/1/lactations?as_of={on_day(300)}")
     expect totals.json_at("lactations.0.fat_kg") == "216.00"
+  })
+}
+
+test "a cow whose herdmates gave nothing has no rank, and no score to be bred by" {
+  with_server(() => {
+    enter_milkers(["A"], [(30, 30), (60, 30)])
+    enter_milkers(["B", "C"], [(30, 0), (60, 0)])
+    expect rows(rankings_on(335), "ranked", ["rank", "tag", "percent_of_herdmates"])
+      == ["1 B 0.0", "1 C 0.0"]
+    expect reasons(rankings_on(335), "unranked") == ["A herdmates_gave_nothing"]
+    expect merits(breeding_list()) == ["1 B 90.9", "1 C 90.9"]
+    expect reasons(breeding_list(), "excluded") == ["A no_scores"]
   })
 }
