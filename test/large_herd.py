@@ -3,19 +3,17 @@
 plain model of the rules in README.md. COWS sets how many cows have been in the herd."""
 import collections
 import functools
-import json
 import math
 import os
 import random
 import subprocess
-import time
-import urllib.request
 from dataclasses import dataclass, field
 from datetime import date, timedelta
 from fractions import Fraction
 
+from server import get, running_server, timed_get
+
 COWS = int(os.environ.get("COWS", 1500))
-TOKEN = "a token for this test alone"
 AS_OF = date(2025, 6, 30)
 DAY = timedelta(days=1)
 rng = random.Random(1)
@@ -284,22 +282,6 @@ def herd_test_days(lactations):
 
 # The checks. The model is slow, so most take a sample.
 
-def get(path):
-    request = urllib.request.Request(os.environ["URL"] + path,
-                                     headers={"Authorization": f"Bearer {TOKEN}"})
-    with urllib.request.urlopen(request, timeout=60) as reply:
-        return json.load(reply, parse_float=Fraction)
-
-
-def timed_get(path, limit=math.inf):
-    began = time.monotonic()
-    reply = get(path)
-    seconds = time.monotonic() - began
-    print(f"{path}: {seconds:.2f} s")
-    assert seconds < limit, path
-    return reply
-
-
 def check_totals(herd):
     for cow in rng.sample(herd, 20):
         rows = get(f"/cows/{cow.id}/lactations?as_of={AS_OF}")["lactations"]
@@ -354,7 +336,7 @@ def check_daughters(herd, side, parent_name):
 
 
 def check_breeding_list(herd, by):
-    report = timed_get(f"/breeding-list?by={by}&as_of={AS_OF}&sire=BULL%203", limit=3)
+    report = timed_get(f"/breeding-list?by={by}&as_of={AS_OF}&sire=BULL%203", seconds_allowed=3)
     assert report["sire_known"] is True
     ranked, excluded = report["ranked"], report["excluded"]
     present = [cow for cow in herd if not cow.left]
@@ -380,19 +362,8 @@ def check_breeding_list(herd, by):
         assert {key: rows[cow.id].get(key) for key in expected} == expected, rows[cow.id]
 
 
-def wait_until_up():
-    for _ in range(300):
-        try:
-            return get("/cows")
-        except OSError:
-            time.sleep(0.1)
-    raise SystemExit("the server didn't start")
-
-
 def main():
-    server = subprocess.Popen([os.environ["PROGRAM"]], env={**os.environ, "ADMIN_TOKEN": TOKEN})
-    try:
-        wait_until_up()
+    with running_server():
         herd = make_herd()
         store(herd)
         check_totals(herd)
@@ -403,9 +374,6 @@ def main():
         check_daughters(herd, "dams", lambda cow: f"C{cow.dam}")
         check_breeding_list(herd, "milk")
         check_breeding_list(herd, "fat")
-    finally:
-        server.terminate()
-        server.wait()
 
 
 main()

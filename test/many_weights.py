@@ -2,18 +2,16 @@
 """Runs the built server on ten years of a herd that's weighed often, and times each report. COWS
 sets the herd's size, DAYS_APART how often it's weighed, and SECONDS_ALLOWED how long a report
 may take."""
-import json
 import os
 import subprocess
 import time
-import urllib.error
-import urllib.request
 from concurrent.futures import ThreadPoolExecutor
+
+from server import get, running_server, timed_get
 
 COWS = int(os.environ.get("COWS", 100))
 DAYS_APART = int(os.environ.get("DAYS_APART", 1))
 SECONDS_ALLOWED = int(os.environ.get("SECONDS_ALLOWED", 15))
-TOKEN = "a token for this test alone"
 REPORTS = ["/rankings", "/cows/1/herdmates", "/drops", "/daughters/sires", "/daughters/dams",
            "/breeding-list"]
 AS_OF = "2025-10-01"
@@ -40,27 +38,9 @@ def store():
         """)
 
 
-def get(path):
-    request = urllib.request.Request(os.environ["URL"] + path,
-                                     headers={"Authorization": f"Bearer {TOKEN}"})
-    try:
-        with urllib.request.urlopen(request, timeout=600) as reply:
-            return json.load(reply)
-    except urllib.error.HTTPError as refusal:
-        raise SystemExit(f"{path}: {refusal.code} {refusal.read().decode()}")
-
-
-def timed_get(path):
-    began = time.monotonic()
-    reply = get(f"{path}?as_of={AS_OF}")
-    seconds = time.monotonic() - began
-    print(f"{path}: {seconds:.2f} s", flush=True)
-    assert seconds < SECONDS_ALLOWED, path
-    return reply
-
-
 def check_reports():
-    rankings, group, drops, sires, dams, breeding = map(timed_get, REPORTS)
+    rankings, group, drops, sires, dams, breeding = [
+        timed_get(f"{path}?as_of={AS_OF}", SECONDS_ALLOWED) for path in REPORTS]
     assert len(rankings["ranked"]) == len(breeding["ranked"]) == COWS
     assert all(len(row["lactations"]) == 10 for row in breeding["ranked"])
     assert len(group["herdmates"]) == COWS - 1
@@ -74,29 +54,16 @@ def check_all_at_once():
     paths += [f"{path}&by=fat" for path in paths if not path.startswith("/drops")]
     began = time.monotonic()
     with ThreadPoolExecutor(len(paths)) as callers:
-        assert all(reply["as_of"] == AS_OF for reply in callers.map(get, paths))
+        replies = callers.map(lambda path: get(path, timeout=600), paths)
+        assert all(reply["as_of"] == AS_OF for reply in replies)
     print(f"{len(paths)} reports at once: {time.monotonic() - began:.2f} s")
 
 
-def wait_until_up():
-    for _ in range(300):
-        try:
-            return get("/cows")
-        except OSError:
-            time.sleep(0.1)
-    raise SystemExit("the server didn't start")
-
-
 def main():
-    server = subprocess.Popen([os.environ["PROGRAM"]], env={**os.environ, "ADMIN_TOKEN": TOKEN})
-    try:
-        wait_until_up()
+    with running_server():
         store()
         check_reports()
         check_all_at_once()
-    finally:
-        server.terminate()
-        server.wait()
 
 
 main()
