@@ -39,23 +39,29 @@ spec fn is_marked(cow: Cow, as_of: Date) -> Bool {
   cow.do_not_breed_since is some(day) and time.epoch_day(day) <= time.epoch_day(as_of)
 }
 
-spec fn first_reason(cow: Cow, bull: Text?, as_of: Date, cows: [Cow], all: [Career]) -> Reason? {
+spec fn first_reason(
+  cow: Cow,
+  bull: Text?,
+  as_of: Date,
+  cows: [Cow],
+  careers: [Career],
+) -> Reason? {
   opaque
   if is_marked(cow, as_of) { return :do_not_breed }
   if bull is some(name) and descends_from(name, cow, 3, cows) { return :related_to_sire }
   if time.epoch_day(as_of) < time.epoch_day(cow.born_on) + 365 { return :too_young }
-  if not merit.has_scores(cow, cows, all) { return :no_scores }
+  if not merit.has_scores(cow, cows, careers) { return :no_scores }
   none
 }
 
 // Fails with the first reason to exclude her that's true.
 fn judge(cow: Cow, bull: Text?, as_of: Date, cows: [Cow], cards: [Scorecard]) -> Assessment {
   proved require cows.has(cow)
-  claim every all: [Career] {
-    if are_true_of(cards, cows, all) {
-      match first_reason(cow, bull, as_of, cows, all) {
+  claim every careers: [Career] {
+    if are_true_of(cards, cows, careers) {
+      match first_reason(cow, bull, as_of, cows, careers) {
         some(expected) => fails Reason(reason) and reason == expected
-        none => succeeds and result.is_true_of(cow, cows, all)
+        none => succeeds and result.is_true_of(cow, cows, careers)
       }
     }
   }
@@ -119,9 +125,15 @@ spec fn is_in_herd(cow: Cow, as_of: Date) -> Bool {
   time.epoch_day(cow.born_on) <= time.epoch_day(as_of) and not cow.has_left(as_of)
 }
 
-spec fn ids_to_rank(among: [Cow], bull: Text?, as_of: Date, cows: [Cow], all: [Career]) -> [Int] {
+spec fn ids_to_rank(
+  among: [Cow],
+  bull: Text?,
+  as_of: Date,
+  cows: [Cow],
+  careers: [Career],
+) -> [Int] {
   among
-    .filter(cow => is_in_herd(cow, as_of) and first_reason(cow, bull, as_of, cows, all) is none)
+    .filter(cow => is_in_herd(cow, as_of) and first_reason(cow, bull, as_of, cows, careers) is none)
     .map(cow => cow.id)
 }
 
@@ -130,11 +142,11 @@ spec fn exclusions(
   bull: Text?,
   as_of: Date,
   cows: [Cow],
-  all: [Career],
+  careers: [Career],
 ) -> [Excluded] {
   among.filter_map(cow => {
     if not is_in_herd(cow, as_of) { return none }
-    reason = try first_reason(cow, bull, as_of, cows, all)
+    reason = try first_reason(cow, bull, as_of, cows, careers)
     some(Excluded { cow_id: cow.id, tag: cow.tag, reason })
   })
 }
@@ -142,7 +154,7 @@ spec fn exclusions(
 // The histories are those of every cow on record, in order of id.
 pub fn list(histories: [History], by: Measure, as_of: Date, bull: Text?) -> BreedingList {
   spec on_record = histories.map(history => history.cow)
-  spec all = comparison.careers(histories, by)
+  spec careers = comparison.careers_of(histories, by)
 
   // Each cow in the herd is listed once, and no other cow is.
   claim every id: Int {
@@ -152,16 +164,16 @@ pub fn list(histories: [History], by: Measure, as_of: Date, bull: Text?) -> Bree
   }
 
   // She's excluded for her first reason, or ranked if she has none.
-  claim result.excluded == exclusions(on_record, bull, as_of, on_record, all)
+  claim result.excluded == exclusions(on_record, bull, as_of, on_record, careers)
   claim is_permutation(
     result.ranked.map(row => row.assessment.value.cow_id),
-    ids_to_rank(on_record, bull, as_of, on_record, all),
+    ids_to_rank(on_record, bull, as_of, on_record, careers),
   )
 
   // Each ranked row has the figures of a cow who isn't marked, or close to the bull.
   claim every row in result.ranked {
     any cow in on_record {
-      row.assessment.value.is_true_of(cow, on_record, all)
+      row.assessment.value.is_true_of(cow, on_record, careers)
         and not is_marked(cow, as_of)
         and not (bull is some(name) and descends_from(name, cow, 3, on_record))
     }
@@ -177,7 +189,7 @@ pub fn list(histories: [History], by: Measure, as_of: Date, bull: Text?) -> Bree
     == bull.map(name => on_record.any(cow => descends_from(name, cow, 1, on_record)))
 
   cows = histories.map(history => history.cow)
-  cards = scorecard.scorecards(comparison.careers(histories, by), cows)
+  cards = scorecard.scorecards(comparison.careers_of(histories, by), cows)
   var assessed = List<Assessment>(), excluded = List<Excluded>()
   for at, cow in cows {
     invariant every id: Int {
@@ -185,15 +197,15 @@ pub fn list(histories: [History], by: Measure, as_of: Date, bull: Text?) -> Bree
         == cows[..at].count(hers => hers.id == id and is_in_herd(hers, as_of))
     }
 
-    invariant excluded == exclusions(cows[..at], bull, as_of, cows, all)
-    invariant assessed.map(row => row.cow_id) == ids_to_rank(cows[..at], bull, as_of, cows, all)
+    invariant excluded == exclusions(cows[..at], bull, as_of, cows, careers)
+    invariant assessed.map(row => row.cow_id) == ids_to_rank(cows[..at], bull, as_of, cows, careers)
     invariant every row in assessed {
       merit.is_among(row.merit, row.lactations, row.family_percent)
     }
 
     invariant every row in assessed {
       any hers in cows {
-        row.is_true_of(hers, cows, all)
+        row.is_true_of(hers, cows, careers)
           and not is_marked(hers, as_of)
           and not (bull is some(name) and descends_from(name, hers, 3, cows))
       }

@@ -187,7 +187,7 @@ fn Career.of(history: History, measure: Measure) -> Career {
 }
 
 // Every cow who has calved.
-pub fn careers(histories: [History], measure: Measure) -> List<Career> {
+pub fn careers_of(histories: [History], measure: Measure) -> List<Career> {
   spec calved = histories.filter(history => history.lactations.size > 0)
   claim result.size == calved.size
   claim every i, career in result { career.is_true_of(calved[i], measure) }
@@ -337,8 +337,8 @@ spec fn is_fair_match(mate: Herdmate, other: Career, hers: Performance, days: In
 }
 
 // The cows who are allowed as her herdmates for one score: all but herself and some of her kin.
-pub spec fn allowed(cow_id: Int, kin: Set<Int>, all: [Career]) -> [Career] {
-  all.filter(other => other.cow.id != cow_id and not kin.has(other.cow.id))
+pub spec fn allowed(cow_id: Int, kin: Set<Int>, careers: [Career]) -> [Career] {
+  careers.filter(other => other.cow.id != cow_id and not kin.has(other.cow.id))
 }
 
 // Each of those who has a lactation within the limits, once.
@@ -348,27 +348,27 @@ pub spec fn group_over(days: Int, hers: Performance, others: [Career]) -> [Herdm
 }
 
 // Her herdmates among all the other cows, for so many days of one of her lactations.
-pub fn herdmates(cow_id: Int, hers: Performance, days: Int, all: [Career]) -> List<Herdmate> {
+pub fn herdmates(cow_id: Int, hers: Performance, days: Int, careers: [Career]) -> List<Herdmate> {
   require days >= min_days
-  claim result == group_over(days, hers, allowed(cow_id, Set(), all))
+  claim result == group_over(days, hers, allowed(cow_id, Set(), careers))
 
   // It never includes herself, not even by another of her lactations.
   claim every mate in result { mate.cow_id != cow_id }
   claim every mate in result {
-    any other in all { is_fair_match(mate, other, hers, days) }
+    any other in careers { is_fair_match(mate, other, hers, days) }
   }
 
   // Every other cow who's comparable is counted.
-  claim result.size == all.count(other => {
+  claim result.size == careers.count(other => {
     other.cow.id != cow_id
       and other.performances.any(theirs => is_within_limits(hers, days, theirs))
   })
 
   var matches = List<Match>()
-  for at, other in all {
+  for at, other in careers {
     // The matches so far stand for her herdmates among the cows so far.
     invariant matches.map(it => it.as_herdmate(days))
-      == group_over(days, hers, allowed(cow_id, Set(), all[..at]))
+      == group_over(days, hers, allowed(cow_id, Set(), careers[..at]))
 
     if other.cow.id != cow_id and Match.of(other, hers, days) is some(found) { matches.push(found) }
   }
@@ -413,19 +413,20 @@ fn most_days_of(other: Career, hers: Performance) -> Int? {
   other.performances.filter_map(it => if is_alike(hers, it) { some(it.days()) } else { none }).max()
 }
 
-fn most_days_of_two(cow_id: Int, hers: Performance, kin: Set<Int>, all: [Career]) -> Int? {
+fn most_days_of_two(cow_id: Int, hers: Performance, kin: Set<Int>, careers: [Career]) -> Int? {
   claim every days: Int {
-    (cows_with(days, hers, allowed(cow_id, kin, all)) >= 2)
+    (cows_with(days, hers, allowed(cow_id, kin, careers)) >= 2)
       == (result is some(most) and days <= most)
   }
 
   claim if result is some(most) { most >= 60 }
 
   var longest = List<Int>()
-  for at, other in all {
+  for at, other in careers {
     invariant every most in longest { most >= 60 }
     invariant every days: Int {
-      cows_with(days, hers, allowed(cow_id, kin, all[..at])) == longest.count(most => days <= most)
+      cows_with(days, hers, allowed(cow_id, kin, careers[..at]))
+        == longest.count(most => days <= most)
     }
 
     if other.cow.id == cow_id or kin.has(other.cow.id) { continue }
@@ -455,10 +456,10 @@ pub spec fn Comparison.is_true_of(self, hers: Performance, others: [Career]) -> 
 }
 
 // Compares one of a cow's lactations with every cow but herself and `kin`.
-pub fn compare(cow_id: Int, hers: Performance, kin: Set<Int>, all: [Career]) -> Comparison {
-  claim result.is_true_of(hers, allowed(cow_id, kin, all))
+pub fn compare(cow_id: Int, hers: Performance, kin: Set<Int>, careers: [Career]) -> Comparison {
+  claim result.is_true_of(hers, allowed(cow_id, kin, careers))
 
-  compare_from(herdmates(cow_id, hers, hers.days(), all), cow_id, hers, kin, all)
+  compare_from(herdmates(cow_id, hers, hers.days(), careers), cow_id, hers, kin, careers)
 }
 
 // The same, for a caller who has found her herdmates over all of her days, kin included.
@@ -467,26 +468,26 @@ pub fn compare_from(
   cow_id: Int,
   hers: Performance,
   kin: Set<Int>,
-  all: [Career],
+  careers: [Career],
 ) -> Comparison {
-  proved require found == group_over(hers.totals.size, hers, allowed(cow_id, Set(), all))
-  claim result.is_true_of(hers, allowed(cow_id, kin, all))
+  proved require found == group_over(hers.totals.size, hers, allowed(cow_id, Set(), careers))
+  claim result.is_true_of(hers, allowed(cow_id, kin, careers))
 
   claim every mate in result.herdmates { mate.cow_id != cow_id and not kin.has(mate.cow_id) }
 
   // She never lacks herdmates just because she's further along than they are.
-  claim if cows_with(60, hers, allowed(cow_id, kin, all)) >= 2 { result.herdmates.size >= 2 }
+  claim if cows_with(60, hers, allowed(cow_id, kin, careers)) >= 2 { result.herdmates.size >= 2 }
 
   var days = hers.days(), group = found.filter(mate => not kin.has(mate.cow_id))
-  proof leaving_out_kin(days, cow_id, hers, kin, all)
-  prove group == group_over(days, hers, allowed(cow_id, kin, all))
-  proof enough_days_make_a_herdmate(days, hers, allowed(cow_id, kin, all))
-  if group.size < min_herdmates and most_days_of_two(cow_id, hers, kin, all) is some(fewer) {
+  proof leaving_out_kin(days, cow_id, hers, kin, careers)
+  prove group == group_over(days, hers, allowed(cow_id, kin, careers))
+  proof enough_days_make_a_herdmate(days, hers, allowed(cow_id, kin, careers))
+  if group.size < min_herdmates and most_days_of_two(cow_id, hers, kin, careers) is some(fewer) {
     days = fewer
-    group = herdmates(cow_id, hers, days, all).filter(mate => not kin.has(mate.cow_id))
-    proof leaving_out_kin(days, cow_id, hers, kin, all)
-    proof enough_days_make_a_herdmate(days, hers, allowed(cow_id, kin, all))
-    proof cut_to_the_most(days, hers, allowed(cow_id, kin, all))
+    group = herdmates(cow_id, hers, days, careers).filter(mate => not kin.has(mate.cow_id))
+    proof leaving_out_kin(days, cow_id, hers, kin, careers)
+    proof enough_days_make_a_herdmate(days, hers, allowed(cow_id, kin, careers))
+    proof cut_to_the_most(days, hers, allowed(cow_id, kin, careers))
   }
 
   Comparison { days, grams_per_day: hers.grams_per_day(days), herdmates: group }

@@ -3,8 +3,13 @@ import ./curve
 
 // The comparison for the latest lactation of the first cow.
 fn compared(histories: [History], by: Measure = :milk) -> Comparison {
-  all = careers(histories, by)
-  compare(all[0].cow.id, all[0].performances.last() else panic("she was tested"), Set(), all)
+  careers = careers_of(histories, by)
+  compare(
+    careers[0].cow.id,
+    careers[0].performances.last() else panic("she was tested"),
+    Set(),
+    careers,
+  )
 }
 
 fn group_of(histories: [History], by: Measure = :milk) -> List<Herdmate> {

@@ -30,8 +30,8 @@ data Tagged is Row { id: Int, tag: Text }
 // from before their tags counted as the same.
 fn ids_tagged(edit tx: Tx, tag: Str) -> List<Int> {
   wanted = names.key(tag)
-  all = tx.all<Tagged>("select id, tag from {access.cows()}")
-  all.filter(cow => names.key(cow.tag) == wanted).map(cow => cow.id)
+  on_record = tx.all<Tagged>("select id, tag from {access.cows()}")
+  on_record.filter(cow => names.key(cow.tag) == wanted).map(cow => cow.id)
 }
 
 // Transactions are serializable, so the tag is still free when this one commits.

@@ -28,13 +28,18 @@ fn best_first(percent: Percent?) -> (Bool, Percent) { (percent is none, -(percen
 pub data Lifetime { cow_id: Int, tag: Text, percent_of_herdmates: Percent?, lactations_scored: Int }
 pub Lifetime is Json { writes_null = true }
 
-spec fn fair_scores(cow_id: Int, lactations: [Performance], kin: Set<Int>, all: [Career]) -> [Int] {
-  lactations.filter_map(hers => fair_score(hers, allowed(cow_id, kin, all)))
+spec fn fair_scores(
+  cow_id: Int,
+  lactations: [Performance],
+  kin: Set<Int>,
+  careers: [Career],
+) -> [Int] {
+  lactations.filter_map(hers => fair_score(hers, allowed(cow_id, kin, careers)))
 }
 
-spec fn Lifetime.is_true_of(self, career: Career, kin: Set<Int>, all: [Career]) -> Bool {
+spec fn Lifetime.is_true_of(self, career: Career, kin: Set<Int>, careers: [Career]) -> Bool {
   opaque
-  scores = fair_scores(career.cow.id, career.performances, kin, all)
+  scores = fair_scores(career.cow.id, career.performances, kin, careers)
   @cow_id == career.cow.id
     and @tag == career.cow.tag
     and @percent_of_herdmates?.units == mean(scores)
@@ -42,15 +47,15 @@ spec fn Lifetime.is_true_of(self, career: Career, kin: Set<Int>, all: [Career]) 
 }
 
 // Her kin aren't her herdmates here. Sisters who were compared with each other would cancel out.
-fn lifetime_of(career: Career, kin: Set<Int>, all: [Career]) -> Lifetime {
-  claim result.cow_id == career.cow.id and result.is_true_of(career, kin, all)
+fn lifetime_of(career: Career, kin: Set<Int>, careers: [Career]) -> Lifetime {
+  claim result.cow_id == career.cow.id and result.is_true_of(career, kin, careers)
 
   var percents = List<Percent>()
   for at, hers in career.performances {
     invariant percents.map(percent => percent.units)
-      == fair_scores(career.cow.id, career.performances[..at], kin, all)
+      == fair_scores(career.cow.id, career.performances[..at], kin, careers)
 
-    if comparison.compare(career.cow.id, hers, kin, all).percent() is some(percent) {
+    if comparison.compare(career.cow.id, hers, kin, careers).percent() is some(percent) {
       percents.push(percent)
     }
   }
@@ -85,155 +90,155 @@ spec fn Parent.is_scored_without(
   kin: Set<Int>,
   dam_id: Int?,
   sisters: [Career],
-  all: [Career],
+  careers: [Career],
 ) -> Bool {
   (every row in @daughters {
-    any sister in sisters { row.is_true_of(sister, kin, all) }
+    any sister in sisters { row.is_true_of(sister, kin, careers) }
   })
-    and match all.first_where(career => career.cow.id == dam_id) {
-      some(mother) => @dam is some(row) and row.is_true_of(mother, kin, all)
+    and match careers.first_where(career => career.cow.id == dam_id) {
+      some(mother) => @dam is some(row) and row.is_true_of(mother, kin, careers)
       none => @dam is none
     }
 }
 
 // Each sister is listed once, none is compared with her family, and the parent gets their average.
-spec fn Parent.is_true_of(self, dam_id: Int?, sisters: [Career], all: [Career]) -> Bool {
+spec fn Parent.is_true_of(self, dam_id: Int?, sisters: [Career], careers: [Career]) -> Bool {
   opaque
   percents = @daughters.filter_map(row => row.percent_of_herdmates)
   is_permutation(@daughters.map(row => row.cow_id), sisters.map(sister => sister.cow.id))
     and (any kin: Set<Int> {
-      is_family(kin, dam_id, sisters) and @is_scored_without(kin, dam_id, sisters, all)
+      is_family(kin, dam_id, sisters) and @is_scored_without(kin, dam_id, sisters, careers)
     })
     and @daughters_scored == percents.size
     and @percent_of_herdmates?.units == mean(percents.map(percent => percent.units))
 }
 
-fn lifetimes_of(sisters: [Career], kin: Set<Int>, all: [Career]) -> List<Lifetime> {
+fn lifetimes_of(sisters: [Career], kin: Set<Int>, careers: [Career]) -> List<Lifetime> {
   claim is_permutation(result.map(row => row.cow_id), sisters.map(sister => sister.cow.id))
   claim every row in result {
-    any sister in sisters { row.is_true_of(sister, kin, all) }
+    any sister in sisters { row.is_true_of(sister, kin, careers) }
   }
 
-  lifetimes = sisters.map(sister => lifetime_of(sister, kin, all))
+  lifetimes = sisters.map(sister => lifetime_of(sister, kin, careers))
   prove lifetimes.map(row => row.cow_id) == sisters.map(sister => sister.cow.id)
   lifetimes.sorted_by(lifetime => best_first(lifetime.percent_of_herdmates))
 }
 
 // Each daughter counts once, however many lactations she's had.
-fn compare(name: Str, dam_id: Int?, sisters: [Career], all: [Career]) -> Parent {
-  claim result.name == name and result.is_true_of(dam_id, sisters, all)
+fn compare(name: Str, dam_id: Int?, sisters: [Career], careers: [Career]) -> Parent {
+  claim result.name == name and result.is_true_of(dam_id, sisters, careers)
 
   var kin = Set.of(sisters.map(sister => sister.cow.id))
   if dam_id is some(id) { kin.add(id) }
   prove is_family(kin, dam_id, sisters)
 
-  daughters = lifetimes_of(sisters, kin, all)
+  daughters = lifetimes_of(sisters, kin, careers)
   percents = daughters.filter_map(row => row.percent_of_herdmates)
   Parent {
     name,
     percent_of_herdmates: average(percents),
     daughters_scored: percents.size,
     daughters,
-    dam: all
+    dam: careers
       .find_where(career => career.cow.id == dam_id)
-      .map(at => lifetime_of(all[at], kin, all)),
+      .map(at => lifetime_of(careers[at], kin, careers)),
   }
 }
 
 // Whether this is the row for her sire, and is made from every cow who has the same one.
-spec fn Parent.is_sire_of(self, daughter: Career, all: [Career]) -> Bool {
-  sisters = all.filter(other => other.sire_key == daughter.sire_key)
-  sisters.size > 0 and sisters[0].cow.sire == @name and @is_true_of(none, sisters, all)
+spec fn Parent.is_sire_of(self, daughter: Career, careers: [Career]) -> Bool {
+  sisters = careers.filter(other => other.sire_key == daughter.sire_key)
+  sisters.size > 0 and sisters[0].cow.sire == @name and @is_true_of(none, sisters, careers)
 }
 
 // No sire is made up, and none is left out.
-spec fn are_the_sires(rows: [Parent], all: [Career]) -> Bool {
+spec fn are_the_sires(rows: [Parent], careers: [Career]) -> Bool {
   (every row in rows {
-    any daughter in all { row.is_sire_of(daughter, all) }
+    any daughter in careers { row.is_sire_of(daughter, careers) }
   })
-    and every daughter in all {
-      daughter.cow.sire is none or any row in rows { row.is_sire_of(daughter, all) }
+    and every daughter in careers {
+      daughter.cow.sire is none or any row in rows { row.is_sire_of(daughter, careers) }
     }
 }
 
-fn by_sire(all: [Career]) -> List<Parent> {
-  claim are_the_sires(result, all)
+fn by_sire(careers: [Career]) -> List<Parent> {
+  claim are_the_sires(result, careers)
 
-  groups = all.group_by(career => career.sire_key)
+  groups = careers.group_by(career => career.sire_key)
 
   // Each group is all of its first cow's sisters, and each cow with a sire is in one.
   prove every key, sisters in groups {
-    identical(sisters, all.filter(other => other.sire_key == key))
+    identical(sisters, careers.filter(other => other.sire_key == key))
   }
 
   prove every key, sisters in groups {
-    sisters.size > 0 and all.has(sisters[0]) and sisters[0].sire_key == key
+    sisters.size > 0 and careers.has(sisters[0]) and sisters[0].sire_key == key
   }
 
-  prove every daughter in all {
+  prove every daughter in careers {
     daughter.cow.sire is none or any _, sisters in groups {
       sisters[0].cow.sire is not none
-        and identical(sisters, all.filter(other => other.sire_key == daughter.sire_key))
+        and identical(sisters, careers.filter(other => other.sire_key == daughter.sire_key))
     }
   }
 
   sires = groups.filter_map((_, sisters) => {
-    some(compare(try sisters[0].cow.sire, none, sisters, all))
+    some(compare(try sisters[0].cow.sire, none, sisters, careers))
   })
 
   prove every _, sisters in groups {
     sisters[0].cow.sire is none or any row in sires {
-      sisters[0].cow.sire == row.name and row.is_true_of(none, sisters, all)
+      sisters[0].cow.sire == row.name and row.is_true_of(none, sisters, careers)
     }
   }
 
   sires
 }
 
-spec fn Parent.is_dam_of(self, daughter: Career, all: [Career], histories: [History]) -> Bool {
+spec fn Parent.is_dam_of(self, daughter: Career, careers: [Career], histories: [History]) -> Bool {
   dam_id = daughter.cow.dam_id
   (any dam in histories { dam.cow.id == dam_id and dam.cow.tag == @name })
-    and @is_true_of(dam_id, all.filter(other => other.cow.dam_id == dam_id), all)
+    and @is_true_of(dam_id, careers.filter(other => other.cow.dam_id == dam_id), careers)
 }
 
-spec fn are_the_dams(rows: [Parent], all: [Career], histories: [History]) -> Bool {
+spec fn are_the_dams(rows: [Parent], careers: [Career], histories: [History]) -> Bool {
   (every row in rows {
-    any daughter in all { row.is_dam_of(daughter, all, histories) }
+    any daughter in careers { row.is_dam_of(daughter, careers, histories) }
   })
-    and every daughter in all {
-      daughter.cow.dam_id is none or any row in rows { row.is_dam_of(daughter, all, histories) }
+    and every daughter in careers {
+      daughter.cow.dam_id is none or any row in rows { row.is_dam_of(daughter, careers, histories) }
     }
 }
 
-fn by_dam(all: [Career], histories: [History]) -> List<Parent> {
-  claim are_the_dams(result, all, histories)
+fn by_dam(careers: [Career], histories: [History]) -> List<Parent> {
+  claim are_the_dams(result, careers, histories)
 
-  groups = all.group_by(career => career.cow.dam_id)
+  groups = careers.group_by(career => career.cow.dam_id)
   prove every key, sisters in groups {
-    identical(sisters, all.filter(other => other.cow.dam_id == key))
+    identical(sisters, careers.filter(other => other.cow.dam_id == key))
   }
 
   prove every key, sisters in groups {
-    sisters.size > 0 and all.has(sisters[0]) and sisters[0].cow.dam_id == key
+    sisters.size > 0 and careers.has(sisters[0]) and sisters[0].cow.dam_id == key
   }
 
   prove every _, sisters in groups {
-    identical(sisters, all.filter(other => other.cow.dam_id == sisters[0].cow.dam_id))
+    identical(sisters, careers.filter(other => other.cow.dam_id == sisters[0].cow.dam_id))
   }
 
   dams = groups.filter_map((dam_id, sisters) => {
     id = try dam_id
     dam = histories.first_where(history => history.cow.id == id)
       else panic("a foreign key keeps her")
-    some(compare(dam.cow.tag, id, sisters, all))
+    some(compare(dam.cow.tag, id, sisters, careers))
   })
 
   prove every row in dams {
-    any _, sisters in groups { row.is_dam_of(sisters[0], all, histories) }
+    any _, sisters in groups { row.is_dam_of(sisters[0], careers, histories) }
   }
 
   prove every dam_id, sisters in groups {
-    dam_id is none or any row in dams { row.is_dam_of(sisters[0], all, histories) }
+    dam_id is none or any row in dams { row.is_dam_of(sisters[0], careers, histories) }
   }
 
   dams
@@ -246,7 +251,7 @@ pub data Comparisons is Json { as_of: Date, by: Measure, parents: List<Parent> }
 
 // Lists each parent who has a daughter that has calved.
 pub fn comparisons(histories: [History], side: Side, by: Measure, as_of: Date) -> Comparisons {
-  spec everyone = comparison.careers(histories, by)
+  spec everyone = comparison.careers_of(histories, by)
   claim if side is :sires { are_the_sires(result.parents, everyone) }
   claim if side is :dams { are_the_dams(result.parents, everyone, histories) }
 
@@ -257,10 +262,10 @@ pub fn comparisons(histories: [History], side: Side, by: Measure, as_of: Date) -
     }
   }
 
-  all = comparison.careers(histories, by)
+  careers = comparison.careers_of(histories, by)
   var parents = match side {
-    :sires => by_sire(all)
-    :dams => by_dam(all, histories)
+    :sires => by_sire(careers)
+    :dams => by_dam(careers, histories)
   }
 
   parents.sort_by(parent => best_first(parent.percent_of_herdmates))

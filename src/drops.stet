@@ -39,8 +39,12 @@ spec fn fall_on(other: History, since: Int, day: Int) -> Int? {
 }
 
 // The drop of every other cow who has one on that day.
-spec fn herd_falls(cow_id: Int, since: Int, day: Int, all: [History]) -> [Int] {
-  all.filter_map(other => if other.cow.id == cow_id { none } else { fall_on(other, since, day) })
+spec fn herd_falls(cow_id: Int, since: Int, day: Int, histories: [History]) -> [Int] {
+  histories.filter_map(other => if other.cow.id == cow_id {
+    none
+  } else {
+    fall_on(other, since, day)
+  })
 }
 
 spec fn is_far_below(before: Int, after: Int) -> Bool {
@@ -67,58 +71,70 @@ spec fn evidence(
   milked: Lactation,
   earlier: Int,
   at: Int,
-  all: [History],
+  histories: [History],
 ) -> Evidence? {
   opaque
   tests = milked.milk.readings
   if not (0 <= earlier < at < tests.size) { return none }
   (before, after) = (tests[earlier], tests[at])
-  others = herd_falls(cow_id, before.day, after.day, all)
+  others = herd_falls(cow_id, before.day, after.day, histories)
   if others.size < 2 { none } else { Evidence { before, after, others } }
 }
 
-spec fn is_judged(cow_id: Int, milked: Lactation, at: Int, all: [History]) -> Bool {
-  evidence(cow_id, milked, at - 1, at, all) is not none
+spec fn is_judged(cow_id: Int, milked: Lactation, at: Int, histories: [History]) -> Bool {
+  evidence(cow_id, milked, at - 1, at, histories) is not none
 }
 
-spec fn is_drop(cow_id: Int, milked: Lactation, earlier: Int, at: Int, all: [History]) -> Bool {
-  evidence(cow_id, milked, earlier, at, all) is some(seen)
+spec fn is_drop(
+  cow_id: Int,
+  milked: Lactation,
+  earlier: Int,
+  at: Int,
+  histories: [History],
+) -> Bool {
+  evidence(cow_id, milked, earlier, at, histories) is some(seen)
     and is_clearly_larger(seen.before.level, seen.after.level, seen.others)
 }
 
 // Whether she has a test that can be judged, over 14 days after the one at the index `at`.
-spec fn is_outdated(cow_id: Int, milked: Lactation, at: Int, all: [History]) -> Bool {
+spec fn is_outdated(cow_id: Int, milked: Lactation, at: Int, histories: [History]) -> Bool {
   opaque
   tests = milked.milk.readings
   0 <= at and any later in at + 1..tests.size {
-    tests[later].day > tests[at].day + 14 and is_judged(cow_id, milked, later, all)
+    tests[later].day > tests[at].day + 14 and is_judged(cow_id, milked, later, histories)
   }
 }
 
 // A drop stands until she recovers, or it's outdated.
-spec fn stands(cow_id: Int, milked: Lactation, earlier: Int, at: Int, all: [History]) -> Bool {
+spec fn stands(
+  cow_id: Int,
+  milked: Lactation,
+  earlier: Int,
+  at: Int,
+  histories: [History],
+) -> Bool {
   opaque
   tests = milked.milk.readings
   0 <= earlier < at < tests.size
-    and is_drop(cow_id, milked, earlier, at, all)
-    and not is_outdated(cow_id, milked, at, all)
+    and is_drop(cow_id, milked, earlier, at, histories)
+    and not is_outdated(cow_id, milked, at, histories)
     and every later in at + 1..tests.size { is_far_below(tests[earlier].level, tests[later].level) }
 }
 
 // The test from which her drop at the index `at` stands: the one just before, or else her latest
 // on a herd test day.
-spec fn stands_from(cow_id: Int, milked: Lactation, at: Int, all: [History]) -> Int? {
+spec fn stands_from(cow_id: Int, milked: Lactation, at: Int, histories: [History]) -> Int? {
   opaque
   tests = milked.milk.readings
   if not (1 <= at < tests.size) { return none }
-  if stands(cow_id, milked, at - 1, at, all) { return at - 1 }
-  with_herd = try tests[..at].find_last_where(it => is_herd_test_day(it.day, all))
-  if stands(cow_id, milked, with_herd, at, all) { with_herd } else { none }
+  if stands(cow_id, milked, at - 1, at, histories) { return at - 1 }
+  with_herd = try tests[..at].find_last_where(it => is_herd_test_day(it.day, histories))
+  if stands(cow_id, milked, with_herd, at, histories) { with_herd } else { none }
 }
 
-spec fn has_dropped(cow_id: Int, milked: Lactation, all: [History]) -> Bool {
+spec fn has_dropped(cow_id: Int, milked: Lactation, histories: [History]) -> Bool {
   opaque
-  any at in 1..milked.milk.readings.size { stands_from(cow_id, milked, at, all) is not none }
+  any at in 1..milked.milk.readings.size { stands_from(cow_id, milked, at, histories) is not none }
 }
 
 // If her latest test is a drop from the herd's test before it, it doesn't matter what she gave
@@ -127,37 +143,37 @@ pub proof fn weights_between_hide_nothing(
   cow_id: Int,
   milked: Lactation,
   earlier: Int,
-  all: [History],
+  histories: [History],
 ) {
   spec tests = milked.milk.readings
 
-  require 0 <= earlier < tests.size - 1 and is_herd_test_day(tests[earlier].day, all)
+  require 0 <= earlier < tests.size - 1 and is_herd_test_day(tests[earlier].day, histories)
   require every between in earlier + 1..tests.size - 1 {
-    not is_herd_test_day(tests[between].day, all)
+    not is_herd_test_day(tests[between].day, histories)
   }
 
-  require is_drop(cow_id, milked, earlier, tests.size - 1, all)
+  require is_drop(cow_id, milked, earlier, tests.size - 1, histories)
 
-  claim has_dropped(cow_id, milked, all)
+  claim has_dropped(cow_id, milked, histories)
 
-  prove stands_from(cow_id, milked, tests.size - 1, all) is not none
+  prove stands_from(cow_id, milked, tests.size - 1, histories) is not none
 }
 
 // Whether a row of the report shows her newest drop that stands.
-spec fn Drop.is_true_of(self, milked: Lactation, all: [History]) -> Bool {
+spec fn Drop.is_true_of(self, milked: Lactation, histories: [History]) -> Bool {
   opaque
   count = milked.milk.readings.size
   any at in 1..count {
-    stands_from(@cow_id, milked, at, all) is some(earlier)
-      and @shows(milked, earlier, at, all)
-      and every later in at + 1..count { stands_from(@cow_id, milked, later, all) is none }
+    stands_from(@cow_id, milked, at, histories) is some(earlier)
+      and @shows(milked, earlier, at, histories)
+      and every later in at + 1..count { stands_from(@cow_id, milked, later, histories) is none }
   }
 }
 
 // Whether a row has the dates and figures that this test was judged by.
-spec fn Drop.shows(self, milked: Lactation, earlier: Int, at: Int, all: [History]) -> Bool {
+spec fn Drop.shows(self, milked: Lactation, earlier: Int, at: Int, histories: [History]) -> Bool {
   opaque
-  evidence(@cow_id, milked, earlier, at, all) is some(seen)
+  evidence(@cow_id, milked, earlier, at, histories) is some(seen)
     and time.epoch_day(@tested_on) == seen.after.day
     and time.epoch_day(@previous_tested_on) == seen.before.day
     and @kg.units == nearest(seen.after.level, 10)
@@ -172,19 +188,21 @@ spec fn in_milk(history: History, day: Date) -> Lactation? {
   history.lactations.first_where(milked => milked.covers(time.epoch_day(day)))
 }
 
-spec fn Drop.is_true_in(self, all: [History], as_of: Date) -> Bool {
+spec fn Drop.is_true_in(self, histories: [History], as_of: Date) -> Bool {
   opaque
-  any hers in all {
+  any hers in histories {
     hers.cow.id == @cow_id
       and hers.cow.tag == @tag
       and in_milk(hers, as_of) is some(milked)
-      and @is_true_of(milked, all)
+      and @is_true_of(milked, histories)
   }
 }
 
-spec fn dropped_among(cows: [History], all: [History], as_of: Date) -> [Int] {
-  cows
-    .filter(hers => in_milk(hers, as_of) is some(milked) and has_dropped(hers.cow.id, milked, all))
+spec fn dropped_among(among: [History], histories: [History], as_of: Date) -> [Int] {
+  among
+    .filter(
+      hers => in_milk(hers, as_of) is some(milked) and has_dropped(hers.cow.id, milked, histories)
+    )
     .map(hers => hers.cow.id)
 }
 
@@ -195,17 +213,21 @@ spec fn had_test(hers: History, day: Int) -> Bool {
 }
 
 // More than half of the cows who were in milk that day had a test.
-spec fn is_herd_test_day(day: Int, all: [History]) -> Bool {
+spec fn is_herd_test_day(day: Int, histories: [History]) -> Bool {
   opaque
-  2 * all.count(hers => had_test(hers, day))
-    > all.count(hers => hers.lactations.any(milked => milked.covers(day)))
+  2 * histories.count(hers => had_test(hers, day))
+    > histories.count(hers => hers.lactations.any(milked => milked.covers(day)))
 }
 
 // Each is a herd test day, and none is left out from the day that this lactation was first weighed.
-spec fn has_her_herd_days(days: Set<time.DayNumber>, milked: Lactation, all: [History]) -> Bool {
+spec fn has_her_herd_days(
+  days: Set<time.DayNumber>,
+  milked: Lactation,
+  histories: [History],
+) -> Bool {
   opaque
-  (every day in days { is_herd_test_day(day, all) }) and every day: Int {
-    if is_herd_test_day(day, all) and is_weighed_by(milked, day) {
+  (every day in days { is_herd_test_day(day, histories) }) and every day: Int {
+    if is_herd_test_day(day, histories) and is_weighed_by(milked, day) {
       time.DayNumber.of(day) is some(known) and days.has(known)
     }
   }
@@ -216,23 +238,29 @@ spec fn is_weighed_by(milked: Lactation, day: Int) -> Bool {
     or (milked.last_weighed_on is some(last) and time.epoch_day(last) <= day)
 }
 
-spec fn NoCheck.is_true_of(self, cow_id: Int, milked: Lactation, all: [History]) -> Bool {
+spec fn NoCheck.is_true_of(self, cow_id: Int, milked: Lactation, histories: [History]) -> Bool {
   opaque
   count = milked.milk.readings.size
   match self {
     :too_few_tests => count < 2
-    :too_few_herdmates => count >= 2 and not is_judged(cow_id, milked, count - 1, all)
+    :too_few_herdmates => count >= 2 and not is_judged(cow_id, milked, count - 1, histories)
     :half_weighed => milked.last_weighed_on is some(weighed)
       and milked.milk.readings.last()?.day != time.epoch_day(weighed)
-    :missed_test => milked.last_weighed_on is some(weighed)
-      and any day: Int { day > time.epoch_day(weighed) and is_herd_test_day(day, all) }
+    :missed_test => milked.last_weighed_on is some(weighed) and any day: Int {
+      day > time.epoch_day(weighed) and is_herd_test_day(day, histories)
+    }
   }
 }
 
-spec fn unchecked_among(cows: [History], all: [History], as_of: Date, reason: NoCheck) -> [Int] {
-  cows
+spec fn unchecked_among(
+  among: [History],
+  histories: [History],
+  as_of: Date,
+  reason: NoCheck,
+) -> [Int] {
+  among
     .filter(hers => {
-      in_milk(hers, as_of) is some(milked) and reason.is_true_of(hers.cow.id, milked, all)
+      in_milk(hers, as_of) is some(milked) and reason.is_true_of(hers.cow.id, milked, histories)
     })
     .map(hers => hers.cow.id)
 }
@@ -280,12 +308,13 @@ fn herdmate_drops(
   cow_id: Int,
   before: Reading,
   after: Reading,
-  all: [History],
+  histories: [History],
 ) -> List<HerdmateDrop> {
   claim every mate in result { mate.cow_id != cow_id }
-  claim result.map(mate => mate.percent.units) == herd_falls(cow_id, before.day, after.day, all)
+  claim result.map(mate => mate.percent.units)
+    == herd_falls(cow_id, before.day, after.day, histories)
 
-  all.filter_map(other => {
+  histories.filter_map(other => {
     if other.cow.id == cow_id { return none }
     some(HerdmateDrop { cow_id: other.cow.id, percent: try drop_alongside(other, before, after) })
   })
@@ -343,32 +372,39 @@ pub data Drop {
   herdmates: Int,
 }
 
-spec fn is_latest_judged(found: Int?, cow_id: Int, milked: Lactation, all: [History]) -> Bool {
+spec fn is_latest_judged(
+  found: Int?,
+  cow_id: Int,
+  milked: Lactation,
+  histories: [History],
+) -> Bool {
   count = milked.milk.readings.size
-  (if found is some(at) { 1 <= at < count and is_judged(cow_id, milked, at, all) })
-    and every later in (found else 0) + 1..count { not is_judged(cow_id, milked, later, all) }
+  (if found is some(at) { 1 <= at < count and is_judged(cow_id, milked, at, histories) })
+    and every later in (found else 0) + 1..count { not is_judged(cow_id, milked, later, histories) }
 }
 
 // The index of her latest test that has enough herdmates.
-fn latest_judged(cow_id: Int, milked: Lactation, all: [History]) -> Int? {
-  claim is_latest_judged(result, cow_id, milked, all)
+fn latest_judged(cow_id: Int, milked: Lactation, histories: [History]) -> Int? {
+  claim is_latest_judged(result, cow_id, milked, histories)
 
   tests = milked.milk.readings
   for at in reverse 1..tests.size {
-    invariant every later in at..tests.size { not is_judged(cow_id, milked, later, all) }
+    invariant every later in at..tests.size { not is_judged(cow_id, milked, later, histories) }
 
-    if herdmate_drops(cow_id, tests[at - 1], tests[at], all).size >= min_herdmates { return at }
+    if herdmate_drops(cow_id, tests[at - 1], tests[at], histories).size >= min_herdmates {
+      return at
+    }
   }
 
   none
 }
 
 // Judges her test at the index `at` against an earlier one.
-fn drop_at(cow: Cow, milked: Lactation, earlier: Int, at: Int, all: [History]) -> Drop? {
+fn drop_at(cow: Cow, milked: Lactation, earlier: Int, at: Int, histories: [History]) -> Drop? {
   require 0 <= earlier < at < milked.milk.readings.size
-  claim (result is not none) == is_drop(cow.id, milked, earlier, at, all)
+  claim (result is not none) == is_drop(cow.id, milked, earlier, at, histories)
   claim if result is some(drop) {
-    drop.cow_id == cow.id and drop.tag == cow.tag and drop.shows(milked, earlier, at, all)
+    drop.cow_id == cow.id and drop.tag == cow.tag and drop.shows(milked, earlier, at, histories)
   }
 
   claim if result is some(drop) {
@@ -376,7 +412,7 @@ fn drop_at(cow: Cow, milked: Lactation, earlier: Int, at: Int, all: [History]) -
   }
 
   (before, after) = (milked.milk.readings[earlier], milked.milk.readings[at])
-  others = herdmate_drops(cow.id, before, after, all).map(mate => mate.percent)
+  others = herdmate_drops(cow.id, before, after, histories).map(mate => mate.percent)
   if others.size < min_herdmates { return none }
 
   excess = try clear_excess(before.level, after.level, others)
@@ -394,16 +430,16 @@ fn drop_at(cow: Cow, milked: Lactation, earlier: Int, at: Int, all: [History]) -
 }
 
 // That drop, unless she has recovered from it.
-fn lasting_drop(cow: Cow, milked: Lactation, earlier: Int, at: Int, all: [History]) -> Drop? {
+fn lasting_drop(cow: Cow, milked: Lactation, earlier: Int, at: Int, histories: [History]) -> Drop? {
   require 0 <= earlier < at < milked.milk.readings.size
-  proved require not is_outdated(cow.id, milked, at, all)
-  claim (result is not none) == stands(cow.id, milked, earlier, at, all)
-  claim if result is some(drop) { drop_at(cow, milked, earlier, at, all) == drop }
+  proved require not is_outdated(cow.id, milked, at, histories)
+  claim (result is not none) == stands(cow.id, milked, earlier, at, histories)
+  claim if result is some(drop) { drop_at(cow, milked, earlier, at, histories) == drop }
 
   // This comes first, since it rules out most tests without a search of the herd.
   tests = milked.milk.readings
   if not tests[at..].all(since => is_down(tests[earlier].level, since.level)) { return none }
-  drop_at(cow, milked, earlier, at, all)
+  drop_at(cow, milked, earlier, at, histories)
 }
 
 // Her drop at the index `at`: from her test just before, or else from her latest on a herd test
@@ -413,25 +449,28 @@ fn either_drop(
   milked: Lactation,
   at: Int,
   herd_days: Set<time.DayNumber>,
-  all: [History],
+  histories: [History],
 ) -> Drop? {
   require 1 <= at < milked.milk.readings.size
-  proved require not is_outdated(cow.id, milked, at, all)
-    and has_her_herd_days(herd_days, milked, all)
-  claim (result is none) == (stands_from(cow.id, milked, at, all) is none)
-  claim if result is some(drop) and stands_from(cow.id, milked, at, all) is some(earlier) {
+  proved require not is_outdated(cow.id, milked, at, histories)
+    and has_her_herd_days(herd_days, milked, histories)
+  claim (result is none) == (stands_from(cow.id, milked, at, histories) is none)
+  claim if result is some(drop) and stands_from(cow.id, milked, at, histories) is some(earlier) {
     drop.cow_id == cow.id
       and drop.tag == cow.tag
-      and drop.shows(milked, earlier, at, all)
+      and drop.shows(milked, earlier, at, histories)
       and drop.kg < drop.previous_kg
       and drop.drop_percent > drop.herd_drop_percent
   }
 
-  if lasting_drop(cow, milked, at - 1, at, all) is some(drop) { return drop }
+  if lasting_drop(cow, milked, at - 1, at, histories) is some(drop) { return drop }
   tests = milked.milk.readings[..at]
-  prove every hers in tests { herd_days.has(hers.day) == is_herd_test_day(hers.day, all) }
+  prove every hers in tests {
+    herd_days.has(hers.day) == is_herd_test_day(hers.day, histories)
+  }
+
   with_herd = try tests.find_last_where(it => herd_days.has(it.day))
-  if with_herd == at - 1 { none } else { lasting_drop(cow, milked, with_herd, at, all) }
+  if with_herd == at - 1 { none } else { lasting_drop(cow, milked, with_herd, at, histories) }
 }
 
 // Her newest drop that stands.
@@ -440,13 +479,13 @@ fn standing_drop(
   milked: Lactation,
   judged: Int?,
   herd_days: Set<time.DayNumber>,
-  all: [History],
+  histories: [History],
 ) -> Drop? {
-  proved require is_latest_judged(judged, cow.id, milked, all)
-  proved require has_her_herd_days(herd_days, milked, all)
-  claim (result is not none) == has_dropped(cow.id, milked, all)
+  proved require is_latest_judged(judged, cow.id, milked, histories)
+  proved require has_her_herd_days(herd_days, milked, histories)
+  claim (result is not none) == has_dropped(cow.id, milked, histories)
   claim if result is some(drop) {
-    drop.cow_id == cow.id and drop.tag == cow.tag and drop.is_true_of(milked, all)
+    drop.cow_id == cow.id and drop.tag == cow.tag and drop.is_true_of(milked, histories)
   }
 
   claim if result is some(drop) {
@@ -455,15 +494,17 @@ fn standing_drop(
 
   tests = milked.milk.readings
   for at in reverse 1..tests.size {
-    invariant every later in at..tests.size { stands_from(cow.id, milked, later, all) is none }
+    invariant every later in at..tests.size {
+      stands_from(cow.id, milked, later, histories) is none
+    }
 
     if judged is some(latest) and tests[latest].day - tests[at].day > follow_up_days {
       // A drop here has ended, and so has any earlier one.
-      prove every older in 1..=at { is_outdated(cow.id, milked, older, all) }
+      prove every older in 1..=at { is_outdated(cow.id, milked, older, histories) }
       return none
     }
 
-    if either_drop(cow, milked, at, herd_days, all) is some(drop) { return drop }
+    if either_drop(cow, milked, at, herd_days, histories) is some(drop) { return drop }
   }
 
   none
@@ -476,28 +517,29 @@ fn was_tested(hers: History, date: Date) -> Bool {
 }
 
 // This counts the cows who were in milk that day, even if they've since dried off or left.
-fn was_herd_tested(day: time.DayNumber, all: [History]) -> Bool {
-  claim result == is_herd_test_day(day, all)
+fn was_herd_tested(day: time.DayNumber, histories: [History]) -> Bool {
+  claim result == is_herd_test_day(day, histories)
 
   date = Date.from_day_number(day)
-  milking = all.count(hers => hers.lactations.any(milked => milked.is_in_milk(date)))
+  milking = histories.count(hers => hers.lactations.any(milked => milked.is_in_milk(date)))
 
   // Counting by the date finds the same cows as the rule does by the day's number.
   prove time.epoch_day(date) == day
-  prove milking == all.count(hers => hers.lactations.any(milked => milked.covers(day)))
-  prove all.count(hers => was_tested(hers, date)) == all.count(hers => had_test(hers, day))
-  2 * all.count(hers => was_tested(hers, date)) > milking
+  prove milking == histories.count(hers => hers.lactations.any(milked => milked.covers(day)))
+  prove histories.count(hers => was_tested(hers, date))
+    == histories.count(hers => had_test(hers, day))
+  2 * histories.count(hers => was_tested(hers, date)) > milking
 }
 
-fn days_with_a_test(all: [History]) -> Set<time.DayNumber> {
-  claim every hers in all {
+fn days_with_a_test(histories: [History]) -> Set<time.DayNumber> {
+  claim every hers in histories {
     every milked in hers.lactations {
       every reading in milked.milk.readings { result.has(reading.day) }
     }
   }
 
   var days = Set<time.DayNumber>()
-  for hers in all {
+  for hers in histories {
     for milked in hers.lactations {
       for reading in milked.milk.readings { days.add(reading.day) }
     }
@@ -515,23 +557,24 @@ fn was_weighed_by(milked: Lactation, day: Int) -> Bool {
 
 // Trying a day takes a search of the herd, so this skips the days before any of these lactations
 // was weighed.
-fn herd_days_for(lactations: [Lactation], all: [History]) -> Set<time.DayNumber> {
-  claim every milked in lactations { has_her_herd_days(result, milked, all) }
+fn herd_days_for(lactations: [Lactation], histories: [History]) -> Set<time.DayNumber> {
+  claim every milked in lactations { has_her_herd_days(result, milked, histories) }
 
-  tested = days_with_a_test(all).keys()
+  tested = days_with_a_test(histories).keys()
 
   // Some cow was tested on each herd test day, so no other days need to be tried.
   prove every day: Int {
-    if is_herd_test_day(day, all) { all.any(hers => had_test(hers, day)) }
+    if is_herd_test_day(day, histories) { histories.any(hers => had_test(hers, day)) }
   }
 
   prove every day: Int {
-    if is_herd_test_day(day, all) { tested.any(it => it == day) }
+    if is_herd_test_day(day, histories) { tested.any(it => it == day) }
   }
 
   Set.of(
     tested.filter(
-      day => lactations.any(milked => was_weighed_by(milked, day)) and was_herd_tested(day, all)
+      day => lactations.any(milked => was_weighed_by(milked, day))
+        and was_herd_tested(day, histories)
     )
   )
 }
@@ -544,16 +587,16 @@ fn unchecked_rows(
   milked: Lactation,
   judged: Int?,
   herd_days: Set<time.DayNumber>,
-  all: [History],
+  histories: [History],
 ) -> List<Unchecked> {
-  proved require is_latest_judged(judged, cow.id, milked, all)
-  proved require has_her_herd_days(herd_days, milked, all)
+  proved require is_latest_judged(judged, cow.id, milked, histories)
+  proved require has_her_herd_days(herd_days, milked, histories)
   claim every reason: NoCheck {
     result.filter(row => row.reason == reason).map(row => row.cow_id)
-      == if reason.is_true_of(cow.id, milked, all) { [cow.id] } else { [] }
+      == if reason.is_true_of(cow.id, milked, histories) { [cow.id] } else { [] }
   }
 
-  claim if not is_judged(cow.id, milked, milked.milk.readings.size - 1, all)
+  claim if not is_judged(cow.id, milked, milked.milk.readings.size - 1, histories)
       or milked.is_half_weighed() {
     result.size > 0 and result[0].cow_id == cow.id
   }
@@ -579,10 +622,13 @@ pub data Unchecked { cow_id: Int, tag: Text, reason: NoCheck }
 pub data Drops is Json { as_of: Date, flagged: List<Drop> = [], unchecked: List<Unchecked> = [] }
 
 // Checks every cow who's in milk.
-pub fn find(all: [History], as_of: Date) -> Drops {
+pub fn find(histories: [History], as_of: Date) -> Drops {
   // A cow is flagged, once, exactly if she's in milk and has a drop that stands.
-  claim is_permutation(result.flagged.map(drop => drop.cow_id), dropped_among(all, all, as_of))
-  claim every drop in result.flagged { drop.is_true_in(all, as_of) }
+  claim is_permutation(
+    result.flagged.map(drop => drop.cow_id),
+    dropped_among(histories, histories, as_of),
+  )
+  claim every drop in result.flagged { drop.is_true_in(histories, as_of) }
   claim every i in 1..result.flagged.size {
     result.flagged[i - 1].drop_percent >= result.flagged[i].drop_percent
   }
@@ -595,37 +641,39 @@ pub fn find(all: [History], as_of: Date) -> Drops {
   // A cow in milk has one row for each reason that's true of her, and there are no other rows.
   claim every reason: NoCheck {
     result.unchecked.filter(row => row.reason == reason).map(row => row.cow_id)
-      == unchecked_among(all, all, as_of, reason)
+      == unchecked_among(histories, histories, as_of, reason)
   }
 
   // A cow in milk who couldn't be judged is never passed over in silence.
-  claim every history in all {
+  claim every history in histories {
     if in_milk(history, as_of) is some(milked)
-        and (not is_judged(history.cow.id, milked, milked.milk.readings.size - 1, all)
+        and (not is_judged(history.cow.id, milked, milked.milk.readings.size - 1, histories)
           or milked.is_half_weighed()) {
       any row in result.unchecked { row.cow_id == history.cow.id }
     }
   }
 
-  current = all.filter_map(hers => hers.lactations.first_where(milked => milked.is_in_milk(as_of)))
-  herd_days = herd_days_for(current, all)
+  current =
+    histories.filter_map(hers => hers.lactations.first_where(milked => milked.is_in_milk(as_of)))
+  herd_days = herd_days_for(current, histories)
   var report = Drops { as_of }
-  for at, history in all {
-    invariant report.flagged.map(drop => drop.cow_id) == dropped_among(all[..at], all, as_of)
-    invariant every drop in report.flagged { drop.is_true_in(all, as_of) }
+  for at, history in histories {
+    invariant report.flagged.map(drop => drop.cow_id)
+      == dropped_among(histories[..at], histories, as_of)
+    invariant every drop in report.flagged { drop.is_true_in(histories, as_of) }
     invariant every reason: NoCheck {
       report.unchecked.filter(row => row.reason == reason).map(row => row.cow_id)
-        == unchecked_among(all[..at], all, as_of, reason)
+        == unchecked_among(histories[..at], histories, as_of, reason)
     }
 
     cow = history.cow
     milked = history.lactations.first_where(milked => milked.is_in_milk(as_of)) else continue
 
-    judged = latest_judged(cow.id, milked, all)
-    report.unchecked += unchecked_rows(cow, milked, judged, herd_days, all)
+    judged = latest_judged(cow.id, milked, histories)
+    report.unchecked += unchecked_rows(cow, milked, judged, herd_days, histories)
 
     // An unchecked cow keeps her flag, so this morning's weight can't hide yesterday's drop.
-    if standing_drop(cow, milked, judged, herd_days, all) is some(drop) {
+    if standing_drop(cow, milked, judged, herd_days, histories) is some(drop) {
       report.flagged.push(drop)
     }
   }

@@ -5,7 +5,9 @@ fn tested_twice(grams: [(Level, Level)]) -> List<History> {
   herd_of(grams.map(((first, second)) => Sample { tests: [(30, first), (60, second)] }))
 }
 
-fn flagged(all: [History]) -> List<Int> { find(all, day_at(100)).flagged.map(drop => drop.cow_id) }
+fn flagged(histories: [History]) -> List<Int> {
+  find(histories, day_at(100)).flagged.map(drop => drop.cow_id)
+}
 
 test "a drop has to pass the herd's by 15 points" {
   other: (Level, Level) = (30_000, 27_000)
@@ -50,18 +52,18 @@ fn among_fresh_cows(her_grams: Level, fresh_tests: [(Int, Level)]) -> List<Histo
 }
 
 test "cows who calved since her last test count in the herd's drop" {
-  var all = among_fresh_cows(21_000, [(10, 30_000), (40, 21_000)])
+  var histories = among_fresh_cows(21_000, [(10, 30_000), (40, 21_000)])
   for id in [5, 6] {
-    all.push(history_of(id, [Sample { tests: [(30, 20_000), (90, 20_000)] }]))
+    histories.push(history_of(id, [Sample { tests: [(30, 20_000), (90, 20_000)] }]))
   }
 
   // Three of the five others fell as far as she did.
-  expect flagged(all).is_empty()
+  expect flagged(histories).is_empty()
 }
 
 test "a cow can be flagged against fresh cows alone, whose first test stands for the days before" {
-  all = among_fresh_cows(15_000, [(10, 30_000), (25, 28_000), (40, 27_000)])
-  expect find(all, day_at(100)).flagged.map(drop => (drop.cow_id, drop.herd_drop_percent))
+  histories = among_fresh_cows(15_000, [(10, 30_000), (25, 28_000), (40, 27_000)])
+  expect find(histories, day_at(100)).flagged.map(drop => (drop.cow_id, drop.herd_drop_percent))
     == [(1, 10.0)]
 }
 
@@ -71,30 +73,30 @@ test "a cow whose first test is on that day has no drop to count" {
 }
 
 test "a cow who was weighed on a day of her own isn't judged" {
-  var all = tested_twice([(20_000, 20_000); 3])
-  all.push(history_of(4, [Sample { tests: [(30, 20_000), (61, 5_000)] }]))
-  report = find(all, day_at(100))
+  var histories = tested_twice([(20_000, 20_000); 3])
+  histories.push(history_of(4, [Sample { tests: [(30, 20_000), (61, 5_000)] }]))
+  report = find(histories, day_at(100))
   expect report.flagged.is_empty()
   expect report.unchecked == [Unchecked { cow_id: 4, tag: "C4", reason: :too_few_herdmates }]
 }
 
 test "a dry cow isn't listed, and a new lactation isn't compared with the last" {
-  var all = tested_twice([(20_000, 20_000); 3])
-  all.push(history_of(4, [Sample { tests: [(30, 20_000), (60, 5_000)], last_day: 100 }]))
-  all.push(history_of(5, [
+  var histories = tested_twice([(20_000, 20_000); 3])
+  histories.push(history_of(4, [Sample { tests: [(30, 20_000), (60, 5_000)], last_day: 100 }]))
+  histories.push(history_of(5, [
     Sample { tests: [(30, 20_000)], last_day: 31 },
     Sample { calved: 55, tests: [(5, 5_000)] },
   ]))
-  expect flagged(all).is_empty()
-  expect find(all, day_at(100)).unchecked.map(cow => cow.reason) == [:too_few_tests]
-  expect find(all, day_at(99)).flagged.map(drop => drop.cow_id) == [4]
+  expect flagged(histories).is_empty()
+  expect find(histories, day_at(100)).unchecked.map(cow => cow.reason) == [:too_few_tests]
+  expect find(histories, day_at(99)).flagged.map(drop => drop.cow_id) == [4]
 }
 
 // The day in milk of each flag, where two other cows give a steady 30 kg on the herd's days.
 fn flag_days(tests: List<(Int, Level)>, herd_days: [Int]) -> List<Int> {
   steady = Sample { tests: herd_days.map(day => (day, Level(30_000))) }
-  all = herd_of([Sample { tests }, steady, steady])
-  find(all, day_at(200)).flagged.map(drop => time.days_between(day_at(-1), drop.tested_on))
+  histories = herd_of([Sample { tests }, steady, steady])
+  find(histories, day_at(200)).flagged.map(drop => time.days_between(day_at(-1), drop.tested_on))
 }
 
 test "she's flagged by her newest drop, or by an older one if she only recovered from the newest" {
@@ -137,19 +139,19 @@ test "weighing a sick cow again never clears her flag, until a herd test over 14
 
 fn tested_on(days: [Int]) -> Sample { Sample { tests: days.map(day => (day, Level(30_000))) } }
 
-fn first_cows_reasons(all: [History]) -> List<NoCheck> {
-  find(all, day_at(100)).unchecked.filter(row => row.cow_id == 1).map(row => row.reason)
+fn first_cows_reasons(histories: [History]) -> List<NoCheck> {
+  find(histories, day_at(100)).unchecked.filter(row => row.cow_id == 1).map(row => row.reason)
 }
 
 test "a cow who missed the herd's test is listed until either of her milkings is weighed" {
   regular = tested_on([30, 60, 90])
-  var all = herd_of([tested_on([30, 60]), regular, tested_on([30, 60, 90, 95])])
-  expect first_cows_reasons(all) == [:missed_test]
+  var histories = herd_of([tested_on([30, 60]), regular, tested_on([30, 60, 90, 95])])
+  expect first_cows_reasons(histories) == [:missed_test]
 
-  all[0].lactations[0].last_weighed_on = day_at(88)  // This is day 89.
-  expect first_cows_reasons(all) == [:half_weighed, :missed_test]
-  all[0].lactations[0].last_weighed_on = day_at(each(89, 90))
-  expect first_cows_reasons(all) == [:half_weighed]
+  histories[0].lactations[0].last_weighed_on = day_at(88)  // This is day 89.
+  expect first_cows_reasons(histories) == [:half_weighed, :missed_test]
+  histories[0].lactations[0].last_weighed_on = day_at(each(89, 90))
+  expect first_cows_reasons(histories) == [:half_weighed]
 }
 
 test "a cow who missed the herd's test keeps her flag and her other reasons" {
@@ -178,8 +180,8 @@ test "a herd test day goes by the cows who were in milk on that day, and not tod
 // on days 30, 60 and 90, and two of them on `also` too, with a fifth cow who's never weighed.
 fn flag_between(tests: List<(Int, Level)>, also: List<Int>) -> (Int, Int)? {
   (regular, often) = (tested_on([30, 60, 90]), tested_on(([30, 60, 90] + also).sorted()))
-  all = herd_of([Sample { tests }, regular, regular, often, often, tested_on([])])
-  drop = try find(all, day_at(200)).flagged.first()
+  histories = herd_of([Sample { tests }, regular, regular, often, often, tested_on([])])
+  drop = try find(histories, day_at(200)).flagged.first()
   (
     time.days_between(day_at(-1), drop.previous_tested_on),
     time.days_between(day_at(-1), drop.tested_on),

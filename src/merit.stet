@@ -21,20 +21,20 @@ const imagined_sisters = 10
 // Her family weighs as much as this many of her own days.
 const family_days = 600
 
-spec fn dam_score(cow: Cow, all: [Career]) -> Int? {
-  score_as_dam(try all.first_where(other => other.cow.id == cow.dam_id), all)
+spec fn dam_score(cow: Cow, careers: [Career]) -> Int? {
+  score_as_dam(try careers.first_where(other => other.cow.id == cow.dam_id), careers)
 }
 
-spec fn granddam_score(cow: Cow, cows: [Cow], all: [Career]) -> Int? {
+spec fn granddam_score(cow: Cow, cows: [Cow], careers: [Career]) -> Int? {
   granddam_id = herd.dams_dam_id(cow, cows)
-  score_as_granddam(try all.first_where(other => other.cow.id == granddam_id), cow.id, all)
+  score_as_granddam(try careers.first_where(other => other.cow.id == granddam_id), cow.id, careers)
 }
 
-spec fn sister_scores(cow: Cow, among: [Career], all: [Career]) -> [Int] {
+spec fn sister_scores(cow: Cow, among: [Career], careers: [Career]) -> [Int] {
   sire_key = herd.sire_key(cow.sire)
   among.filter_map(other => {
     if other.cow.id != cow.id and other.sire_key == sire_key {
-      score_as_sister(other, all)
+      score_as_sister(other, careers)
     } else {
       none
     }
@@ -62,8 +62,8 @@ spec fn from_dam_and_sisters(dam: Int?, sisters: [Int]) -> Int {
 
 fn granddam_percent(cow: Cow, cows: [Cow], cards: [Scorecard]) -> Percent? {
   proved require cows.has(cow)
-  claim every all: [Career] {
-    if are_true_of(cards, cows, all) { result?.units == granddam_score(cow, cows, all) }
+  claim every careers: [Career] {
+    if are_true_of(cards, cows, careers) { result?.units == granddam_score(cow, cows, careers) }
   }
 
   granddam_id = cow.granddam_id(cows)
@@ -76,20 +76,20 @@ data FamilyScores { dam: Percent?, granddam: Percent?, sisters: List<Percent> }
 // None of these scores has her as a herdmate, so her own results can't change them.
 fn FamilyScores.of(cow: Cow, cows: [Cow], cards: [Scorecard]) -> FamilyScores {
   proved require cows.has(cow)
-  claim every all: [Career] {
-    if are_true_of(cards, cows, all) {
-      result.dam?.units == dam_score(cow, all)
-        and result.granddam?.units == granddam_score(cow, cows, all)
-        and result.sisters.map(it => it.units) == sister_scores(cow, all, all)
+  claim every careers: [Career] {
+    if are_true_of(cards, cows, careers) {
+      result.dam?.units == dam_score(cow, careers)
+        and result.granddam?.units == granddam_score(cow, cows, careers)
+        and result.sisters.map(it => it.units) == sister_scores(cow, careers, careers)
     }
   }
 
   sire_key = herd.sire_key(cow.sire)
   var sisters = List<Percent>()
   for at, card in cards {
-    invariant every all: [Career] {
-      if are_true_of(cards, cows, all) {
-        sisters.map(it => it.units) == sister_scores(cow, all[..at], all)
+    invariant every careers: [Career] {
+      if are_true_of(cards, cows, careers) {
+        sisters.map(it => it.units) == sister_scores(cow, careers[..at], careers)
       }
     }
 
@@ -173,51 +173,51 @@ pub data Assessment {
 
 pub Assessment is Json { writes_null = true }
 
-pub spec fn her_scores(cow: Cow, all: [Career]) -> [(Int, Int, Int)] {
-  hers = all.first_where(career => career.cow.id == cow.id) else return []
-  own_scores(cow.id, hers.performances, all)
+pub spec fn her_scores(cow: Cow, careers: [Career]) -> [(Int, Int, Int)] {
+  hers = careers.first_where(career => career.cow.id == cow.id) else return []
+  own_scores(cow.id, hers.performances, careers)
 }
 
-pub spec fn family_tenths(cow: Cow, cows: [Cow], all: [Career]) -> Int {
+pub spec fn family_tenths(cow: Cow, cows: [Cow], careers: [Career]) -> Int {
   fair_family_percent(
-    dam_score(cow, all),
-    granddam_score(cow, cows, all),
-    sister_scores(cow, all, all),
+    dam_score(cow, careers),
+    granddam_score(cow, cows, careers),
+    sister_scores(cow, careers, careers),
   )
 }
 
-pub spec fn has_scores(cow: Cow, cows: [Cow], all: [Career]) -> Bool {
+pub spec fn has_scores(cow: Cow, cows: [Cow], careers: [Career]) -> Bool {
   opaque
-  her_scores(cow, all).size > 0
-    or dam_score(cow, all) is not none
-    or granddam_score(cow, cows, all) is not none
-    or sister_scores(cow, all, all).size > 0
+  her_scores(cow, careers).size > 0
+    or dam_score(cow, careers) is not none
+    or granddam_score(cow, cows, careers) is not none
+    or sister_scores(cow, careers, careers).size > 0
 }
 
-pub spec fn Assessment.is_true_of(self, cow: Cow, cows: [Cow], all: [Career]) -> Bool {
+pub spec fn Assessment.is_true_of(self, cow: Cow, cows: [Cow], careers: [Career]) -> Bool {
   opaque
   @cow_id == cow.id
     and @tag == cow.tag
-    and figures(@lactations) == her_scores(cow, all)
-    and @dam_percent?.units == dam_score(cow, all)
-    and @granddam_percent?.units == granddam_score(cow, cows, all)
-    and @sisters_scored == sister_scores(cow, all, all).size
-    and @family_percent.units == family_tenths(cow, cows, all)
+    and figures(@lactations) == her_scores(cow, careers)
+    and @dam_percent?.units == dam_score(cow, careers)
+    and @granddam_percent?.units == granddam_score(cow, cows, careers)
+    and @sisters_scored == sister_scores(cow, careers, careers).size
+    and @family_percent.units == family_tenths(cow, cows, careers)
     and (@granddam_percent is not none
       or @family_percent.units
-        == from_dam_and_sisters(dam_score(cow, all), sister_scores(cow, all, all)))
+        == from_dam_and_sisters(dam_score(cow, careers), sister_scores(cow, careers, careers)))
     and @merit.units == fair_merit(@lactations, @family_percent)
 }
 
 // This is none if neither she, her dam, her granddam nor a sister has a score.
 pub fn assess(cow: Cow, cows: [Cow], cards: [Scorecard]) -> Assessment? {
   proved require cows.has(cow)
-  claim every all: [Career] {
-    if are_true_of(cards, cows, all) {
+  claim every careers: [Career] {
+    if are_true_of(cards, cows, careers) {
       if result is some(row) {
-        has_scores(cow, cows, all) and row.is_true_of(cow, cows, all)
+        has_scores(cow, cows, careers) and row.is_true_of(cow, cows, careers)
       } else {
-        not has_scores(cow, cows, all)
+        not has_scores(cow, cows, careers)
       }
     }
   }
@@ -248,11 +248,11 @@ pub proof fn family_ignores_her_results(cow: Cow, a: [History], b: [History], by
   // The database sees to that, since a cow has to be born after her dam.
   require cow.dam_id != cow.id and herd.dams_dam_id(cow, cows_in(a)) != cow.id
   require differ_only_in(cow, a, b)
-  claim if comparison.careers(a, by) returns of_a and comparison.careers(b, by) returns of_b {
+  claim if comparison.careers_of(a, by) returns of_a and comparison.careers_of(b, by) returns of_b {
     family_tenths(cow, cows_in(a), of_a) == family_tenths(cow, cows_in(b), of_b)
   }
 
-  if comparison.careers(a, by) returns of_a and comparison.careers(b, by) returns of_b {
+  if comparison.careers_of(a, by) returns of_a and comparison.careers_of(b, by) returns of_b {
     same_calved(cow, a, b)
     careers_are_alike(cow, calved(a), calved(b), of_a, of_b, by)
     same_family(cow, cows_in(a), of_a, of_b)

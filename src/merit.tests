@@ -41,7 +41,7 @@ test "a family that gave nothing can be below zero, where a half rounds down" {
 
 fn assessed(at: Int, histories: [History], by: Measure) -> Assessment? {
   cows = histories.map(history => history.cow)
-  assess(cows[at], cows, scorecard.scorecards(comparison.careers(histories, by), cows))
+  assess(cows[at], cows, scorecard.scorecards(comparison.careers_of(histories, by), cows))
 }
 
 test "a dam who's also her sister counts as both" {

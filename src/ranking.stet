@@ -29,15 +29,15 @@ pub data Rankings is Json {
 }
 
 // Whether her latest lactation with enough days has a score against the other cows.
-spec fn has_score(career: Career, all: [Career]) -> Bool {
+spec fn has_score(career: Career, careers: [Career]) -> Bool {
   career.performances.last() is some(latest)
-    and fair_score(latest, allowed(career.cow.id, Set(), all)) is not none
+    and fair_score(latest, allowed(career.cow.id, Set(), careers)) is not none
 }
 
-spec fn Standing.is_true_of(self, career: Career, all: [Career]) -> Bool {
+spec fn Standing.is_true_of(self, career: Career, careers: [Career]) -> Bool {
   opaque
   latest = career.performances.last() else return false
-  others = allowed(@cow_id, Set(), all)
+  others = allowed(@cow_id, Set(), careers)
   group = fair_group(latest, others)
   @cow_id == career.cow.id
     and @tag == career.cow.tag
@@ -50,15 +50,15 @@ spec fn Standing.is_true_of(self, career: Career, all: [Career]) -> Bool {
       == nearest(nearest(group.sum(mate => mate.grams_per_day), group.size), 10)
 }
 
-fn standing_of(career: Career, all: [Career]) -> Standing {
-  claim succeeds == has_score(career, all)
+fn standing_of(career: Career, careers: [Career]) -> Standing {
+  claim succeeds == has_score(career, careers)
   claim if succeeds {
-    result.cow_id == career.cow.id and result.is_true_of(career, all)
+    result.cow_id == career.cow.id and result.is_true_of(career, careers)
   }
 
   latest = career.performances.last()
     else fail if career.is_tested { NoScore.too_few_days } else { NoScore.not_tested }
-  compared = comparison.compare(career.cow.id, latest, Set(), all)
+  compared = comparison.compare(career.cow.id, latest, Set(), careers)
   score = comparison.score(compared.grams_per_day, compared.herdmates)
   Standing {
     cow_id: career.cow.id,
@@ -93,16 +93,16 @@ fn in_rank_order(standings: [Standing]) -> List<Ranked> {
 }
 
 // The ids of the cows who haven't left, and either have a score or don't.
-spec fn present_among(cows: [Career], all: [Career], as_of: Date, is_scored: Bool) -> [Int] {
-  cows
-    .filter(hers => not hers.cow.has_left(as_of) and has_score(hers, all) == is_scored)
+spec fn present_among(among: [Career], careers: [Career], as_of: Date, is_scored: Bool) -> [Int] {
+  among
+    .filter(hers => not hers.cow.has_left(as_of) and has_score(hers, careers) == is_scored)
     .map(hers => hers.cow.id)
 }
 
 // A cow who has left can't be bred from, so she isn't ranked. She still counts as a herdmate, or
 // selling the poorest cows would make the rest look worse.
 pub fn rankings(histories: [History], by: Measure, as_of: Date) -> Rankings {
-  spec everyone = comparison.careers(histories, by)
+  spec everyone = comparison.careers_of(histories, by)
 
   // Each cow who's still here is listed once: ranked if she has a score, and otherwise unranked.
   claim is_permutation(
@@ -119,17 +119,17 @@ pub fn rankings(histories: [History], by: Measure, as_of: Date) -> Rankings {
   claim is_in_rank_order(result.ranked)
   claim every row in result.ranked { row.standing.value.days_compared >= 60 }
 
-  all = comparison.careers(histories, by)
+  careers = comparison.careers_of(histories, by)
   var standings = List<Standing>(), unranked = List<Unranked>()
-  for at, career in all {
-    invariant standings.map(row => row.cow_id) == present_among(all[..at], all, as_of, true)
-    invariant unranked.map(row => row.cow_id) == present_among(all[..at], all, as_of, false)
+  for at, career in careers {
+    invariant standings.map(row => row.cow_id) == present_among(careers[..at], careers, as_of, true)
+    invariant unranked.map(row => row.cow_id) == present_among(careers[..at], careers, as_of, false)
     invariant every row in standings {
-      any hers in all { row.is_true_of(hers, all) }
+      any hers in careers { row.is_true_of(hers, careers) }
     }
 
     if career.cow.has_left(as_of) { continue }
-    standings.push(standing_of(career, all)) catch reason {
+    standings.push(standing_of(career, careers)) catch reason {
       unranked.push(Unranked { cow_id: career.cow.id, tag: career.cow.tag, reason })
     }
   }
@@ -146,7 +146,7 @@ pub fn group_of(cow_id: Int, histories: [History], by: Measure, as_of: Date) -> 
   claim every member in result.herdmates { member.days_compared >= 60 }
 
   // It's the group that her score came from.
-  spec everyone = comparison.careers(histories, by)
+  spec everyone = comparison.careers_of(histories, by)
   claim if everyone.first_where(career => career.cow.id == cow_id) is some(career)
       and career.performances.last() is some(scored) {
     result.herdmates.map(it => (it.cow_id, it.lactation_id, it.days_compared, it.kg_per_day.units))
@@ -156,16 +156,17 @@ pub fn group_of(cow_id: Int, histories: [History], by: Measure, as_of: Date) -> 
     result.herdmates.size == 0
   }
 
-  all = comparison.careers(histories, by)
+  careers = comparison.careers_of(histories, by)
   var group = Group { as_of, by, herdmates: [] }
-  if all.first_where(career => career.cow.id == cow_id) is some(hers)
+  if careers.first_where(career => career.cow.id == cow_id) is some(hers)
       and hers.performances.last() is some(latest) {
-    group.herdmates = comparison.compare(cow_id, latest, Set(), all).herdmates.map(mate => Member {
-      cow_id: mate.cow_id,
-      lactation_id: mate.lactation_id,
-      days_compared: mate.days,
-      kg_per_day: to_kg(mate.grams_per_day),
-    })
+    group.herdmates = comparison.compare(cow_id, latest, Set(), careers).herdmates
+      .map(mate => Member {
+        cow_id: mate.cow_id,
+        lactation_id: mate.lactation_id,
+        days_compared: mate.days,
+        kg_per_day: to_kg(mate.grams_per_day),
+      })
   }
 
   group

@@ -140,20 +140,20 @@ fn Model.history(self, cow: Int, as_of: Day) -> History {
 }
 
 fn Model.expect_reports(self, reader: TestClient, day: Day, by: Measure) {
-  (all, as_of) = (List.filled_by(4, i => @history(i + 1, day)), date_of(day))
+  (histories, as_of) = (List.filled_by(4, i => @history(i + 1, day)), date_of(day))
   query = "?as_of={as_of}&by={by.name}"
-  expect reader.get("/drops?as_of={as_of}").body == json.encode(drops.find(all, as_of))
-  expect reader.get("/rankings{query}").body == json.encode(ranking.rankings(all, by, as_of))
+  expect reader.get("/drops?as_of={as_of}").body == json.encode(drops.find(histories, as_of))
+  expect reader.get("/rankings{query}").body == json.encode(ranking.rankings(histories, by, as_of))
   expect reader.get("/cows/2/herdmates{query}").body
-    == json.encode(ranking.group_of(2, all, by, as_of))
+    == json.encode(ranking.group_of(2, histories, by, as_of))
   expect reader.get("/breeding-list{query}&sire=duke").body
-    == json.encode(breeding.list(all, by, as_of, "duke"))
+    == json.encode(breeding.list(histories, by, as_of, "duke"))
   for side in Side.all {
     expect reader.get("/daughters/{side.name}{query}").body
-      == json.encode(daughters.comparisons(all, side, by, as_of))
+      == json.encode(daughters.comparisons(histories, side, by, as_of))
   }
 
-  for history in all {
+  for history in histories {
     reply = reader.get("/cows/{history.cow.id}/lactations{query}")
     expect reply.int_at("lactations.size") == history.lactations.size
     for i, milked in history.lactations {

@@ -21,8 +21,12 @@ pub data Scorecard {
 }
 
 // The id, the days and the score of each lactation that has one against all of her herdmates.
-pub spec fn own_scores(cow_id: Int, lactations: [Performance], all: [Career]) -> [(Int, Int, Int)] {
-  others = allowed(cow_id, Set(), all)
+pub spec fn own_scores(
+  cow_id: Int,
+  lactations: [Performance],
+  careers: [Career],
+) -> [(Int, Int, Int)] {
+  others = allowed(cow_id, Set(), careers)
   lactations.filter_map(hers => {
     tenths = try fair_score(hers, others)
     some((hers.lactation_id, fair_days(hers, others), tenths))
@@ -33,81 +37,86 @@ pub spec fn figures(lactations: [Scored]) -> [(Int, Int, Int)] {
   lactations.map(it => (it.lactation_id, it.days_compared, it.percent_of_herdmates.units))
 }
 
-pub spec fn others_without(kin: [Int], cow_id: Int, all: [Career]) -> [Career] {
-  all.filter(other => other.cow.id != cow_id and not kin.has(other.cow.id))
+pub spec fn others_without(kin: [Int], cow_id: Int, careers: [Career]) -> [Career] {
+  careers.filter(other => other.cow.id != cow_id and not kin.has(other.cow.id))
 }
 
 pub spec fn scores_without(
   kin: [Int],
   cow_id: Int,
   lactations: [Performance],
-  all: [Career],
+  careers: [Career],
 ) -> [Int] {
-  lactations.filter_map(hers => fair_score(hers, others_without(kin, cow_id, all)))
+  lactations.filter_map(hers => fair_score(hers, others_without(kin, cow_id, careers)))
 }
 
-pub spec fn daughters_of_dam(dam_id: Int, all: [Career]) -> [Int] {
-  all.filter(other => other.cow.dam_id == dam_id).map(other => other.cow.id)
+pub spec fn daughters_of_dam(dam_id: Int, careers: [Career]) -> [Int] {
+  careers.filter(other => other.cow.dam_id == dam_id).map(other => other.cow.id)
 }
 
-pub spec fn daughters_of_sire(sire_key: Text?, all: [Career]) -> [Int] {
-  all.filter(other => other.sire_key == sire_key).map(other => other.cow.id)
+pub spec fn daughters_of_sire(sire_key: Text?, careers: [Career]) -> [Int] {
+  careers.filter(other => other.sire_key == sire_key).map(other => other.cow.id)
 }
 
-pub spec fn score_as_dam(career: Career, all: [Career]) -> Int? {
+pub spec fn score_as_dam(career: Career, careers: [Career]) -> Int? {
   opaque
-  kin = daughters_of_dam(career.cow.id, all)
-  mean(scores_without(kin, career.cow.id, career.performances, all))
+  kin = daughters_of_dam(career.cow.id, careers)
+  mean(scores_without(kin, career.cow.id, career.performances, careers))
 }
 
-pub spec fn score_as_granddam(career: Career, granddaughter_id: Int, all: [Career]) -> Int? {
+pub spec fn score_as_granddam(career: Career, granddaughter_id: Int, careers: [Career]) -> Int? {
   opaque
-  kin = daughters_of_dam(career.cow.id, all) + [granddaughter_id]
-  mean(scores_without(kin, career.cow.id, career.performances, all))
+  kin = daughters_of_dam(career.cow.id, careers) + [granddaughter_id]
+  mean(scores_without(kin, career.cow.id, career.performances, careers))
 }
 
-pub spec fn score_as_sister(career: Career, all: [Career]) -> Int? {
+pub spec fn score_as_sister(career: Career, careers: [Career]) -> Int? {
   opaque
   if career.sire_key is none { return none }
-  kin = daughters_of_sire(career.sire_key, all)
-  mean(scores_without(kin, career.cow.id, career.performances, all))
+  kin = daughters_of_sire(career.sire_key, careers)
+  mean(scores_without(kin, career.cow.id, career.performances, careers))
 }
 
-pub spec fn Scorecard.is_true_of(self, career: Career, all: [Career]) -> Bool {
+pub spec fn Scorecard.is_true_of(self, career: Career, careers: [Career]) -> Bool {
   @cow_id == career.cow.id
     and @sire_key == career.sire_key
-    and figures(@lactations) == own_scores(career.cow.id, career.performances, all)
-    and @as_dam?.units == score_as_dam(career, all)
-    and @as_sister?.units == score_as_sister(career, all)
+    and figures(@lactations) == own_scores(career.cow.id, career.performances, careers)
+    and @as_dam?.units == score_as_dam(career, careers)
+    and @as_sister?.units == score_as_sister(career, careers)
 }
 
-pub spec fn Scorecard.is_true_for(self, granddaughter: Cow, career: Career, all: [Career]) -> Bool {
+pub spec fn Scorecard.is_true_for(
+  self,
+  granddaughter: Cow,
+  career: Career,
+  careers: [Career],
+) -> Bool {
   @as_granddam.get(granddaughter.id) is some(score)
-    and score?.units == score_as_granddam(career, granddaughter.id, all)
+    and score?.units == score_as_granddam(career, granddaughter.id, careers)
 }
 
-pub spec fn are_true_of(cards: [Scorecard], cows: [Cow], all: [Career]) -> Bool {
-  cards.size == all.size and every i, card in cards {
-    card.is_true_of(all[i], all) and every cow in cows {
-      if dams_dam_id(cow, cows) == card.cow_id { card.is_true_for(cow, all[i], all) }
+pub spec fn are_true_of(cards: [Scorecard], cows: [Cow], careers: [Career]) -> Bool {
+  cards.size == careers.size and every i, card in cards {
+    card.is_true_of(careers[i], careers) and every cow in cows {
+      if dams_dam_id(cow, cows) == card.cow_id { card.is_true_for(cow, careers[i], careers) }
     }
   }
 }
 
 // Whether these are the herdmates of each of her lactations, over all of its days.
-spec fn are_groups_of(groups: [List<Herdmate>], career: Career, all: [Career]) -> Bool {
+spec fn are_groups_of(groups: [List<Herdmate>], career: Career, careers: [Career]) -> Bool {
   groups.size == career.performances.size and every i, hers in career.performances {
-    groups[i] == group_over(hers.totals.size, hers, allowed(career.cow.id, Set(), all))
+    groups[i] == group_over(hers.totals.size, hers, allowed(career.cow.id, Set(), careers))
   }
 }
 
-fn scored(career: Career, groups: [List<Herdmate>], all: [Career]) -> List<Scored> {
-  proved require are_groups_of(groups, career, all)
-  claim figures(result) == own_scores(career.cow.id, career.performances, all)
+fn scored(career: Career, groups: [List<Herdmate>], careers: [Career]) -> List<Scored> {
+  proved require are_groups_of(groups, career, careers)
+  claim figures(result) == own_scores(career.cow.id, career.performances, careers)
 
   var rows = List<Scored>()
   for at, hers in career.performances {
-    compared = comparison.compare_from(groups[at], career.cow.id, hers, Set(), all)
+    compared = comparison.compare_from(groups[at], career.cow.id, hers, Set(), careers)
     rows.push(Scored {
       lactation_id: hers.lactation_id,
       days_compared: compared.days,
@@ -122,64 +131,66 @@ fn average_without(
   kin: [Int],
   career: Career,
   groups: [List<Herdmate>],
-  all: [Career],
+  careers: [Career],
 ) -> Percent? {
-  proved require are_groups_of(groups, career, all)
-  claim result?.units == mean(scores_without(kin, career.cow.id, career.performances, all))
+  proved require are_groups_of(groups, career, careers)
+  claim result?.units == mean(scores_without(kin, career.cow.id, career.performances, careers))
 
   left_out = Set.of(kin)
   var percents = List<Percent>()
   for at, hers in career.performances {
     invariant percents.map(it => it.units)
-      == scores_without(kin, career.cow.id, career.performances[..at], all)
+      == scores_without(kin, career.cow.id, career.performances[..at], careers)
 
-    compared = comparison.compare_from(groups[at], career.cow.id, hers, left_out, all)
+    compared = comparison.compare_from(groups[at], career.cow.id, hers, left_out, careers)
     if compared.percent() is some(percent) { percents.push(percent) }
   }
 
   average(percents)
 }
 
-fn ids_where(all: [Career], is_kin: fn(Career) -> Bool) -> List<Int> {
-  all.filter_map(other => if is_kin(other) { some(other.cow.id) } else { none })
+fn ids_where(careers: [Career], is_kin: fn(Career) -> Bool) -> List<Int> {
+  careers.filter_map(other => if is_kin(other) { some(other.cow.id) } else { none })
 }
 
-fn Scorecard.of(career: Career, granddaughters: [Cow], all: [Career]) -> Scorecard {
-  claim result.is_true_of(career, all)
-  claim every cow in granddaughters { result.is_true_for(cow, career, all) }
+fn Scorecard.of(career: Career, granddaughters: [Cow], careers: [Career]) -> Scorecard {
+  claim result.is_true_of(career, careers)
+  claim every cow in granddaughters { result.is_true_for(cow, career, careers) }
 
-  her_daughters = ids_where(all, other => other.cow.dam_id == career.cow.id)
-  her_sisters = ids_where(all, other => other.sire_key == career.sire_key)
+  her_daughters = ids_where(careers, other => other.cow.dam_id == career.cow.id)
+  her_sisters = ids_where(careers, other => other.sire_key == career.sire_key)
   groups =
-    career.performances.map(hers => comparison.herdmates(career.cow.id, hers, hers.days(), all))
+    career.performances.map(hers => comparison.herdmates(career.cow.id, hers, hers.days(), careers))
 
   var as_granddam = Map<Int, Percent?>()
   for at, cow in granddaughters {
     invariant every done in granddaughters[..at] { as_granddam.has(done.id) }
-    invariant every id, score in as_granddam { score?.units == score_as_granddam(career, id, all) }
+    invariant every id, score in as_granddam {
+      score?.units == score_as_granddam(career, id, careers)
+    }
 
     kin = her_daughters[..] + [cow.id]
-    as_granddam[cow.id] = average_without(kin, career, groups, all)
+    as_granddam[cow.id] = average_without(kin, career, groups, careers)
   }
 
   Scorecard {
     cow_id: career.cow.id,
     sire_key: career.sire_key,
-    lactations: scored(career, groups, all),
-    as_dam: average_without(her_daughters, career, groups, all),
+    lactations: scored(career, groups, careers),
+    as_dam: average_without(her_daughters, career, groups, careers),
     as_sister: if career.sire_key is none {
       none
     } else {
-      average_without(her_sisters, career, groups, all)
+      average_without(her_sisters, career, groups, careers)
     },
     as_granddam,
   }
 }
 
 // `cows` is every cow on record, whether or not she has calved.
-pub fn scorecards(all: [Career], cows: [Cow]) -> List<Scorecard> {
-  claim are_true_of(result, cows, all)
+pub fn scorecards(careers: [Career], cows: [Cow]) -> List<Scorecard> {
+  claim are_true_of(result, cows, careers)
 
   by_granddam = cows.group_by(cow => cow.granddam_id(cows))
-  all.map(career => Scorecard.of(career, by_granddam.get(career.cow.id) else [], all))
+  careers.map(career => Scorecard.of(career, by_granddam.get(career.cow.id) else [], careers))
 }

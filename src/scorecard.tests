@@ -4,7 +4,7 @@ import ./ranking
 import ./samples { Choice, LastTest, Relative, Relatives, Sample, day_at, herd_of, related_herd }
 
 fn cards_of(histories: [History], by: Measure) -> List<Scorecard> {
-  scorecards(comparison.careers(histories, by), histories.map(history => history.cow))
+  scorecards(comparison.careers_of(histories, by), histories.map(history => history.cow))
 }
 
 test "a cow is scored against all of her herdmates, without her daughters, and without her sisters" {

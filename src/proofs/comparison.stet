@@ -2,12 +2,19 @@
 part of comparison
 
 // It makes no difference whether kin are left out before her herdmates are found, or after.
-proof fn leaving_out_kin(days: Int, cow_id: Int, hers: Performance, kin: Set<Int>, all: [Career]) {
-  claim group_over(days, hers, allowed(cow_id, kin, all))
-    == group_over(days, hers, allowed(cow_id, Set(), all)).filter(mate => not kin.has(mate.cow_id))
+proof fn leaving_out_kin(
+  days: Int,
+  cow_id: Int,
+  hers: Performance,
+  kin: Set<Int>,
+  careers: [Career],
+) {
+  claim group_over(days, hers, allowed(cow_id, kin, careers))
+    == group_over(days, hers, allowed(cow_id, Set(), careers))
+      .filter(mate => not kin.has(mate.cow_id))
 
-  if all.size > 0 {
-    leaving_out_kin(days, cow_id, hers, kin, all[..all.size - 1])
+  if careers.size > 0 {
+    leaving_out_kin(days, cow_id, hers, kin, careers[..careers.size - 1])
   }
 }
 

@@ -53,8 +53,9 @@ proof fn same_calved(cow: Cow, a: [History], b: [History]) {
   if a.size > 0 { same_calved(cow, a[..a.size - 1], b[..b.size - 1]) }
 }
 
-spec fn are_careers_of(all: [Career], histories: [History], by: Measure) -> Bool {
-  all.size == histories.size and every i, career in all { career.is_true_of(histories[i], by) }
+spec fn are_careers_of(careers: [Career], histories: [History], by: Measure) -> Bool {
+  careers.size == histories.size
+    and every i, career in careers { career.is_true_of(histories[i], by) }
 }
 
 proof fn careers_are_alike(
