@@ -2,7 +2,8 @@
 // count too, since the poorest are the likeliest to have been sold.
 import json { Json }
 import time { Date }
-import ./comparison { Career, Performance, allowed, fair_score }
+import ./comparison { Career, Performance }
+import ./comparison/rule { allowed, fair_score }
 import ./herd { History }
 import ./lactation { Measure }
 import ./units { Percent, nearest }

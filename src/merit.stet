@@ -3,6 +3,7 @@ part proofs/merit
 
 import json { Json }
 import ./comparison { Career, Performance }
+import ./comparison/rule
 import ./herd { Cow, History }
 import ./lactation { Measure }
 import ./scorecard {

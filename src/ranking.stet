@@ -2,7 +2,8 @@
 import format
 import json { Json }
 import time { Date }
-import ./comparison { Career, NoScore, allowed, fair_days, fair_group, fair_score }
+import ./comparison { Career, NoScore }
+import ./comparison/rule { allowed, fair_days, fair_group, fair_score }
 import ./herd { History }
 import ./lactation { Measure }
 import ./units { Kg, Percent, nearest, to_kg }
@@ -44,7 +45,7 @@ spec fn Standing.is_true_of(self, career: Career, careers: [Career]) -> Bool {
     and fair_score(latest, others) == @percent_of_herdmates.units
     and @lactation_id == latest.lactation_id
     and @days_compared == fair_days(latest, others)
-    and @kg_per_day.units == nearest(latest.average(@days_compared), 10)
+    and @kg_per_day.units == nearest(rule.grams_per_day(latest, @days_compared), 10)
     and @herdmates == group.size
     and @herdmate_kg_per_day.units
       == nearest(nearest(group.sum(mate => mate.grams_per_day), group.size), 10)

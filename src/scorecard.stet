@@ -1,6 +1,7 @@
 // Scores each of a cow's lactations in the four ways that the breeding list needs. Finding the
 // herdmates is nearly all of the work, so that's done once for the four.
-import ./comparison { Career, Herdmate, Performance, allowed, fair_days, fair_score, group_over }
+import ./comparison { Career, Herdmate, Performance }
+import ./comparison/rule { allowed, fair_days, fair_score, group_over }
 import ./daughters { average, mean }
 import ./herd { Cow, dams_dam_id }
 import ./units { Percent }

@@ -9,8 +9,8 @@ proof fn leaving_out_kin(
   kin: Set<Int>,
   careers: [Career],
 ) {
-  claim group_over(days, hers, allowed(cow_id, kin, careers))
-    == group_over(days, hers, allowed(cow_id, Set(), careers))
+  claim rule.group_over(days, hers, rule.allowed(cow_id, kin, careers))
+    == rule.group_over(days, hers, rule.allowed(cow_id, Set(), careers))
       .filter(mate => not kin.has(mate.cow_id))
 
   if careers.size > 0 {
@@ -20,7 +20,7 @@ proof fn leaving_out_kin(
 
 proof fn enough_days_make_a_herdmate(days: Int, hers: Performance, others: [Career]) {
   require days >= 60
-  claim group_over(days, hers, others).size >= cows_with(days, hers, others)
+  claim rule.group_over(days, hers, others).size >= rule.cows_with(days, hers, others)
 
   if others.size > 0 {
     enough_days_make_a_herdmate(days, hers, others[..others.size - 1])
@@ -28,10 +28,10 @@ proof fn enough_days_make_a_herdmate(days: Int, hers: Performance, others: [Care
 }
 
 proof fn cut_to_the_most(most: Int, hers: Performance, others: [Career]) {
-  require 60 <= most < hers.totals.size and group_over(hers.totals.size, hers, others).size < 2
-  require every days: Int { (cows_with(days, hers, others) >= 2) == (days <= most) }
-  claim fair_days(hers, others) == most
+  require 60 <= most < hers.totals.size and rule.group_over(hers.totals.size, hers, others).size < 2
+  require every days: Int { (rule.cows_with(days, hers, others) >= 2) == (days <= most) }
+  claim rule.fair_days(hers, others) == most
 
   prove range_list(60, hers.totals.size)[most - 60] == most
-  prove cows_with(most, hers, others) >= 2
+  prove rule.cows_with(most, hers, others) >= 2
 }

@@ -55,7 +55,7 @@ proof fn same_calved(cow: Cow, a: [History], b: [History]) {
 
 spec fn are_careers_of(careers: [Career], histories: [History], by: Measure) -> Bool {
   careers.size == histories.size
-    and every i, career in careers { career.is_true_of(histories[i], by) }
+    and every i, career in careers { rule.is_career_of(career, histories[i], by) }
 }
 
 proof fn careers_are_alike(
