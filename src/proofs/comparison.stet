@@ -1,5 +1,36 @@
-// The lemmas behind comparison.stet's claims.
+// The lemmas behind the claims of comparison.stet and its parts.
 part of comparison
+
+// ## Careers
+
+// Only one career is true of a cow's records, so it depends on nothing else.
+pub proof fn only_one_is_true(a: Career, b: Career, history: History, measure: Measure) {
+  require rule.is_career_of(a, history, measure) and rule.is_career_of(b, history, measure)
+  claim identical(a, b)
+
+  compared = history.lactations.filter(milked => rule.days_to_compare(milked, measure) >= 60)
+  prove every i, hers in a.performances { identical(hers, b.performances[i]) } by {
+    same_totals(hers, b.performances[i], hers.totals.size, history.cow, compared[i], measure)
+  }
+}
+
+proof fn same_totals(
+  a: Performance,
+  b: Performance,
+  days: Int,
+  cow: Cow,
+  milked: Lactation,
+  measure: Measure,
+) {
+  require rule.is_performance_of(a, cow, milked, measure)
+    and rule.is_performance_of(b, cow, milked, measure)
+  require 0 <= days <= a.totals.size
+  claim a.totals.size == b.totals.size and every i in 0..days { a.totals[i] == b.totals[i] }
+
+  if days > 0 { same_totals(a, b, days - 1, cow, milked, measure) }
+}
+
+// ## Herdmates and days
 
 // It makes no difference whether kin are left out before her herdmates are found, or after.
 proof fn leaving_out_kin(
