@@ -126,7 +126,7 @@ fn lifetimes_of(sisters: [Career], kin: Set<Int>, careers: [Career]) -> List<Lif
 }
 
 // Each daughter counts once, however many lactations she's had.
-fn compare(name: Str, dam_id: Int?, sisters: [Career], careers: [Career]) -> Parent {
+fn parent_of(name: Str, dam_id: Int?, sisters: [Career], careers: [Career]) -> Parent {
   claim result.name == name and result.is_true_of(dam_id, sisters, careers)
 
   var kin = Set.of(sisters.map(sister => sister.cow.id))
@@ -184,7 +184,7 @@ fn by_sire(careers: [Career]) -> List<Parent> {
   }
 
   sires = groups.filter_map((_, sisters) => {
-    some(compare(try sisters[0].cow.sire, none, sisters, careers))
+    some(parent_of(try sisters[0].cow.sire, none, sisters, careers))
   })
 
   prove every _, sisters in groups {
@@ -231,7 +231,7 @@ fn by_dam(careers: [Career], histories: [History]) -> List<Parent> {
     id = try dam_id
     dam = histories.first_where(history => history.cow.id == id)
       else panic("a foreign key keeps her")
-    some(compare(dam.cow.tag, id, sisters, careers))
+    some(parent_of(dam.cow.tag, id, sisters, careers))
   })
 
   prove every row in dams {
@@ -248,10 +248,10 @@ fn by_dam(careers: [Career], histories: [History]) -> List<Parent> {
 pub type Side = sires | dams
 pub Side is Json
 
-pub data Comparisons is Json { as_of: Date, by: Measure, parents: List<Parent> }
+pub data Parents is Json { as_of: Date, by: Measure, parents: List<Parent> }
 
 // Lists each parent who has a daughter that has calved.
-pub fn comparisons(histories: [History], side: Side, by: Measure, as_of: Date) -> Comparisons {
+pub fn by_parent(histories: [History], side: Side, by: Measure, as_of: Date) -> Parents {
   spec everyone = comparison.careers_of(histories, by)
   claim if side is :sires { are_the_sires(result.parents, everyone) }
   claim if side is :dams { are_the_dams(result.parents, everyone, histories) }
@@ -270,5 +270,5 @@ pub fn comparisons(histories: [History], side: Side, by: Measure, as_of: Date) -
   }
 
   parents.sort_by(parent => best_first(parent.percent_of_herdmates))
-  Comparisons { as_of, by, parents }
+  Parents { as_of, by, parents }
 }

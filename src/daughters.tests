@@ -9,7 +9,7 @@ fn daughter(id: Int, grams: Level, sire: Str? = none, dam_id: Int? = none) -> Hi
 }
 
 fn parents_of(histories: [History], side: Side) -> List<Parent> {
-  comparisons(histories, side, :milk, day_at(400)).parents
+  by_parent(histories, side, :milk, day_at(400)).parents
 }
 
 fn summary(parents: [Parent]) -> List<(Text, Percent?, Int)> {

@@ -150,7 +150,7 @@ fn Model.expect_reports(self, reader: TestClient, day: Day, by: Measure) {
     == json.encode(breeding.list(histories, by, as_of, "duke"))
   for side in Side.all {
     expect reader.get("/daughters/{side.name}{query}").body
-      == json.encode(daughters.comparisons(histories, side, by, as_of))
+      == json.encode(daughters.by_parent(histories, side, by, as_of))
   }
 
   for history in histories {

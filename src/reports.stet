@@ -11,7 +11,7 @@ import ./access { Bearer }
 import ./api { NameToFind }
 import ./breeding { BreedingList }
 import ./calendar { AsOf }
-import ./daughters { Comparisons, Side }
+import ./daughters { Parents, Side }
 import ./drops { Drops }
 import ./herd { History }
 import ./lactation { Measure }
@@ -80,11 +80,11 @@ fn show_daughters(
   of: Side,
   basis: Basis,
   query: AsOf,
-) -> Comparisons {
+) -> Parents {
   refuse_other_parameters(request, ["as_of", "by"])
   as_of = query.day()
   histories = load_herd(as_of)
-  request.compute(() => daughters.comparisons(histories, of, basis.by, as_of))
+  request.compute(() => daughters.by_parent(histories, of, basis.by, as_of))
 }
 
 // An empty name is refused, or a blank would quietly let the bull's daughters be ranked.

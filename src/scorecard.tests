@@ -46,11 +46,11 @@ test "a scorecard has the scores of the other reports" (relatives: Relatives, by
     }
   }
 
-  for parent in daughters.comparisons(histories, :dams, by, as_of).parents {
+  for parent in daughters.by_parent(histories, :dams, by, as_of).parents {
     if parent.dam is some(dam) { expect cards[dam.cow_id].as_dam == dam.percent_of_herdmates }
   }
 
-  for parent in daughters.comparisons(histories, :sires, by, as_of).parents {
+  for parent in daughters.by_parent(histories, :sires, by, as_of).parents {
     for row in parent.daughters {
       expect cards[row.cow_id].as_sister == row.percent_of_herdmates
     }
@@ -110,7 +110,7 @@ test "however far along she is, a cow has every score for which two other cows a
   }
 
   for side in daughters.Side.all {
-    for parent in daughters.comparisons(histories, side, by, as_of).parents {
+    for parent in daughters.by_parent(histories, side, by, as_of).parents {
       family = parent.daughters + if parent.dam is some(dam) { [dam] } else { [] }
       outsiders = compared.count(cow => not family.any(row => row.cow_id == cow.id))
       for row in family {
