@@ -4,12 +4,7 @@ import ./curve
 // The comparison for the latest lactation of the first cow.
 fn compared(histories: [History], by: Measure = :milk) -> Comparison {
   careers = careers_of(histories, by)
-  compare(
-    careers[0].cow.id,
-    careers[0].performances.last() else panic("she was tested"),
-    Set(),
-    careers,
-  )
+  compare(careers[0].cow.id, careers[0].performances.last() else panic("she was tested"), careers)
 }
 
 fn group_of(histories: [History], by: Measure = :milk) -> List<Herdmate> {

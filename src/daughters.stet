@@ -2,25 +2,11 @@
 // count too, since the poorest are the likeliest to have been sold.
 import json { Json }
 import time { Date }
-import ./comparison { Career, Performance }
-import ./comparison/rule { allowed, fair_score }
+import ./comparison { Career }
+import ./comparison/rule { scores_without }
 import ./herd { History }
 import ./lactation { Measure }
-import ./units { Percent, nearest }
-
-pub spec fn mean(tenths: [Int]) -> Int? {
-  if tenths.size == 0 { none } else { nearest(tenths.sum(), tenths.size) }
-}
-
-pub fn average(percents: [Percent]) -> Percent? {
-  claim result?.units == mean(percents.map(percent => percent.units))
-
-  if percents.is_empty() { return none }
-  total = percents.sum()
-  prove total.units == percents.sum(percent => percent.units)
-  prove total.div(percents.size, :half_up).units == nearest(total.units, percents.size)
-  total.div(percents.size, :half_up)
-}
+import ./units { Percent, average, mean }
 
 // Sorts the best first, and those with no score last.
 fn best_first(percent: Percent?) -> (Bool, Percent) { (percent is none, -(percent else 0)) }
@@ -29,18 +15,9 @@ fn best_first(percent: Percent?) -> (Bool, Percent) { (percent is none, -(percen
 pub data Lifetime { cow_id: Int, tag: Text, percent_of_herdmates: Percent?, lactations_scored: Int }
 pub Lifetime is Json { writes_null = true }
 
-spec fn fair_scores(
-  cow_id: Int,
-  lactations: [Performance],
-  kin: Set<Int>,
-  careers: [Career],
-) -> [Int] {
-  lactations.filter_map(hers => fair_score(hers, allowed(cow_id, kin, careers)))
-}
-
-spec fn Lifetime.is_true_of(self, career: Career, kin: Set<Int>, careers: [Career]) -> Bool {
+spec fn Lifetime.is_true_of(self, career: Career, kin: [Int], careers: [Career]) -> Bool {
   opaque
-  scores = fair_scores(career.cow.id, career.performances, kin, careers)
+  scores = scores_without(kin, career.cow.id, career.performances, careers)
   @cow_id == career.cow.id
     and @tag == career.cow.tag
     and @percent_of_herdmates?.units == mean(scores)
@@ -48,24 +25,16 @@ spec fn Lifetime.is_true_of(self, career: Career, kin: Set<Int>, careers: [Caree
 }
 
 // Her kin aren't her herdmates here. Sisters who were compared with each other would cancel out.
-fn lifetime_of(career: Career, kin: Set<Int>, careers: [Career]) -> Lifetime {
+fn lifetime_of(career: Career, kin: [Int], careers: [Career]) -> Lifetime {
   claim result.cow_id == career.cow.id and result.is_true_of(career, kin, careers)
 
-  var percents = List<Percent>()
-  for at, hers in career.performances {
-    invariant percents.map(percent => percent.units)
-      == fair_scores(career.cow.id, career.performances[..at], kin, careers)
-
-    if comparison.compare(career.cow.id, hers, kin, careers).percent() is some(percent) {
-      percents.push(percent)
-    }
-  }
-
+  groups = comparison.herdmate_groups(career, careers)
+  score = comparison.average_without(kin, career, groups, careers)
   Lifetime {
     cow_id: career.cow.id,
     tag: career.cow.tag,
-    percent_of_herdmates: average(percents),
-    lactations_scored: percents.size,
+    percent_of_herdmates: score.percent,
+    lactations_scored: score.lactations_scored,
   }
 }
 
@@ -79,16 +48,14 @@ pub data Parent {
 
 pub Parent is Json { writes_null = true }
 
-spec fn is_family(kin: Set<Int>, dam_id: Int?, sisters: [Career]) -> Bool {
-  opaque
-  every id: Int {
-    kin.has(id) == (dam_id == id or sisters.any(sister => sister.cow.id == id))
-  }
+// The ids of a parent's daughters and, for a dam, her own.
+spec fn family_ids(dam_id: Int?, sisters: [Career]) -> [Int] {
+  sisters.map(sister => sister.cow.id) + if dam_id is some(id) { [id] } else { [] }
 }
 
 spec fn Parent.is_scored_without(
   self,
-  kin: Set<Int>,
+  kin: [Int],
   dam_id: Int?,
   sisters: [Career],
   careers: [Career],
@@ -107,14 +74,12 @@ spec fn Parent.is_true_of(self, dam_id: Int?, sisters: [Career], careers: [Caree
   opaque
   percents = @daughters.filter_map(row => row.percent_of_herdmates)
   is_permutation(@daughters.map(row => row.cow_id), sisters.map(sister => sister.cow.id))
-    and (any kin: Set<Int> {
-      is_family(kin, dam_id, sisters) and @is_scored_without(kin, dam_id, sisters, careers)
-    })
+    and @is_scored_without(family_ids(dam_id, sisters), dam_id, sisters, careers)
     and @daughters_scored == percents.size
     and @percent_of_herdmates?.units == mean(percents.map(percent => percent.units))
 }
 
-fn lifetimes_of(sisters: [Career], kin: Set<Int>, careers: [Career]) -> List<Lifetime> {
+fn lifetimes_of(sisters: [Career], kin: [Int], careers: [Career]) -> List<Lifetime> {
   claim is_permutation(result.map(row => row.cow_id), sisters.map(sister => sister.cow.id))
   claim every row in result {
     any sister in sisters { row.is_true_of(sister, kin, careers) }
@@ -129,9 +94,9 @@ fn lifetimes_of(sisters: [Career], kin: Set<Int>, careers: [Career]) -> List<Lif
 fn parent_of(name: Str, dam_id: Int?, sisters: [Career], careers: [Career]) -> Parent {
   claim result.name == name and result.is_true_of(dam_id, sisters, careers)
 
-  var kin = Set.of(sisters.map(sister => sister.cow.id))
-  if dam_id is some(id) { kin.add(id) }
-  prove is_family(kin, dam_id, sisters)
+  var kin = sisters.map(sister => sister.cow.id)
+  if dam_id is some(id) { kin.push(id) }
+  prove kin == family_ids(dam_id, sisters)
 
   daughters = lifetimes_of(sisters, kin, careers)
   percents = daughters.filter_map(row => row.percent_of_herdmates)

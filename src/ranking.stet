@@ -32,13 +32,13 @@ pub data Rankings is Json {
 // Whether her latest lactation with enough days has a score against the other cows.
 spec fn has_score(career: Career, careers: [Career]) -> Bool {
   career.performances.last() is some(latest)
-    and fair_score(latest, allowed(career.cow.id, Set(), careers)) is not none
+    and fair_score(latest, allowed(career.cow.id, [], careers)) is not none
 }
 
 spec fn Standing.is_true_of(self, career: Career, careers: [Career]) -> Bool {
   opaque
   latest = career.performances.last() else return false
-  others = allowed(@cow_id, Set(), careers)
+  others = allowed(@cow_id, [], careers)
   group = fair_group(latest, others)
   @cow_id == career.cow.id
     and @tag == career.cow.tag
@@ -59,7 +59,7 @@ fn standing_of(career: Career, careers: [Career]) -> Standing {
 
   latest = career.performances.last()
     else fail if career.is_tested { NoScore.too_few_days } else { NoScore.not_tested }
-  compared = comparison.compare(career.cow.id, latest, Set(), careers)
+  compared = comparison.compare(career.cow.id, latest, careers)
   score = comparison.score(compared.grams_per_day, compared.herdmates)
   Standing {
     cow_id: career.cow.id,
@@ -151,7 +151,7 @@ pub fn group_of(cow_id: Int, histories: [History], by: Measure, as_of: Date) -> 
   claim if everyone.first_where(career => career.cow.id == cow_id) is some(career)
       and career.performances.last() is some(scored) {
     result.herdmates.map(it => (it.cow_id, it.lactation_id, it.days_compared, it.kg_per_day.units))
-      == fair_group(scored, allowed(cow_id, Set(), everyone))
+      == fair_group(scored, allowed(cow_id, [], everyone))
         .map(it => (it.cow_id, it.lactation_id, it.days, nearest(it.grams_per_day, 10)))
   } else {
     result.herdmates.size == 0
@@ -161,13 +161,12 @@ pub fn group_of(cow_id: Int, histories: [History], by: Measure, as_of: Date) -> 
   var group = Group { as_of, by, herdmates: [] }
   if careers.first_where(career => career.cow.id == cow_id) is some(hers)
       and hers.performances.last() is some(latest) {
-    group.herdmates = comparison.compare(cow_id, latest, Set(), careers).herdmates
-      .map(mate => Member {
-        cow_id: mate.cow_id,
-        lactation_id: mate.lactation_id,
-        days_compared: mate.days,
-        kg_per_day: to_kg(mate.grams_per_day),
-      })
+    group.herdmates = comparison.compare(cow_id, latest, careers).herdmates.map(mate => Member {
+      cow_id: mate.cow_id,
+      lactation_id: mate.lactation_id,
+      days_compared: mate.days,
+      kg_per_day: to_kg(mate.grams_per_day),
+    })
   }
 
   group

@@ -1,10 +1,9 @@
 // Scores each of a cow's lactations in the four ways that the breeding list needs. Finding the
 // herdmates is nearly all of the work, so that's done once for the four.
-import ./comparison { Career, Herdmate, Performance }
-import ./comparison/rule { allowed, fair_days, fair_score, group_over }
-import ./daughters { average, mean }
+import ./comparison { Career, Herdmate, Performance, average_without }
+import ./comparison/rule { allowed, are_groups_of, fair_days, fair_score, scores_without }
 import ./herd { Cow, dams_dam_id }
-import ./units { Percent }
+import ./units { Percent, mean }
 
 // A lactation's score, as the rankings would give it.
 pub data Scored { lactation_id: Int, days_compared: Size, percent_of_herdmates: Percent }
@@ -27,7 +26,7 @@ pub spec fn own_scores(
   lactations: [Performance],
   careers: [Career],
 ) -> [(Int, Int, Int)] {
-  others = allowed(cow_id, Set(), careers)
+  others = allowed(cow_id, [], careers)
   lactations.filter_map(hers => {
     tenths = try fair_score(hers, others)
     some((hers.lactation_id, fair_days(hers, others), tenths))
@@ -36,19 +35,6 @@ pub spec fn own_scores(
 
 pub spec fn figures(lactations: [Scored]) -> [(Int, Int, Int)] {
   lactations.map(it => (it.lactation_id, it.days_compared, it.percent_of_herdmates.units))
-}
-
-pub spec fn others_without(kin: [Int], cow_id: Int, careers: [Career]) -> [Career] {
-  careers.filter(other => other.cow.id != cow_id and not kin.has(other.cow.id))
-}
-
-pub spec fn scores_without(
-  kin: [Int],
-  cow_id: Int,
-  lactations: [Performance],
-  careers: [Career],
-) -> [Int] {
-  lactations.filter_map(hers => fair_score(hers, others_without(kin, cow_id, careers)))
 }
 
 pub spec fn daughters_of_dam(dam_id: Int, careers: [Career]) -> [Int] {
@@ -104,13 +90,6 @@ pub spec fn are_true_of(cards: [Scorecard], cows: [Cow], careers: [Career]) -> B
   }
 }
 
-// Whether these are the herdmates of each of her lactations, over all of its days.
-spec fn are_groups_of(groups: [List<Herdmate>], career: Career, careers: [Career]) -> Bool {
-  groups.size == career.performances.size and every i, hers in career.performances {
-    groups[i] == group_over(hers.totals.size, hers, allowed(career.cow.id, Set(), careers))
-  }
-}
-
 fn scored(career: Career, groups: [List<Herdmate>], careers: [Career]) -> List<Scored> {
   proved require are_groups_of(groups, career, careers)
   claim figures(result) == own_scores(career.cow.id, career.performances, careers)
@@ -128,28 +107,6 @@ fn scored(career: Career, groups: [List<Herdmate>], careers: [Career]) -> List<S
   rows
 }
 
-fn average_without(
-  kin: [Int],
-  career: Career,
-  groups: [List<Herdmate>],
-  careers: [Career],
-) -> Percent? {
-  proved require are_groups_of(groups, career, careers)
-  claim result?.units == mean(scores_without(kin, career.cow.id, career.performances, careers))
-
-  left_out = Set.of(kin)
-  var percents = List<Percent>()
-  for at, hers in career.performances {
-    invariant percents.map(it => it.units)
-      == scores_without(kin, career.cow.id, career.performances[..at], careers)
-
-    compared = comparison.compare_from(groups[at], career.cow.id, hers, left_out, careers)
-    if compared.percent() is some(percent) { percents.push(percent) }
-  }
-
-  average(percents)
-}
-
 fn ids_where(careers: [Career], is_kin: fn(Career) -> Bool) -> List<Int> {
   careers.filter_map(other => if is_kin(other) { some(other.cow.id) } else { none })
 }
@@ -160,8 +117,7 @@ fn Scorecard.of(career: Career, granddaughters: [Cow], careers: [Career]) -> Sco
 
   her_daughters = ids_where(careers, other => other.cow.dam_id == career.cow.id)
   her_sisters = ids_where(careers, other => other.sire_key == career.sire_key)
-  groups =
-    career.performances.map(hers => comparison.herdmates(career.cow.id, hers, hers.days(), careers))
+  groups = comparison.herdmate_groups(career, careers)
 
   var as_granddam = Map<Int, Percent?>()
   for at, cow in granddaughters {
@@ -171,18 +127,18 @@ fn Scorecard.of(career: Career, granddaughters: [Cow], careers: [Career]) -> Sco
     }
 
     kin = her_daughters[..] + [cow.id]
-    as_granddam[cow.id] = average_without(kin, career, groups, careers)
+    as_granddam[cow.id] = average_without(kin, career, groups, careers).percent
   }
 
   Scorecard {
     cow_id: career.cow.id,
     sire_key: career.sire_key,
     lactations: scored(career, groups, careers),
-    as_dam: average_without(her_daughters, career, groups, careers),
+    as_dam: average_without(her_daughters, career, groups, careers).percent,
     as_sister: if career.sire_key is none {
       none
     } else {
-      average_without(her_sisters, career, groups, careers)
+      average_without(her_sisters, career, groups, careers).percent
     },
     as_granddam,
   }

@@ -1,3 +1,4 @@
+import ./daughters
 import ./herd { History }
 import ./lactation { Measure }
 import ./ranking

@@ -47,3 +47,17 @@ pub fn divide(total: Percent, divisor: Int) -> Percent {
 
   total.div(divisor, :half_up)
 }
+
+pub spec fn mean(tenths: [Int]) -> Int? {
+  if tenths.size == 0 { none } else { nearest(tenths.sum(), tenths.size) }
+}
+
+pub fn average(percents: [Percent]) -> Percent? {
+  claim result?.units == mean(percents.map(percent => percent.units))
+
+  if percents.is_empty() { return none }
+  total = percents.sum()
+  prove total.units == percents.sum(percent => percent.units)
+  prove total.div(percents.size, :half_up).units == nearest(total.units, percents.size)
+  total.div(percents.size, :half_up)
+}

@@ -97,7 +97,7 @@ fn Match.of(other: Career, hers: Performance, days: Int) -> Match? {
 // Her herdmates among all the other cows, for so many days of one of her lactations.
 pub fn herdmates(cow_id: Int, hers: Performance, days: Int, careers: [Career]) -> List<Herdmate> {
   require days >= min_days
-  claim result == rule.group_over(days, hers, rule.allowed(cow_id, Set(), careers))
+  claim result == rule.group_over(days, hers, rule.allowed(cow_id, [], careers))
 
   // It never includes herself, not even by another of her lactations.
   claim every mate in result { mate.cow_id != cow_id }
@@ -115,7 +115,7 @@ pub fn herdmates(cow_id: Int, hers: Performance, days: Int, careers: [Career]) -
   for at, other in careers {
     // The matches so far stand for her herdmates among the cows so far.
     invariant matches.map(it => it.as_herdmate(days))
-      == rule.group_over(days, hers, rule.allowed(cow_id, Set(), careers[..at]))
+      == rule.group_over(days, hers, rule.allowed(cow_id, [], careers[..at]))
 
     if other.cow.id != cow_id and Match.of(other, hers, days) is some(found) { matches.push(found) }
   }
@@ -123,4 +123,12 @@ pub fn herdmates(cow_id: Int, hers: Performance, days: Int, careers: [Career]) -
   // Reading a herdmate's total usually misses the cache. In a pass of their own, those reads
   // overlap.
   matches.map(it => it.as_herdmate(days))
+}
+
+// Her herdmates for each of her lactations. Finding them is nearly all of the work of a score, so
+// they can be kept for several scores that leave out different kin.
+pub fn herdmate_groups(career: Career, careers: [Career]) -> List<List<Herdmate>> {
+  claim rule.are_groups_of(result, career, careers)
+
+  career.performances.map(hers => herdmates(career.cow.id, hers, hers.days(), careers))
 }

@@ -73,7 +73,7 @@ pub spec fn grams_per_day(hers: Performance, days: Int) -> Int {
 // Here and below, `days` is how many of her days are compared.
 
 // The cows who are allowed as her herdmates for one score: all but herself and some of her kin.
-pub spec fn allowed(cow_id: Int, kin: Set<Int>, careers: [Career]) -> [Career] {
+pub spec fn allowed(cow_id: Int, kin: [Int], careers: [Career]) -> [Career] {
   careers.filter(other => other.cow.id != cow_id and not kin.has(other.cow.id))
 }
 
@@ -149,6 +149,13 @@ pub spec fn group_over(days: Int, hers: Performance, others: [Career]) -> [Herdm
   others.filter_map(other => fair_match(other, hers, days))
 }
 
+// Whether these are the herdmates of each of her lactations, over all of its days.
+pub spec fn are_groups_of(groups: [List<Herdmate>], career: Career, careers: [Career]) -> Bool {
+  groups.size == career.performances.size and every i, hers in career.performances {
+    groups[i] == group_over(hers.totals.size, hers, allowed(career.cow.id, [], careers))
+  }
+}
+
 // ## Cutting her days
 
 // Whether another cow has this many days, in a lactation that began like hers.
@@ -193,4 +200,14 @@ pub spec fn share_of(grams: Int, group: [Herdmate]) -> Int? {
 
 pub spec fn fair_score(hers: Performance, others: [Career]) -> Int? {
   share_of(grams_per_day(hers, fair_days(hers, others)), fair_group(hers, others))
+}
+
+// The score of each of these lactations that has one, when her kin aren't allowed as herdmates.
+pub spec fn scores_without(
+  kin: [Int],
+  cow_id: Int,
+  lactations: [Performance],
+  careers: [Career],
+) -> [Int] {
+  lactations.filter_map(hers => fair_score(hers, allowed(cow_id, kin, careers)))
 }

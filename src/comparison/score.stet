@@ -1,4 +1,4 @@
-// Scores a cow as a percentage of her herdmates.
+// Scores a cow as a percentage of her herdmates, for one lactation or on average.
 part of comparison
 
 pub type NoScore = not_tested | too_few_days | too_few_herdmates | herdmates_gave_nothing
@@ -39,4 +39,32 @@ pub fn Comparison.percent(self) -> Percent? {
 
   scored = score(@grams_per_day, @herdmates) catch _ { return none }
   scored.percent
+}
+
+pub data AverageScore { percent: Percent?, lactations_scored: Int }
+
+// The average of her lactations' scores, with none of `kin` as a herdmate. `groups` are her
+// `herdmate_groups`.
+pub fn average_without(
+  kin: [Int],
+  career: Career,
+  groups: [List<Herdmate>],
+  careers: [Career],
+) -> AverageScore {
+  proved require rule.are_groups_of(groups, career, careers)
+  spec scores = rule.scores_without(kin, career.cow.id, career.performances, careers)
+  claim result.percent?.units == units.mean(scores) and result.lactations_scored == scores.size
+
+  left_out = Set.of(kin)
+  proof same_kin_same_allowed(career.cow.id, left_out.keys(), kin, careers)
+  var percents = List<Percent>()
+  for at, hers in career.performances {
+    invariant percents.map(it => it.units)
+      == rule.scores_without(kin, career.cow.id, career.performances[..at], careers)
+
+    compared = compare_from(groups[at], career.cow.id, hers, left_out, careers)
+    if compared.percent() is some(percent) { percents.push(percent) }
+  }
+
+  AverageScore { percent: units.average(percents), lactations_scored: percents.size }
 }

@@ -84,18 +84,15 @@ spec fn differ_only_in_kin(kin: [Int], a: [Career], b: [Career]) -> Bool {
 
 proof fn same_others(kin: [Int], cow_id: Int, a: [Career], b: [Career]) {
   require differ_only_in_kin(kin, a, b)
-  claim identical(
-    scorecard.others_without(kin, cow_id, a),
-    scorecard.others_without(kin, cow_id, b),
-  )
+  claim identical(rule.allowed(cow_id, kin, a), rule.allowed(cow_id, kin, b))
 
   if a.size > 0 { same_others(kin, cow_id, a[..a.size - 1], b[..b.size - 1]) }
 }
 
 proof fn same_scores(kin: [Int], cow_id: Int, lactations: [Performance], a: [Career], b: [Career]) {
   require differ_only_in_kin(kin, a, b)
-  claim scorecard.scores_without(kin, cow_id, lactations, a)
-    == scorecard.scores_without(kin, cow_id, lactations, b)
+  claim rule.scores_without(kin, cow_id, lactations, a)
+    == rule.scores_without(kin, cow_id, lactations, b)
 
   same_others(kin, cow_id, a, b)
 }
