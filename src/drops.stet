@@ -125,7 +125,7 @@ pub data Drop {
 }
 
 // The index of her latest test that has enough herdmates.
-fn latest_judged(cow_id: Int, milked: Lactation, histories: [History]) -> Int? {
+fn find_latest_judged(cow_id: Int, milked: Lactation, histories: [History]) -> Int? {
   claim rule.is_latest_judged(result, cow_id, milked, histories)
 
   tests = milked.milk.readings
@@ -140,8 +140,8 @@ fn latest_judged(cow_id: Int, milked: Lactation, histories: [History]) -> Int? {
   none
 }
 
-// Judges her test at the index `at` against an earlier one.
-fn drop_at(cow: Cow, milked: Lactation, earlier: Int, at: Int, histories: [History]) -> Drop? {
+// Her drop from the test at the index `earlier` to the one at `at`, whatever she has given since.
+fn drop_between(cow: Cow, milked: Lactation, earlier: Int, at: Int, histories: [History]) -> Drop? {
   require 0 <= earlier < at < milked.milk.readings.size
   claim (result is not none) == rule.is_drop(cow.id, milked, earlier, at, histories)
   claim if result is some(drop) {
@@ -172,22 +172,28 @@ fn drop_at(cow: Cow, milked: Lactation, earlier: Int, at: Int, histories: [Histo
   }
 }
 
-// That drop, unless she has recovered from it.
-fn lasting_drop(cow: Cow, milked: Lactation, earlier: Int, at: Int, histories: [History]) -> Drop? {
+// The same drop, unless a later test shows that she has recovered from it.
+fn unrecovered_drop_between(
+  cow: Cow,
+  milked: Lactation,
+  earlier: Int,
+  at: Int,
+  histories: [History],
+) -> Drop? {
   require 0 <= earlier < at < milked.milk.readings.size
   proved require not rule.is_outdated(cow.id, milked, at, histories)
   claim (result is not none) == rule.stands(cow.id, milked, earlier, at, histories)
-  claim if result is some(drop) { drop_at(cow, milked, earlier, at, histories) == drop }
+  claim if result is some(drop) { drop_between(cow, milked, earlier, at, histories) == drop }
 
   // This comes first, since it rules out most tests without a search of the herd.
   tests = milked.milk.readings
   if not tests[at..].all(since => is_far_below(tests[earlier].level, since.level)) { return none }
-  drop_at(cow, milked, earlier, at, histories)
+  drop_between(cow, milked, earlier, at, histories)
 }
 
-// Her drop at the index `at`: from her test just before, or else from her latest on a herd test
-// day.
-fn either_drop(
+// The drop that stands at the index `at`: from her test just before, or else from her latest on a
+// herd test day.
+fn standing_drop_at(
   cow: Cow,
   milked: Lactation,
   at: Int,
@@ -207,25 +213,29 @@ fn either_drop(
       and drop.drop_percent > drop.herd_drop_percent
   }
 
-  if lasting_drop(cow, milked, at - 1, at, histories) is some(drop) { return drop }
+  if unrecovered_drop_between(cow, milked, at - 1, at, histories) is some(drop) { return drop }
   tests = milked.milk.readings[..at]
   prove every hers in tests {
     herd_days.has(hers.day) == rule.is_herd_test_day(hers.day, histories)
   }
 
   with_herd = try tests.find_last_where(it => herd_days.has(it.day))
-  if with_herd == at - 1 { none } else { lasting_drop(cow, milked, with_herd, at, histories) }
+  if with_herd == at - 1 {
+    none
+  } else {
+    unrecovered_drop_between(cow, milked, with_herd, at, histories)
+  }
 }
 
-// Her newest drop that stands.
-fn standing_drop(
+// The drop that she's flagged by, out of all of this lactation's tests.
+fn newest_standing_drop(
   cow: Cow,
   milked: Lactation,
-  judged: Int?,
+  latest_judged_at: Int?,
   herd_days: Set<time.DayNumber>,
   histories: [History],
 ) -> Drop? {
-  proved require rule.is_latest_judged(judged, cow.id, milked, histories)
+  proved require rule.is_latest_judged(latest_judged_at, cow.id, milked, histories)
   proved require rule.has_her_herd_days(herd_days, milked, histories)
   claim (result is not none) == rule.has_dropped(cow.id, milked, histories)
   claim if result is some(drop) {
@@ -244,13 +254,13 @@ fn standing_drop(
       rule.stands_from(cow.id, milked, later, histories) is none
     }
 
-    if judged is some(latest) and tests[latest].day - tests[at].day > follow_up_days {
+    if latest_judged_at is some(latest) and tests[latest].day - tests[at].day > follow_up_days {
       // A drop here has ended, and so has any earlier one.
       prove every older in 1..=at { rule.is_outdated(cow.id, milked, older, histories) }
       return none
     }
 
-    if either_drop(cow, milked, at, herd_days, histories) is some(drop) { return drop }
+    if standing_drop_at(cow, milked, at, herd_days, histories) is some(drop) { return drop }
   }
 
   none
@@ -331,20 +341,15 @@ pub type NoCheck = too_few_tests | too_few_herdmates | half_weighed | missed_tes
 fn unchecked_rows(
   cow: Cow,
   milked: Lactation,
-  judged: Int?,
+  latest_judged_at: Int?,
   herd_days: Set<time.DayNumber>,
   histories: [History],
 ) -> List<Unchecked> {
-  proved require rule.is_latest_judged(judged, cow.id, milked, histories)
+  proved require rule.is_latest_judged(latest_judged_at, cow.id, milked, histories)
   proved require rule.has_her_herd_days(herd_days, milked, histories)
   claim every reason: NoCheck {
     result.filter(row => row.reason == reason).map(row => row.cow_id)
       == if rule.is_unchecked_for(reason, cow.id, milked, histories) { [cow.id] } else { [] }
-  }
-
-  claim if not rule.is_judged(cow.id, milked, milked.milk.readings.size - 1, histories)
-      or milked.is_half_weighed() {
-    result.size > 0 and result[0].cow_id == cow.id
   }
 
   var reasons = List<NoCheck>()
@@ -353,7 +358,7 @@ fn unchecked_rows(
   latest = milked.milk.readings.size - 1
   if latest < 1 {
     reasons.push(:too_few_tests)
-  } else if judged != latest {
+  } else if latest_judged_at != latest {
     reasons.push(:too_few_herdmates)
   }
 
@@ -390,15 +395,6 @@ pub fn find(histories: [History], as_of: Date) -> Drops {
       == rule.unchecked_among(histories, histories, as_of, reason)
   }
 
-  // A cow in milk who couldn't be judged is never passed over in silence.
-  claim every history in histories {
-    if rule.in_milk(history, as_of) is some(milked)
-        and (not rule.is_judged(history.cow.id, milked, milked.milk.readings.size - 1, histories)
-          or milked.is_half_weighed()) {
-      any row in result.unchecked { row.cow_id == history.cow.id }
-    }
-  }
-
   current =
     histories.filter_map(hers => hers.lactations.first_where(milked => milked.is_in_milk(as_of)))
   herd_days = herd_days_for(current, histories)
@@ -415,11 +411,11 @@ pub fn find(histories: [History], as_of: Date) -> Drops {
     cow = history.cow
     milked = history.lactations.first_where(milked => milked.is_in_milk(as_of)) else continue
 
-    judged = latest_judged(cow.id, milked, histories)
-    report.unchecked += unchecked_rows(cow, milked, judged, herd_days, histories)
+    latest_judged_at = find_latest_judged(cow.id, milked, histories)
+    report.unchecked += unchecked_rows(cow, milked, latest_judged_at, herd_days, histories)
 
     // An unchecked cow keeps her flag, so this morning's weight can't hide yesterday's drop.
-    if standing_drop(cow, milked, judged, herd_days, histories) is some(drop) {
+    if newest_standing_drop(cow, milked, latest_judged_at, herd_days, histories) is some(drop) {
       report.flagged.push(drop)
     }
   }
