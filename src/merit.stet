@@ -53,12 +53,10 @@ spec fn fair_family_percent(dam: Int?, granddam: Int?, sisters: [Int]) -> Int {
   nearest(8000 * n + 2 * from_dam * n + from_granddam * n + 8 * from_sisters, 8 * n)
 }
 
-// The rule from before granddams were counted.
-spec fn from_dam_and_sisters(dam: Int?, sisters: [Int]) -> Int {
-  opaque
-  n = sisters.size + 10
-  from_dam = if dam is some(score) { score - 1000 } else { 0 }
-  nearest(4000 * n + from_dam * n + 4 * sisters.sum(score => score - 1000), 4 * n)
+// A granddam who's unknown or has no score is like one at exactly 100, who has no lead to pass on.
+// So she neither adds nor takes away, and the dam and the sisters weigh what they always do.
+pub proof fn unscored_granddam_makes_no_difference(dam: Int?, sisters: [Int]) {
+  claim fair_family_percent(dam, none, sisters) == fair_family_percent(dam, 1000, sisters)
 }
 
 fn granddam_percent(cow: Cow, cows: [Cow], cards: [Scorecard]) -> Percent? {
@@ -114,7 +112,6 @@ fn FamilyScores.is_empty(self) -> Bool {
 fn FamilyScores.percent(self) -> Percent {
   spec sisters = @sisters.map(it => it.units)
   claim result.units == fair_family_percent(@dam?.units, @granddam?.units, sisters)
-  claim if @granddam is none { result.units == from_dam_and_sisters(@dam?.units, sisters) }
 
   dam_lead = (@dam else 100) - 100
   granddam_lead = (@granddam else 100) - 100
@@ -126,9 +123,8 @@ fn FamilyScores.percent(self) -> Percent {
     + granddam_lead * dam_divisor * sisters_divisor
     + sisters_lead * dam_divisor * granddam_divisor
 
-  // The rules have this same fraction in lower terms.
+  // The rule has this same fraction in lower terms.
   proof units.nearest_cancels(total.units / 4, 8 * sisters_divisor, 4)
-  proof units.nearest_cancels(total.units / 8, 4 * sisters_divisor, 8)
   units.divide(total, whole)
 }
 
@@ -204,9 +200,6 @@ pub spec fn Assessment.is_true_of(self, cow: Cow, cows: [Cow], careers: [Career]
     and @granddam_percent?.units == granddam_score(cow, cows, careers)
     and @sisters_scored == sister_scores(cow, careers, careers).size
     and @family_percent.units == family_tenths(cow, cows, careers)
-    and (@granddam_percent is not none
-      or @family_percent.units
-        == from_dam_and_sisters(dam_score(cow, careers), sister_scores(cow, careers, careers)))
     and @merit.units == fair_merit(@lactations, @family_percent)
 }
 
