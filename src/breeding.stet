@@ -20,16 +20,14 @@ spec fn descends_from(bull: Text, cow: Cow, generations: Int, cows: [Cow]) -> Bo
 
 fn is_sired_by(cow: Cow, bull: Text) -> Bool { herd.sire_key(cow.sire) == herd.sire_key(bull) }
 
-fn dam_of(cow: Cow, cows: [Cow]) -> Cow? { cows.first_where(other => other.id == cow.dam_id) }
-
 // Whether he's her sire, her dam's sire, or her dam's dam's sire.
 fn is_related(cow: Cow, bull: Text, cows: [Cow]) -> Bool {
   claim result == descends_from(bull, cow, 3, cows)
 
   if is_sired_by(cow, bull) { return true }
-  dam = dam_of(cow, cows) else return false
+  dam = cow.dam(cows) else return false
   if is_sired_by(dam, bull) { return true }
-  granddam = dam_of(dam, cows) else return false
+  granddam = dam.dam(cows) else return false
   is_sired_by(granddam, bull)
 }
 

@@ -31,6 +31,8 @@ pub spec fn dams_dam_id(cow: Cow, cows: [Cow]) -> Int? {
 }
 
 // This needs every cow on record, since her dam may never have calved.
+pub fn Cow.dam(self, cows: [Cow]) -> read Cow? { cows.first_where(other => other.id == @dam_id) }
+
 pub fn Cow.granddam_id(self, cows: [Cow]) -> Int? {
   claim result == dams_dam_id(self, cows)
   claim result is none or any dam in cows { dam.id == @dam_id and dam.dam_id == result }
@@ -40,7 +42,7 @@ pub fn Cow.granddam_id(self, cows: [Cow]) -> Int? {
     }
   }
 
-  cows.first_where(other => other.id == @dam_id)?.dam_id
+  @dam(cows)?.dam_id
 }
 
 // A sire is known only by a name that people type.
