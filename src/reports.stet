@@ -1,6 +1,7 @@
 // The routes for reports on the whole herd. Each reads the records in one snapshot, and gives up
 // its database connection before it calculates. Nothing is cached, so a correction shows at once.
 import error
+import format
 import system
 import time { Date }
 import url
@@ -20,9 +21,10 @@ import ./records
 
 pub fn add_routes(edit router: http.Router<Bearer>) {
   // A report reads every record, and a caller can't ask for less, so the usual limits on a request
-  // don't suit it. The CPU limit is on each stretch between waits, and 60 s is the most allowed.
-  unlimited = http.Options { time_limit: forever, cpu: 60s, memory: system.no_limit }
-  router.with(unlimited, reports => {
+  // don't suit it. Only the one on CPU time is left. That's on each stretch between waits, and 60 s
+  // is the most allowed.
+  generous_limits = http.Options { time_limit: forever, cpu: 60s, memory: system.no_limit }
+  router.with(generous_limits, reports => {
     reports.read("GET /rankings", show_rankings)
     reports.read("GET /cows/:cow_id/herdmates", show_herdmates)
     reports.read("GET /drops", show_drops)
@@ -30,6 +32,11 @@ pub fn add_routes(edit router: http.Router<Bearer>) {
     reports.read("GET /breeding-list", show_breeding_list)
   })
 }
+
+const declared_names<Q: http.Query>: List<Str> = format.names_of<Q, http.InQuery>()
+
+// The parameters that a handler reads through this input.
+fn names_in<Q: http.Query>(_input: Q) -> List<Str> { declared_names<Q> }
 
 // The library ignores a name that no input has, so a mistyped `sire` would exclude nobody.
 fn refuse_other_parameters(request: Request, taken: [Str]) {
@@ -42,14 +49,19 @@ fn refuse_other_parameters(request: Request, taken: [Str]) {
   }
 }
 
-fn load_herd(as_of: Date) -> List<History> { db.snapshot(tx => records.whole_herd(edit tx, as_of)) }
+data Snapshot { as_of: Date, histories: List<History> }
+
+// How every report begins. `other_names` are the parameters that it takes besides those of `query`.
+fn load_herd(request: Request, query: AsOf, other_names: [Str] = []) -> Snapshot {
+  refuse_other_parameters(request, names_in(query) + other_names)
+  as_of = query.day()
+  Snapshot { as_of, histories: db.snapshot(tx => records.whole_herd(edit tx, as_of)) }
+}
 
 data Basis is http.Query { by: Measure = :milk }
 
 fn show_rankings(_: SignedIn<Bearer>, request: Request, basis: Basis, query: AsOf) -> Rankings {
-  refuse_other_parameters(request, ["as_of", "by"])
-  as_of = query.day()
-  histories = load_herd(as_of)
+  Snapshot { as_of, histories } = load_herd(request, query, names_in(basis))
   request.compute(() => ranking.rankings(histories, basis.by, as_of))
 }
 
@@ -60,17 +72,13 @@ fn show_herdmates(
   basis: Basis,
   query: AsOf,
 ) -> Group {
-  refuse_other_parameters(request, ["as_of", "by"])
-  as_of = query.day()
-  histories = load_herd(as_of)
+  Snapshot { as_of, histories } = load_herd(request, query, names_in(basis))
   if not histories.any(history => history.cow.id == cow_id) { fail error.not_found() }
   request.compute(() => ranking.group_of(cow_id, histories, basis.by, as_of))
 }
 
 fn show_drops(_: SignedIn<Bearer>, request: Request, query: AsOf) -> Drops {
-  refuse_other_parameters(request, ["as_of"])
-  as_of = query.day()
-  histories = load_herd(as_of)
+  Snapshot { as_of, histories } = load_herd(request, query)
   request.compute(() => drops.find(histories, as_of))
 }
 
@@ -81,9 +89,7 @@ fn show_daughters(
   basis: Basis,
   query: AsOf,
 ) -> Parents {
-  refuse_other_parameters(request, ["as_of", "by"])
-  as_of = query.day()
-  histories = load_herd(as_of)
+  Snapshot { as_of, histories } = load_herd(request, query, names_in(basis))
   request.compute(() => daughters.by_parent(histories, of, basis.by, as_of))
 }
 
@@ -98,8 +104,6 @@ fn show_breeding_list(
   mating: Mating,
   query: AsOf,
 ) -> BreedingList {
-  refuse_other_parameters(request, ["as_of", "by", "sire"])
-  as_of = query.day()
-  histories = load_herd(as_of)
+  Snapshot { as_of, histories } = load_herd(request, query, names_in(basis) + names_in(mating))
   request.compute(() => breeding.list(histories, basis.by, as_of, mating.sire))
 }
