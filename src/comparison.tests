@@ -15,6 +15,31 @@ fn is_herdmate(hers: Sample, theirs: Sample, by: Measure = :milk) -> Bool {
   not group_of(herd_of([hers, theirs]), by).is_empty()
 }
 
+fn tested_until(milk_day: Int, fat_day: Int) -> Sample {
+  Sample { tests: [(1, 20_000), (milk_day, 20_000)], fat_tests: [(1, 400), (fat_day, 400)] }
+}
+
+// How many of her 200 days are compared, and how many of each herdmate's.
+fn days_among(last_tests: List<Int>) -> (Int, List<Int>) {
+  found = compared(herd_of(([200] + last_tests).map(day => tested_until(day, 60))))
+  (found.days, found.herdmates.map(mate => mate.days))
+}
+
+fn score_among(her_grams: curve.Level, others: [curve.Level]) -> Score {
+  histories = herd_of(([her_grams] + others).map(grams => Sample { tests: [(60, grams)] }))
+  score(compared(histories).grams_per_day, group_of(histories))
+}
+
+// ## Her days to compare
+
+test "by fat, her days end at the earliest of her latest test, her latest butterfat and day 305" {
+  (milk_day, fat_day, days) = each((100, 60, 60), (60, 100, 60), (400, 350, 305))
+  expect Career.of(history_of(1, [tested_until(milk_day, fat_day)]), :fat).performances[0].days()
+    == days
+}
+
+// ## Her herdmates
+
 test "a herdmate calved at a similar age" {
   for (a, b, expected) in [
     (720, 900, true),
@@ -92,16 +117,6 @@ test "a herdmate's lactation needs 60 days too, and otherwise her next closest c
   expect group_of([hers, twice]).map(mate => mate.lactation_id) == [20]
 }
 
-fn tested_until(milk_day: Int, fat_day: Int) -> Sample {
-  Sample { tests: [(1, 20_000), (milk_day, 20_000)], fat_tests: [(1, 400), (fat_day, 400)] }
-}
-
-test "by fat, her days end at the earliest of her latest test, her latest butterfat and day 305" {
-  (milk_day, fat_day, days) = each((100, 60, 60), (60, 100, 60), (400, 350, 305))
-  expect Career.of(history_of(1, [tested_until(milk_day, fat_day)]), :fat).performances[0].days()
-    == days
-}
-
 test "by fat, the nine tenths and the 60 days go by a herdmate's latest butterfat" {
   (hers, theirs, expected) =
     each((100, 90, true), (100, 89, false), (60, 60, true), (60, 59, false))
@@ -109,11 +124,7 @@ test "by fat, the nine tenths and the 60 days go by a herdmate's latest butterfa
   expect is_herdmate(tested_until(300, hers), tested_until(300, theirs), :milk)
 }
 
-// How many of her 200 days are compared, and how many of each herdmate's.
-fn days_among(last_tests: List<Int>) -> (Int, List<Int>) {
-  found = compared(herd_of(([200] + last_tests).map(day => tested_until(day, 60))))
-  (found.days, found.herdmates.map(mate => mate.days))
-}
+// ## Cutting her days
 
 test days_among {
   [180, 180, 179]    => (200, [180, 180])
@@ -142,10 +153,7 @@ test "her days are cut to two cows', each by her longest lactation within the ot
   expect group_of(histories).map(mate => mate.lactation_id) == [21, 30]
 }
 
-fn score_among(her_grams: curve.Level, others: [curve.Level]) -> Score {
-  histories = herd_of(([her_grams] + others).map(grams => Sample { tests: [(60, grams)] }))
-  score(compared(histories).grams_per_day, group_of(histories))
-}
+// ## Her score
 
 test "a score is her yield as a percentage of her average herdmate's" {
   expect score_among(30_000, [20_000, 25_000])

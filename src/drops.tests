@@ -5,8 +5,18 @@ fn tested_twice(grams: [(Level, Level)]) -> List<History> {
   herd_of(grams.map(((first, second)) => Sample { tests: [(30, first), (60, second)] }))
 }
 
+fn tested_on(days: [Int]) -> Sample { Sample { tests: days.map(day => (day, Level(30_000))) } }
+
 fn flagged(histories: [History]) -> List<Int> {
   find(histories, day_at(100)).flagged.map(drop => drop.cow_id)
+}
+
+// ## Her drop against the herd's
+
+// Cow 1 missed the tests on days 60 and 75, and cows 2 to 4 calved after her test on day 30.
+fn among_fresh_cows(her_grams: Level, fresh_tests: [(Int, Level)]) -> List<History> {
+  fresh = Sample { calved: 50, tests: fresh_tests }
+  herd_of([Sample { tests: [(30, 30_000), (90, her_grams)] }, fresh, fresh, fresh])
 }
 
 test "a drop has to pass the herd's by 15 points" {
@@ -45,12 +55,6 @@ test "a cow who missed the herd's peak isn't flagged on the day that the herd fa
   expect flagged(herd_of([missed, regular, regular])).is_empty()
 }
 
-// Cow 1 missed the tests on days 60 and 75, and cows 2 to 4 calved after her test on day 30.
-fn among_fresh_cows(her_grams: Level, fresh_tests: [(Int, Level)]) -> List<History> {
-  fresh = Sample { calved: 50, tests: fresh_tests }
-  herd_of([Sample { tests: [(30, 30_000), (90, her_grams)] }, fresh, fresh, fresh])
-}
-
 test "cows who calved since her last test count in the herd's drop" {
   var histories = among_fresh_cows(21_000, [(10, 30_000), (40, 21_000)])
   for id in [5, 6] {
@@ -67,30 +71,7 @@ test "a cow can be flagged against fresh cows alone, whose first test stands for
     == [(1, 10.0)]
 }
 
-test "a cow whose first test is on that day has no drop to count" {
-  report = find(among_fresh_cows(15_000, [(40, 27_000)]), day_at(100))
-  expect report.unchecked[0] == Unchecked { cow_id: 1, tag: "C1", reason: :too_few_herdmates }
-}
-
-test "a cow who was weighed on a day of her own isn't judged" {
-  var histories = tested_twice([(20_000, 20_000); 3])
-  histories.push(history_of(4, [Sample { tests: [(30, 20_000), (61, 5_000)] }]))
-  report = find(histories, day_at(100))
-  expect report.flagged.is_empty()
-  expect report.unchecked == [Unchecked { cow_id: 4, tag: "C4", reason: :too_few_herdmates }]
-}
-
-test "a dry cow isn't listed, and a new lactation isn't compared with the last" {
-  var histories = tested_twice([(20_000, 20_000); 3])
-  histories.push(history_of(4, [Sample { tests: [(30, 20_000), (60, 5_000)], last_day: 100 }]))
-  histories.push(history_of(5, [
-    Sample { tests: [(30, 20_000)], last_day: 31 },
-    Sample { calved: 55, tests: [(5, 5_000)] },
-  ]))
-  expect flagged(histories).is_empty()
-  expect find(histories, day_at(100)).unchecked.map(cow => cow.reason) == [:too_few_tests]
-  expect find(histories, day_at(99)).flagged.map(drop => drop.cow_id) == [4]
-}
+// ## How long a flag lasts
 
 // The day in milk of each flag, where two other cows give a steady 30 kg on the herd's days.
 fn flag_days(tests: List<(Int, Level)>, herd_days: [Int]) -> List<Int> {
@@ -98,6 +79,12 @@ fn flag_days(tests: List<(Int, Level)>, herd_days: [Int]) -> List<Int> {
   histories = herd_of([Sample { tests }, steady, steady])
   find(histories, day_at(200)).flagged.map(drop => time.days_between(day_at(-1), drop.tested_on))
 }
+
+type Wait = Int where 1 <= it <= 9
+type StillLow = Int where 0 <= it <= 25_000
+
+// Cow 1 is weighed again after some days, and perhaps the others are too.
+data Reweighing { wait: Wait, hers: StillLow, theirs: Level? }
 
 test "she's flagged by her newest drop, or by an older one if she only recovered from the newest" {
   twice: List<(Int, Level)> = [(30, 30_000), (60, 20_000), (62, 10_000)]
@@ -117,12 +104,6 @@ test "after 14 days a drop is ended by any test that can be judged, and by no ot
   expect flag_days(low, [30, 60, each(90, 120)]).is_empty()
 }
 
-type Wait = Int where 1 <= it <= 9
-type StillLow = Int where 0 <= it <= 25_000
-
-// Cow 1 is weighed again after some days, and perhaps the others are too.
-data Reweighing { wait: Wait, hers: StillLow, theirs: Level? }
-
 test "weighing a sick cow again never clears her flag, until a herd test over 14 days later" (
   again: List<Reweighing>,
 ) {
@@ -137,10 +118,88 @@ test "weighing a sick cow again never clears her flag, until a herd test over 14
   }
 }
 
-fn tested_on(days: [Int]) -> Sample { Sample { tests: days.map(day => (day, Level(30_000))) } }
+test "a dry cow isn't listed, and a new lactation isn't compared with the last" {
+  var histories = tested_twice([(20_000, 20_000); 3])
+  histories.push(history_of(4, [Sample { tests: [(30, 20_000), (60, 5_000)], last_day: 100 }]))
+  histories.push(history_of(5, [
+    Sample { tests: [(30, 20_000)], last_day: 31 },
+    Sample { calved: 55, tests: [(5, 5_000)] },
+  ]))
+  expect flagged(histories).is_empty()
+  expect find(histories, day_at(100)).unchecked.map(cow => cow.reason) == [:too_few_tests]
+  expect find(histories, day_at(99)).flagged.map(drop => drop.cow_id) == [4]
+}
+
+// ## Weights between herd test days
+
+// The days in milk of the first cow's flag and its previous test. Four others give a steady 30 kg
+// on days 30, 60 and 90, and two of them on `also` too, with a fifth cow who's never weighed.
+fn flag_between(tests: List<(Int, Level)>, also: List<Int>) -> (Int, Int)? {
+  (regular, often) = (tested_on([30, 60, 90]), tested_on(([30, 60, 90] + also).sorted()))
+  histories = herd_of([Sample { tests }, regular, regular, often, often, tested_on([])])
+  drop = try find(histories, day_at(200)).flagged.first()
+  (
+    time.days_between(day_at(-1), drop.previous_tested_on),
+    time.days_between(day_at(-1), drop.tested_on),
+  )
+}
+
+type DayBetween = Int where 31 <= it <= 59
+type UsualKg = Int where 0 <= it <= 40
+
+// What a cow gave at the herd's tests on days 30 and 60, and on any days between.
+data Milker { first: UsualKg, second: UsualKg, between: Map<DayBetween, UsualKg> }
+
+fn Milker.sample(self, is_weighed_between: Bool) -> Sample {
+  between = if is_weighed_between { @between.map((day, kg) => (Int(day), kg)) } else { [] }
+  tests = [(30, @first)] + between.sorted() + [(60, @second)]
+  Sample { tests: tests.map(((day, kg)) => (day, Level(1000 * kg))) }
+}
+
+test flag_between {
+  [(30, 30_000), (59, 15_000), (90, 15_000)], []                 => (30, 90)  // She missed day 60.
+  [(60, 30_000), (69, 15_000), (70, 15_000)], [70]               => (60, 70)  // It's not the herd's day.
+  [(30, 30_000), (59, 15_000), (60, 15_000), (90, 15_000)], []   => none
+  [(31, 30_000), (59, 15_000), (60, 15_000)], []                 => none
+
+  // Each drop ends by its own earlier test.
+  [(30, 30_000), (59, 20_000), (60, 14_000), (61, 15_000)], []   => (59, 60)
+  [(30, 30_000), (59, 20_000), (60, 14_000), (61, 19_000)], []   => (30, 60)
+  [(30, 30_000), (59, 20_000), (60, 14_000), (61, 26_000)], []   => none
+  [(30, 30_000), (59, 15_000), (60, 15_000), (74, 15_000)], [74] => (30, 60)
+  [(30, 30_000), (59, 15_000), (60, 15_000), (75, 15_000)], [75] => none
+}
+
+test "weighing a cow between herd test days never hides her drop from one to the next" (
+  hers: Milker,
+  others: [Milker; 5],
+) {
+  is_flagged = [false, true].map(is_weighed_between => {
+    // Two of the others are weighed between too, which is never more than half of the herd.
+    samples = List.filled_by(5, i => others[i].sample(is_weighed_between: i < 2))
+    flagged(herd_of([hers.sample(is_weighed_between)] + samples)).has(1)
+  })
+
+  if is_flagged[0] { expect is_flagged[1] }
+}
+
+// ## Unchecked cows
 
 fn first_cows_reasons(histories: [History]) -> List<NoCheck> {
   find(histories, day_at(100)).unchecked.filter(row => row.cow_id == 1).map(row => row.reason)
+}
+
+test "a cow whose first test is on that day has no drop to count" {
+  report = find(among_fresh_cows(15_000, [(40, 27_000)]), day_at(100))
+  expect report.unchecked[0] == Unchecked { cow_id: 1, tag: "C1", reason: :too_few_herdmates }
+}
+
+test "a cow who was weighed on a day of her own isn't judged" {
+  var histories = tested_twice([(20_000, 20_000); 3])
+  histories.push(history_of(4, [Sample { tests: [(30, 20_000), (61, 5_000)] }]))
+  report = find(histories, day_at(100))
+  expect report.flagged.is_empty()
+  expect report.unchecked == [Unchecked { cow_id: 4, tag: "C4", reason: :too_few_herdmates }]
 }
 
 test "a cow who missed the herd's test is listed until either of her milkings is weighed" {
@@ -174,55 +233,4 @@ test "a herd test day goes by the cows who were in milk on that day, and not tod
   )
   expect first_cows_reasons(herd_of([absent, regular, regular, fourth])).has(:missed_test)
     == is_missed
-}
-
-// The days in milk of the first cow's flag and its previous test. Four others give a steady 30 kg
-// on days 30, 60 and 90, and two of them on `also` too, with a fifth cow who's never weighed.
-fn flag_between(tests: List<(Int, Level)>, also: List<Int>) -> (Int, Int)? {
-  (regular, often) = (tested_on([30, 60, 90]), tested_on(([30, 60, 90] + also).sorted()))
-  histories = herd_of([Sample { tests }, regular, regular, often, often, tested_on([])])
-  drop = try find(histories, day_at(200)).flagged.first()
-  (
-    time.days_between(day_at(-1), drop.previous_tested_on),
-    time.days_between(day_at(-1), drop.tested_on),
-  )
-}
-
-test flag_between {
-  [(30, 30_000), (59, 15_000), (90, 15_000)], []                 => (30, 90)  // She missed day 60.
-  [(60, 30_000), (69, 15_000), (70, 15_000)], [70]               => (60, 70)  // It's not the herd's day.
-  [(30, 30_000), (59, 15_000), (60, 15_000), (90, 15_000)], []   => none
-  [(31, 30_000), (59, 15_000), (60, 15_000)], []                 => none
-
-  // Each drop ends by its own earlier test.
-  [(30, 30_000), (59, 20_000), (60, 14_000), (61, 15_000)], []   => (59, 60)
-  [(30, 30_000), (59, 20_000), (60, 14_000), (61, 19_000)], []   => (30, 60)
-  [(30, 30_000), (59, 20_000), (60, 14_000), (61, 26_000)], []   => none
-  [(30, 30_000), (59, 15_000), (60, 15_000), (74, 15_000)], [74] => (30, 60)
-  [(30, 30_000), (59, 15_000), (60, 15_000), (75, 15_000)], [75] => none
-}
-
-type DayBetween = Int where 31 <= it <= 59
-type UsualKg = Int where 0 <= it <= 40
-
-// What a cow gave at the herd's tests on days 30 and 60, and on any days between.
-data Milker { first: UsualKg, second: UsualKg, between: Map<DayBetween, UsualKg> }
-
-fn Milker.sample(self, is_weighed_between: Bool) -> Sample {
-  between = if is_weighed_between { @between.map((day, kg) => (Int(day), kg)) } else { [] }
-  tests = [(30, @first)] + between.sorted() + [(60, @second)]
-  Sample { tests: tests.map(((day, kg)) => (day, Level(1000 * kg))) }
-}
-
-test "weighing a cow between herd test days never hides her drop from one to the next" (
-  hers: Milker,
-  others: [Milker; 5],
-) {
-  is_flagged = [false, true].map(is_weighed_between => {
-    // Two of the others are weighed between too, which is never more than half of the herd.
-    samples = List.filled_by(5, i => others[i].sample(is_weighed_between: i < 2))
-    flagged(herd_of([hers.sample(is_weighed_between)] + samples)).has(1)
-  })
-
-  if is_flagged[0] { expect is_flagged[1] }
 }
