@@ -8,6 +8,7 @@ import json { Json }
 import time { Date }
 import ./comparison/rule
 import ./herd { Cow, History }
+import ./kin { Kin }
 import ./lactation { Lactation, Measure }
 import ./units { Percent, nearest }
 
@@ -20,35 +21,35 @@ pub data Comparison { days: Size, grams_per_day: Size, herdmates: List<Herdmate>
 pub fn compare(cow_id: Int, hers: Performance, careers: [Career]) -> Comparison {
   claim rule.is_comparison_of(result, hers, rule.allowed(cow_id, [], careers))
 
-  compare_from(herdmates(cow_id, hers, hers.days(), careers), cow_id, hers, Set(), careers)
+  compare_from(herdmates(cow_id, hers, hers.days(), careers), cow_id, hers, Kin([]), careers)
 }
 
 // Compares it with every cow but herself and `kin`, given her herdmates over all of its days, kin
-// included. Each of those is looked up in `kin`, which is why it's a Set here.
+// included.
 pub fn compare_from(
   found: [Herdmate],
   cow_id: Int,
   hers: Performance,
-  kin: Set<Int>,
+  kin: Kin,
   careers: [Career],
 ) -> Comparison {
   proved require found == rule.group_over(hers.totals.size, hers, rule.allowed(cow_id, [], careers))
-  spec others = rule.allowed(cow_id, kin.keys(), careers)
+  spec others = rule.allowed(cow_id, kin.ids, careers)
   claim rule.is_comparison_of(result, hers, others)
 
-  claim every mate in result.herdmates { mate.cow_id != cow_id and not kin.has(mate.cow_id) }
+  claim every mate in result.herdmates { mate.cow_id != cow_id and not kin.ids.has(mate.cow_id) }
 
   // She never lacks herdmates just because she's further along than they are.
   claim if rule.cows_with(60, hers, others) >= 2 { result.herdmates.size >= 2 }
 
   var days = hers.days(), group = found.filter(mate => not kin.has(mate.cow_id))
-  proof leaving_out_kin(days, cow_id, hers, kin, careers)
+  proof leaving_out_kin(days, cow_id, hers, kin.ids, careers)
   prove group == rule.group_over(days, hers, others)
   proof enough_days_make_a_herdmate(days, hers, others)
   if group.size < min_herdmates and most_days_of_two(cow_id, hers, kin, careers) is some(fewer) {
     days = fewer
     group = herdmates(cow_id, hers, days, careers).filter(mate => not kin.has(mate.cow_id))
-    proof leaving_out_kin(days, cow_id, hers, kin, careers)
+    proof leaving_out_kin(days, cow_id, hers, kin.ids, careers)
     proof enough_days_make_a_herdmate(days, hers, others)
     prove group == rule.group_over(days, hers, others)
     proof cut_to_the_most(days, hers, others)

@@ -5,6 +5,7 @@ import time { Date }
 import ./comparison { Career }
 import ./comparison/rule { scores_without }
 import ./herd { History }
+import ./kin { Kin }
 import ./lactation { Measure }
 import ./units { Percent, average, mean }
 
@@ -25,8 +26,8 @@ spec fn Lifetime.is_true_of(self, career: Career, kin: [Int], careers: [Career])
 }
 
 // Her kin aren't her herdmates here. Sisters who were compared with each other would cancel out.
-fn lifetime_of(career: Career, kin: [Int], careers: [Career]) -> Lifetime {
-  claim result.cow_id == career.cow.id and result.is_true_of(career, kin, careers)
+fn lifetime_of(career: Career, kin: Kin, careers: [Career]) -> Lifetime {
+  claim result.cow_id == career.cow.id and result.is_true_of(career, kin.ids, careers)
 
   groups = comparison.herdmate_groups(career, careers)
   score = comparison.average_without(kin, career, groups, careers)
@@ -79,10 +80,10 @@ spec fn Parent.is_true_of(self, dam_id: Int?, sisters: [Career], careers: [Caree
     and @percent_of_herdmates?.units == mean(percents.map(percent => percent.units))
 }
 
-fn lifetimes_of(sisters: [Career], kin: [Int], careers: [Career]) -> List<Lifetime> {
+fn lifetimes_of(sisters: [Career], kin: Kin, careers: [Career]) -> List<Lifetime> {
   claim is_permutation(result.map(row => row.cow_id), sisters.map(sister => sister.cow.id))
   claim every row in result {
-    any sister in sisters { row.is_true_of(sister, kin, careers) }
+    any sister in sisters { row.is_true_of(sister, kin.ids, careers) }
   }
 
   lifetimes = sisters.map(sister => lifetime_of(sister, kin, careers))
@@ -94,9 +95,10 @@ fn lifetimes_of(sisters: [Career], kin: [Int], careers: [Career]) -> List<Lifeti
 fn parent_of(name: Str, dam_id: Int?, sisters: [Career], careers: [Career]) -> Parent {
   claim result.name == name and result.is_true_of(dam_id, sisters, careers)
 
-  var kin = sisters.map(sister => sister.cow.id)
-  if dam_id is some(id) { kin.push(id) }
-  prove kin == family_ids(dam_id, sisters)
+  var ids = sisters.map(sister => sister.cow.id)
+  if dam_id is some(id) { ids.push(id) }
+  kin = Kin(ids)
+  prove kin.ids == family_ids(dam_id, sisters)
 
   daughters = lifetimes_of(sisters, kin, careers)
   percents = daughters.filter_map(row => row.percent_of_herdmates)

@@ -3,6 +3,7 @@
 import ./comparison { Career, Herdmate, Performance, average_without }
 import ./comparison/rule { allowed, are_groups_of, fair_days, fair_score, scores_without }
 import ./herd { Cow, dams_dam_id }
+import ./kin { Kin }
 import ./units { Percent, mean }
 
 // A lactation's score, as the rankings would give it.
@@ -96,7 +97,7 @@ fn scored(career: Career, groups: [List<Herdmate>], careers: [Career]) -> List<S
 
   var rows = List<Scored>()
   for at, hers in career.performances {
-    compared = comparison.compare_from(groups[at], career.cow.id, hers, Set(), careers)
+    compared = comparison.compare_from(groups[at], career.cow.id, hers, Kin([]), careers)
     rows.push(Scored {
       lactation_id: hers.lactation_id,
       days_compared: compared.days,
@@ -126,7 +127,7 @@ fn Scorecard.of(career: Career, granddaughters: [Cow], careers: [Career]) -> Sco
       score?.units == score_as_granddam(career, id, careers)
     }
 
-    kin = her_daughters[..] + [cow.id]
+    kin = Kin(her_daughters[..] + [cow.id])
     as_granddam[cow.id] = average_without(kin, career, groups, careers).percent
   }
 
@@ -134,11 +135,11 @@ fn Scorecard.of(career: Career, granddaughters: [Cow], careers: [Career]) -> Sco
     cow_id: career.cow.id,
     sire_key: career.sire_key,
     lactations: scored(career, groups, careers),
-    as_dam: average_without(her_daughters, career, groups, careers).percent,
+    as_dam: average_without(Kin(her_daughters), career, groups, careers).percent,
     as_sister: if career.sire_key is none {
       none
     } else {
-      average_without(her_sisters, career, groups, careers).percent
+      average_without(Kin(her_sisters), career, groups, careers).percent
     },
     as_granddam,
   }

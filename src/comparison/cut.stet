@@ -14,9 +14,9 @@ fn most_days_of(other: Career, hers: Performance) -> Int? {
     .max()
 }
 
-fn most_days_of_two(cow_id: Int, hers: Performance, kin: Set<Int>, careers: [Career]) -> Int? {
+fn most_days_of_two(cow_id: Int, hers: Performance, kin: Kin, careers: [Career]) -> Int? {
   claim every days: Int {
-    (rule.cows_with(days, hers, rule.allowed(cow_id, kin.keys(), careers)) >= 2)
+    (rule.cows_with(days, hers, rule.allowed(cow_id, kin.ids, careers)) >= 2)
       == (result is some(most) and days <= most)
   }
 
@@ -26,7 +26,7 @@ fn most_days_of_two(cow_id: Int, hers: Performance, kin: Set<Int>, careers: [Car
   for at, other in careers {
     invariant every most in longest { most >= 60 }
     invariant every days: Int {
-      rule.cows_with(days, hers, rule.allowed(cow_id, kin.keys(), careers[..at]))
+      rule.cows_with(days, hers, rule.allowed(cow_id, kin.ids, careers[..at]))
         == longest.count(most => days <= most)
     }
 

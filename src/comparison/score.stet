@@ -46,23 +46,21 @@ pub data AverageScore { percent: Percent?, lactations_scored: Int }
 // The average of her lactations' scores, with none of `kin` as a herdmate. `groups` are her
 // `herdmate_groups`.
 pub fn average_without(
-  kin: [Int],
+  kin: Kin,
   career: Career,
   groups: [List<Herdmate>],
   careers: [Career],
 ) -> AverageScore {
   proved require rule.are_groups_of(groups, career, careers)
-  spec scores = rule.scores_without(kin, career.cow.id, career.performances, careers)
+  spec scores = rule.scores_without(kin.ids, career.cow.id, career.performances, careers)
   claim result.percent?.units == units.mean(scores) and result.lactations_scored == scores.size
 
-  left_out = Set.of(kin)
-  proof same_kin_same_allowed(career.cow.id, left_out.keys(), kin, careers)
   var percents = List<Percent>()
   for at, hers in career.performances {
     invariant percents.map(it => it.units)
-      == rule.scores_without(kin, career.cow.id, career.performances[..at], careers)
+      == rule.scores_without(kin.ids, career.cow.id, career.performances[..at], careers)
 
-    compared = compare_from(groups[at], career.cow.id, hers, left_out, careers)
+    compared = compare_from(groups[at], career.cow.id, hers, kin, careers)
     if compared.percent() is some(percent) { percents.push(percent) }
   }
 

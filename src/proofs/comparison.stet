@@ -32,24 +32,9 @@ proof fn same_totals(
 
 // ## Herdmates and days
 
-proof fn same_kin_same_allowed(cow_id: Int, a: [Int], b: [Int], careers: [Career]) {
-  require every id: Int { a.has(id) == b.has(id) }
-  claim identical(rule.allowed(cow_id, a, careers), rule.allowed(cow_id, b, careers))
-
-  if careers.size > 0 {
-    same_kin_same_allowed(cow_id, a, b, careers[..careers.size - 1])
-  }
-}
-
 // It makes no difference whether kin are left out before her herdmates are found, or after.
-proof fn leaving_out_kin(
-  days: Int,
-  cow_id: Int,
-  hers: Performance,
-  kin: Set<Int>,
-  careers: [Career],
-) {
-  claim rule.group_over(days, hers, rule.allowed(cow_id, kin.keys(), careers))
+proof fn leaving_out_kin(days: Int, cow_id: Int, hers: Performance, kin: [Int], careers: [Career]) {
+  claim rule.group_over(days, hers, rule.allowed(cow_id, kin, careers))
     == rule.group_over(days, hers, rule.allowed(cow_id, [], careers))
       .filter(mate => not kin.has(mate.cow_id))
 
