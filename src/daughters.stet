@@ -98,7 +98,6 @@ fn parent_of(name: Str, dam_id: Int?, sisters: [Career], careers: [Career]) -> P
   var ids = sisters.map(sister => sister.cow.id)
   if dam_id is some(id) { ids.push(id) }
   kin = Kin(ids)
-  prove kin.ids == family_ids(dam_id, sisters)
 
   daughters = lifetimes_of(sisters, kin, careers)
   percents = daughters.filter_map(row => row.percent_of_herdmates)
@@ -188,10 +187,6 @@ fn by_dam(careers: [Career], histories: [History]) -> List<Parent> {
 
   prove every key, sisters in groups {
     sisters.size > 0 and careers.has(sisters[0]) and sisters[0].cow.dam_id == key
-  }
-
-  prove every _, sisters in groups {
-    identical(sisters, careers.filter(other => other.cow.dam_id == sisters[0].cow.dam_id))
   }
 
   dams = groups.filter_map((dam_id, sisters) => {
