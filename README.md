@@ -200,4 +200,4 @@ These are covered by tests, and by no proof:
 
 `stet prove` checks the proofs, and `stet test --scripts` runs the tests. test/large_herd.py also compares the built server with a plain model, on ten years of monthly tests for 1,500 cows. Each report on those takes under a second. If all 1,500 were milked for the whole ten years, the slowest takes 2 to 4 s.
 
-A report has no limit on its time or memory. test/many_weights.py asks for each on a herd that's weighed daily, in turn and then all at once. slow/big_herds.sh, which the gate doesn't run, does that for larger herds. With ten years of 1,500 cows weighed weekly, or of 300 weighed daily, each report takes under 5 s. With 1,500 weighed daily it takes under 20 s, and about 250 MB.
+A report has no limit on its time or memory. test/many_weights.py asks for each on a herd that's weighed daily, in turn and then all at once. slow/big_herds.sh, which the gate doesn't run, does that for larger herds. With ten years of 1,500 cows weighed weekly, or of 300 weighed daily, each report takes about 2 to 6 s. With 1,500 weighed daily it takes under 20 s, and about 250 MB.
